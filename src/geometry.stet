@@ -1,0 +1,141 @@
+// Points, segments and outlines in whole millimeters, with x to the east and y to the north. Every
+// yes-or-no answer here is exact, so rounding can never let the mower into a bed.
+import vectors { Vec2, vec2 }
+
+pub data Point { x: Int, y: Int }
+pub data Segment { from: Point, to: Point }
+
+// A closed shape, whose last corner joins its first.
+pub type Outline = List<Point> where it.size >= 3
+
+// The smallest upright rectangle around some points.
+pub data Bounds { low: Point, high: Point }
+
+pub fn Point.vector(self) -> Vec2<F64> { vec2(F64(@x), F64(@y)) }
+
+pub fn Point.nearest_to(position: Vec2<F64>) -> Point {
+  Point { x: nearest_int(position.x), y: nearest_int(position.y) }
+}
+
+pub fn nearest_int(number: F64) -> Int {
+  number.round().to_int() else panic("every measurement is finite, and far smaller than an Int")
+}
+
+pub fn Point.distance(self, other: Point) -> F64 { (@vector() - other.vector()).length() }
+
+pub fn Point.distance_squared(self, other: Point) -> i128 {
+  i128(@x - other.x) * (@x - other.x) + i128(@y - other.y) * (@y - other.y)
+}
+
+// Whether a disc that's centered here covers the point. Its rim doesn't count.
+pub fn Point.covers(self, point: Point, diameter: Int) -> Bool {
+  4 * @distance_squared(point) < i128(diameter) * diameter
+}
+
+pub fn Segment.vector(self) -> Vec2<F64> { @to.vector() - @from.vector() }
+
+pub fn Segment.length(self) -> F64 { @from.distance(@to) }
+
+// How far the point is to the left of the segment's line, times the segment's length.
+pub fn Segment.leftward(self, point: Point) -> i128 {
+  i128(@to.x - @from.x) * (point.y - @from.y) - i128(@to.y - @from.y) * (point.x - @from.x)
+}
+
+// How far the point is ahead of the segment's start, times the segment's length.
+fn Segment.forward(self, point: Point) -> i128 {
+  i128(@to.x - @from.x) * (point.x - @from.x) + i128(@to.y - @from.y) * (point.y - @from.y)
+}
+
+// Whether a disc covers the point at some time, as its center moves along the segment.
+pub fn Segment.sweeps(self, point: Point, diameter: Int) -> Bool {
+  ahead = @forward(point)
+  length_squared = @from.distance_squared(@to)
+  if ahead <= 0 { return @from.covers(point, diameter) }
+  if ahead >= length_squared { return @to.covers(point, diameter) }
+
+  aside = @leftward(point)
+  4 * aside * aside < i128(diameter) * diameter * length_squared
+}
+
+fn Segment.separates(self, other: Segment) -> Bool {
+  first = @leftward(other.from)
+  second = @leftward(other.to)
+  (first < 0 < second) or (second < 0 < first)
+}
+
+// Whether each passes through the other. Touching doesn't count.
+pub fn Segment.crosses(self, other: Segment) -> Bool { @separates(other) and other.separates(self) }
+
+// Whether a disc covers any part of `edge`, as its center moves along the segment. Segments that
+// don't cross are closest at an end of one of them.
+pub fn Segment.hits(self, edge: Segment, diameter: Int) -> Bool {
+  @crosses(edge)
+    or @sweeps(edge.from, diameter)
+    or @sweeps(edge.to, diameter)
+    or edge.sweeps(@from, diameter)
+    or edge.sweeps(@to, diameter)
+}
+
+pub fn Segment.closest_to(self, position: Vec2<F64>) -> Vec2<F64> {
+  start = @from.vector()
+  if @from == @to { return start }
+
+  share = (position - start).dot(@vector()) / @vector().length_squared()
+  start + @vector() * share.clamp(0, 1)
+}
+
+pub fn Segment.distance(self, point: Point) -> F64 {
+  (@closest_to(point.vector()) - point.vector()).length()
+}
+
+// Where the segment crosses the level line at `y`, rounded up. An end that's on the line counts as
+// below it, so an outline always crosses an even number of times.
+pub fn Segment.crossing_at(self, y: Int) -> Int? {
+  (low, high) = if @from.y < @to.y { (@from, @to) } else { (@to, @from) }
+  if not (low.y <= y < high.y) { return none }
+  low.x + ((high.x - low.x) * (y - low.y)).ceil_div(high.y - low.y)
+}
+
+pub fn edges(outline: [Point]) -> List<Segment> {
+  List.filled_by(outline.size, i => Segment {
+    from: outline[i],
+    to: outline[(i + 1) % outline.size],
+  })
+}
+
+pub fn encloses(outline: [Point], point: Point) -> Bool {
+  edges(outline).count(edge => edge.crossing_at(point.y) is some(x) and x <= point.x) % 2 == 1
+}
+
+// Returns the position of the edge that's closest to `point`, and the closest point on it.
+pub fn closest_on(outline: [Point], point: Point) -> (Int, Point) {
+  sides = edges(outline)
+  at = sides.find_min_by(side => side.distance(point)) else panic("an outline has edges")
+  (at, Point.nearest_to(sides[at].closest_to(point.vector())))
+}
+
+pub fn Bounds.around(points: [Point]) -> Bounds {
+  require points.size > 0
+
+  var low = points[0], high = points[0]
+  for point in points {
+    low = Point { x: min(low.x, point.x), y: min(low.y, point.y) }
+    high = Point { x: max(high.x, point.x), y: max(high.y, point.y) }
+  }
+
+  Bounds { low, high }
+}
+
+pub fn Bounds.grown(self, margin: Int) -> Bounds {
+  Bounds {
+    low: Point { x: @low.x - margin, y: @low.y - margin },
+    high: Point { x: @high.x + margin, y: @high.y + margin },
+  }
+}
+
+pub fn Bounds.overlaps(self, other: Bounds) -> Bool {
+  @low.x <= other.high.x
+    and other.low.x <= @high.x
+    and @low.y <= other.high.y
+    and other.low.y <= @high.y
+}
