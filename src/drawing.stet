@@ -1,0 +1,118 @@
+// Reads the text in which a groundskeeper draws a lawn. README.md describes it.
+import ./geometry { Outline, Point }
+import ./lawn { Lawn, Tree }
+
+// Within this many meters, the products in the geometry module fit in an i128.
+const max_meters = 100_000.0
+
+pub table Problem | message: Str {
+  unknown_word    | "expected lawn, bed, tree or gate"
+  bad_number      | "expected a number of meters from -100000 to 100000"
+  bad_point       | "expected a point, such as 3,4.5"
+  bad_circle      | "expected a center and a radius, such as 3,4.5 0.25"
+  bad_radius      | "a radius has to be at least 0.001"
+  too_few_corners | "a shape needs at least three corners"
+  flat            | "the corners are all on one line"
+  tangled         | "the outline crosses itself, so check the order of its corners"
+  second_lawn     | "there's already a lawn"
+  second_gate     | "there's already a gate"
+  no_lawn         | "there's no lawn"
+  no_gate         | "there's no gate"
+}
+
+// A problem with the whole drawing has no line number.
+pub data Mistake { line_number: Int?, problem: Problem }
+
+pub fn Mistake.message(self) -> Text {
+  place = if @line_number is some(number) { "line {number}: " } else { "" }
+  "{place}{@problem.message}"
+}
+
+// What the lines so far have drawn.
+type Sketch {
+  outline: Outline? = none,
+  beds: List<Outline> = [],
+  trees: List<Tree> = [],
+  gate: Point? = none,
+}
+
+pub fn parse(text: Str) -> Lawn {
+  var sketch = Sketch {}
+  for index, line in text.trim_prefix("\u{FEFF}").lines() {
+    (content, _) = line.cut('#')
+    sketch.add(content.words().list()) catch problem {
+      fail Mistake { line_number: index + 1, problem }
+    }
+  }
+
+  outline = sketch.outline else fail Mistake { line_number: none, problem: :no_lawn }
+  near_gate = sketch.gate else fail Mistake { line_number: none, problem: :no_gate }
+  (_, gate) = geometry.closest_on(outline, near_gate)
+  Lawn { outline, beds: sketch.beds, trees: sketch.trees, gate }
+}
+
+fn Sketch.add(edit self, words: [Str]) {
+  match words {
+    [] => {}
+    ["lawn", ..] => {
+      if @outline is not none { fail Problem.second_lawn }
+      @outline = parse_shape(words[1..])
+    }
+    ["bed", ..] => @beds.push(parse_shape(words[1..]))
+    ["tree", ..] => {
+      (center, radius) = parse_circle(words[1..])
+      @trees.push(Tree { center, radius })
+    }
+    ["gate", place] => {
+      if @gate is not none { fail Problem.second_gate }
+      @gate = parse_point(place)
+    }
+    ["gate", ..] => fail Problem.bad_point
+    else => fail Problem.unknown_word
+  }
+}
+
+fn parse_shape(words: [Str]) -> Outline {
+  match words {
+    ["circle", ..] => {
+      (center, radius) = parse_circle(words[1..])
+      lawn.circle(center, radius)
+    }
+    ["curve", ..] => lawn.curve(parse_corners(words[1..]))
+    else => parse_corners(words)
+  }
+}
+
+fn parse_corners(words: [Str]) -> Outline {
+  var points = words.map(word => parse_point(word))
+  points.dedup()
+  if points.size > 1 and points.first() == points.last() { points.truncate(points.size - 1) }
+  corners = Outline.of(points) else fail Problem.too_few_corners
+
+  sides = geometry.edges(corners)
+  if corners.all(corner => sides[0].leftward(corner) == 0) { fail Problem.flat }
+  for i, side in sides {
+    if sides[..i].any(other => side.crosses(other)) { fail Problem.tangled }
+  }
+
+  corners
+}
+
+fn parse_circle(words: [Str]) -> (Point, Int) {
+  [center, size] = words else fail Problem.bad_circle
+  radius = parse_millimeters(size)
+  if radius < 1 { fail Problem.bad_radius }
+  (parse_point(center), radius)
+}
+
+fn parse_point(word: Str) -> Point {
+  (x, some(y)) = word.cut(',') else fail Problem.bad_point
+  Point { x: parse_millimeters(x), y: parse_millimeters(y) }
+}
+
+// Reads meters, and returns the nearest millimeter.
+fn parse_millimeters(word: Str) -> Int {
+  meters = word.to_float() else fail Problem.bad_number
+  if not (-max_meters <= meters <= max_meters) { fail Problem.bad_number }
+  geometry.nearest_int(meters * 1000)
+}
