@@ -1,0 +1,47 @@
+import ./drawing
+import ./samples { at }
+
+test "a patch is lawn if its center is inside the outline, and in no bed or tree" {
+  yard = drawing.parse("""
+    lawn -1,0 4,0.3 3.025,2.025 1.025,2.025 0,4
+    bed 2,-1 3,1 1,1
+    bed circle 2,1 0.4
+    tree 0,2 0.2
+    gate 0,0
+    """)
+  ground = sample(yard, each(500, 730))
+  obstacles = yard.obstacles()
+  for patch, is_lawn in ground.is_lawn {
+    center = ground.grid.center(patch)
+    is_taken = obstacles.any(obstacle => geometry.encloses(obstacle, center))
+    expect is_lawn == (geometry.encloses(yard.outline, center) and not is_taken)
+  }
+}
+
+test "the patches of a rectangle add up to its area" {
+  ground = sample(drawing.parse("lawn 0,0 4,0 4,3 0,3\nbed 1,1 2,1 2,2 1,2\ngate 0,0"), 500)
+  expect ground.is_lawn.count(is_lawn => is_lawn) == 11 * 400
+}
+
+type Place = Int where -60 <= it <= 160
+type Reach = Int where 1 <= it <= 40
+
+test "every patch near a segment is visited, and none twice" (
+  x: Place,
+  y: Place,
+  to_x: Place,
+  to_y: Place,
+  reach: Reach,
+) {
+  grid = Grid.over(Bounds { low: at(0, 0), high: at(100, 80) }, 3)
+  segment = Segment { from: at(x, y), to: at(to_x, to_y) }
+  var visits = List.filled(grid.patch_count(), 0)
+  grid.each_near(segment, reach, (patch, center) => {
+    expect center == grid.center(patch)
+    visits[patch] += 1
+  })
+
+  for patch, count in visits {
+    expect count == 1 or (count == 0 and segment.distance(grid.center(patch)) > F64(reach))
+  }
+}
