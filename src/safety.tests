@@ -1,5 +1,4 @@
 import ./drawing
-import ./geometry { Segment }
 import ./samples { at, route_through }
 
 const garden = "lawn 0,0 8,0 8,6 0,6\nbed 2,2 4,2 4,4 2,4\ntree 6,3 0.1\ngate 0,1"
@@ -34,6 +33,12 @@ test "the gateway is short, and keeps out of beds too" {
   expect not is_safe(route_through([(0, 1000), (900, 1000), (300, 1000), (0, 1000)]), yard, 500)
   expect not is_safe(route_through([(0, 1000), (300, 1000), (900, 1000), (0, 1000)]), yard, 500)
   expect not is_safe_via([(900, 1000)], "{garden}\ntree -0.2,1 0.1")
+}
+
+test "the gateway can't cut across a narrow inlet" {
+  yard = drawing.parse("lawn 0,0 4,0 4,3 2.1,3 2.1,1 2,1 2,3 0,3\ngate 2,2")
+  expect can_enter_at(at(1600, 2000), yard, 500)
+  expect not can_enter_at(at(2400, 2000), yard, 500)
 }
 
 type Near = Int where -400 <= it <= 400
