@@ -1,0 +1,105 @@
+// Lays parallel stripes between the edging laps, and groups them into pieces.
+import vectors { Vec2, vec2 }
+import ./edging { Edging }
+import ./geometry { Point, Segment }
+import ./lawn { Width }
+import ./route { Track }
+
+// The direction of the stripes, in degrees counterclockwise from east.
+pub type Degrees = Decimal(1)
+
+// A place on a lap: `point` is on the side that leaves the corner with this number.
+pub data Stop { lap: Int, corner: Int, point: Point }
+
+// A stripe is driven from `from` to `to`. Even rows run out and odd rows run back, so the pattern
+// lines up on both sides of a bed. `span` is the part of its row that it takes up, low end first.
+pub data Stripe { row: Int, span: (F64, F64), from: Stop, to: Stop }
+
+// The numbers of some stripes in successive rows, which can be mowed back and forth.
+pub type Piece = List<Int>
+
+data Crossing { along: F64, stop: Stop }
+
+pub fn Stripe.path(self) -> Segment { Segment { from: @from.point, to: @to.point } }
+
+pub fn Stripe.track(self) -> Track {
+  if @row % 2 == 0 { :stripe_out } else { :stripe_back }
+}
+
+pub fn heading(direction: Degrees) -> Vec2<F64> {
+  angle = F64(direction).to_radians()
+  vec2(angle.cos(), angle.sin())
+}
+
+// Returns the stripes in order of their rows, and in each row in order of their spans.
+pub fn lay(edges: Edging, direction: Degrees, width: Width) -> List<Stripe> {
+  var stripes = List<Stripe>()
+  for row, crossings in row_crossings(edges, heading(direction), width) {
+    for ends in crossings.sorted_by(crossing => crossing.along).chunks(2) {
+      (from, to) = if row % 2 == 0 { (ends[0], ends[1]) } else { (ends[1], ends[0]) }
+      span = (ends[0].along, ends[1].along)
+      stripes.push(Stripe { row, span, from: from.stop, to: to.stop })
+    }
+  }
+
+  stripes
+}
+
+// Spaces rows evenly across the outer lap, and finds where the laps cross each. No row is needed at
+// either extreme, where the lap itself cuts.
+fn row_crossings(edges: Edging, along: Vec2<F64>, width: Width) -> List<List<Crossing>> {
+  across = along.perpendicular()
+  offsets = edges.laps[0].map(corner => corner.vector().dot(across)).sorted()
+  breadth = offsets[offsets.size - 1] - offsets[0]
+
+  // Rounding a stripe's ends can move it by nearly a millimeter, which mustn't open a gap.
+  gaps = geometry.nearest_int((breadth / F64(width - 2)).ceil())
+  if gaps < 2 { return [] }
+
+  var rows = List.filled(gaps - 1, List<Crossing>())
+  for lap, corners in edges.laps {
+    // Each corner's level is worked out once, so a lap crosses each row an even number of times.
+    levels = corners.map(at => (at.vector().dot(across) - offsets[0]) / breadth * F64(gaps) - 1)
+    for corner, side in geometry.edges(corners) {
+      (start, end) = (levels[corner], levels[(corner + 1) % corners.size])
+      first = max(geometry.nearest_int(min(start, end).ceil()), 0)
+      for row in first..min(geometry.nearest_int(max(start, end).ceil()), rows.size) {
+        position = side.from.vector().mix(side.to.vector(), (F64(row) - start) / (end - start))
+        stop = Stop { lap, corner, point: Point.nearest_to(position) }
+        rows[row].push(Crossing { along: position.dot(along), stop })
+      }
+    }
+  }
+
+  rows
+}
+
+// A piece goes on for as long as each stripe has just one neighbor in the next row, and shares it
+// with no other. Stripes that the laps make needless are in no piece.
+pub fn divide(stripes: [Stripe], edges: Edging) -> List<Piece> {
+  needed =
+    List.filled_by(stripes.size, i => i).filter(i => { not edges.already_cuts(stripes[i].path()) })
+
+  var pieces = List<Piece>(), piece_of = Map<Int, Int>(), previous = List<Int>()
+  for row in needed.chunks_by(i => stripes[i].row) {
+    for i in row {
+      if previous.filter(j => stripes[j].borders(stripes[i])) is [below]
+          and row.count(j => stripes[below].borders(stripes[j])) == 1 {
+        piece = piece_of.get(below) else panic("the previous row's stripes are in pieces")
+        pieces[piece].push(i)
+        piece_of[i] = piece
+      } else {
+        piece_of[i] = pieces.size
+        pieces.push([i])
+      }
+    }
+
+    previous = copy row
+  }
+
+  pieces
+}
+
+fn Stripe.borders(self, above: Stripe) -> Bool {
+  above.row == @row + 1 and above.span.0 <= @span.1 and @span.0 <= above.span.1
+}
