@@ -1,0 +1,35 @@
+// Each piece runs between two spots on a line, and the gate is at 0.
+fn along_a_line(pieces: [(Int, Int)]) -> Distances {
+  Distances(pieces.size, from => places(pieces.size)
+    .map(to => { (ends_of(from, pieces).1 - ends_of(to, pieces).0).abs() }))
+}
+
+fn ends_of(place: Visit?, pieces: [(Int, Int)]) -> (Int, Int) {
+  visit = place else return (0, 0)
+  (first, last) = pieces[visit.piece]
+  if visit.is_reversed { (last, first) } else { (first, last) }
+}
+
+fn Distances.around(self, tour: [Visit]) -> Int {
+  @between(none, tour.first()) + @within(tour) + @between(tour.last(), none)
+}
+
+test "pieces that join end to end need no travel between them" {
+  distances = along_a_line([(5, 9), (5, 0), (0, 9)])
+  expect distances.around(short_tour(distances)) == 0
+}
+
+test "it beats always going to the nearest piece" {
+  distances = along_a_line([(1, 1), (-2, -2), (4, 4), (-9, -9)])
+  expect distances.around(nearest_first(distances)) == 32
+  expect distances.around(short_tour(distances)) == 26
+}
+
+type Pieces = List<(i8, i8)> where it.size <= 12
+
+test "every piece is visited once, and moving runs never lengthens the tour" (pieces: Pieces) {
+  distances = along_a_line(pieces.map(((first, last)) => (Int(first), Int(last))))
+  tour = short_tour(distances)
+  expect tour.map(visit => visit.piece).sorted() == List.filled_by(pieces.size, i => i)
+  expect distances.around(tour) <= distances.around(nearest_first(distances))
+}
