@@ -1,0 +1,127 @@
+// The laps and stripes as a network. The mower gets about only by these tracks, so it never scores
+// a line across finished stripes.
+//
+// Stripe i runs from stop 2i to stop 2i + 1, and the last stop is the entry, by the gate. Stop s is
+// left by link 3s forward along its lap, 3s + 1 backward along it, and 3s + 2 along its stripe.
+import graph { Network }
+import ./edging { Lap }
+import ./geometry { Point }
+import ./route { Track }
+import ./stripes { Stop, Stripe }
+
+// `points` includes both ends.
+pub data Link { from: Int, to: Int, points: List<Point>, track: Track }
+
+pub type Tracks {
+  pub readonly stops: List<Stop>,
+  pub readonly links: List<Link>,
+  network: Network,
+  costs: List<u32>,
+}
+
+pub fn start_of(stripe: Int) -> Int { 2 * stripe }
+
+pub fn end_of(stripe: Int) -> Int { 2 * stripe + 1 }
+
+pub fn link_along(stripe: Int) -> Int { 3 * start_of(stripe) + 2 }
+
+pub fn Tracks.entry(self) -> Int { @stops.size - 1 }
+
+pub fn Tracks.new(laps: [Lap], all_stripes: [Stripe]) -> Tracks {
+  stops = all_stripes.flat_map(stripe => [stripe.from, stripe.to])
+    + [Stop { lap: 0, corner: 0, point: laps[0][0] }]
+  forward = forward_links(laps, stops)
+  backward = forward.map(link => link.reversed(:edging)).sorted_by(link => link.from)
+
+  var links = List<Link>(), costs = List<u32>()
+  for stop in 0..stops.size {
+    for link in [forward[stop], backward[stop]] {
+      costs.push(link.centimeters())
+      links.push(link)
+    }
+
+    stripe = all_stripes.get(stop / 2) else break
+    (from, to) = (start_of(stop / 2), end_of(stop / 2))
+    along = Link { from, to, points: [stripe.from.point, stripe.to.point], track: stripe.track() }
+    if stop == from {
+      costs.push(along.centimeters())
+      links.push(along)
+    } else {
+      // Driving a stripe the wrong way would change its shade, so that's a last resort.
+      costs.push(u32.max_value())
+      links.push(
+        along.reversed(if along.track is :stripe_out { :stripe_back } else { :stripe_out })
+      )
+    }
+  }
+
+  network = Network.from_edges(stops.size, links.map(link => (link.from, link.to)))
+    else panic("links join stops")
+  Tracks { stops, links, network, costs }
+}
+
+fn Link.reversed(self, track: Track) -> Link {
+  Link { from: @to, to: @from, points: @points.reversed(), track }
+}
+
+fn Link.centimeters(self) -> u32 {
+  var millimeters = 0.0
+  for i in 1..@points.size { millimeters += @points[i - 1].distance(@points[i]) }
+  u32(geometry.nearest_int(millimeters / 10))
+}
+
+// Returns the link from each stop to the next one around its lap.
+fn forward_links(laps: [Lap], stops: [Stop]) -> List<Link> {
+  in_lap_order = List.filled_by(stops.size, i => i).sorted_by(i => {
+    Stop { lap, corner, point } = stops[i]
+    (lap, corner, point.distance(laps[lap][corner]))
+  })
+
+  var links = List<Link>()
+  for ring in in_lap_order.chunks_by(i => stops[i].lap) {
+    corners = laps[stops[ring[0]].lap]
+    for i, from in ring {
+      to = ring[(i + 1) % ring.size]
+      last_corner = stops[to].corner + if i + 1 == ring.size { corners.size } else { 0 }
+      var points: List<Point> = [stops[from].point]
+      for corner in stops[from].corner..last_corner {
+        points.push(corners[(corner + 1) % corners.size])
+      }
+
+      points.push(stops[to].point)
+      links.push(Link { from, to, points, track: :edging })
+    }
+  }
+
+  links.sorted_by(link => link.from)
+}
+
+// Every island is wider than the space between rows, so a stripe leads to it.
+const joined = "the stripes join every lap to the outer one"
+
+// Returns the links of the shortest way between two stops.
+pub fn Tracks.way(self, from: Int, to: Int) -> List<Int> {
+  path = @network.shortest_path(from, to, @costs) else panic(joined)
+  path.edges.map(link => Int(link))
+}
+
+pub fn Tracks.length_of(self, links: [Int]) -> Int { links.sum(link => Int(@costs[link])) }
+
+// Returns the length of the shortest way to each goal.
+pub fn Tracks.distances(self, from: Int, goals: [Int]) -> List<Int> {
+  paths = @network.shortest_paths([from], @costs)
+  goals.map(goal => paths.cost(goal) else panic(joined))
+}
+
+// Returns the links of a whole lap, from the stop that `arrival` leads to. If that link is on the
+// lap, they carry on in its direction.
+pub fn Tracks.lap_after(self, arrival: Int?) -> List<Int> {
+  start = if arrival is some(link) { @links[link].to } else { @entry() }
+  direction = if arrival is some(link) and link % 3 == 1 { 1 } else { 0 }
+  var lap = List<Int>(), stop = start
+  loop {
+    lap.push(3 * stop + direction)
+    stop = @links[3 * stop + direction].to
+    if stop == start { return lap }
+  }
+}
