@@ -23,10 +23,8 @@ fn slot_of(place: Visit?) -> Int {
   2 * visit.piece + if visit.is_reversed { 2 } else { 1 }
 }
 
-// `row_from` returns the distance from one place to each of `places`.
-pub fn Distances.new(piece_count: Int, row_from: fn(Visit?) -> List<Int>) -> Distances {
-  Distances { rows: places(piece_count).map(place => row_from(place)) }
-}
+// There's a row from each of `places`, with the distance to each of them.
+pub fn Distances.new(take rows: List<List<Int>>) -> Distances { Distances { rows } }
 
 fn Distances.between(self, from: Visit?, to: Visit?) -> Int { @rows[slot_of(from)][slot_of(to)] }
 

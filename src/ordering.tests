@@ -1,7 +1,7 @@
 // Each piece runs between two spots on a line, and the gate is at 0.
 fn along_a_line(pieces: [(Int, Int)]) -> Distances {
-  Distances(pieces.size, from => places(pieces.size)
-    .map(to => { (ends_of(from, pieces).1 - ends_of(to, pieces).0).abs() }))
+  ends = places(pieces.size).map(place => ends_of(place, pieces))
+  Distances(ends.map(from => ends.map(to => (from.1 - to.0).abs())))
 }
 
 fn ends_of(place: Visit?, pieces: [(Int, Int)]) -> (Int, Int) {

@@ -1,4 +1,7 @@
 // Helpers that several modules' tests share.
+import math { tau }
+import random
+import vectors { Vec2, vec2 }
 import ./geometry { Point }
 import ./route { Route }
 
@@ -8,4 +11,42 @@ pub fn route_through(places: [(Int, Int)]) -> Route {
   var route = Route(at(places[0].0, places[0].1))
   for (x, y) in places { route.drive_to(at(x, y), :edging) }
   route
+}
+
+// A lawn a few meters across, with shapes that may overlap, block the gate or cut the lawn in two.
+// It depends only on the seed. Half of them line up with a 25 cm grid, so that they have ties.
+pub fn awkward_drawing(seed: u64) -> Text {
+  var rng = random.new(seed)
+  snap = if rng.below(2) == 0 { 0.25 } else { 0.001 }
+  var text = "lawn {blob(edit rng, vec2(0.0, 0.0), 4.5, snap)}\n"
+  for _ in 0..rng.below(4) {
+    center = spot(edit rng)
+    text += "bed {blob(edit rng, center, 1.5, snap)}\n"
+  }
+
+  for _ in 0..rng.below(5) {
+    text += "tree {written(spot(edit rng), snap)} {(0.02 + rng.float() / 2).to_fixed(3)}\n"
+  }
+
+  text + "gate {written(spot(edit rng) * 2, snap)}\n"
+}
+
+fn spot(edit rng: random.Rng) -> Vec2<F64> { vec2(rng.float() * 7 - 3.5, rng.float() * 7 - 3.5) }
+
+fn written(place: Vec2<F64>, snap: F64) -> Text {
+  rounded = (place / snap).map(F64.round) * snap
+  "{rounded.x.to_fixed(3)},{rounded.y.to_fixed(3)}"
+}
+
+// The corners go around the center in order, so the outline doesn't cross itself.
+fn blob(edit rng: random.Rng, center: Vec2<F64>, size: F64, snap: F64) -> Text {
+  count = 3 + rng.below(6)
+  var text = if rng.below(3) == 0 { "curve" } else { "" }
+  for i in 0..count {
+    angle = tau * F64(i) / F64(count)
+    reach = size * (0.35 + 0.65 * rng.float())
+    text += " {written(center + vec2(angle.cos(), angle.sin()) * reach, snap)}"
+  }
+
+  text
 }

@@ -27,6 +27,8 @@ pub fn link_along(stripe: Int) -> Int { 3 * start_of(stripe) + 2 }
 
 pub fn Tracks.entry(self) -> Int { @stops.size - 1 }
 
+pub fn Tracks.lap_at_end(self, link: Int) -> Int { @stops[@links[link].to].lap }
+
 pub fn Tracks.new(laps: [Lap], all_stripes: [Stripe]) -> Tracks {
   stops = all_stripes.flat_map(stripe => [stripe.from, stripe.to])
     + [Stop { lap: 0, corner: 0, point: laps[0][0] }]
