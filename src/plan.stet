@@ -1,0 +1,122 @@
+// Tries several stripe directions, and chooses the cheapest.
+import parallel
+import ./coverage { Coverage }
+import ./edging { Edging }
+import ./geometry
+import ./lawn { Lawn, Width }
+import ./patches { Patches }
+import ./safety
+import ./stripes { Degrees }
+import ./tour { Tour }
+
+// Areas and costs are kept just as they're stated, so the choice never rests on a hidden digit.
+pub type Tenths = Decimal(1)
+
+// What a turn costs, and a square meter that's crossed twice.
+pub data Prices { turn: u16, twice: u16 }
+
+pub data Trial {
+  direction: Degrees,
+  tour: Tour,
+  coverage: Coverage,
+  turns: Int,
+  area_twice: Tenths,
+  cost: Tenths,
+}
+
+pub data Plan {
+  width: Width,
+  prices: Prices,
+  patch_side: Int,
+  lawn_patches: Int,
+  trials: List<Trial>,
+  chosen: Size,
+} where chosen < trials.size
+
+pub type DirectionCount = Int where 1 <= it <= 1800  // Directions are a tenth of a degree apart.
+
+pub fn Plan.best(self) -> read Trial { @trials[@chosen] }
+
+pub fn square_meters(patch_count: Int, patch_side: Int) -> Tenths {
+  Tenths.from_ratio(patch_count * patch_side * patch_side, 1_000_000, :half_even)
+    else panic("a lawn is at most a few hundred kilometers across")
+}
+
+// Evenly spaced directions, and that of the lawn's longest side, which is often the best.
+pub fn usual_directions(yard: Lawn, count: DirectionCount) -> List<Degrees> {
+  sides = geometry.edges(yard.outline)
+  longest = (sides.max_by(side => side.length()) else panic("an outline has sides")).vector()
+  along_it = Degrees.units(geometry.nearest_int(longest.y.atan2(longest.x).to_degrees() * 10))
+  distinct_directions(List.filled_by(count, i => Degrees.units(1800 * i / count)) + [along_it])
+}
+
+// Stripes at 200 degrees are stripes at 20.
+pub fn distinct_directions(angles: [Degrees]) -> List<Degrees> {
+  var directions = angles.map(angle => Degrees.units(angle.units.floor_mod(1800))).sorted()
+  directions.dedup()
+  directions
+}
+
+pub fn make(yard: Lawn, width: Width, directions: [Degrees], prices: Prices) -> Plan {
+  require directions.size > 0
+
+  // Every direction is tried, and none costs less than the chosen one.
+  claim if succeeds {
+    result.trials.size == directions.size
+      and every i, trial in result.trials { trial.direction == directions[i] }
+  }
+
+  claim if succeeds {
+    every trial in result.trials { result.best().cost <= trial.cost }
+  }
+
+  claim if succeeds {
+    every trial in result.trials {
+      trial.cost.units == 10 * trial.turns * prices.turn + trial.area_twice.units * prices.twice
+    }
+  }
+
+  // In every direction, each patch of lawn is counted as either cut or left for trimming.
+  claim if succeeds {
+    every trial in result.trials {
+      trial.coverage.cut + trial.coverage.to_trim == result.lawn_patches
+    }
+  }
+
+  // The chosen route goes from the gate and back, and has passed the safety check.
+  claim if succeeds {
+    result.best().tour.route.start == yard.gate and result.best().tour.route.end == yard.gate
+  }
+
+  claim if succeeds { safety.is_safe(result.best().tour.route, yard, width) }
+
+  ground = patches.sample(yard, width)
+  edges = edging.find(yard, ground, width)
+  trials = parallel.map(directions, direction => {
+    attempt(yard, ground, edges, width, direction, prices)
+  })
+
+  chosen = trials.find_min_by(trial => trial.cost.units) else panic("there's a direction")
+  if not safety.is_safe(trials[chosen].tour.route, yard, width) {
+    panic("the planned route would take the mower into a bed or off the lawn")
+  }
+
+  lawn_patches = ground.is_lawn.count(is_lawn => is_lawn)
+  Plan { width, prices, patch_side: ground.grid.step, lawn_patches, trials, chosen }
+}
+
+fn attempt(
+  yard: Lawn,
+  ground: Patches,
+  edges: Edging,
+  width: Width,
+  direction: Degrees,
+  prices: Prices,
+) -> Trial {
+  found = tour.drive(yard.gate, edges, direction, width)
+  covered = coverage.measure(found.route, ground, width)
+  turns = found.route.turns(width)
+  area_twice = square_meters(covered.crossed_twice, ground.grid.step)
+  cost = Tenths(turns * prices.turn) + area_twice * prices.twice
+  Trial { direction, tour: found, coverage: covered, turns, area_twice, cost }
+}

@@ -1,0 +1,43 @@
+import ./drawing
+import ./samples
+
+const prices = Prices { turn: 4, twice: 2 }
+
+fn plan_of(text: Str, priced: Prices = prices) -> Plan {
+  yard = drawing.parse(text)
+  make(yard, 500, usual_directions(yard, 4), priced)
+}
+
+test "a long lawn is mowed lengthwise, however it lies" {
+  expect plan_of("lawn 0,0 12,0 12,3 0,3\ngate 0,1").best().direction == 0
+  expect plan_of("lawn 0,0 3,0 3,12 0,12\ngate 0,1").best().direction == 90
+  expect plan_of("lawn 0,0 12,5 11,7.4 -1,2.4\ngate 0,1").best().direction == 22.6
+}
+
+test "a tie goes to the smallest angle" {
+  expect plan_of("lawn 0,0 3,0 3,12 0,12\ngate 0,1", Prices { turn: 0, twice: 0 }).chosen == 0
+}
+
+test "opposite directions are the same one" {
+  expect distinct_directions([200, -90, 20, 180, 90]) == [0, 20, 90]
+}
+
+test "lawn that's walled off is left for trimming" {
+  found = plan_of("lawn 0,0 8,0 8,4 0,4\nbed 5,-1 6,-1 6,5 5,5\ngate 0,1")
+  expect square_meters(found.lawn_patches, found.patch_side) == 28
+  expect 8 <= square_meters(found.best().coverage.to_trim, found.patch_side) <= 8.1
+}
+
+test "the stated figures are those of each route" (seed: u64, turn: u16, twice: u16) {
+  set_time_limit(120s)
+  yard = drawing.parse(samples.awkward_drawing(seed)) catch _ { return }
+  found = make(yard, 800, [0, 50, 100], Prices { turn, twice }) catch edging.GateBlocked(_) {
+    return
+  }
+
+  for trial in found.trials {
+    expect trial.turns == trial.tour.route.turns(800)
+    expect trial.coverage == coverage.measure(trial.tour.route, patches.sample(yard, 800), 800)
+    expect (F64(trial.area_twice) - F64(trial.coverage.crossed_twice) * 0.08 * 0.08).abs() < 0.0501
+  }
+}
