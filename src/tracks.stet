@@ -111,6 +111,7 @@ pub fn Tracks.length_of(self, links: [Int]) -> Int { links.sum(link => Int(@cost
 
 // Returns the length of the shortest way to each goal.
 pub fn Tracks.distances(self, from: Int, goals: [Int]) -> List<Int> {
+  // allow(slow-guard): the list that it checks has one item
   paths = @network.shortest_paths([from], @costs)
   goals.map(goal => paths.cost(goal) else panic(joined))
 }
