@@ -1,10 +1,11 @@
-// The command: reads a drawing, plans the mowing and prints how the directions compare.
+// The command: reads a drawing, plans the mowing, saves the picture and prints the comparison.
 import cli
 import io
 import system
 import ./drawing
 import ./edging
 import ./lawn { Width }
+import ./picture
 import ./plan { DirectionCount, Prices }
 import ./report
 import ./stripes { Degrees }
@@ -15,6 +16,7 @@ type Meters = Decimal(3) where 0.1 <= it <= 20, "must be from 0.1 to 20 meters"
 data Options {
   lawn: cli.File,
   width: Meters,                    // the mower's cutting width
+  out: cli.File,                    // where to save the SVG picture
   directions: DirectionCount = 12,  // try N evenly spaced directions, and the longest side's
   angles: List<Degrees>,            // try only these, counterclockwise from east
   turn_cost: u16 = 4,               // what a turn costs
@@ -22,12 +24,16 @@ data Options {
 }
 
 Options is cli.Cli {
-  lawn as "LAWN", width as "-w --width METERS", angles as "--angle DEGREES"
+  lawn as "LAWN", width as "-w --width METERS", out as "-o --out", angles as "--angle DEGREES"
 }
 
 const gate_blocked = "the mower can't get in at the gate: there's no room for it within one width"
 
+type WouldOverwrite {}
+
 fn run(options: Options) {
+  if io.is_same_file(options.lawn.path(), options.out.path()) { fail WouldOverwrite {} }
+
   yard = drawing.parse(io.read_text(options.lawn.path()))
   directions = if options.angles.is_empty() {
     plan.usual_directions(yard, options.directions)
@@ -37,6 +43,7 @@ fn run(options: Options) {
 
   prices = Prices { turn: options.turn_cost, twice: options.twice_cost }
   found = plan.make(yard, Width(options.width.units), directions, prices)
+  io.save_or_print(options.out.path(), add => add(picture.svg(yard, found)))
   io.write_stdout(report.text(found))
 }
 
@@ -46,6 +53,7 @@ fn main() -> u8 {
     return match e {
       drawing.Mistake(mistake) => stop(1, "{options.lawn.text()}: {mistake.message()}")
       edging.GateBlocked(_) => stop(1, gate_blocked)
+      WouldOverwrite(_) => stop(2, "--out would overwrite the drawing")
       io.Error(reason) => stop(2, "{reason}")
     }
   }

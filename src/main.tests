@@ -1,5 +1,5 @@
 // These tests run the real main on a simulated machine.
-import server/scenarios { CommandResult, run_command, write_file }
+import server/scenarios { CommandResult, read_file, run_command, write_file }
 
 fn with_tool(scene: fn()) {
   files = [("plot", "lawn 0,0 10,0 10,6 0,6\ngate 0,0.8\n")]
@@ -12,7 +12,7 @@ fn refusal(exit_code: u8, message: Str) -> CommandResult {
 
 test "it prints how the directions compare" with scenarios {
   with_tool(() => {
-    expect run_command("plot -w 0.5 --directions 4") == CommandResult {
+    expect run_command("plot -o plan.svg -w 0.5 --directions 4") == CommandResult {
       stdout: """
         direction  pieces  turns  twice m²   cost
                0°       1     13       4.8   61.6  <- chosen
@@ -33,8 +33,9 @@ test "it prints how the directions compare" with scenarios {
 
 test "the user can choose the directions and the prices" with scenarios {
   with_tool(() => {
-    printed =
-      run_command("plot -w 0.5 --angle 270 --angle 12.5 --turn-cost 1 --twice-cost 0").stdout
+    printed = run_command(
+      "plot -o plan.svg -w 0.5 --angle 270 --angle 12.5 --turn-cost 1 --twice-cost 0"
+    ).stdout
     rows = printed.lines()[1..3].map(line => line.words().list())
     expect rows.map(row => row[0]) == ["12.5°", "90°"]
     expect rows.all(row => row[4] == "{row[2]}.0")
@@ -45,11 +46,22 @@ test "the user can choose the directions and the prices" with scenarios {
 test "a lawn that can't be mowed exits with 1, and a wrong command with 2" with scenarios {
   with_tool(() => {
     write_file("typo", "lawn 0,0 4,0 4,4\ntree 3;1 0.2\n")
-    expect run_command("typo -w 0.5") == refusal(1, "typo: line 2: expected a point, such as 3,4.5")
-    expect run_command("plot -w 7") == refusal(1, gate_blocked)
-    expect run_command("x -w 0.5") == refusal(2, "\"x\": no such file or folder")
-    expect run_command("plot -w {each("53", "0.099")}")
+    expect run_command("typo -o plan.svg -w 0.5")
+      == refusal(1, "typo: line 2: expected a point, such as 3,4.5")
+    expect run_command("plot -o plan.svg -w 7") == refusal(1, gate_blocked)
+    expect run_command("x -o plan.svg -w 0.5") == refusal(2, "\"x\": no such file or folder")
+    expect run_command("plot -o plan.svg -w {each("53", "0.099")}")
       == refusal(2, "--width: must be from 0.1 to 20 meters (see --help)")
-    expect run_command("plot -w 0.5 --directions 0").exit_code == 2
+    expect run_command("plot -o plan.svg -w 0.5 --directions 0").exit_code == 2
+    expect read_file("plan.svg") is none
+  })
+}
+
+test "it saves the picture, but never over the drawing" with scenarios {
+  with_tool(() => {
+    expect run_command("plot -o plan.svg -w 0.5").exit_code == 0
+    expect read_file("plan.svg") is some(page) and page.contains("<title>Mow at 0°</title>")
+    expect run_command("plot -o ./plot -w 0.5") == refusal(2, "--out would overwrite the drawing")
+    expect read_file("plot") is some(text) and text.starts_with("lawn")
   })
 }

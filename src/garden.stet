@@ -1,0 +1,118 @@
+// Draws the lawn and its route as SVG. Inside the drawing, units are millimeters and y runs north.
+import markup
+import ./geometry { Bounds, Point }
+import ./lawn { Lawn, Tree, Width }
+import ./route { Leg, Route, Track }
+import ./tour { Tour }
+
+pub const light = "#9ed66b"
+pub const dark = "#4f9a3f"
+pub const edged = "#74b853"
+pub const scrap = "#ff7a1a"
+
+// Where the lawn goes on the page, in pixels.
+pub data Frame { bounds: Bounds, left: F64, top: F64, pixels_per_mm: F64 }
+
+pub fn Frame.fit(yard: Lawn, left: F64, top: F64, max_width: F64, max_height: F64) -> Frame {
+  bounds = Bounds.around(yard.outline)
+  size = bounds.high.vector() - bounds.low.vector()
+  pixels_per_mm = min(max_width / size.x, max_height / size.y)
+  Frame { bounds, left, top, pixels_per_mm }
+}
+
+pub fn Frame.x(self, point: Point) -> F64 { @left + F64(point.x - @bounds.low.x) * @pixels_per_mm }
+
+pub fn Frame.y(self, point: Point) -> F64 { @top + F64(@bounds.high.y - point.y) * @pixels_per_mm }
+
+// The length in the drawing that shows as this many pixels.
+fn Frame.mm(self, pixels: F64) -> Text { (pixels / @pixels_per_mm).to_fixed(2) }
+
+table color(track: Track) -> Str {
+  :stripe_out         => light
+  :stripe_back        => dark
+  :edging or :gateway => edged
+}
+
+pub fn draw(yard: Lawn, found: Tour, width: Width, frame: Frame) -> Html {
+  origin = Point { x: 0, y: 0 }
+  scale = frame.pixels_per_mm
+  outline = path_data(yard.outline) + "Z"
+  """
+    <g transform="matrix({scale} 0 0 {-scale} {frame.x(origin)} {frame.y(origin)})" fill="none" stroke-linecap="round" stroke-linejoin="round">
+    <clipPath id="lawn"><path d="{outline}"/></clipPath>
+    <path d="{outline}" stroke="#6b5b45" stroke-width="{frame.mm(8)}"/>
+    {gate(yard.gate, width, frame)}
+    <g clip-path="url(#lawn)">
+    {grass(outline, found.route, width)}
+    {beds(yard, frame)}
+    {yard.trees.map(tree => draw_tree(tree))}
+    </g>
+    </g>
+    {piece_numbers(found.pieces, frame)}
+    """
+}
+
+fn path_data(points: [Point]) -> Text { "M" + points.map(point => "{point.x} {point.y}").join(" ") }
+
+fn legs_data(legs: [Leg]) -> Text {
+  path_data([legs[0].path.from] + legs.map(leg => leg.path.to))
+}
+
+// The whole lawn is painted as scrap, and the route is painted over it at the mower's width. So
+// what still shows is exactly what the mower missed. Edging lies on top, as the laps leave it.
+fn grass(outline: Str, route: Route, width: Width) -> Html {
+  var striped = List<Html>(), edging = List<Html>()
+  for legs in route.legs.chunks_by(leg => leg.track) {
+    cut: Html = "<path stroke='{color(legs[0].track)}' d='{legs_data(legs)}'/>\n"
+    if legs[0].track is :stripe_out | :stripe_back { striped.push(cut) } else { edging.push(cut) }
+  }
+
+  """
+    <g stroke-width="{width}">
+    <path fill="{scrap}" d="{outline}"/>
+    <path id="route" stroke="{edged}" d="{legs_data(route.legs)}"/>
+    {striped}{edging}</g>
+    """
+}
+
+fn beds(yard: Lawn, frame: Frame) -> Html {
+  shapes: List<Html> = yard.beds.map(bed => "<path d='{path_data(bed)}Z'/>")
+  """
+    <pattern id="flowers" width="44" height="38" patternUnits="userSpaceOnUse" patternTransform="rotate(24) scale({frame.mm(1)})">
+    <rect width="44" height="38" fill="#5a3e2b"/>
+    <path d="M5 11l7-5M26 5l6 7M15 30l7-6M33 25l6 6M3 26l4 4" stroke="#4d7c3a" stroke-width="4"/>
+    <path d="M8 8h0M36 28h0" stroke="#f48fb1" stroke-width="8"/>
+    <path d="M29 9h0M5 29h0" stroke="#fff6e0" stroke-width="6"/>
+    <path d="M19 26h0" stroke="#b39ddb" stroke-width="8"/>
+    <path d="M8 8h0M36 28h0M29 9h0M5 29h0M19 26h0" stroke="#ffd54f" stroke-width="2.5"/>
+    </pattern>
+    <g fill="url(#flowers)">{shapes}</g>
+    """
+}
+
+// A dotted ring with round dots makes a leafy edge, which stays inside the tree's own circle.
+fn draw_tree(tree: Tree) -> Html {
+  """
+    <g transform="translate({tree.center.x} {tree.center.y}) scale({F64(tree.radius) / 100})"><circle r="100" fill="#5a3e2b"/><circle r="66" fill="#1f6b3a" stroke="#1f6b3a" stroke-width="62" stroke-dasharray="0 59.2"/><circle cx="-6" cy="8" r="34" fill="#3f9455" stroke="#3f9455" stroke-width="44" stroke-dasharray="0 42.7"/></g>
+    """
+}
+
+// A gap in the fence, with a mark in it.
+fn gate(place: Point, width: Width, frame: Frame) -> Html {
+  radius = max(F64(width) * 0.75, 9 / frame.pixels_per_mm).to_fixed(0)
+  """
+    <circle cx="{place.x}" cy="{place.y}" r="{radius}" fill="#e3d5b8" stroke="#6b5b45" stroke-width="{frame.mm(1.5)}"/>
+    """
+}
+
+fn piece_numbers(middles: [Point], frame: Frame) -> Html {
+  labels: List<Html> = List.filled_by(middles.size, i => {
+    x = frame.x(middles[i]).to_fixed(1)
+    y = (frame.y(middles[i]) + 4).to_fixed(1)
+    "<text x='{x}' y='{y}'>{i + 1}</text>"
+  })
+
+  """
+    <g font-size="11" font-weight="bold" text-anchor="middle" fill="#fff" stroke="#24491f" stroke-width="3" stroke-linejoin="round" paint-order="stroke">{labels}</g>
+    """
+}

@@ -1,0 +1,95 @@
+// Lays out the page: the garden, with a key below it and the comparison of directions beside it.
+import markup
+import ./garden { Frame }
+import ./geometry
+import ./lawn { Lawn }
+import ./plan { Plan, Trial }
+import ./report
+
+const margin = 48
+const top = 112
+const map_width = 800
+const map_height = 620
+const panel_width = 400
+const row_height = 26
+const turns_color = "#5b7fa6"
+const twice_color = "#d9b44a"
+
+pub fn svg(yard: Lawn, found: Plan) -> Text {
+  best = found.best()
+  frame = Frame.fit(yard, F64(margin), F64(top), F64(map_width), F64(map_height))
+  key_top = geometry.nearest_int(frame.y(frame.bounds.low)) + 44
+  panel_left = max(geometry.nearest_int(frame.x(frame.bounds.high)), 560) + margin
+  page_width = panel_left + panel_width + margin
+  page_height = max(key_top + 30, top + row_height * (found.trials.size + 4)) + 36
+  title = "Mow at {report.degrees(best.direction)}"
+  page: Html = """
+    <svg xmlns="http://www.w3.org/2000/svg" viewBox="0 0 {page_width} {page_height}" width="{page_width}" height="{page_height}" font-family="sans-serif" font-size="13" fill="#33302a">
+    <title>{title}</title>
+    <rect width="100%" height="100%" fill="#f7f3e8"/>
+    <text x="{margin}" y="48" font-size="26" font-weight="bold">{title}</text>
+    <text x="{margin}" y="72" font-size="14">{report.route_summary(found)}. Of {report.area(found, found.lawn_patches)}, it cuts {report.area(found, best.coverage.cut)} and leaves {report.area(found, best.coverage.to_trim)} to trim.</text>
+    {garden.draw(yard, best.tour, found.width, frame)}
+    <g transform="translate({margin} {key_top})">{key(frame)}</g>
+    <g transform="translate({panel_left} {top})">{comparison(found)}</g>
+    </svg>
+
+    """
+  page.xml()
+}
+
+fn swatch(x: Int, y: Int, color: Str, label: Str) -> Html {
+  "<rect x='{x}' y='{y - 11}' width='13' height='13' rx='3' fill='{color}'/><text x='{x + 19}' y='{y}'>{label}</text>"
+}
+
+fn key(frame: Frame) -> Html {
+  // The scale bar is a round length of at most 160 pixels.
+  longest = 160 / frame.pixels_per_mm
+  power = F64(10).pow(longest.log10().floor())
+  millimeters = power * if longest >= 5 * power { 5 } else if longest >= 2 * power { 2 } else { 1 }
+  bar = (millimeters * frame.pixels_per_mm).to_fixed(1)
+  """
+    {swatch(0, 0, garden.light, "out")}{swatch(58, 0, garden.dark, "back")}{swatch(126, 0, garden.edged, "edging")}{swatch(208, 0, garden.scrap, "trim by hand")}
+    <circle cx="338" cy="-4.5" r="6.5" fill="#e3d5b8" stroke="#6b5b45"/><text x="351">gate</text>
+    <text x="402">1, 2, 3 the pieces</text>
+    <path d="M0 20v6h{bar}v-6" fill="none" stroke="#33302a"/><text x="{bar}" dx="8" y="28">{millimeters / 1000} m</text>
+    """
+}
+
+// A table of the directions, with a bar for each that shows what its cost is made of.
+fn comparison(found: Plan) -> Html {
+  var rows: List<Html> = ["<g font-size='11' fill='#77705f'>{table_cells(report.headings)}</g>\n"]
+  highest = found.trials.map(trial => F64(trial.cost)).max() else panic("a plan has trials")
+  for i, trial in found.trials {
+    mark: Html = if i == found.chosen {
+      "<rect x='-4' y='-17' width='{panel_width + 8}' height='25' rx='5' fill='#d5eab9'/>"
+    } else {
+      ""
+    }
+
+    bars: Html = if highest > 0 { cost_bar(trial, found, 110 / highest) } else { "" }
+    rows.push("""
+      <g transform="translate(0 {row_height * (i + 1)})">{mark}{table_cells(report.cells(trial))}{bars}</g>
+
+      """)
+  }
+
+  below = row_height * (found.trials.size + 1) + 12
+  """
+    {rows}<text y="{below}">{report.formula(found)}</text>
+    {swatch(0, below + 24, turns_color, "turns")}{swatch(72, below + 24, twice_color, "crossed twice")}
+    """
+}
+
+fn table_cells(cells: [Text]) -> List<Html> {
+  right_edges = [50, 98, 146, 212, 274]
+  List.filled_by(cells.size, i => "<text x='{right_edges[i]}' text-anchor='end'>{cells[i]}</text>")
+}
+
+fn cost_bar(trial: Trial, found: Plan, scale: F64) -> Html {
+  whole = (F64(trial.cost) * scale).to_fixed(1)
+  turning = (F64(trial.turns * found.prices.turn) * scale).to_fixed(1)
+  """
+    <rect x="286" y="-11" width="{whole}" height="13" fill="{twice_color}"/><rect x="286" y="-11" width="{turning}" height="13" fill="{turns_color}"/>
+    """
+}

@@ -1,0 +1,50 @@
+import ./drawing
+import ./geometry { Point }
+import ./plan { Prices }
+
+const plot = "lawn 0,0 4,0 4,9 0,9\nbed 1.5,3 2.5,3 2,5\ntree 2,7 0.2\ngate 0,1"
+
+fn planned() -> (Plan, Text) {
+  yard = drawing.parse(plot)
+  found = plan.make(yard, 500, [0, 45, 90], Prices { turn: 4, twice: 2 })
+  (found, svg(yard, found))
+}
+
+// Returns the value of this attribute in each tag that contains `marker`.
+fn values(page: Str, marker: Str, name: Str) -> List<Text> {
+  page.replace("'", "\"").split('<').filter(tag => tag.contains(marker)).map(tag => {
+    (_, rest) = tag.cut_text(" {name}=\"")
+    Text((rest else panic("no {name}")).cut('"').0)
+  })
+}
+
+fn points_in(path: Str) -> List<Point> {
+  numbers = path[1..].words().map(word => word.to_int() else panic("not a number"))
+  numbers.chunks(2).map(pair => Point { x: pair[0], y: pair[1] })
+}
+
+test "the picture has the chosen route, at the mower's width, over the color of scraps" {
+  (found, page) = planned()
+  route = found.best().tour.route
+  expect found.chosen == 2
+  expect values(page, `id="route"`, "d").map(path => points_in(path))
+    == [[route.start] + route.legs.map(leg => leg.path.to)]
+  expect page.contains(`<g stroke-width="500">`)
+  expect values(page, "path fill=\"{garden.scrap}\"", "d") == ["M0 0 4000 0 4000 9000 0 9000Z"]
+}
+
+test "stripes driven north are light, and those driven south are dark" {
+  (found, page) = planned()
+  out = values(page, "stroke=\"{garden.light}\"", "d").map(path => points_in(path))
+  back = values(page, "stroke=\"{garden.dark}\"", "d").map(path => points_in(path))
+  expect out.all(ends => ends.size == 2 and ends[0].y < ends[1].y)
+  expect back.all(ends => ends.size == 2 and ends[0].y > ends[1].y)
+  expect out.size + back.size
+    == found.best().tour.route.legs.count(leg => leg.track is :stripe_out | :stripe_back)
+}
+
+test "the picture states each direction's figures" {
+  (found, page) = planned()
+  expect page.contains("<title>Mow at 90°</title>")
+  expect found.trials.all(trial => page.contains(">{trial.cost}</text>"))
+}
