@@ -1,5 +1,6 @@
 // Draws the lawn and its route as SVG. Inside the drawing, units are millimeters and y runs north.
 import markup
+import ./animation { Seconds, Timeline }
 import ./geometry { Bounds, Point }
 import ./lawn { Lawn, Tree, Width }
 import ./route { Leg, Route, Track }
@@ -9,6 +10,7 @@ pub const light = "#9ed66b"
 pub const dark = "#4f9a3f"
 pub const edged = "#74b853"
 pub const scrap = "#ff7a1a"
+const long_grass = "#4c5f2b"
 
 // Where the lawn goes on the page, in pixels.
 pub data Frame { bounds: Bounds, left: F64, top: F64, pixels_per_mm: F64 }
@@ -33,7 +35,8 @@ table color(track: Track) -> Str {
   :edging or :gateway => edged
 }
 
-pub fn draw(yard: Lawn, found: Tour, width: Width, frame: Frame) -> Html {
+pub fn draw(yard: Lawn, found: Tour, width: Width, frame: Frame, seconds: Seconds) -> Html {
+  timeline = Timeline { mowing_seconds: seconds, route_length: found.route.length() }
   origin = Point { x: 0, y: 0 }
   scale = frame.pixels_per_mm
   outline = path_data(yard.outline) + "Z"
@@ -43,10 +46,11 @@ pub fn draw(yard: Lawn, found: Tour, width: Width, frame: Frame) -> Html {
     <path d="{outline}" stroke="#6b5b45" stroke-width="{frame.mm(8)}"/>
     {gate(yard.gate, width, frame)}
     <g clip-path="url(#lawn)">
-    {grass(outline, found.route, width)}
+    {grass(outline, found.route, width, timeline)}
     {beds(yard, frame)}
     {yard.trees.map(tree => draw_tree(tree))}
     </g>
+    {timeline.mower(width)}
     </g>
     {piece_numbers(found.pieces, frame)}
     """
@@ -58,19 +62,26 @@ fn legs_data(legs: [Leg]) -> Text {
   path_data([legs[0].path.from] + legs.map(leg => leg.path.to))
 }
 
-// The whole lawn is painted as scrap, and the route is painted over it at the mower's width. So
-// what still shows is exactly what the mower missed. Edging lies on top, as the laps leave it.
-fn grass(outline: Str, route: Route, width: Width) -> Html {
-  var striped = List<Html>(), edging = List<Html>()
+// At the end the whole lawn is painted as scrap, under the route at the mower's width. So what
+// still shows is exactly what the mower missed. Edging lies on top of the stripes, as the laps
+// leave it.
+fn grass(outline: Str, route: Route, width: Width, timeline: Timeline) -> Html {
+  var striped = List<Html>(), edging = List<Html>(), driven = 0.0
   for legs in route.legs.chunks_by(leg => leg.track) {
-    cut: Html = "<path stroke='{color(legs[0].track)}' d='{legs_data(legs)}'/>\n"
+    length = legs.sum(leg => leg.path.length())
+    cut = timeline.growing_path(legs_data(legs), color(legs[0].track), driven, length)
     if legs[0].track is :stripe_out | :stripe_back { striped.push(cut) } else { edging.push(cut) }
+    driven += length
   }
 
-  """
-    <g stroke-width="{width}">
+  scraps: Html = """
     <path fill="{scrap}" d="{outline}"/>
     <path id="route" stroke="{edged}" d="{legs_data(route.legs)}"/>
+    """
+  """
+    <g stroke-width="{width}">
+    <path fill="{long_grass}" d="{outline}"/>
+    {timeline.when_done(scraps)}
     {striped}{edging}</g>
     """
 }

@@ -2,6 +2,7 @@
 import cli
 import io
 import system
+import ./animation { Seconds }
 import ./drawing
 import ./edging
 import ./lawn { Width }
@@ -16,11 +17,12 @@ type Meters = Decimal(3) where 0.1 <= it <= 20, "must be from 0.1 to 20 meters"
 data Options {
   lawn: cli.File,
   width: Meters,                    // the mower's cutting width
-  out: cli.File,                    // where to save the SVG picture
+  out: cli.File,                    // where to save the animated SVG
   directions: DirectionCount = 12,  // try N evenly spaced directions, and the longest side's
   angles: List<Degrees>,            // try only these, counterclockwise from east
   turn_cost: u16 = 4,               // what a turn costs
   twice_cost: u16 = 2,              // what a square meter that's crossed twice costs
+  seconds: Seconds = 45,            // how long the mowing takes in the picture
 }
 
 Options is cli.Cli {
@@ -43,7 +45,7 @@ fn run(options: Options) {
 
   prices = Prices { turn: options.turn_cost, twice: options.twice_cost }
   found = plan.make(yard, Width(options.width.units), directions, prices)
-  io.save_or_print(options.out.path(), add => add(picture.svg(yard, found)))
+  io.save_or_print(options.out.path(), add => add(picture.svg(yard, found, options.seconds)))
   io.write_stdout(report.text(found))
 }
 

@@ -1,5 +1,6 @@
 // Lays out the page: the garden, with a key below it and the comparison of directions beside it.
 import markup
+import ./animation { Seconds }
 import ./garden { Frame }
 import ./geometry
 import ./lawn { Lawn }
@@ -15,7 +16,7 @@ const row_height = 26
 const turns_color = "#5b7fa6"
 const twice_color = "#d9b44a"
 
-pub fn svg(yard: Lawn, found: Plan) -> Text {
+pub fn svg(yard: Lawn, found: Plan, seconds: Seconds) -> Text {
   best = found.best()
   frame = Frame.fit(yard, F64(margin), F64(top), F64(map_width), F64(map_height))
   key_top = geometry.nearest_int(frame.y(frame.bounds.low)) + 44
@@ -29,7 +30,7 @@ pub fn svg(yard: Lawn, found: Plan) -> Text {
     <rect width="100%" height="100%" fill="#f7f3e8"/>
     <text x="{margin}" y="48" font-size="26" font-weight="bold">{title}</text>
     <text x="{margin}" y="72" font-size="14">{report.route_summary(found)}. Of {report.area(found, found.lawn_patches)}, it cuts {report.area(found, best.coverage.cut)} and leaves {report.area(found, best.coverage.to_trim)} to trim.</text>
-    {garden.draw(yard, best.tour, found.width, frame)}
+    {garden.draw(yard, best.tour, found.width, frame, seconds)}
     <g transform="translate({margin} {key_top})">{key(frame)}</g>
     <g transform="translate({panel_left} {top})">{comparison(found)}</g>
     </svg>

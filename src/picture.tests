@@ -7,14 +7,14 @@ const plot = "lawn 0,0 4,0 4,9 0,9\nbed 1.5,3 2.5,3 2,5\ntree 2,7 0.2\ngate 0,1"
 fn planned() -> (Plan, Text) {
   yard = drawing.parse(plot)
   found = plan.make(yard, 500, [0, 45, 90], Prices { turn: 4, twice: 2 })
-  (found, svg(yard, found))
+  (found, svg(yard, found, 45))
 }
 
 // Returns the value of this attribute in each tag that contains `marker`.
 fn values(page: Str, marker: Str, name: Str) -> List<Text> {
   page.replace("'", "\"").split('<').filter(tag => tag.contains(marker)).map(tag => {
     (_, rest) = tag.cut_text(" {name}=\"")
-    Text((rest else panic("no {name}")).cut('"').0)
+    Text((rest else panic("the tag lacks that attribute")).cut('"').0)
   })
 }
 
@@ -47,4 +47,30 @@ test "the picture states each direction's figures" {
   (found, page) = planned()
   expect page.contains("<title>Mow at 90°</title>")
   expect found.trials.all(trial => page.contains(">{trial.cost}</text>"))
+}
+
+fn floats_in(list: Str) -> List<F64> {
+  list.split(';').map(n => n.to_float() else panic("not a number"))
+}
+
+test "played in order of time, the strokes trace the route at the mower's steady speed" {
+  (found, page) = planned()
+  route = found.best().tour.route
+  strokes = page.lines().filter(line => line.contains("stroke-dashoffset")).map(line => {
+    times = floats_in(values(line, "animate", "keyTimes")[0])
+    (times[2], times[3], points_in(values(line, "path ", "d")[0]))
+  })
+
+  // The mowing takes 45 of the cycle's 50 seconds.
+  expect values(page, "animateMotion ", "keyTimes") == ["0;0.9;1"]
+  var traced: List<Point> = [route.start], driven = 0.0
+  for (from, to, points) in strokes.sorted_by(stroke => stroke.0) {
+    expect points.first() == traced.last()
+    expect (from - 0.9 * driven / route.length()).abs() < 1e-6
+    for i in 1..points.size { driven += points[i - 1].distance(points[i]) }
+    expect (to - 0.9 * driven / route.length()).abs() < 1e-6
+    traced.extend(points[1..])
+  }
+
+  expect traced[1..] == route.legs.map(leg => leg.path.to)
 }
