@@ -59,11 +59,12 @@ pub fn Timeline.when_done(self, content: Html) -> Html {
 }
 
 // The mower, to scale, which follows the path whose id is "route". It faces along x, and is hidden
-// until the animation begins.
-pub fn Timeline.mower(self, width: Width) -> Html {
+// until the animation begins. Where it's too small to spot, a ring shows from under it.
+pub fn Timeline.mower(self, width: Width, ring_radius: F64) -> Html {
   """
     <g opacity="0">{@animate("opacity", [1, 1], [0, 1])}
     {@follow_route()}
+    <circle r="{ring_radius}" stroke="#d7263d" stroke-width="{ring_radius / 4}"/>
     <g transform="scale({F64(width) / 100})">
     <circle r="48" fill="#d7263d" stroke="#fff" stroke-width="4"/>
     <path d="M14 32h14M14-32h14M-28 32h14M-28-32h14" stroke="#222" stroke-width="12"/>

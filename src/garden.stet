@@ -50,9 +50,9 @@ pub fn draw(yard: Lawn, found: Tour, width: Width, frame: Frame, seconds: Second
     {beds(yard, frame)}
     {yard.trees.map(tree => draw_tree(tree))}
     </g>
-    {timeline.mower(width)}
+    {timeline.mower(width, ring_radius: 8 / scale)}
     </g>
-    {piece_numbers(found.pieces, frame)}
+    {piece_numbers(found.pieces, width, frame)}
     """
 }
 
@@ -108,22 +108,24 @@ fn draw_tree(tree: Tree) -> Html {
     """
 }
 
-// A gap in the fence, with a mark in it.
+// A doorstep, whose inner half the lawn hides.
 fn gate(place: Point, width: Width, frame: Frame) -> Html {
-  radius = max(F64(width) * 0.75, 9 / frame.pixels_per_mm).to_fixed(0)
+  radius = frame.mm((0.75 * F64(width) * frame.pixels_per_mm).clamp(9, 28))
   """
     <circle cx="{place.x}" cy="{place.y}" r="{radius}" fill="#e3d5b8" stroke="#6b5b45" stroke-width="{frame.mm(1.5)}"/>
     """
 }
 
-fn piece_numbers(middles: [Point], frame: Frame) -> Html {
+// A number is no taller than its stripe, so on a large lawn it takes zooming in to read them.
+fn piece_numbers(middles: [Point], width: Width, frame: Frame) -> Html {
+  size = min(11.0, 0.8 * F64(width) * frame.pixels_per_mm)
   labels: List<Html> = List.filled_by(middles.size, i => {
-    x = frame.x(middles[i]).to_fixed(1)
-    y = (frame.y(middles[i]) + 4).to_fixed(1)
+    x = frame.x(middles[i]).to_fixed(2)
+    y = (frame.y(middles[i]) + 0.36 * size).to_fixed(2)
     "<text x='{x}' y='{y}'>{i + 1}</text>"
   })
 
   """
-    <g font-size="11" font-weight="bold" text-anchor="middle" fill="#fff" stroke="#24491f" stroke-width="3" stroke-linejoin="round" paint-order="stroke">{labels}</g>
+    <g font-size="{size.to_fixed(2)}" font-weight="bold" text-anchor="middle" fill="#fff" stroke="#24491f" stroke-width="{(size / 4).to_fixed(2)}" stroke-linejoin="round" paint-order="stroke">{labels}</g>
     """
 }

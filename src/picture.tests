@@ -74,3 +74,10 @@ test "played in order of time, the strokes trace the route at the mower's steady
 
   expect traced[1..] == route.legs.map(leg => leg.path.to)
 }
+
+test "the pieces' numbers shrink with the stripes, so that they don't bury a large lawn" {
+  yard = drawing.parse("lawn 0,0 200,0 200,3 0,3\ngate 0,1")
+  page = svg(yard, plan.make(yard, 500, [0], Prices { turn: 4, twice: 2 }), 45)
+  expect values(page, "paint-order", "font-size") == ["1.60"]
+  expect values(planned().1, "paint-order", "font-size") == ["11.00"]
+}
