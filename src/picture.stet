@@ -23,13 +23,14 @@ pub fn svg(yard: Lawn, found: Plan, seconds: Seconds) -> Text {
   panel_left = max(geometry.nearest_int(frame.x(frame.bounds.high)), 560) + margin
   page_width = panel_left + panel_width + margin
   page_height = max(key_top + 30, top + row_height * (found.trials.size + 4)) + 36
+  area = report.areas(found)
   title = "Mow at {report.degrees(best.direction)}"
   page: Html = """
     <svg xmlns="http://www.w3.org/2000/svg" viewBox="0 0 {page_width} {page_height}" width="{page_width}" height="{page_height}" font-family="sans-serif" font-size="13" fill="#33302a">
     <title>{title}</title>
     <rect width="100%" height="100%" fill="#f7f3e8"/>
     <text x="{margin}" y="48" font-size="26" font-weight="bold">{title}</text>
-    <text x="{margin}" y="72" font-size="14">{report.route_summary(found)}. Of {report.area(found, found.lawn_patches)}, it cuts {report.area(found, best.coverage.cut)} and leaves {report.area(found, best.coverage.to_trim)} to trim.</text>
+    <text x="{margin}" y="72" font-size="14">{report.route_summary(found)}. Of {area.lawn} m², it cuts {area.cut} m² and leaves {area.to_trim} m² to trim.</text>
     {garden.draw(yard, best.tour, found.width, frame, seconds)}
     <g transform="translate({margin} {key_top})">{key(frame)}</g>
     <g transform="translate({panel_left} {top})">{comparison(found)}</g>

@@ -37,8 +37,8 @@ pub type DirectionCount = Int where 1 <= it <= 1800  // Directions are a tenth o
 
 pub fn Plan.best(self) -> read Trial { @trials[@chosen] }
 
-pub fn square_meters(patch_count: Int, patch_side: Int) -> Tenths {
-  Tenths.from_ratio(patch_count * patch_side * patch_side, 1_000_000, :half_even)
+pub fn square_meters<D: Decimal>(patch_count: Int, patch_side: Int) -> D {
+  D.from_ratio(patch_count * patch_side * patch_side, 1_000_000, :half_even)
     else panic("a lawn is at most a few hundred kilometers across")
 }
 
@@ -116,7 +116,7 @@ fn attempt(
   found = tour.drive(yard.gate, edges, direction, width)
   covered = coverage.measure(found.route, ground, width)
   turns = found.route.turns(width)
-  area_twice = square_meters(covered.crossed_twice, ground.grid.step)
+  area_twice = square_meters<Tenths>(covered.crossed_twice, ground.grid.step)
   cost = Tenths(turns * prices.turn) + area_twice * prices.twice
   Trial { direction, tour: found, coverage: covered, turns, area_twice, cost }
 }

@@ -24,8 +24,8 @@ test "opposite directions are the same one" {
 
 test "lawn that's walled off is left for trimming" {
   found = plan_of("lawn 0,0 8,0 8,4 0,4\nbed 5,-1 6,-1 6,5 5,5\ngate 0,1")
-  expect square_meters(found.lawn_patches, found.patch_side) == 28
-  expect 8 <= square_meters(found.best().coverage.to_trim, found.patch_side) <= 8.1
+  expect square_meters<Tenths>(found.lawn_patches, found.patch_side) == 28
+  expect 8 <= square_meters<Tenths>(found.best().coverage.to_trim, found.patch_side) <= 8.1
 }
 
 test "the stated figures are those of each route" (seed: u64, turn: u16, twice: u16) {

@@ -29,9 +29,18 @@ pub fn route_summary(found: Plan) -> Text {
   "{meters.with_commas()} m from the gate and back, with {best.turns.with_noun("turn")}"
 }
 
-// Two places, since the scraps on a tidy lawn come to very little.
-pub fn area(found: Plan, patch_count: Int) -> Text {
-  "{(F64(patch_count) * F64(found.patch_side * found.patch_side) / 1e6).to_fixed(2)} m²"
+// In square meters. There are two places, since the scraps on a tidy lawn come to very little.
+pub type Area = Decimal(2)
+
+pub data Areas { lawn: Area, cut: Area, to_trim: Area }
+
+// The cut area takes up the rounding, so that the stated figures add up.
+pub fn areas(found: Plan) -> Areas {
+  claim result.cut + result.to_trim == result.lawn
+
+  lawn = plan.square_meters<Area>(found.lawn_patches, found.patch_side)
+  to_trim = plan.square_meters<Area>(found.best().coverage.to_trim, found.patch_side)
+  Areas { lawn, cut: lawn - to_trim, to_trim }
 }
 
 pub fn text(found: Plan) -> Text {
@@ -43,10 +52,11 @@ pub fn text(found: Plan) -> Text {
   }
 
   coverage = found.best().coverage
+  area = areas(found)
   totals = [
-    total(found, "Lawn", found.lawn_patches),
-    total(found, "Cut", coverage.cut),
-    total(found, "To trim", coverage.to_trim),
+    total("Lawn", area.lawn, found.lawn_patches),
+    total("Cut", area.cut, coverage.cut),
+    total("To trim", area.to_trim, coverage.to_trim),
   ]
 
   """
@@ -57,6 +67,6 @@ pub fn text(found: Plan) -> Text {
     """
 }
 
-fn total(found: Plan, name: Str, patch_count: Int) -> List<Text> {
-  [name, area(found, patch_count), patch_count.with_noun("patch", "patches")]
+fn total(name: Str, area: Area, patch_count: Int) -> List<Text> {
+  [name, "{area} m²", patch_count.with_noun("patch", "patches")]
 }
