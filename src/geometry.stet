@@ -1,5 +1,7 @@
 // Points, segments and outlines in whole millimeters, with x to the east and y to the north. Every
 // yes-or-no answer here is exact, so rounding can never let the mower into a bed.
+part proofs/geometry
+
 import vectors { Vec2, vec2 }
 
 pub data Point { x: Int, y: Int }
@@ -55,6 +57,32 @@ pub fn Segment.sweeps(self, point: Point, diameter: Int) -> Bool {
 
   aside = @leftward(point)
   4 * aside * aside < i128(diameter) * diameter * length_squared
+}
+
+// The disc is off the point when its center is `done / whole` of the way along the path.
+spec fn is_off(path: Segment, point: Point, diameter: Int, done: Int, whole: Int) -> Bool {
+  east = (point.x - path.from.x) * whole - (path.to.x - path.from.x) * done
+  north = (point.y - path.from.y) * whole - (path.to.y - path.from.y) * done
+  4 * (east * east + north * north) >= diameter * diameter * whole * whole
+}
+
+// If `sweeps` says no, the disc is off the point at every fraction of the way.
+pub proof fn sweeps_misses_nothing(
+  path: Segment,
+  point: Point,
+  diameter: Int,
+  done: Int,
+  whole: Int,
+) {
+  require 0 <= done <= whole and whole > 0
+
+  claim if not path.sweeps(point, diameter) { is_off(path, point, diameter, done, whole) }
+
+  (x, y) = (point.x - path.from.x, point.y - path.from.y)
+  (dx, dy) = (path.to.x - path.from.x, path.to.y - path.from.y)
+  behind_start(x, y, dx, dy, diameter, done, whole)
+  behind_start(x - dx, y - dy, -dx, -dy, diameter, whole - done, whole)
+  alongside(x, y, dx, dy, diameter, done, whole)
 }
 
 fn Segment.separates(self, other: Segment) -> Bool {

@@ -83,6 +83,10 @@ pub fn make(yard: Lawn, width: Width, directions: [Degrees], prices: Prices) -> 
     }
   }
 
+  claim if succeeds {
+    result.lawn_patches == patches.sample(yard, width).is_lawn.count(is_lawn => is_lawn)
+  }
+
   // The chosen route goes from the gate and back, and has passed the safety check.
   claim if succeeds {
     result.best().tour.route.start == yard.gate and result.best().tour.route.end == yard.gate
