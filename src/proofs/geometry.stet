@@ -15,15 +15,6 @@ proof fn behind_start(x: Int, y: Int, dx: Int, dy: Int, diameter: Int, done: Int
   claim if x * dx + y * dy <= 0 and 4 * (x * x + y * y) >= diameter * diameter {
     4 * gap(x, y, dx, dy, done, whole) >= diameter * diameter * whole * whole
   }
-
-  prove gap(x, y, dx, dy, done, whole)
-    == (x * x + y * y) * (whole * whole)
-      - 2 * (x * dx + y * dy) * (done * whole)
-      + (dx * done) * (dx * done)
-      + (dy * done) * (dy * done)
-
-  scaled(x * dx + y * dy, 0, done * whole)
-  scaled(diameter * diameter, 4 * (x * x + y * y), whole * whole)
 }
 
 // No point of the path is nearer than its line is, by Lagrange's identity.
