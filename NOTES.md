@@ -6,13 +6,40 @@
   the user can change the prices.
 - It says that the mower never enters a bed. Here that's true of the whole deck, which is a disc as
   wide as the cut, and of trees as well as beds.
+- It sets no limit on a lawn's size, so there's none. Memory is about 3 bytes a patch, and another
+  for each core, so a lawn that's drawn in centimeters by mistake can run out of it.
 
 ## Rules that must always hold
 1. The mower follows one unbroken route, from the gate and back to it.
 2. No part of the mower goes over a bed or a tree, and it stays on the lawn except in the gateway.
 3. Every sampled patch of lawn is counted once: as cut if the mower went over it, and otherwise as
    left for trimming.
-4. I'm not left to trim by hand what the mower could have reached.
+4. I'm not left to trim by hand what the mower could have reached with room to spare.
 5. The chosen direction has the lowest stated cost among those tried, and each cost follows from the
    turns and the ground that are stated beside it.
 6. The picture shows the chosen route, with stripes that are light one way and dark the other.
+
+## Other rules
+- Measurements are rounded to a millimeter, and go up to 100 km either way, which keeps the
+  arithmetic exact. The width is from 0.1 to 20 m, in whole millimeters.
+- A circle is measured as a polygon that's at most 7 mm outside it. An outline whose sides cross, or
+  whose corners are all on one line, is refused.
+- The mower can turn on the spot. It keeps about 1.5% of its width plus 4 mm from every edge, and
+  that fringe counts as left for trimming.
+- A gap of under about 1.2 widths may be treated as too narrow. Lawn that the mower can't get to is
+  left for trimming.
+- The gateway is a straight leg, shorter than one width, from the gate to the outer lap. If there's
+  none, as in a corner sharper than about 65°, the lawn is refused. If the gate opens onto two
+  stretches of lawn that aren't joined, the larger is mowed.
+- A patch is a square a tenth as wide as the mower, and goes by its center. It's crossed twice if
+  the deck leaves it and comes back, and a third crossing adds nothing. The picture draws the
+  scraps' true shapes, and not their patches.
+- Stripes are evenly spaced, just under a width apart. Rows alternate across the whole lawn, so the
+  pattern lines up on both sides of a bed. A stripe that would cut nothing new is left out.
+- Between pieces the mower follows laps and stripes, and takes a stripe against its direction only
+  if there's no other way. It drives each lap in full as it leaves it for the last time.
+- Laps have a third, middle shade, whichever way they're driven.
+- Directions are in tenths of a degree, and 200° is the same as 20°. A tie goes to the smallest
+  angle. With `--angle`, `--directions` has no effect.
+- The command exits with 1 if the drawing is wrong or the gate is blocked, and with 2 for a wrong
+  option or a file that can't be read or saved. It won't save the picture over the drawing.
