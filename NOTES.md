@@ -29,13 +29,13 @@
 - A gap of under about 1.2 widths may be treated as too narrow. Lawn that the mower can't get to is
   left for trimming.
 - The gateway is a straight leg, shorter than one width, from the gate to the outer lap. If there's
-  none, as in a corner sharper than about 65°, the lawn is refused. If the gate opens onto two
+  none, as in a corner sharper than about 75°, the lawn is refused. If the gate opens onto two
   stretches of lawn that aren't joined, the larger is mowed.
 - A patch is a square a tenth as wide as the mower, and goes by its center. It's crossed twice if
   the deck leaves it and comes back, and a third crossing adds nothing. The picture draws the
   scraps' true shapes, and not their patches.
 - Stripes are evenly spaced, just under a width apart. Rows alternate across the whole lawn, so the
-  pattern lines up on both sides of a bed. A stripe that would cut nothing new is left out.
+  pattern lines up on both sides of a bed. A stripe is left out if the laps cut its ground.
 - Between pieces the mower follows laps and stripes, and takes a stripe against its direction only
   if there's no other way. It drives each lap in full as it leaves it for the last time.
 - Laps have a third, middle shade, whichever way they're driven.
