@@ -24,8 +24,10 @@
   arithmetic exact. The width is from 0.1 to 20 m, in whole millimeters.
 - A circle is measured as a polygon that's at most 7 mm outside it. An outline whose sides cross, or
   whose corners are all on one line, is refused.
-- The mower can turn on the spot. It keeps about 1.5% of its width plus 4 mm from every edge, and
-  that fringe counts as left for trimming.
+- The mower can turn on the spot. It keeps about 1.5% of its width plus 4 mm from every edge. The
+  picture shows that fringe as a scrap, but the report counts only the patches whose centers are in
+  it, which may be none. So the stated area to trim can be well under the true one, or over it: on a
+  20 by 10 m lawn, a 0.5 m mower leaves a fringe of 0.7 m², and 0.08 m² is stated, for the corners.
 - A gap of under about 1.2 widths may be treated as too narrow. Lawn that the mower can't get to is
   left for trimming.
 - The gateway is a straight leg, shorter than one width, from the gate to the outer lap. If there's

@@ -28,6 +28,16 @@ test "lawn that's walled off is left for trimming" {
   expect 8 <= square_meters<Tenths>(found.best().coverage.to_trim, found.patch_side) <= 8.1
 }
 
+test "the uncut fringe counts as left for trimming only where it has a patch's center" {
+  // The laps keep 261 mm from the edges, so they leave 11 mm. The nearest centers are 25 mm in.
+  found = plan_of("lawn 0,0 20,0 20,10 0,10\ngate 0,5")
+  expect found.best().tour.route.legs.map(leg => leg.path.to.y).max() == 10_000 - 261
+  expect found.best().coverage.to_trim == 4 * 8
+
+  // Here one more row of 400 patches has its centers 5 mm from the north edge.
+  expect plan_of("lawn 0,0 20,0 20,10.03 0,10.03\ngate 0,5").best().coverage.to_trim > 400
+}
+
 test "the stated figures are those of each route" (seed: u64, turn: u16, twice: u16) {
   set_time_limit(120s)
   yard = drawing.parse(samples.awkward_drawing(seed)) catch _ { return }
