@@ -13,6 +13,7 @@ const map_width = 800
 const map_height = 620
 const panel_width = 400
 const row_height = 26
+const chosen_color = "#d5eab9"
 const turns_color = "#5b7fa6"
 const twice_color = "#d9b44a"
 
@@ -64,7 +65,7 @@ fn comparison(found: Plan) -> Html {
   highest = found.trials.map(trial => F64(trial.cost)).max() else panic("a plan has trials")
   for i, trial in found.trials {
     mark: Html = if i == found.chosen {
-      "<rect x='-4' y='-17' width='{panel_width + 8}' height='25' rx='5' fill='#d5eab9'/>"
+      "<rect x='-4' y='-17' width='{panel_width + 8}' height='25' rx='5' fill='{chosen_color}'/>"
     } else {
       ""
     }

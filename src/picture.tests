@@ -1,6 +1,7 @@
 import ./drawing
 import ./geometry { Point }
 import ./plan { Prices }
+import ./stripes { Degrees }
 
 const plot = "lawn 0,0 4,0 4,9 0,9\nbed 1.5,3 2.5,3 2,5\ntree 2,7 0.2\ngate 0,1"
 
@@ -47,6 +48,66 @@ test "the picture states each direction's figures" {
   (found, page) = planned()
   expect page.contains("<title>Mow at 90°</title>")
   expect found.trials.all(trial => page.contains(">{trial.cost}</text>"))
+}
+
+test "the table has a row for each direction, and marks only the chosen one" {
+  yard = drawing.parse(plot)
+  (directions, chosen): (List<Degrees>, Int) =
+    each(([90, 135, 170], 0), ([45, 90, 135], 1), ([0, 45, 90], 2))
+  found = plan.make(yard, 500, directions, Prices { turn: 4, twice: 2 })
+  rows = svg(yard, found, 45).lines().filter(line => line.starts_with(`<g transform="translate(0 `))
+  expect found.chosen == chosen and rows.size == 3
+  for i, trial in found.trials {
+    figures = "{trial.tour.pieces.size} {trial.turns} {trial.area_twice} {trial.cost}"
+    expect words_in(rows[i]) == "{trial.direction.units / 10}° {figures}"
+    expect rows[i].contains(chosen_color) == (i == chosen)
+  }
+}
+
+// Returns the text that shows between the tags.
+fn words_in(line: Str) -> Text {
+  line.split('<').filter_map(tag => tag.cut('>').1).filter(text => not text.is_blank()).join(" ")
+}
+
+test "the picture's heading states the chosen route's figures" {
+  (found, page) = planned()
+  area = report.areas(found)
+  meters = (found.best().tour.route.length() / 1000).round()
+  expect page.contains(">{meters} m from the gate and back, with {found.best().turns} turns. ")
+  expect page.contains("Of {area.lawn} m², it cuts {area.cut} m² and leaves {area.to_trim} m² to")
+}
+
+test "the beds, trees and gate are where they were drawn, with north at the top" {
+  yard = drawing.parse("""
+    lawn 0,0 8,0 8,4 0,5
+    bed 1,3 2.5,3 2,4
+    bed 5,1 6,1 6,1.5 5,1.5
+    tree 7,3 0.2
+    tree 3,1 0.35
+    gate 4.5,-0.3
+    """)
+  page = svg(yard, plan.make(yard, 500, [0], Prices { turn: 4, twice: 2 }), 45)
+
+  // The lawn's 8 by 5 meters take 800 by 500 pixels, from 48,112 at the top left.
+  expect values(page, "matrix", "transform") == ["matrix(0.1 0 0 -0.1 48 612)"]
+  expect values(line_with(page, "<clipPath"), "path ", "d") == ["M0 0 8000 0 8000 4000 0 5000Z"]
+  expect values(line_with(page, "url(#flowers)"), "path ", "d")
+    == ["M1000 3000 2500 3000 2000 4000Z", "M5000 1000 6000 1000 6000 1500 5000 1500Z"]
+
+  // A tree is a circle of radius 100, which is moved and scaled.
+  trees = line_with(page, `<circle r="100"`)
+  expect values(trees, "translate", "transform")
+    == ["translate(7000 3000) scale(2)", "translate(3000 1000) scale(3.5)"]
+  expect page.contains(`<circle cx="4500" cy="0" `)
+
+  // The grass is drawn first, or it would hide them.
+  after_grass = page.cut_text(`id="route"`).1 else panic("the picture has no route")
+  expect after_grass.contains("url(#flowers)") and after_grass.contains(trees)
+}
+
+fn line_with(page: Str, marker: Str) -> Text {
+  [line] = page.lines().filter(line => line.contains(marker)) else panic("expected one such line")
+  line
 }
 
 fn floats_in(list: Str) -> List<F64> {

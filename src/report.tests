@@ -10,3 +10,15 @@ test "the stated areas add up, and each is within a hundredth of its patches" {
   expect (F64(area.cut) - F64(found.best().coverage.cut) * patch_area).abs() <= 0.01
   expect (F64(area.to_trim) - F64(found.best().coverage.to_trim) * patch_area).abs() <= 0.01
 }
+
+test "the report marks the chosen row, and gives the totals of that row's route" {
+  yard = drawing.parse("lawn 0,0 4,0 4,9 0,9\nbed 1.5,3 2.5,3 2,5\ngate 0,1")
+  found = plan.make(yard, 500, [45, 90, 135], Prices { turn: 4, twice: 2 })
+  lines = text(found).lines().map(line => line.words().list().join(" "))
+  best = found.trials[1]
+  expect lines.filter(line => line.contains("chosen"))
+    == ["90° {best.tour.pieces.size} {best.turns} {best.area_twice} {best.cost} <- chosen"]
+  expect lines[6].starts_with("Mow at 90°: ") and lines[6].ends_with(" {best.turns} turns.")
+  expect lines[8].ends_with(" {best.coverage.cut.with_commas()} patches")
+  expect lines[9].ends_with(" {best.coverage.to_trim} patches")
+}
