@@ -1,8 +1,9 @@
-// Draws the lawn and its route as SVG. Inside the drawing, units are millimeters and y runs north.
+// Draws the lawn and its route as SVG. Inside the drawing, units are millimeters from the lawn's
+// southwest corner, and y runs north.
 import markup
 import ./animation { Seconds, Timeline }
 import ./geometry { Bounds, Point }
-import ./lawn { Lawn, Tree, Width }
+import ./lawn { Lawn, Width }
 import ./route { Leg, Route, Track }
 import ./tour { Tour }
 
@@ -26,6 +27,12 @@ pub fn Frame.x(self, point: Point) -> F64 { @left + F64(point.x - @bounds.low.x)
 
 pub fn Frame.y(self, point: Point) -> F64 { @top + F64(@bounds.high.y - point.y) * @pixels_per_mm }
 
+// The point's place in the drawing. Browsers lose precision on large numbers, and Chromium paints
+// no grass at all on a lawn that's 100 km from the origin.
+fn Frame.local(self, point: Point) -> Point {
+  Point { x: point.x - @bounds.low.x, y: point.y - @bounds.low.y }
+}
+
 // The length in the drawing that shows as this many pixels.
 fn Frame.mm(self, pixels: F64) -> Text { (pixels / @pixels_per_mm).to_fixed(2) }
 
@@ -37,18 +44,18 @@ table color(track: Track) -> Str {
 
 pub fn draw(yard: Lawn, found: Tour, width: Width, frame: Frame, seconds: Seconds) -> Html {
   timeline = Timeline { mowing_seconds: seconds, route_length: found.route.length() }
-  origin = Point { x: 0, y: 0 }
+  origin = frame.bounds.low
   scale = frame.pixels_per_mm
-  outline = path_data(yard.outline) + "Z"
+  outline = path_data(yard.outline, frame) + "Z"
   """
     <g transform="matrix({scale} 0 0 {-scale} {frame.x(origin)} {frame.y(origin)})" fill="none" stroke-linecap="round" stroke-linejoin="round">
     <clipPath id="lawn"><path d="{outline}"/></clipPath>
     <path d="{outline}" stroke="#6b5b45" stroke-width="{frame.mm(8)}"/>
-    {gate(yard.gate, width, frame)}
+    {gate(frame.local(yard.gate), width, frame)}
     <g clip-path="url(#lawn)">
-    {grass(outline, found.route, width, timeline)}
+    {grass(outline, found.route, width, frame, timeline)}
     {beds(yard, frame)}
-    {yard.trees.map(tree => draw_tree(tree))}
+    {yard.trees.map(tree => draw_tree(frame.local(tree.center), tree.radius))}
     </g>
     {timeline.mower(width, ring_radius: 8 / scale)}
     </g>
@@ -56,27 +63,29 @@ pub fn draw(yard: Lawn, found: Tour, width: Width, frame: Frame, seconds: Second
     """
 }
 
-fn path_data(points: [Point]) -> Text { "M" + points.map(point => "{point.x} {point.y}").join(" ") }
+fn path_data(points: [Point], frame: Frame) -> Text {
+  "M" + points.map(point => frame.local(point)).map(point => "{point.x} {point.y}").join(" ")
+}
 
-fn legs_data(legs: [Leg]) -> Text {
-  path_data([legs[0].path.from] + legs.map(leg => leg.path.to))
+fn legs_data(legs: [Leg], frame: Frame) -> Text {
+  path_data([legs[0].path.from] + legs.map(leg => leg.path.to), frame)
 }
 
 // At the end the whole lawn is painted as scrap, under the route at the mower's width. So what
 // still shows is exactly what the mower missed. Edging lies on top of the stripes, as the laps
 // leave it.
-fn grass(outline: Str, route: Route, width: Width, timeline: Timeline) -> Html {
+fn grass(outline: Str, route: Route, width: Width, frame: Frame, timeline: Timeline) -> Html {
   var striped = List<Html>(), edging = List<Html>(), driven = 0.0
   for legs in route.legs.chunks_by(leg => leg.track) {
     length = legs.sum(leg => leg.path.length())
-    cut = timeline.growing_path(legs_data(legs), color(legs[0].track), driven, length)
+    cut = timeline.growing_path(legs_data(legs, frame), color(legs[0].track), driven, length)
     if legs[0].track is :stripe_out | :stripe_back { striped.push(cut) } else { edging.push(cut) }
     driven += length
   }
 
   scraps: Html = """
     <path fill="{scrap}" d="{outline}"/>
-    <path id="route" stroke="{edged}" d="{legs_data(route.legs)}"/>
+    <path id="route" stroke="{edged}" d="{legs_data(route.legs, frame)}"/>
     """
   """
     <g stroke-width="{width}">
@@ -87,7 +96,7 @@ fn grass(outline: Str, route: Route, width: Width, timeline: Timeline) -> Html {
 }
 
 fn beds(yard: Lawn, frame: Frame) -> Html {
-  shapes: List<Html> = yard.beds.map(bed => "<path d='{path_data(bed)}Z'/>")
+  shapes: List<Html> = yard.beds.map(bed => "<path d='{path_data(bed, frame)}Z'/>")
   """
     <pattern id="flowers" width="44" height="38" patternUnits="userSpaceOnUse" patternTransform="rotate(24) scale({frame.mm(1)})">
     <rect width="44" height="38" fill="#5a3e2b"/>
@@ -102,9 +111,9 @@ fn beds(yard: Lawn, frame: Frame) -> Html {
 }
 
 // A dotted ring with round dots makes a leafy edge, which stays inside the tree's own circle.
-fn draw_tree(tree: Tree) -> Html {
+fn draw_tree(center: Point, radius: Int) -> Html {
   """
-    <g transform="translate({tree.center.x} {tree.center.y}) scale({F64(tree.radius) / 100})"><circle r="100" fill="#5a3e2b"/><circle r="66" fill="#1f6b3a" stroke="#1f6b3a" stroke-width="62" stroke-dasharray="0 59.2"/><circle cx="-6" cy="8" r="34" fill="#3f9455" stroke="#3f9455" stroke-width="44" stroke-dasharray="0 42.7"/></g>
+    <g transform="translate({center.x} {center.y}) scale({F64(radius) / 100})"><circle r="100" fill="#5a3e2b"/><circle r="66" fill="#1f6b3a" stroke="#1f6b3a" stroke-width="62" stroke-dasharray="0 59.2"/><circle cx="-6" cy="8" r="34" fill="#3f9455" stroke="#3f9455" stroke-width="44" stroke-dasharray="0 42.7"/></g>
     """
 }
 

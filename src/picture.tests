@@ -105,6 +105,31 @@ test "the beds, trees and gate are where they were drawn, with north at the top"
   expect after_grass.contains("url(#flowers)") and after_grass.contains(trees)
 }
 
+test "a lawn that's 100 km away has the same picture" {
+  (x, y) = each((99_990, 99_990), (-100_000, 50_000))
+  yard = drawing.parse("""
+    lawn {x},{y} {x + 4},{y} {x + 4},{y + 9} {x},{y + 9}
+    bed {F64(x) + 1.5},{y + 3} {F64(x) + 2.5},{y + 3} {x + 2},{y + 5}
+    tree {x + 2},{y + 7} 0.2
+    gate {x},{y + 1}
+    """)
+  found = plan.make(yard, 500, [0, 45, 90], Prices { turn: 4, twice: 2 })
+  page = svg(yard, found, 45)
+  near = planned().1
+  for marker in ["matrix", "<clipPath", "url(#flowers)", `<circle r="100"`, `<circle cx="0"`] {
+    expect line_with(page, marker) == line_with(near, marker)
+  }
+
+  // Rounding may move the route by a millimeter, so it's compared with its own plan.
+  route = found.best().tour.route
+  drawn = points_in(values(page, `id="route"`, "d")[0])
+  expect drawn.map(point => Point { x: point.x + 1000 * x, y: point.y + 1000 * y })
+    == [route.start] + route.legs.map(leg => leg.path.to)
+  for stroke in values(page, "path stroke=", "d") {
+    expect points_in(stroke).all(point => drawn.has(point))
+  }
+}
+
 fn line_with(page: Str, marker: Str) -> Text {
   [line] = page.lines().filter(line => line.contains(marker)) else panic("expected one such line")
   line
