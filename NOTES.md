@@ -22,8 +22,9 @@
 ## Other rules
 - Measurements are rounded to a millimeter, and go up to 100 km either way, which keeps the
   arithmetic exact. The width is from 0.1 to 20 m, in whole millimeters.
-- A circle is measured as a polygon that's at most 7 mm outside it. An outline whose sides cross, or
-  whose corners are all on one line, is refused.
+- A circle is measured as a polygon that's at most 7 mm outside it. An outline is refused if two of its
+  sides, as written, cross between their corners, or if its corners are all on one line. One that
+  overlaps itself in another way, as a smoothed curve can, holds all the ground that it goes around.
 - The mower can turn on the spot. It keeps about 1.5% of its width plus 4 mm from every edge. The
   picture shows that fringe as a scrap, but the report counts only the patches whose centers are in
   it, which may be none. So the stated area to trim can be well under the true one, or over it: on a

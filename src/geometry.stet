@@ -117,12 +117,15 @@ pub fn Segment.distance(self, point: Point) -> F64 {
 }
 
 // Where the segment crosses the level line at `y`, rounded up. An end that's on the line counts as
-// below it, so an outline always crosses an even number of times.
+// below it, so an outline always crosses as often going north as going south.
 pub fn Segment.crossing_at(self, y: Int) -> Int? {
   (low, high) = if @from.y < @to.y { (@from, @to) } else { (@to, @from) }
   if not (low.y <= y < high.y) { return none }
   low.x + ((high.x - low.x) * (y - low.y)).ceil_div(high.y - low.y)
 }
+
+// 1 for an edge that runs north, and -1 for one that runs south.
+pub fn Segment.rise(self) -> Int { (@to.y - @from.y).sign() }
 
 pub fn edges(outline: [Point]) -> List<Segment> {
   List.filled_by(outline.size, i => Segment {
@@ -131,8 +134,15 @@ pub fn edges(outline: [Point]) -> List<Segment> {
   })
 }
 
+// Whether the outline goes around the point, even if it does so twice. That's how SVG fills a
+// shape.
 pub fn encloses(outline: [Point], point: Point) -> Bool {
-  edges(outline).count(edge => edge.crossing_at(point.y) is some(x) and x <= point.x) % 2 == 1
+  var winding = 0
+  for edge in edges(outline) {
+    if edge.crossing_at(point.y) is some(x) and x <= point.x { winding += edge.rise() }
+  }
+
+  winding != 0
 }
 
 // Returns the position of the edge that's closest to `point`, and the closest point on it.

@@ -57,9 +57,14 @@ fn Grid.fill(self, edit marks: [Bool], outline: [Point], mark: Bool) {
   bounds = Bounds.around(outline)
   edges = geometry.edges(outline)
   for row in @row_from(bounds.low.y)..@row_from(bounds.high.y) {
-    crossings = edges.filter_map(edge => edge.crossing_at(@origin.y + row * @step)).sorted()
-    for span in crossings.chunks(2) {
-      for column in @column_from(span[0])..@column_from(span[1]) {
+    y = @origin.y + row * @step
+    crossings = edges.filter_map(edge => edge.crossing_at(y).map(x => (x, edge.rise()))).sorted()
+    var winding = 0
+    for i in 1..crossings.size {
+      (west, rise) = crossings[i - 1]
+      winding += rise
+      if winding == 0 { continue }
+      for column in @column_from(west)..@column_from(crossings[i].0) {
         marks[row * @columns + column] = mark
       }
     }

@@ -1,5 +1,5 @@
 import ./drawing
-import ./samples { at }
+import ./samples { at, is_surrounded }
 
 test "a patch is lawn if its center is inside the outline, and in no bed or tree" {
   yard = drawing.parse("""
@@ -15,6 +15,26 @@ test "a patch is lawn if its center is inside the outline, and in no bed or tree
     center = ground.grid.center(patch)
     is_taken = obstacles.any(obstacle => geometry.encloses(obstacle, center))
     expect is_lawn == (geometry.encloses(yard.outline, center) and not is_taken)
+  }
+}
+
+type Corner = Int where 0 <= it <= 8
+type Corners = List<(Corner, Corner)> where 3 <= it.size <= 8
+
+// The corners are in any order, so the shapes cross themselves and go around some ground twice.
+test "a patch is lawn if the outline goes around it and no bed does" (
+  outer: Corners,
+  inner: Corners,
+) {
+  outline = outer.map(((x, y)) => at(125 * x, 125 * y))
+  bed = inner.map(((x, y)) => at(150 * x - 100, 150 * y - 100))
+  ground = sample(Lawn { outline, beds: [bed], trees: [], gate: outline[0] }, 500)
+  walls = geometry.edges(outline) + geometry.edges(bed)
+  for patch, is_lawn in ground.is_lawn {
+    center = ground.grid.center(patch)
+    if walls.any(wall => wall.distance(center) < 0.001) { continue }
+    expect is_lawn == (is_surrounded(center, outline) and not is_surrounded(center, bed))
+    expect geometry.encloses(bed, center) == is_surrounded(center, bed)
   }
 }
 

@@ -28,6 +28,12 @@ test "lawn that's walled off is left for trimming" {
   expect 8 <= square_meters<Tenths>(found.best().coverage.to_trim, found.patch_side) <= 8.1
 }
 
+test "a bed whose corners are listed twice is still a bed" {
+  plot = "lawn 0,0 8,0 8,6 0,6\ngate 0,1\n"
+  expect plan_of("{plot}bed{" -1,-1 4,-1 4,4 -1,4".repeat(2)}") fails edging.GateBlocked {}
+  expect plan_of("{plot}bed{" 2,2 4,2 4,4 2,4".repeat(2)}").lawn_patches == 44 * 400
+}
+
 test "the uncut fringe counts as left for trimming only where it has a patch's center" {
   // The laps keep 261 mm from the edges, so they leave 11 mm. The nearest centers are 25 mm in.
   found = plan_of("lawn 0,0 20,0 20,10 0,10\ngate 0,5")

@@ -13,6 +13,19 @@ pub fn route_through(places: [(Int, Int)]) -> Route {
   route
 }
 
+// A model of being inside an outline: seen from there, its corners go all the way around. The
+// answer for a point on the outline could be either.
+pub fn is_surrounded(point: Point, outline: [Point]) -> Bool {
+  var radians = 0.0
+  for i, corner in outline {
+    from = corner.vector() - point.vector()
+    to = outline[(i + 1) % outline.size].vector() - point.vector()
+    radians += from.cross(to).atan2(from.dot(to))
+  }
+
+  radians.abs() > tau / 2
+}
+
 // A lawn a few meters across, with shapes that may overlap, block the gate or cut the lawn in two.
 // It depends only on the seed. Half of them line up with a 25 cm grid, so that they have ties.
 pub fn awkward_drawing(seed: u64) -> Text {
