@@ -1,7 +1,7 @@
-type Radius = Int where 1 <= it <= 50_000
+type Radius = Int where 1 <= it <= 100_000_000
 
 test "a circle's polygon holds it closely" (radius: Radius) {
-  center = Point { x: 300, y: -700 }
+  center = each(Point { x: 300, y: -700 }, Point { x: -100_000_000, y: 100_000_000 })
   outline = circle(center, radius)
   expect geometry.encloses(outline, center)
   expect geometry.edges(outline).all(edge => not edge.sweeps(center, 2 * radius))

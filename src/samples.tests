@@ -28,37 +28,41 @@ pub fn is_surrounded(point: Point, outline: [Point]) -> Bool {
 
 // A lawn a few meters across, with shapes that may overlap, block the gate or cut the lawn in two.
 // It depends only on the seed. Half of them line up with a 25 cm grid, so that they have ties.
-pub fn awkward_drawing(seed: u64) -> Text {
+// All of it is then scaled, and moved to `middle`, in meters.
+pub fn awkward_drawing(seed: u64, scale: F64 = 1, middle: Vec2<F64> = vec2(0.0, 0.0)) -> Text {
   var rng = random.new(seed)
-  snap = if rng.below(2) == 0 { 0.25 } else { 0.001 }
-  var text = "lawn {blob(edit rng, vec2(0.0, 0.0), 4.5, snap)}\n"
+  paper = Paper { snap: if rng.below(2) == 0 { 0.25 } else { 0.001 }, scale, middle }
+  var text = "lawn {blob(edit rng, vec2(0.0, 0.0), 4.5, paper)}\n"
   for _ in 0..rng.below(4) {
     center = spot(edit rng)
-    text += "bed {blob(edit rng, center, 1.5, snap)}\n"
+    text += "bed {blob(edit rng, center, 1.5, paper)}\n"
   }
 
   for _ in 0..rng.below(5) {
-    text += "tree {written(spot(edit rng), snap)} {(0.02 + rng.float() / 2).to_fixed(3)}\n"
+    center = written(spot(edit rng), paper)
+    text += "tree {center} {((0.02 + rng.float() / 2) * scale).to_fixed(3)}\n"
   }
 
-  text + "gate {written(spot(edit rng) * 2, snap)}\n"
+  text + "gate {written(spot(edit rng) * 2, paper)}\n"
 }
+
+data Paper { snap: F64, scale: F64, middle: Vec2<F64> }
 
 fn spot(edit rng: random.Rng) -> Vec2<F64> { vec2(rng.float() * 7 - 3.5, rng.float() * 7 - 3.5) }
 
-fn written(place: Vec2<F64>, snap: F64) -> Text {
-  rounded = (place / snap).map(F64.round) * snap
+fn written(place: Vec2<F64>, paper: Paper) -> Text {
+  rounded = (place / paper.snap).map(F64.round) * paper.snap * paper.scale + paper.middle
   "{rounded.x.to_fixed(3)},{rounded.y.to_fixed(3)}"
 }
 
 // The corners go around the center in order, so the outline doesn't cross itself.
-fn blob(edit rng: random.Rng, center: Vec2<F64>, size: F64, snap: F64) -> Text {
+fn blob(edit rng: random.Rng, center: Vec2<F64>, size: F64, paper: Paper) -> Text {
   count = 3 + rng.below(6)
   var text = if rng.below(3) == 0 { "curve" } else { "" }
   for i in 0..count {
     angle = tau * F64(i) / F64(count)
     reach = size * (0.35 + 0.65 * rng.float())
-    text += " {written(center + vec2(angle.cos(), angle.sin()) * reach, snap)}"
+    text += " {written(center + vec2(angle.cos(), angle.sin()) * reach, paper)}"
   }
 
   text

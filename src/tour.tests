@@ -1,5 +1,7 @@
+import vectors { vec2 }
 import ./coverage
 import ./drawing
+import ./geometry { Segment }
 import ./lawn { Lawn }
 import ./patches { Patches }
 import ./safety
@@ -21,14 +23,22 @@ test "a plain lawn gets each stripe once, and then a lap" {
 }
 
 // A slow model of where the mower can go, which shares no code with the planner. It spreads from
-// `start` over the patches that have 0.6 widths of room all around, and marks what's cut from them.
-fn within_reach(yard: Lawn, ground: Patches, start: Point, width: Width) -> Patches {
+// `starts` over the patches that have 0.6 widths of room all around, and marks what's cut from
+// them.
+fn within_reach(yard: Lawn, ground: Patches, starts: [Point], width: Width) -> Patches {
   grid = ground.grid
   walls = (yard.obstacles() + [yard.outline]).flat_map(outline => geometry.edges(outline))
   var is_seen = List.filled(grid.patch_count(), false), is_cut = copy is_seen
-  var waiting = List
-    .filled_by(grid.patch_count(), i => i)
-    .filter(i => { grid.center(i).distance(start) < 0.15 * F64(width) })
+  var waiting = List<Int>()
+  for start in starts {
+    (column, row) = ((start.x - grid.origin.x) / grid.step, (start.y - grid.origin.y) / grid.step)
+    for up in -2..=2 {
+      for right in -2..=2 {
+        patch = (row + up) * grid.columns + column + right
+        if grid.center(patch).distance(start) < 0.15 * F64(width) { waiting.push(patch) }
+      }
+    }
+  }
 
   while waiting.pop() is some(patch) {
     center = grid.center(patch)
@@ -52,13 +62,55 @@ fn expect_good_route(yard: Lawn, direction: Degrees, width: Width) {
     expect route.legs.all(leg => leg.path.distance(tree.center) >= F64(tree.radius + width / 2))
   }
 
-  reachable = within_reach(yard, patches.sample(yard, width), route.legs[0].path.to, width)
+  // From the entry alone, the model would get nowhere if that's a tight spot.
+  visited = route.legs[1..].map(leg => leg.path.from)
+  reachable = within_reach(yard, patches.sample(yard, width), visited, width)
   expect coverage.measure(route, reachable, width).to_trim == 0
 
   for leg in route.legs {
     progress = leg.path.vector().dot(stripes.heading(direction))
     if leg.track is :stripe_out { expect progress > leg.path.length() - 2 }
     if leg.track is :stripe_back { expect -progress > leg.path.length() - 2 }
+  }
+}
+
+// A model of the gate, which looks for a way in with room to spare. That's a straight leg, of at
+// most 0.9 widths, to a spot on the lawn that's 0.65 widths from every edge. On the way it keeps
+// 0.55 widths from beds and trees, and half as far from the lawn's sides as it has come.
+fn has_room_at_gate(yard: Lawn, width: Width) -> Bool {
+  size = F64(width)
+  obstacles = yard.obstacles()
+  borders = obstacles.flat_map(obstacle => geometry.edges(obstacle))
+  sides = geometry.edges(yard.outline)
+  if obstacles.any(obstacle => samples.is_surrounded(yard.gate, obstacle)) { return false }
+
+  for degrees in 0..360 by 5 {
+    angle = F64(degrees).to_radians()
+    way = List.filled_by(19, i => {
+      Point.nearest_to(yard.gate.vector() + vec2(angle.cos(), angle.sin()) * (size * F64(i) / 20))
+    })
+
+    for spot in way {
+      if is_near(borders, spot, 0.55 * size) { break }
+      if is_near(sides, spot, spot.distance(yard.gate) / 2) { break }
+      if not is_near(sides, spot, 0.65 * size)
+          and not is_near(borders, spot, 0.65 * size)
+          and samples.is_surrounded(spot, yard.outline) {
+        return true
+      }
+    }
+  }
+
+  false
+}
+
+fn is_near(walls: [Segment], spot: Point, distance: F64) -> Bool {
+  walls.any(wall => wall.distance(spot) < distance)
+}
+
+fn expect_good_route_or_no_room(yard: Lawn, direction: Degrees, width: Width) {
+  expect_good_route(yard, direction, width) catch edging.GateBlocked(_) {
+    expect not has_room_at_gate(yard, width)
   }
 }
 
@@ -72,18 +124,46 @@ test "on awkward lawns, the route is safe and cuts all that it can reach" (
 ) {
   set_time_limit(120s)
   yard = drawing.parse(samples.awkward_drawing(seed)) catch _ { return }
-  expect_good_route(yard, Degrees.units(tenths), width) catch edging.GateBlocked(_) {}
+  expect_good_route_or_no_room(yard, Degrees.units(tenths), width)
+}
+
+// The largest of these lawns reach 340 m further.
+type FarPlace = Int where -99_600 <= it <= 99_600
+
+// The lawn is scaled to look to this mower as it would to one of the usual width.
+test "the same holds for every width, anywhere within 100 km" (
+  seed: u64,
+  tenths: Tenths,
+  width: Width,
+  usual: UsualWidth,
+  x: FarPlace,
+  y: FarPlace,
+) {
+  set_time_limit(120s)
+  text = samples.awkward_drawing(seed, F64(width) / F64(usual), vec2(F64(x), F64(y)))
+  yard = drawing.parse(text) catch _ { return }
+  expect_good_route_or_no_room(yard, Degrees.units(tenths), width)
+}
+
+test "the narrowest and widest mowers get good routes in the furthest corners" {
+  width: Width = each(100, 109, 199, 19_999, 20_000)
+  middle = each(vec2(99_600.0, -99_600.0), vec2(-99_600.0, 99_600.0))
+  yard = drawing.parse(samples.awkward_drawing(each(2, 3), F64(width) / 700, middle))
+  expect has_room_at_gate(yard, width)
+  expect_good_route(yard, 37.3, width)
 }
 
 test "most of those lawns can be drawn and entered" {
-  var planned = 0
+  var roomy = 0, planned = 0
   for seed in 0..50 {
     yard = drawing.parse(samples.awkward_drawing(u64(seed))) catch _ { continue }
+    if has_room_at_gate(yard, 500) { roomy += 1 }
     _ = tour_of(yard, 0) catch _ { continue }
     planned += 1
   }
 
   expect planned >= 35
+  expect roomy >= 35  // Otherwise the model would excuse most refusals.
 }
 
 test "a ring too narrow for stripes still gets both its laps" {
@@ -95,4 +175,12 @@ test "a ring too narrow for stripes still gets both its laps" {
 test "a lawn barely wider than the mower gets a route" {
   size = each("0.56", "0.6", "0.7", "1.1")
   expect_good_route(drawing.parse("lawn 0,0 {size},0 {size},{size} 0,{size}\ngate 0,0.3"), 0, 500)
+}
+
+test "if the gate opens onto two stretches of lawn, the larger is mowed" {
+  east = each(1, -1)
+  far = 4 * east
+  yard = drawing.parse("lawn 0,0 {-2 * east},-2 {-2 * east},2 0,0 {far},-4 {far},4\ngate 0,0")
+  expect tour_of(yard, 0).route.legs.all(leg => leg.path.to.x * east >= 0)
+  expect_good_route(yard, 0, 500)
 }
