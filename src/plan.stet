@@ -38,6 +38,10 @@ pub type DirectionCount = Int where 1 <= it <= 1800  // Directions are a tenth o
 pub fn Plan.best(self) -> read Trial { @trials[@chosen] }
 
 pub fn square_meters<D: Decimal>(patch_count: Int, patch_side: Int) -> D {
+  // It's the nearest figure that can be stated.
+  spec scaled = patch_count * patch_side * patch_side * 10.power(D.places)
+  claim scaled - 500_000 <= result.units * 1_000_000 <= scaled + 500_000
+
   D.from_ratio(patch_count * patch_side * patch_side, 1_000_000, :half_even)
     else panic("a lawn is at most a few hundred kilometers across")
 }
@@ -52,6 +56,15 @@ pub fn usual_directions(yard: Lawn, count: DirectionCount) -> List<Degrees> {
 
 // Stripes at 200 degrees are stripes at 20.
 pub fn distinct_directions(angles: [Degrees]) -> List<Degrees> {
+  // Every angle is there, as a direction from 0 to 180, and nothing else is.
+  claim every angle in angles {
+    any direction in result { direction.units == angle.units.floor_mod(1800) }
+  }
+
+  claim every direction in result {
+    any angle in angles { direction.units == angle.units.floor_mod(1800) }
+  }
+
   var directions = angles.map(angle => Degrees.units(angle.units.floor_mod(1800))).sorted()
   directions.dedup()
   directions
@@ -70,6 +83,23 @@ pub fn make(yard: Lawn, width: Width, directions: [Degrees], prices: Prices) -> 
     every trial in result.trials { result.best().cost <= trial.cost }
   }
 
+  // A tie goes to the smallest angle.
+  claim if succeeds {
+    every trial in result.trials {
+      if trial.cost == result.best().cost { result.best().direction <= trial.direction }
+    }
+  }
+
+  // Each cost follows from the stated prices, turns and area, which are those of the trial's route.
+  claim if succeeds { result.prices == prices and result.width == width }
+  claim if succeeds {
+    every trial in result.trials {
+      trial.turns == trial.tour.route.turns(width)
+        and trial.coverage == coverage.measure(trial.tour.route, patches.sample(yard, width), width)
+        and trial.area_twice == square_meters<Tenths>(trial.coverage.crossed_twice, width / 10)
+    }
+  }
+
   claim if succeeds {
     every trial in result.trials {
       trial.cost.units == 10 * trial.turns * prices.turn + trial.area_twice.units * prices.twice
@@ -85,6 +115,7 @@ pub fn make(yard: Lawn, width: Width, directions: [Degrees], prices: Prices) -> 
 
   claim if succeeds {
     result.lawn_patches == patches.sample(yard, width).is_lawn.count(is_lawn => is_lawn)
+      and result.patch_side == width / 10
   }
 
   // The chosen route goes from the gate and back, and has passed the safety check.
@@ -100,7 +131,8 @@ pub fn make(yard: Lawn, width: Width, directions: [Degrees], prices: Prices) -> 
     attempt(yard, ground, edges, width, direction, prices)
   })
 
-  chosen = trials.find_min_by(trial => trial.cost.units) else panic("there's a direction")
+  chosen = trials.find_min_by(trial => (trial.cost.units, trial.direction.units))
+    else panic("there's a direction")
   if not safety.is_safe(trials[chosen].tour.route, yard, width) {
     panic("the planned route would take the mower into a bed or off the lawn")
   }

@@ -18,6 +18,13 @@ test "a tie goes to the smallest angle" {
   expect plan_of("lawn 0,0 3,0 3,12 0,12\ngate 0,1", Prices { turn: 0, twice: 0 }).chosen == 0
 }
 
+test "a tie between mirror images goes to the smaller angle, in whatever order they're given" {
+  yard = drawing.parse("lawn 0,0 10,0 10,6 0,6\ngate 0,0.8")
+  found = make(yard, 500, each([45, 135], [135, 45]), prices)
+  expect found.trials[0].cost == found.trials[1].cost
+  expect found.best().direction == 45
+}
+
 test "opposite directions are the same one" {
   expect distinct_directions([200, -90, 20, 180, 90]) == [0, 20, 90]
 }

@@ -37,6 +37,8 @@ pub data Areas { lawn: Area, cut: Area, to_trim: Area }
 // The cut area takes up the rounding, so that the stated figures add up.
 pub fn areas(found: Plan) -> Areas {
   claim result.cut + result.to_trim == result.lawn
+  claim result.lawn == plan.square_meters<Area>(found.lawn_patches, found.patch_side)
+  claim result.to_trim == plan.square_meters<Area>(found.best().coverage.to_trim, found.patch_side)
 
   lawn = plan.square_meters<Area>(found.lawn_patches, found.patch_side)
   to_trim = plan.square_meters<Area>(found.best().coverage.to_trim, found.patch_side)
