@@ -3,6 +3,7 @@
 part proofs/geometry
 
 import vectors { Vec2, vec2 }
+import ./exact { Share, covers_at, goes_over, in_disc }
 
 pub data Point { x: Int, y: Int }
 pub data Segment { from: Point, to: Point }
@@ -31,6 +32,8 @@ pub fn Point.distance_squared(self, other: Point) -> i128 {
 
 // Whether a disc that's centered here covers the point. Its rim doesn't count.
 pub fn Point.covers(self, point: Point, diameter: Int) -> Bool {
+  claim result == in_disc(point.x - @x, point.y - @y, 1, diameter)
+
   4 * @distance_squared(point) < i128(diameter) * diameter
 }
 
@@ -50,6 +53,9 @@ fn Segment.forward(self, point: Point) -> i128 {
 
 // Whether a disc covers the point at some time, as its center moves along the segment.
 pub fn Segment.sweeps(self, point: Point, diameter: Int) -> Bool {
+  claim result == goes_over(self, point.x, point.y, diameter)
+
+  proof closest_moment_decides(self, point.x, point.y, diameter)
   ahead = @forward(point)
   length_squared = @from.distance_squared(@to)
   if ahead <= 0 { return @from.covers(point, diameter) }
@@ -57,32 +63,6 @@ pub fn Segment.sweeps(self, point: Point, diameter: Int) -> Bool {
 
   aside = @leftward(point)
   4 * aside * aside < i128(diameter) * diameter * length_squared
-}
-
-// The disc is off the point when its center is `done / whole` of the way along the path.
-spec fn is_off(path: Segment, point: Point, diameter: Int, done: Int, whole: Int) -> Bool {
-  east = (point.x - path.from.x) * whole - (path.to.x - path.from.x) * done
-  north = (point.y - path.from.y) * whole - (path.to.y - path.from.y) * done
-  4 * (east * east + north * north) >= diameter * diameter * whole * whole
-}
-
-// If `sweeps` says no, the disc is off the point at every fraction of the way.
-pub proof fn sweeps_misses_nothing(
-  path: Segment,
-  point: Point,
-  diameter: Int,
-  done: Int,
-  whole: Int,
-) {
-  require 0 <= done <= whole and whole > 0
-
-  claim if not path.sweeps(point, diameter) { is_off(path, point, diameter, done, whole) }
-
-  (x, y) = (point.x - path.from.x, point.y - path.from.y)
-  (dx, dy) = (path.to.x - path.from.x, path.to.y - path.from.y)
-  behind_start(x, y, dx, dy, diameter, done, whole)
-  behind_start(x - dx, y - dy, -dx, -dy, diameter, whole - done, whole)
-  alongside(x, y, dx, dy, diameter, done, whole)
 }
 
 fn Segment.separates(self, other: Segment) -> Bool {

@@ -1,0 +1,26 @@
+// What the claims mean by "the deck went over it". These definitions are about every moment of a
+// move, and share no arithmetic with the code that's judged by them.
+import ./geometry { Segment }
+
+// A fraction of the way along a segment.
+pub spec data Share { done: Int, whole: Int }
+
+pub spec fn Share.is_valid(self) -> Bool { 0 <= @done <= @whole and @whole > 0 }
+
+// Whether a disc covers a place that's `east / scale` and `north / scale` from its center. Its rim
+// doesn't count.
+pub spec fn in_disc(east: Int, north: Int, scale: Int, diameter: Int) -> Bool {
+  4 * (east * east + north * north) < diameter * diameter * scale * scale
+}
+
+// Whether a disc covers (x, y) when its center is this share of the way along the path.
+pub spec fn covers_at(path: Segment, share: Share, x: Int, y: Int, diameter: Int) -> Bool {
+  east = (x - path.from.x) * share.whole - (path.to.x - path.from.x) * share.done
+  north = (y - path.from.y) * share.whole - (path.to.y - path.from.y) * share.done
+  share.is_valid() and in_disc(east, north, share.whole, diameter)
+}
+
+// Whether it does so at any moment.
+pub spec fn goes_over(path: Segment, x: Int, y: Int, diameter: Int) -> Bool {
+  any share: Share { covers_at(path, share, x, y, diameter) }
+}
