@@ -95,7 +95,6 @@ pub fn make(yard: Lawn, width: Width, directions: [Degrees], prices: Prices) -> 
   claim if succeeds {
     every trial in result.trials {
       trial.turns == trial.tour.route.turns(width)
-        and trial.coverage == coverage.measure(trial.tour.route, patches.sample(yard, width), width)
         and trial.area_twice == square_meters<Tenths>(trial.coverage.crossed_twice, width / 10)
     }
   }
@@ -106,7 +105,14 @@ pub fn make(yard: Lawn, width: Width, directions: [Degrees], prices: Prices) -> 
     }
   }
 
-  // In every direction, each patch of lawn is counted as either cut or left for trimming.
+  // In every direction, each patch of lawn is counted as cut if the deck went over it, and
+  // otherwise as left for trimming.
+  claim if succeeds {
+    every trial in result.trials {
+      coverage.is_true_of(trial.coverage, trial.tour.route.legs, patches.sample(yard, width), width)
+    }
+  }
+
   claim if succeeds {
     every trial in result.trials {
       trial.coverage.cut + trial.coverage.to_trim == result.lawn_patches
