@@ -24,3 +24,33 @@ pub spec fn covers_at(path: Segment, share: Share, x: Int, y: Int, diameter: Int
 pub spec fn goes_over(path: Segment, x: Int, y: Int, diameter: Int) -> Bool {
   any share: Share { covers_at(path, share, x, y, diameter) }
 }
+
+// A share of the way along a path, and a share of the way along an edge. Any two fractions can be
+// written over one `whole`.
+pub spec data Pairing { on_path: Int, on_edge: Int, whole: Int }
+
+pub spec fn Pairing.is_valid(self) -> Bool {
+  0 <= @on_path <= @whole and 0 <= @on_edge <= @whole and @whole > 0
+}
+
+// How far east the place on the edge is from the place on the path, times `whole`.
+pub spec fn Pairing.east(self, path: Segment, edge: Segment) -> Int {
+  (edge.from.x - path.from.x) * @whole
+    + (edge.to.x - edge.from.x) * @on_edge
+    - (path.to.x - path.from.x) * @on_path
+}
+
+pub spec fn Pairing.north(self, path: Segment, edge: Segment) -> Int {
+  (edge.from.y - path.from.y) * @whole
+    + (edge.to.y - edge.from.y) * @on_edge
+    - (path.to.y - path.from.y) * @on_path
+}
+
+pub spec fn Pairing.is_close(self, path: Segment, edge: Segment, diameter: Int) -> Bool {
+  @is_valid() and in_disc(@east(path, edge), @north(path, edge), @whole, diameter)
+}
+
+// Whether a disc that moves along the path covers no part of the edge at any moment.
+pub spec fn stays_clear(path: Segment, edge: Segment, diameter: Int) -> Bool {
+  every pairing: Pairing { not pairing.is_close(path, edge, diameter) }
+}

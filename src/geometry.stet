@@ -1,9 +1,9 @@
 // Points, segments and outlines in whole millimeters, with x to the east and y to the north. Every
 // yes-or-no answer here is exact, so rounding can never let the mower into a bed.
-part proofs/geometry
+part proofs/geometry, proofs/clearance
 
 import vectors { Vec2, vec2 }
-import ./exact { Share, covers_at, goes_over, in_disc }
+import ./exact { Pairing, Share, covers_at, goes_over, in_disc, stays_clear }
 
 pub data Point { x: Int, y: Int }
 pub data Segment { from: Point, to: Point }
@@ -72,11 +72,18 @@ fn Segment.separates(self, other: Segment) -> Bool {
 }
 
 // Whether each passes through the other. Touching doesn't count.
-pub fn Segment.crosses(self, other: Segment) -> Bool { @separates(other) and other.separates(self) }
+pub fn Segment.crosses(self, other: Segment) -> Bool {
+  claim result == is_midway(crossing(self, other))
+
+  @separates(other) and other.separates(self)
+}
 
 // Whether a disc covers any part of `edge`, as its center moves along the segment. Segments that
 // don't cross are closest at an end of one of them.
 pub fn Segment.hits(self, edge: Segment, diameter: Int) -> Bool {
+  claim if not result { stays_clear(self, edge, diameter) }
+
+  proof closest_at_an_end(self, edge, diameter)
   @crosses(edge)
     or @sweeps(edge.from, diameter)
     or @sweeps(edge.to, diameter)
