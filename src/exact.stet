@@ -1,6 +1,6 @@
-// What the claims mean by "the deck went over it". These definitions are about every moment of a
-// move, and share no arithmetic with the code that's judged by them.
-import ./geometry { Segment }
+// What the claims mean by "the deck went over it" and "inside a bed". These definitions are about
+// every moment of a move, and share no arithmetic with the code that's judged by them.
+import ./geometry { Point, Segment }
 
 // A fraction of the way along a segment.
 pub spec data Share { done: Int, whole: Int }
@@ -53,4 +53,54 @@ pub spec fn Pairing.is_close(self, path: Segment, edge: Segment, diameter: Int) 
 // Whether a disc that moves along the path covers no part of the edge at any moment.
 pub spec fn stays_clear(path: Segment, edge: Segment, diameter: Int) -> Bool {
   every pairing: Pairing { not pairing.is_close(path, edge, diameter) }
+}
+
+// The place (x / scale, y / scale), which needn't be on a whole millimeter.
+pub spec data Position { x: Int, y: Int, scale: Int }
+
+pub spec fn position_of(point: Point) -> Position { Position { x: point.x, y: point.y, scale: 1 } }
+
+// A place and a moment, which is `done / position.scale` of the way along a path. Any fractions can
+// be written over one scale.
+pub spec data Glimpse { position: Position, done: Int }
+
+// Whether the moving disc covers that place at that moment.
+pub spec fn Glimpse.is_under(self, path: Segment, diameter: Int) -> Bool {
+  Position { x, y, scale } = @position
+  east = x - path.from.x * scale - (path.to.x - path.from.x) * @done
+  north = y - path.from.y * scale - (path.to.y - path.from.y) * @done
+  0 <= @done <= scale and scale > 0 and in_disc(east, north, scale, diameter)
+}
+
+// The side that leaves this corner.
+pub spec fn side_of(outline: [Point], corner: Int) -> Segment {
+  require 0 <= corner < outline.size
+
+  Segment {
+    from: outline[corner],
+    to: outline[if corner + 1 < outline.size { corner + 1 } else { 0 }],
+  }
+}
+
+// 1 if the side passes the position going north, to the west of it, and -1 if it does so going
+// south.
+pub spec fn passing(side: Segment, position: Position) -> Int {
+  Segment { from, to } = side
+  Position { x, y, scale } = position
+  leftward = (to.x - from.x) * (y - from.y * scale) - (to.y - from.y) * (x - from.x * scale)
+  Int(from.y * scale <= y < to.y * scale and leftward <= 0)
+    - Int(to.y * scale <= y < from.y * scale and leftward >= 0)
+}
+
+// How many times the outline goes clockwise around the position.
+pub spec fn winding(outline: [Point], position: Position) -> Int {
+  range_list(0, outline.size).sum(corner => passing(side_of(outline, corner), position))
+}
+
+pub spec fn is_inside(outline: [Point], position: Position) -> Bool {
+  winding(outline, position) != 0
+}
+
+pub spec fn stays_clear_of_all(path: Segment, outline: [Point], diameter: Int) -> Bool {
+  every corner in 0..outline.size { stays_clear(path, side_of(outline, corner), diameter) }
 }

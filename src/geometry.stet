@@ -1,9 +1,12 @@
 // Points, segments and outlines in whole millimeters, with x to the east and y to the north. Every
 // yes-or-no answer here is exact, so rounding can never let the mower into a bed.
-part proofs/geometry, proofs/clearance
+part proofs/geometry, proofs/clearance, proofs/winding
 
 import vectors { Vec2, vec2 }
-import ./exact { Pairing, Share, covers_at, goes_over, in_disc, stays_clear }
+import ./exact {
+  Glimpse, Pairing, Share, Position, covers_at, goes_over, in_disc, is_inside, passing, side_of,
+  position_of, stays_clear,
+}
 
 pub data Point { x: Int, y: Int }
 pub data Segment { from: Point, to: Point }
@@ -106,8 +109,15 @@ pub fn Segment.distance(self, point: Point) -> F64 {
 // Where the segment crosses the level line at `y`, rounded up. An end that's on the line counts as
 // below it, so an outline always crosses as often going north as going south.
 pub fn Segment.crossing_at(self, y: Int) -> Int? {
+  claim every x: Int {
+    passing(self, Position { x, y, scale: 1 })
+      == if result is some(crossed) and crossed <= x { (@to.y - @from.y).sign() } else { 0 }
+  }
+
   (low, high) = if @from.y < @to.y { (@from, @to) } else { (@to, @from) }
   if not (low.y <= y < high.y) { return none }
+
+  proof rounded_crossing(low.x, high.x - low.x, high.y - low.y, y - low.y)
   low.x + ((high.x - low.x) * (y - low.y)).ceil_div(high.y - low.y)
 }
 
@@ -115,6 +125,9 @@ pub fn Segment.crossing_at(self, y: Int) -> Int? {
 pub fn Segment.rise(self) -> Int { (@to.y - @from.y).sign() }
 
 pub fn edges(outline: [Point]) -> List<Segment> {
+  claim result.size == outline.size
+  claim every corner, edge in result { edge == side_of(outline, corner) }
+
   List.filled_by(outline.size, i => Segment {
     from: outline[i],
     to: outline[(i + 1) % outline.size],
@@ -124,8 +137,13 @@ pub fn edges(outline: [Point]) -> List<Segment> {
 // Whether the outline goes around the point, even if it does so twice. That's how SVG fills a
 // shape.
 pub fn encloses(outline: [Point], point: Point) -> Bool {
+  claim result == is_inside(outline, position_of(point))
+
   var winding = 0
-  for edge in edges(outline) {
+  for i, edge in edges(outline) {
+    invariant winding
+      == range_list(0, i).sum(at => passing(side_of(outline, at), position_of(point)))
+
     if edge.crossing_at(point.y) is some(x) and x <= point.x { winding += edge.rise() }
   }
 
