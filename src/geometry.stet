@@ -157,8 +157,14 @@ pub fn closest_on(outline: [Point], point: Point) -> (Int, Point) {
   (at, Point.nearest_to(sides[at].closest_to(point.vector())))
 }
 
+pub spec fn Bounds.holds(self, point: Point) -> Bool {
+  @low.x <= point.x <= @high.x and @low.y <= point.y <= @high.y
+}
+
 pub fn Bounds.around(points: [Point]) -> Bounds {
   require points.size > 0
+
+  claim every point in points { result.holds(point) }
 
   var low = points[0], high = points[0]
   for point in points {

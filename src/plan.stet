@@ -124,9 +124,18 @@ pub fn make(yard: Lawn, width: Width, directions: [Degrees], prices: Prices) -> 
       and result.patch_side == width / 10
   }
 
-  // The chosen route goes from the gate and back, and has passed the safety check.
+  // The chosen route goes from the gate and back, keeps the whole deck out of every bed and tree,
+  // and keeps it on the lawn except in the gateway.
   claim if succeeds {
     result.best().tour.route.start == yard.gate and result.best().tour.route.end == yard.gate
+  }
+
+  claim if succeeds {
+    safety.spares_plants(result.best().tour.route.legs, yard, width)
+  }
+
+  claim if succeeds {
+    safety.stays_on_lawn(result.best().tour.route.legs, yard, width)
   }
 
   claim if succeeds { safety.is_safe(result.best().tour.route, yard, width) }

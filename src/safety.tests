@@ -22,6 +22,12 @@ test "a leg can't jump a bed or clip a tree between its ends" {
   expect is_safe_via([(6360, 1000), (6360, 5000)])
 }
 
+test "a tree's own circle is checked, to the millimeter" {
+  legs = route_through([(-900, 350), (900, 350)]).legs
+  expect misses_tree(legs, Tree { center: at(0, 0), radius: 100 }, 500)
+  expect not misses_tree(legs, Tree { center: at(0, 0), radius: 101 }, 500)
+}
+
 test "a route that's wholly inside a bed, or outside the lawn, is refused" {
   expect not is_safe_via([(900, 1000)], "{garden}\nbed -9,-9 9,-9 9,9 -9,9")
   outside = route_through([(0, 1000), (-300, 1000), (-900, 1000), (-300, 1000), (0, 1000)])

@@ -104,6 +104,19 @@ proof fn alongside(x: Int, y: Int, dx: Int, dy: Int, diameter: Int, done: Int, w
   scaled(diameter * diameter * whole * whole, 4 * gap(x, y, dx, dy, done, whole), length)
 }
 
+pub proof fn disc_is_in_square(east: Int, north: Int, scale: Int, diameter: Int, reach: Int) {
+  require 0 <= diameter <= 2 * reach and scale > 0
+
+  claim if in_disc(east, north, scale, diameter) {
+    -reach * scale <= east <= reach * scale and -reach * scale <= north <= reach * scale
+  }
+
+  limit = reach * scale
+  product_grows(diameter * scale, diameter * scale, 2 * limit, 2 * limit)
+  product_grows(limit, limit, east.abs(), east.abs())
+  product_grows(limit, limit, north.abs(), north.abs())
+}
+
 proof fn scaled(a: Int, b: Int, factor: Int) {
   require factor >= 0
 

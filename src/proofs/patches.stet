@@ -20,21 +20,8 @@ pub proof fn covered_is_in_reach(segment: Segment, x: Int, y: Int, diameter: Int
   } by {
     east = (x - segment.from.x) * share.whole - (segment.to.x - segment.from.x) * share.done
     north = (y - segment.from.y) * share.whole - (segment.to.y - segment.from.y) * share.done
-    disc_is_in_square(east, north, share.whole, diameter, reach)
+    geometry.disc_is_in_square(east, north, share.whole, diameter, reach)
   }
-}
-
-proof fn disc_is_in_square(east: Int, north: Int, scale: Int, diameter: Int, reach: Int) {
-  require 0 <= diameter <= 2 * reach and scale > 0
-
-  claim if exact.in_disc(east, north, scale, diameter) {
-    -reach * scale <= east <= reach * scale and -reach * scale <= north <= reach * scale
-  }
-
-  limit = reach * scale
-  product_grows(diameter * scale, diameter * scale, 2 * limit, 2 * limit)
-  product_grows(limit, limit, east.abs(), east.abs())
-  product_grows(limit, limit, north.abs(), north.abs())
 }
 
 proof fn reach_is_in_bounds(segment: Segment, x: Int, y: Int, reach: Int) {
