@@ -109,10 +109,14 @@ pub fn Segment.distance(self, point: Point) -> F64 {
 // Where the segment crosses the level line at `y`, rounded up. An end that's on the line counts as
 // below it, so an outline always crosses as often going north as going south.
 pub fn Segment.crossing_at(self, y: Int) -> Int? {
-  claim every x: Int {
-    passing(self, Position { x, y, scale: 1 })
-      == if result is some(crossed) and crossed <= x { (@to.y - @from.y).sign() } else { 0 }
+  claim every position: Position {
+    if position.y == y and position.scale == 1 {
+      passing(self, position)
+        == if result is some(x) and x <= position.x { (@to.y - @from.y).sign() } else { 0 }
+    }
   }
+
+  claim (result is not none) == ((@from.y <= y) != (@to.y <= y))
 
   (low, high) = if @from.y < @to.y { (@from, @to) } else { (@to, @from) }
   if not (low.y <= y < high.y) { return none }

@@ -1,7 +1,7 @@
 // Samples the lawn as square patches, a tenth as wide as the mower. A patch goes by its center.
-part proofs/patches
+part proofs/patches, proofs/sampling
 
-import ./exact { Share, covers_at, goes_over }
+import ./exact { Position, Share, covers_at, goes_over, is_inside, passing, side_of }
 import ./geometry { Bounds, Point, Segment }
 import ./lawn { Lawn, Width }
 
@@ -26,6 +26,10 @@ pub fn Grid.patch_count(self) -> Int { @columns * @rows }
 pub spec fn Grid.x_of(self, patch: Int) -> Int { @origin.x + patch % @columns * @step }
 
 pub spec fn Grid.y_of(self, patch: Int) -> Int { @origin.y + patch / @columns * @step }
+
+pub spec fn Grid.position_of(self, patch: Int) -> Position {
+  Position { x: @x_of(patch), y: @y_of(patch), scale: 1 }
+}
 
 pub fn Grid.center(self, patch: Int) -> Point {
   Point { x: @origin.x + patch % @columns * @step, y: @origin.y + patch / @columns * @step }
@@ -124,29 +128,153 @@ fn x_on(segment: Segment, y: Int) -> Int {
   from.x + (to.x - from.x) * (y - from.y) / (to.y - from.y)
 }
 
+// Where an edge crosses a row, and 1 if it's going north or -1 if it's going south.
+data Crossing { x: Int, rise: Int }
+
 // Sets every patch whose center is inside the outline.
 fn Grid.fill(self, edit marks: [Bool], outline: [Point], mark: Bool) {
+  proved require marks.size == @columns * @rows
+
+  claim every patch in 0..marks.size {
+    marks[patch] == if is_inside(outline, @position_of(patch)) { mark } else { (old marks)[patch] }
+  }
+
   bounds = Bounds.around(outline)
-  edges = geometry.edges(outline)
+  prove every patch in 0..marks.size {
+    if is_inside(outline, @position_of(patch)) { bounds.low.y <= @y_of(patch) < bounds.high.y }
+  } by {
+    outside_above_and_below(outline, bounds, @position_of(patch))
+  }
+
   for row in @row_from(bounds.low.y)..@row_from(bounds.high.y) {
-    y = @origin.y + row * @step
-    crossings = edges.filter_map(edge => edge.crossing_at(y).map(x => (x, edge.rise()))).sorted()
-    var winding = 0
-    for i in 1..crossings.size {
-      (west, rise) = crossings[i - 1]
-      winding += rise
-      if winding == 0 { continue }
-      for column in @column_from(west)..@column_from(crossings[i].0) {
-        marks[row * @columns + column] = mark
+    invariant every patch in 0..marks.size {
+      is_set = patch / @columns < row and is_inside(outline, @position_of(patch))
+      marks[patch] == if is_set { mark } else { (old marks)[patch] }
+    }
+
+    @fill_row(edit marks, row, crossings_at(outline, @origin.y + row * @step), mark)
+  }
+}
+
+// Returns them from west to east.
+fn crossings_at(outline: [Point], y: Int) -> List<Crossing> {
+  claim is_west_to_east(result) and result.sum(crossing => crossing.rise) == 0
+  claim every position: Position {
+    if position.y == y and position.scale == 1 {
+      winding_at(result, position.x) == exact.winding(outline, position)
+    }
+  }
+
+  var crossings = List<Crossing>()
+  for i, edge in geometry.edges(outline) {
+    invariant crossings.sum(crossing => crossing.rise)
+      == if 0 < i < outline.size { Int(outline[i].y > y) - Int(outline[0].y > y) } else { 0 }
+    invariant every position: Position {
+      if position.y == y and position.scale == 1 {
+        winding_at(crossings, position.x)
+          == range_list(0, i).sum(at => passing(side_of(outline, at), position))
       }
     }
+
+    if edge.crossing_at(y) is some(x) { crossings.push(Crossing { x, rise: edge.rise() }) }
+  }
+
+  crossings.sorted_by(crossing => crossing.x)
+}
+
+fn Grid.fill_row(self, edit marks: [Bool], row: Int, crossings: [Crossing], mark: Bool) {
+  proved require marks.size == @columns * @rows and 0 <= row < @rows
+  proved require is_west_to_east(crossings) and crossings.sum(crossing => crossing.rise) == 0
+
+  claim every patch in 0..marks.size {
+    is_set = patch / @columns == row and winding_at(crossings, @x_of(patch)) != 0
+    marks[patch] == if is_set { mark } else { (old marks)[patch] }
+  }
+
+  var winding = 0
+  for i, crossing in crossings {
+    invariant winding == crossings[..i].sum(passed => passed.rise)
+    invariant every patch in 0..marks.size {
+      is_passed = i > 0 and @x_of(patch) < crossings[i - 1].x
+      is_set = patch / @columns == row and is_passed and winding_at(crossings, @x_of(patch)) != 0
+      marks[patch] == if is_set { mark } else { (old marks)[patch] }
+    }
+
+    prove every patch in 0..marks.size {
+      if is_between(crossings, i, @x_of(patch)) { winding_at(crossings, @x_of(patch)) == winding }
+    } by {
+      winding_between(crossings, i, @x_of(patch))
+    }
+
+    if winding != 0 {
+      @fill_span(edit marks, row, crossings[i - 1].x, crossing.x, mark)
+    }
+
+    winding += crossing.rise
+  }
+
+  prove every patch in 0..marks.size {
+    if is_between(crossings, crossings.size, @x_of(patch)) {
+      winding_at(crossings, @x_of(patch)) == 0
+    }
+  } by {
+    winding_between(crossings, crossings.size, @x_of(patch))
+  }
+}
+
+fn Grid.fill_span(self, edit marks: [Bool], row: Int, west: Int, east: Int, mark: Bool) {
+  proved require marks.size == @columns * @rows and 0 <= row < @rows
+
+  claim every patch in 0..marks.size {
+    is_set = patch / @columns == row and west <= @x_of(patch) < east
+    marks[patch] == if is_set { mark } else { (old marks)[patch] }
+  }
+
+  first = @column_from(west)
+  for column in first..@column_from(east) {
+    invariant every patch in 0..marks.size {
+      is_set = patch / @columns == row and first <= patch % @columns < column
+      marks[patch] == if is_set { mark } else { (old marks)[patch] }
+    }
+
+    marks[row * @columns + column] = mark
   }
 }
 
 pub fn sample(yard: Lawn, width: Width) -> Patches {
+  // A patch is lawn just if its center is inside the outline, and inside no bed or tree.
+  claim every patch, is_lawn in result.is_lawn {
+    center = result.grid.position_of(patch)
+    is_lawn
+      == (is_inside(yard.outline, center)
+        and every obstacle in yard.obstacles() { not is_inside(obstacle, center) })
+  }
+
+  // The patches reach every corner of the lawn.
+  claim result.grid.step == width / 10
+  claim every corner in yard.outline { result.grid.spans(corner) }
+
   grid = Grid.over(Bounds.around(yard.outline), width / 10)
   var is_lawn = List.filled(grid.patch_count(), false)
   grid.fill(edit is_lawn, yard.outline, true)
-  for obstacle in yard.obstacles() { grid.fill(edit is_lawn, obstacle, false) }
+  obstacles = yard.obstacles()
+  for i, obstacle in obstacles {
+    invariant is_lawn.size == grid.columns * grid.rows
+    invariant every patch in 0..is_lawn.size {
+      center = grid.position_of(patch)
+      is_lawn[patch]
+        == (is_inside(yard.outline, center)
+          and every done in obstacles[..i] { not is_inside(done, center) })
+    }
+
+    grid.fill(edit is_lawn, obstacle, false)
+  }
+
   Patches { grid, is_lawn }
+}
+
+// Whether the point is in one of the squares.
+pub spec fn Grid.spans(self, point: Point) -> Bool {
+  0 <= point.x - @origin.x + @step / 2 < @columns * @step
+    and 0 <= point.y - @origin.y + @step / 2 < @rows * @step
 }

@@ -222,7 +222,7 @@ proof fn by_signs(start: Int, end: Int, from: Int, to: Int, p: Int, q: Int, a: I
 proof fn rounded_crossing(start: Int, run: Int, rise: Int, up: Int) {
   require rise > 0
 
-  claim every x: Int {
-    (start + (run * up).ceil_div(rise) <= x) == (run * up <= rise * (x - start))
+  claim every position: Position {
+    (start + (run * up).ceil_div(rise) <= position.x) == (run * up <= rise * (position.x - start))
   }
 }
