@@ -33,6 +33,13 @@ const gate_blocked = "the mower can't get in at the gate: there's no room for it
 
 type WouldOverwrite {}
 
+// What's drawn and printed is just what `plan.make` returned, for the lawn that was read. So that
+// function's claims hold of it.
+claim before plan.make(yard, _, _, _) { drawing.parse returned yard }
+claim before picture.svg(yard, found, _) { plan.make(yard) returned found }
+claim before report.text(found) { plan.make returned found }
+claim before io.save_or_print(_, _) { plan.make returned _ }
+
 fn run(options: Options) {
   if io.is_same_file(options.lawn.path(), options.out.path()) { fail WouldOverwrite {} }
 
