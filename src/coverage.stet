@@ -74,14 +74,7 @@ fn passes_over(grid: Grid, route: Route, width: Width) -> List<Passes> {
   }
 
   var passes = List.filled(grid.patch_count(), Passes.no_pass)
-  for i, leg in route.legs {
-    invariant passes.size == grid.columns * grid.rows
-    invariant every patch in 0..passes.size {
-      Int(passes[patch]) == min(arrivals(route.legs[..i], grid, patch, width), 2)
-    }
-
-    add_pass(edit passes, grid, leg.path, i == 0, width)
-  }
+  for i, leg in route.legs { add_pass(edit passes, grid, leg.path, i == 0, width) }
 
   passes
 }
@@ -100,13 +93,11 @@ fn add_pass(edit passes: [Passes], grid: Grid, path: Segment, is_first: Bool, wi
 
     y = grid.origin.y + row * grid.step
     (first, end) = grid.columns_near(path, reach, row)
-    prove pass.misses(row, 0, first) and pass.misses(row, end, grid.columns)
     for column in first..end {
       invariant pass.is_added(old passes, passes, row, column)
 
       center = Point { x: grid.origin.x + column * grid.step, y }
       patch = row * grid.columns + column
-      prove patch / grid.columns == row and patch % grid.columns == column
       if path.sweeps(center, width) and (is_first or not path.from.covers(center, width)) {
         passes[patch] = if passes[patch] is :no_pass { :one_pass } else { :several }
       }

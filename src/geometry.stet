@@ -144,10 +144,7 @@ pub fn encloses(outline: [Point], point: Point) -> Bool {
   claim result == is_inside(outline, position_of(point))
 
   var winding = 0
-  for i, edge in edges(outline) {
-    invariant winding
-      == range_list(0, i).sum(at => passing(side_of(outline, at), position_of(point)))
-
+  for edge in edges(outline) {
     if edge.crossing_at(point.y) is some(x) and x <= point.x { winding += edge.rise() }
   }
 

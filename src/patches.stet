@@ -83,8 +83,6 @@ pub fn Grid.rows_near(self, segment: Segment, reach: Int) -> (Int, Int) {
           <= @y_of(patch)
           <= max(segment.from.y, segment.to.y) + reach
       }
-  } by {
-    reach_is_in_bounds(segment, @x_of(patch), @y_of(patch), reach)
   }
 
   (low, high) = (min(segment.from.y, segment.to.y), max(segment.from.y, segment.to.y))
@@ -115,7 +113,6 @@ pub fn Grid.columns_near(self, segment: Segment, reach: Int, row: Int) -> (Int, 
       west - reach <= @x_of(patch) <= east + reach
     }
   } by {
-    reach_is_in_bounds(segment, @x_of(patch), y, reach)
     if from.y != to.y { reach_is_by_slope(segment, @x_of(patch), y, reach) }
   }
 
@@ -212,14 +209,6 @@ fn Grid.fill_row(self, edit marks: [Bool], row: Int, crossings: [Crossing], mark
 
     winding += crossing.rise
   }
-
-  prove every patch in 0..marks.size {
-    if is_between(crossings, crossings.size, @x_of(patch)) {
-      winding_at(crossings, @x_of(patch)) == 0
-    }
-  } by {
-    winding_between(crossings, crossings.size, @x_of(patch))
-  }
 }
 
 fn Grid.fill_span(self, edit marks: [Bool], row: Int, west: Int, east: Int, mark: Bool) {
@@ -231,14 +220,7 @@ fn Grid.fill_span(self, edit marks: [Bool], row: Int, west: Int, east: Int, mark
   }
 
   first = @column_from(west)
-  for column in first..@column_from(east) {
-    invariant every patch in 0..marks.size {
-      is_set = patch / @columns == row and first <= patch % @columns < column
-      marks[patch] == if is_set { mark } else { (old marks)[patch] }
-    }
-
-    marks[row * @columns + column] = mark
-  }
+  for column in first..@column_from(east) { marks[row * @columns + column] = mark }
 }
 
 pub fn sample(yard: Lawn, width: Width) -> Patches {
@@ -259,7 +241,6 @@ pub fn sample(yard: Lawn, width: Width) -> Patches {
   grid.fill(edit is_lawn, yard.outline, true)
   obstacles = yard.obstacles()
   for i, obstacle in obstacles {
-    invariant is_lawn.size == grid.columns * grid.rows
     invariant every patch in 0..is_lawn.size {
       center = grid.position_of(patch)
       is_lawn[patch]

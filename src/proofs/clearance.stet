@@ -105,11 +105,8 @@ proof fn stopping_sooner(blend: Blend, inside: Int, outside: Int, here: Int, the
 
   claim inside * there - outside * here >= 0
 
-  prove blend.there > 0
-
   mul_nonnegative(inside, blend.of_both(here, there))
   mul_nonnegative(here, -blend.of_both(inside, outside))
-  prove blend.there * (inside * there - outside * here) >= 0
 }
 
 spec fn slide(path: Segment, edge: Segment, diameter: Int, here: Pairing) -> Pairing {
@@ -159,12 +156,9 @@ proof fn nearer_is_covered(
 
   claim in_disc(times * east, times * north, new_scale, diameter)
 
-  prove diameter != 0
-
   if times == 0 { return }
   scaled(diameter * diameter * scale * scale, 4 * (east * east + north * north), times * times)
   product_grows(times * scale, times * scale, new_scale, new_scale)
-  scaled(times * scale * times * scale, new_scale * new_scale, diameter * diameter)
 }
 
 proof fn close_on_a_wall(path: Segment, edge: Segment, diameter: Int, pairing: Pairing) {
@@ -179,6 +173,7 @@ proof fn close_on_a_wall(path: Segment, edge: Segment, diameter: Int, pairing: P
   } else if pairing.on_edge == pairing.whole {
     prove covers_at(path, on_path, edge.to.x, edge.to.y, diameter)
   } else if pairing.on_path == 0 {
+    // On this wall the disc is at the path's start.
     prove covers_at(edge, on_edge, path.from.x, path.from.y, diameter)
   } else {
     prove covers_at(edge, on_edge, path.to.x, path.to.y, diameter)

@@ -34,14 +34,6 @@ spec fn Pass.is_added(self, was: [Passes], now: [Passes], row: Int, column: Int)
   }
 }
 
-spec fn Pass.misses(self, row: Int, first: Int, end: Int) -> Bool {
-  every patch in 0..@grid.columns * @grid.rows {
-    if patch / @grid.columns == row and first <= patch % @grid.columns < end {
-      not @arrives_at(patch)
-    }
-  }
-}
-
 proof fn Pass.is_in_reach(self, reach: Int) {
   require 0 <= @width <= 2 * reach
 

@@ -66,6 +66,7 @@ proof fn never_closer(x: Int, y: Int, dx: Int, dy: Int, diameter: Int, share: Sh
 
   if not share.is_valid() { return }
   if x * dx + y * dy <= 0 {
+    // The next case is this one, with the path reversed.
     behind_start(x, y, dx, dy, diameter, share.done, share.whole)
   } else if x * dx + y * dy >= dx * dx + dy * dy {
     behind_start(x - dx, y - dy, -dx, -dy, diameter, share.whole - share.done, share.whole)
@@ -112,7 +113,6 @@ pub proof fn disc_is_in_square(east: Int, north: Int, scale: Int, diameter: Int,
   }
 
   limit = reach * scale
-  product_grows(diameter * scale, diameter * scale, 2 * limit, 2 * limit)
   product_grows(limit, limit, east.abs(), east.abs())
   product_grows(limit, limit, north.abs(), north.abs())
 }

@@ -24,15 +24,6 @@ pub proof fn covered_is_in_reach(segment: Segment, x: Int, y: Int, diameter: Int
   }
 }
 
-proof fn reach_is_in_bounds(segment: Segment, x: Int, y: Int, reach: Int) {
-  spec from = segment.from
-  spec to = segment.to
-  claim if is_in_reach(segment, x, y, reach) {
-    min(from.x, to.x) - reach <= x <= max(from.x, to.x) + reach
-      and min(from.y, to.y) - reach <= y <= max(from.y, to.y) + reach
-  }
-}
-
 spec fn rounded_x(segment: Segment, y: Int) -> Int {
   require segment.from.y != segment.to.y
 
@@ -58,7 +49,6 @@ proof fn reach_is_by_slope(segment: Segment, x: Int, y: Int, reach: Int) {
       min(below, above) - 1 - reach <= x <= max(below, above) + 1 + reach
     }
   } by {
-    prove low * share.whole <= (to.y - from.y) * share.done <= high * share.whole
     between_levels(to.x - from.x, to.y - from.y, low, high, share.done, share.whole)
   }
 }

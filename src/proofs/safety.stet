@@ -17,6 +17,8 @@ proof fn never_changes_side(legs: [Leg], start: Point, outline: [Point], width: 
   }
 
   path = legs[0].path
+
+  // All that the deck covers on the first leg is on the side where that leg starts.
   prove every glimpse: Glimpse {
     if glimpse.is_under(path, width) {
       is_inside(outline, glimpse.position) == is_inside(outline, position_of(start))
@@ -25,6 +27,7 @@ proof fn never_changes_side(legs: [Leg], start: Point, outline: [Point], width: 
     geometry.stays_on_its_side(path, outline, width, glimpse)
   }
 
+  // That includes the leg's end.
   geometry.stays_on_its_side(path, outline, width, Glimpse {
     position: position_of(path.to),
     done: 1,
@@ -61,6 +64,8 @@ proof fn far_from_side(path: Segment, side: Segment, bounds: Bounds, width: Int)
 
   claim every pairing: Pairing { not pairing.is_close(path, side, width) } by {
     beyond(path.from.x, path.to.x, side.from.x, side.to.x, width, pairing)
+
+    // The path may be far to the north or south instead.
     beyond(path.from.y, path.to.y, side.from.y, side.to.y, width, pairing)
     geometry.disc_is_in_square(
       pairing.east(path, side),

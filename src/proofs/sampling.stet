@@ -32,7 +32,4 @@ proof fn winding_between(crossings: [Crossing], count: Int, x: Int) {
     and is_between(crossings, count, x)
 
   claim winding_at(crossings, x) == crossings[..count].sum(crossing => crossing.rise)
-
-  prove winding_at(crossings[..count], x) == crossings[..count].sum(crossing => crossing.rise)
-  prove winding_at(crossings[count..], x) == 0
 }

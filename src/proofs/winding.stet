@@ -79,8 +79,6 @@ proof fn one_side(path: Segment, side: Segment, diameter: Int, glimpse: Glimpse)
   in_fine_units(side, glimpse.position)
   in_fine_units(side, Position { x: start.x, y: start.y, scale })
   at_any_scale(side, path.from, scale)
-  unfold strip_of(path, glimpse, side.to)
-  unfold strip_of(path, glimpse, side.from)
 }
 
 proof fn in_fine_units(side: Segment, position: Position) {
@@ -90,10 +88,6 @@ proof fn in_fine_units(side: Segment, position: Position) {
   spec to = fine(side.to, position.scale)
   claim passing(side, position)
     == passes(from.y, to.y, position.y, left_of(from, to, Fine { x: position.x, y: position.y }))
-
-  left = (side.to.x - side.from.x) * (position.y - from.y)
-    - (side.to.y - side.from.y) * (position.x - from.x)
-  prove left_of(from, to, Fine { x: position.x, y: position.y }) == left * position.scale
 }
 
 proof fn at_any_scale(side: Segment, point: Point, scale: Int) {
@@ -101,13 +95,6 @@ proof fn at_any_scale(side: Segment, point: Point, scale: Int) {
 
   claim passing(side, Position { x: point.x * scale, y: point.y * scale, scale })
     == passing(side, position_of(point))
-
-  Segment { from, to } = side
-  left = (to.x - from.x) * (point.y - from.y) - (to.y - from.y) * (point.x - from.x)
-  scaled(left, 0, scale)
-  scaled(0, left, scale)
-  scaled(from.y, point.y, scale)
-  scaled(to.y, point.y, scale)
 }
 
 // The way from `start` to `end` and the side from `from` to `to` have this place in common.
@@ -148,11 +135,8 @@ proof fn meeting_is_close(
     whole: whole * scale,
   }
 
-  product_grows(on_path, glimpse.done, whole, scale)
-  prove close.is_valid()
   prove close.east(path, side) == on_path * east and close.north(path, side) == on_path * north
   nearer_is_covered(east, north, scale, diameter, on_path, whole * scale)
-  prove close.is_close(path, side, diameter)
 }
 
 proof fn unmet(start: Fine, end: Fine, from: Fine, to: Fine) {
