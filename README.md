@@ -21,6 +21,9 @@ Open the picture in a browser. It shows the finished lawn for two seconds, and t
     Cut      204.64 m²  72,854 patches
     To trim    2.93 m²   1,042 patches
 
+The areas are counts of square patches, a tenth as wide as the mower, and a patch goes by its
+center. So the area to trim can leave out the thin fringe along the edges, which the picture shows.
+
 A turn is 180° of steering, so a U-turn is one and a lap around a tree is two. The usual prices are
 roughly seconds of walking, and `--turn-cost` and `--twice-cost` change them. It tries 12 evenly
 spaced directions (`--directions`) and that of the lawn's longest side, or else just those given by
@@ -41,18 +44,37 @@ each other and the edge. A garden takes a moment to plan. With a 0.5 m mower, si
 trees take about 10 seconds, and a square kilometer with a few trees takes 20 seconds and 3 GB.
 
 ## How sure it is
+The proofs start from the lawn as it was read, where a curve or a round bed is already a polygon.
+They end at the plan, which is proved to be the one that's handed to the report and the picture.
+They don't say that a plan is always found. src/exact.stet defines "went over" and "inside".
+
 **Proved,** for every plan that it returns:
-- The route is unbroken, and starts and ends at the gate.
-- The patches counted as cut and those left for trimming add up to all the sampled patches of lawn.
-- Every direction that the planner is given is tried, and none costs less than the chosen one. Each
-  cost follows from that direction's stated turns and area.
-- The test of whether the moving deck covers a point misses no part of a straight leg.
+- The chosen route is unbroken, and starts and ends at the gate.
+- A patch is lawn just if its center is inside the outline, and inside no bed's or tree's polygon.
+- Each patch of lawn is counted once: as cut if the deck was over its center at some moment, and
+  otherwise as left for trimming. It's crossed twice if the deck came onto it more than once.
+- Every direction that the planner is given has a trial, and none costs less than the chosen one. A
+  tie goes to the smallest angle.
+- Each cost follows from the stated prices, turns and area. The area is that of the patches which
+  that trial's route crosses twice, to the nearest 0.1 m². The turns are counted on that route too,
+  but how they're counted is only tested.
 
-**Checked on every run,** in exact arithmetic, before anything is saved: no part of the deck goes
-over a bed or a tree, or off the lawn except in the gateway. It's proved that this check is made on
-the chosen route. That the check is right, and that the planner's routes pass it, are only tested.
+**Checked on every run, by a check that's proved:** at no moment of the chosen route is any part of
+the deck over a bed or a tree. All of it is on the lawn too, except on the first and last legs,
+which are each shorter than one width. If a route failed the check, the command would panic and save
+nothing. That the planner's routes pass is only tested. The check also refuses a first or last leg
+that crosses the outline away from the gate, and that part of it is only tested.
 
-**Only tested:** which patches are lawn, cut and crossed twice (against plain models); that the
-mower cuts all it can reach with a tenth of its width to spare on each side (against a model, on
-random lawns); the count of turns; reading the drawing; and that the report and the picture show the
-plan. The order of the pieces is a good one, and may not be the best.
+**Only tested:**
+- On random lawns, with widths from 0.1 to 20 m and up to 100 km from 0,0: the route passes the
+  check, its stripes run in the stated direction, and it cuts all that the mower can reach with a
+  tenth of its width to spare on each side. A lawn is refused at the gate only if a model finds no
+  straight way in with room to spare.
+- The count of turns, against a model.
+- Reading the drawing and the options, putting the gate on the edge, smoothing a curve, that a
+  circle's polygon holds the circle, and which directions are tried by default.
+- That the report and the picture state the plan's figures and mark the chosen row, and that the
+  picture has the route, its shades, and the beds, trees and gate in their places. These tests read
+  the SVG's text, and no browser draws it.
+
+The order of the pieces is a good one, and may not be the best.

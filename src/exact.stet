@@ -1,5 +1,5 @@
 // What the claims mean by "the deck went over it" and "inside a bed". These definitions are about
-// every moment of a move, and share no arithmetic with the code that's judged by them.
+// every moment of a move, and call none of the code that's judged by them.
 import ./geometry { Point, Segment }
 
 // A fraction of the way along a segment.
