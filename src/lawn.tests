@@ -14,3 +14,11 @@ test "a curve goes through its corners, and bulges between them" {
   expect corners.all(corner => outline.has(corner))
   expect outline[4] == Point { x: 500, y: -125 }
 }
+
+test "a lawn with rounded corners has no horns or loops" {
+  points = [(1, 0), (29, 0), (30, 1), (30, 19), (29, 20), (1, 20), (0, 19), (0, 1)]
+  outline = curve(points.map(((x, y)) => Point { x: 1000 * x, y: 1000 * y }))
+  expect outline.all(corner => -200 <= corner.x <= 30_200 and -200 <= corner.y <= 20_200)
+  sides = geometry.edges(outline)
+  expect sides.all(side => not sides.any(other => side.crosses(other)))
+}
