@@ -1,3 +1,6 @@
+import random
+import ./geometry { Segment }
+
 type Radius = Int where 1 <= it <= 100_000_000
 
 test "a circle's polygon holds it closely" (radius: Radius) {
@@ -21,4 +24,37 @@ test "a lawn with rounded corners has no horns or loops" {
   expect outline.all(corner => -200 <= corner.x <= 30_200 and -200 <= corner.y <= 20_200)
   sides = geometry.edges(outline)
   expect sides.all(side => not sides.any(other => side.crosses(other)))
+}
+
+// Points on an ellipse, which come in bunches, as they do where someone has drawn a tight bend.
+fn bunched_points(seed: u64) -> Outline {
+  var rng = random.new(seed), angles = List<F64>()
+  for _ in 0..3 + rng.below(4) {
+    start = tau * rng.float()
+    for _ in 0..=rng.below(3) { angles.push((start + rng.float() / 5) % tau) }
+  }
+
+  height = 1e5 + 9e5 * rng.float()
+  angles.sorted_by(angle => angle).map(angle => {
+    Point.nearest_to(vec2(1e6 * angle.cos(), height * angle.sin()))
+  })
+}
+
+test "however its points are spaced, a curve heads from each to the next, and keeps near" (
+  seed: u64,
+) {
+  points = bunched_points(seed)
+  sides = geometry.edges(curve(points))
+  for i, span in sides.chunks(sides.size / points.size) {
+    line = Segment { from: points[i], to: points[(i + 1) % points.size] }
+    expect span[0].from == line.from
+    for side in span {
+      // Rounding can move a corner by two millimeters.
+      expect side.vector().dot(line.vector().normalize_or_zero()) > -4
+      expect line.distance(side.to) < 0.35 * line.length() + 2
+
+      // The points go counterclockwise. A bed that's dented between two of them would get mowed.
+      expect F64(line.leftward(side.to)) <= (0.02 * line.length() + 2) * line.length()
+    }
+  }
 }
