@@ -17,9 +17,9 @@ Open the picture in a browser. It shows the finished lawn for two seconds, and t
     Cost = 4 × turns + 2 × m² crossed twice
 
     Mow at 0°: 514 m from the gate and back, with 77 turns.
-    Lawn     207.57 m²  73,896 patches
-    Cut      204.64 m²  72,854 patches
-    To trim    2.93 m²   1,042 patches
+    Lawn     207.68 m²  73,934 patches
+    Cut      204.79 m²  72,906 patches
+    To trim    2.89 m²   1,028 patches
 
 The areas are counts of square patches, a tenth as wide as the mower, and a patch goes by its
 center. So the area to trim can leave out the thin fringe along the edges, which the picture shows.

@@ -1,6 +1,7 @@
 // A lawn with its beds, trees and gate.
+import arrays
 import math { pi, tau }
-import vectors { vec2 }
+import vectors { Vec2, vec2 }
 import ./geometry { Outline, Point }
 
 // The mower's cutting width, in millimeters. Its deck is a disc of this diameter.
@@ -27,17 +28,29 @@ pub fn circle(center: Point, radius: Int) -> Outline {
   })
 }
 
-// Returns a smooth outline through the corners, by three rounds of four-point subdivision.
-pub fn curve(corners: Outline) -> Outline { subdivided(subdivided(subdivided(corners))) }
+const sides_per_span = 8
 
-fn subdivided(corners: Outline) -> Outline {
+// Returns a smooth outline through the corners, with a cubic Bézier curve from each to the next.
+pub fn curve(corners: Outline) -> Outline {
   count = corners.size
-  List.filled_by(2 * count, i => {
-    at = i / 2
-    if i % 2 == 0 { return corners[at] }
+  List.filled_by(sides_per_span * count, i => {
+    [before, from, to, after] = arrays.map([count - 1, 0, 1, 2], ahead => {
+      corners[(i / sides_per_span + ahead) % count].vector()
+    })
 
-    near = corners[at].vector() + corners[(at + 1) % count].vector()
-    far = corners[(at + count - 1) % count].vector() + corners[(at + 2) % count].vector()
-    Point.nearest_to((near * 9 - far) / 16)
+    leaving = from + handle(from - before, to - from)
+    arriving = to - handle(to - from, after - to)
+    done = F64(i % sides_per_span) / F64(sides_per_span)
+    middle = leaving.mix(arriving, done)
+    first = from.mix(leaving, done).mix(middle, done)
+    second = middle.mix(arriving.mix(to, done), done)
+    Point.nearest_to(first.mix(second, done))
   })
+}
+
+// A corner's handle points halfway between its two sides' headings, so it opposes neither. It's at
+// most a third as long as the shorter side, so a short span between long ones can't loop.
+fn handle(way_in: Vec2<F64>, way_out: Vec2<F64>) -> Vec2<F64> {
+  shorter = min(way_in.length(), way_out.length())
+  (way_in.normalize_or_zero() + way_out.normalize_or_zero()) * (shorter / 6)
 }

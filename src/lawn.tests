@@ -40,21 +40,27 @@ fn bunched_points(seed: u64) -> Outline {
   })
 }
 
-test "however its points are spaced, a curve heads from each to the next, and keeps near" (
-  seed: u64,
-) {
-  points = bunched_points(seed)
-  sides = geometry.edges(curve(points))
-  for i, span in sides.chunks(sides.size / points.size) {
+fn expect_tidy_curve(points: Outline) {
+  for i, span in geometry.edges(curve(points)).chunks(sides_per_span) {
     line = Segment { from: points[i], to: points[(i + 1) % points.size] }
     expect span[0].from == line.from
     for side in span {
-      // Rounding can move a corner by two millimeters.
-      expect side.vector().dot(line.vector().normalize_or_zero()) > -4
-      expect line.distance(side.to) < 0.35 * line.length() + 2
+      // Rounding moves each corner by under a millimeter.
+      expect side.vector().dot(line.vector().normalize_or_zero()) > -2
+      expect line.distance(side.to) < line.length() / 8 + 1
 
       // The points go counterclockwise. A bed that's dented between two of them would get mowed.
-      expect F64(line.leftward(side.to)) <= (0.02 * line.length() + 2) * line.length()
+      expect F64(line.leftward(side.to)) <= 2 * line.length()
     }
   }
+}
+
+test "however its points are spaced, a curve heads from each to the next, and keeps near" (
+  seed: u64,
+) {
+  expect_tidy_curve(bunched_points(seed))
+}
+
+test "a curve has no dent beside a sharp bend" {
+  expect_tidy_curve(bunched_points(16_729_421_749_445_147_568))
 }
