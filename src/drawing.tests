@@ -24,6 +24,10 @@ test "a file from Windows reads the same" {
   expect parse("\u{FEFF}lawn 0,0 4,0 4,4 0,4\r\ngate 0,1\r\n") == parse("{square}gate 0,1")
 }
 
+test "a comment that ends in a bare carriage return doesn't hide the next bed" {
+  expect parse("{square}gate 0,1  # by the shed\rbed 1,1 2,1 2,2\r").beds.size == 1
+}
+
 fn problem_in(line: Str) -> Problem? {
   _ = parse("{square}gate 0,1\n{line}") catch mistake {
     expect mistake.line_number == 3
