@@ -28,6 +28,35 @@ test "a comment that ends in a bare carriage return doesn't hide the next bed" {
   expect parse("{square}gate 0,1  # by the shed\rbed 1,1 2,1 2,2\r").beds.size == 1
 }
 
+// Whatever Unicode says must begin a new line.
+table LineEnd | text: Str {
+  lf          | "\n"
+  cr_lf       | "\r\n"
+  cr          | "\r"
+  vertical    | "\u{B}"
+  page        | "\u{C}"
+  next        | "\u{85}"
+  line        | "\u{2028}"
+  paragraph   | "\u{2029}"
+}
+
+test "however the lines end, every shape is read and every line is counted" (
+  beds: List<(Bool, LineEnd)>,
+) {
+  var text = "{square}gate 0,1\n"
+  for (has_comment, end) in beds {
+    text += "bed 1,1 2,1 2,2{if has_comment { " # roses" } else { "" }}{end.text}"
+  }
+
+  expect parse(text).beds.size == beds.size
+  expect line_of_mistake("{text}pond") == beds.size + 3
+}
+
+fn line_of_mistake(text: Str) -> Int? {
+  _ = parse(text) catch mistake { return mistake.line_number }
+  none
+}
+
 fn problem_in(line: Str) -> Problem? {
   _ = parse("{square}gate 0,1\n{line}") catch mistake {
     expect mistake.line_number == 3
