@@ -22,6 +22,7 @@
 ## Other rules
 - Measurements are rounded to a millimeter, and go up to 100 km either way, which keeps the
   arithmetic exact. The width is from 0.1 to 20 m, in whole millimeters.
+- A line of the drawing, and its comment, ends at LF, CR, CR LF or any other Unicode line break.
 - Between two of its points, a curve never doubles back, and it strays from the straight line by at
   most an eighth of their distance. If the points make a shape with no dents, the curve holds it all.
 - A circle is measured as a polygon that's at most 7 mm outside it. An outline is refused if two of its

@@ -38,7 +38,7 @@ type Sketch {
 
 pub fn parse(text: Str) -> Lawn {
   var sketch = Sketch {}
-  for index, line in text.trim_prefix("\u{FEFF}").lines() {
+  for index, line in with_plain_line_ends(text).lines() {
     (content, _) = line.cut('#')
     sketch.add(content.words().list()) catch problem {
       fail Mistake { line_number: index + 1, problem }
@@ -49,6 +49,16 @@ pub fn parse(text: Str) -> Lawn {
   near_gate = sketch.gate else fail Mistake { line_number: none, problem: :no_gate }
   (_, gate) = geometry.closest_on(outline, near_gate)
   Lawn { outline, beds: sketch.beds, trees: sketch.trees, gate }
+}
+
+// A comment has to end wherever an editor may show a new line, or it would hide the next shape.
+fn with_plain_line_ends(text: Str) -> Text {
+  var plain = Text(text)
+  for line_end in ["\r\n", "\r", "\u{B}", "\u{C}", "\u{85}", "\u{2028}", "\u{2029}"] {
+    plain = plain.replace(line_end, "\n")
+  }
+
+  plain
 }
 
 fn Sketch.add(edit self, words: [Str]) {
