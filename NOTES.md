@@ -49,3 +49,5 @@
   angle. With `--angle`, `--directions` has no effect.
 - The command exits with 1 if the drawing is wrong or the gate is blocked, and with 2 for a wrong
   option or a file that can't be read or saved. It won't save the picture over the drawing.
+- If the picture goes where standard output does, as with `--out /dev/stdout`, the report goes to
+  standard error.

@@ -52,8 +52,12 @@ fn run(options: Options) {
 
   prices = Prices { turn: options.turn_cost, twice: options.twice_cost }
   found = plan.make(yard, Width(options.width.units), directions, prices)
+
+  // Saving replaces the file, so this has to be asked first.
+  prints_picture = io.is_same_file(options.out.path(), "/dev/stdout")
   io.save_or_print(options.out.path(), add => add(picture.svg(yard, found, options.seconds)))
-  io.write_stdout(report.text(found))
+  summary = report.text(found)
+  if prints_picture { io.print_error(summary.trim_suffix("\n")) } else { io.write_stdout(summary) }
 }
 
 fn main() -> u8 {
