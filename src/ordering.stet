@@ -1,11 +1,21 @@
 // Chooses the order of the pieces, and the end at which to begin each, so that the mower travels
 // little between them. The answer is a good one, and may not be the best.
+import ./geometry { Point }
 
 // A piece is mowed from its first stripe to its last, unless the visit is reversed.
 pub data Visit { piece: Int, is_reversed: Bool }
 
-// How far the mower travels to go from one visit to the next, where none stands for the gate.
-pub type Distances { rows: List<List<Int>> }
+// Only this many ways are measured from each place, since measuring them all takes minutes and
+// gigabytes in an orchard.
+pub const most_nearby = 64
+
+// A visit, or the gate. `nearby` has the way from its end to the starts of the nearest places, by
+// their positions in `places`, and no other is nearer than `horizon`. Lengths are in centimeters.
+pub data Place { start: Point, end: Point, length: Int, nearby: Map<Int, Int>, horizon: Int }
+  where nearby.size <= most_nearby
+
+// How far the mower travels to go from one visit through the next, where none stands for the gate.
+pub type Distances { places: List<Place> }
 
 const longest_run = 3
 
@@ -13,9 +23,11 @@ fn Visit.flipped(self) -> Visit { Visit { piece: @piece, is_reversed: not @is_re
 
 // The gate, and then both ways to visit each piece.
 pub fn places(piece_count: Int) -> List<Visit?> {
-  List.filled_by(2 * piece_count + 1, slot => {
-    if slot == 0 { none } else { Visit { piece: (slot - 1) / 2, is_reversed: slot % 2 == 0 } }
-  })
+  List.filled_by(2 * piece_count + 1, slot => place_in(slot))
+}
+
+fn place_in(slot: Int) -> Visit? {
+  if slot == 0 { none } else { Visit { piece: (slot - 1) / 2, is_reversed: slot % 2 == 0 } }
 }
 
 fn slot_of(place: Visit?) -> Int {
@@ -23,10 +35,21 @@ fn slot_of(place: Visit?) -> Int {
   2 * visit.piece + if visit.is_reversed { 2 } else { 1 }
 }
 
-// There's a row from each of `places`, with the distance to each of them.
-pub fn Distances.new(take rows: List<List<Int>>) -> Distances { Distances { rows } }
+// There's one for each of `places`, in the same order.
+pub fn Distances.new(take measured: List<Place>) -> Distances { Distances { places: measured } }
 
-fn Distances.between(self, from: Visit?, to: Visit?) -> Int { @rows[slot_of(from)][slot_of(to)] }
+// A way that wasn't measured is taken to be as short as it could be.
+fn Distances.between(self, from: Visit?, to: Visit?) -> Int {
+  here = @places[slot_of(from)]
+  next = @places[slot_of(to)]
+  way = here.nearby.get(slot_of(to))
+    else max(here.horizon, geometry.nearest_int(here.end.distance(next.start) / 10))
+  way + next.length
+}
+
+fn Distances.near(self, from: Visit?) -> List<Visit?> {
+  @places[slot_of(from)].nearby.map((slot, _) => place_in(slot))
+}
 
 fn Distances.within(self, run: [Visit]) -> Int {
   var total = 0
@@ -42,46 +65,83 @@ fn Distances.detour(self, before: Visit?, run: [Visit], after: Visit?) -> Int {
 // Starts by always going to the nearest piece, and then moves short runs of visits for as long as
 // that shortens the tour.
 pub fn short_tour(distances: Distances) -> List<Visit> {
-  var tour = nearest_first(distances), is_improving = true
+  var tour = Order(nearest_first(distances)), is_improving = true
   while is_improving {
     is_improving = false
-    for size in 1..=min(longest_run, tour.size) {
-      for start in 0..=tour.size - size {
-        if move_run(edit tour, start, size, distances) { is_improving = true }
+    for size in 1..=min(longest_run, tour.visits.size) {
+      for start in 0..=tour.visits.size - size {
+        if tour.move_run(start, size, distances) { is_improving = true }
       }
     }
   }
 
-  tour
+  tour.visits
 }
 
 fn nearest_first(distances: Distances) -> List<Visit> {
-  var tour = List<Visit>(), waiting = places(distances.rows.size / 2).filter_map(place => place)
-  while waiting.find_min_by(visit => distances.between(tour.last(), visit)) is some(nearest) {
-    next = waiting[nearest]
-    waiting.retain(visit => visit.piece != next.piece)
+  piece_count = distances.places.size / 2
+  var tour = List<Visit>(), is_done = List.filled(piece_count, false)
+  for _ in 0..piece_count {
+    at = tour.last()
+    var choices = waiting(distances.near(at), is_done)
+    if choices.is_empty() { choices = waiting(places(piece_count), is_done) }
+    next = choices.min_by(visit => (distances.between(at, visit), slot_of(visit)))
+      else panic("a piece is left")
+    is_done[next.piece] = true
     tour.push(next)
   }
 
   tour
 }
 
-// Moves a run to its best place, forward or backward. Returns false if no move is a gain.
-fn move_run(edit tour: List<Visit>, start: Int, size: Int, distances: Distances) -> Bool {
-  run = copy tour[start..start + size]
-  rest = tour[..start] + tour[start + size..]
-  now = distances.within(run) + distances.detour(rest.get(start - 1), run, rest.get(start))
-  var least = now
+fn waiting(among: [Visit?], is_done: [Bool]) -> List<Visit> {
+  among.filter_map(place => place).filter(visit => not is_done[visit.piece])
+}
+
+// `positions` says where each piece is in `visits`. Gap i is just before visit i.
+type Order { visits: List<Visit>, positions: List<Int> }
+
+fn Order.new(take visits: List<Visit>) -> Order {
+  var positions = List.filled(visits.size, 0)
+  for i, visit in visits { positions[visit.piece] = i }
+  Order { visits, positions }
+}
+
+// This is none if the place's piece is mowed from its other end.
+fn Order.gap_before(self, place: Visit?) -> Int? {
+  visit = place else return @visits.size
+  gap = @positions[visit.piece]
+  if @visits[gap] == visit { gap } else { none }
+}
+
+// Moves a run to its best place nearby, forward or backward. Returns false if no move is a gain.
+fn Order.move_run(edit self, start: Int, size: Int, distances: Distances) -> Bool {
+  end = start + size
+  run = copy @visits[start..end]
+  now = distances.within(run) + distances.detour(@visits.get(start - 1), run, @visits.get(end))
+  var least = now, best_gap = start, best_way = copy run
   for way in [run, run.reversed().map(visit => visit.flipped())] {
     within = distances.within(way)
-    for gap in 0..=rest.size {
-      added = within + distances.detour(rest.get(gap - 1), way, rest.get(gap))
-      if added < least {
-        least = added
-        tour = rest[..gap] + way + rest[gap..]
-      }
+    gaps = distances.near(way.last()).filter_map(place => @gap_before(place))
+    for gap in (gaps.filter(gap => gap < start or gap > end) + [start]).sorted() {
+      after = @visits.get(if gap == start { end } else { gap })
+      added = within + distances.detour(@visits.get(gap - 1), way, after)
+      if added < least { (least, best_gap, best_way) = (added, gap, way) }
     }
   }
 
+  if best_gap <= start {
+    @overwrite(best_gap, best_way + @visits[best_gap..start])
+  } else {
+    @overwrite(start, @visits[end..best_gap] + best_way)
+  }
+
   least < now
+}
+
+fn Order.overwrite(edit self, start: Int, visits: [Visit]) {
+  for i, visit in visits {
+    @visits[start + i] = visit
+    @positions[visit.piece] = start + i
+  }
 }

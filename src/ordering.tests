@@ -1,7 +1,17 @@
 // Each piece runs between two spots on a line, and the gate is at 0.
-fn along_a_line(pieces: [(Int, Int)]) -> Distances {
+fn along_a_line(pieces: [(Int, Int)], measured: Int = most_nearby) -> Distances {
   ends = places(pieces.size).map(place => ends_of(place, pieces))
-  Distances(ends.map(from => ends.map(to => (from.1 - to.0).abs())))
+  Distances(ends.map(((start, end)) => {
+    ways = List.filled_by(ends.size, slot => (slot, (end - ends[slot].0).abs()))
+    nearest = copy ways.sorted_by(way => way.1).first_items(measured)
+    Place {
+      start: Point { x: 10 * start, y: 0 },
+      end: Point { x: 10 * end, y: 0 },
+      length: 0,
+      nearby: Map.of_pairs(nearest),
+      horizon: nearest[nearest.size - 1].1,
+    }
+  }))
 }
 
 fn ends_of(place: Visit?, pieces: [(Int, Int)]) -> (Int, Int) {
@@ -26,9 +36,13 @@ test "it beats always going to the nearest piece" {
 }
 
 type Pieces = List<(i8, i8)> where it.size <= 12
+type Measured = Int where 1 <= it <= 25  // Twelve pieces and the gate make 25 places.
 
-test "every piece is visited once, and moving runs never lengthens the tour" (pieces: Pieces) {
-  distances = along_a_line(pieces.map(((first, last)) => (Int(first), Int(last))))
+test "every piece is visited once, and moving runs never lengthens the tour" (
+  pieces: Pieces,
+  measured: Measured,
+) {
+  distances = along_a_line(pieces.map(((first, last)) => (Int(first), Int(last))), measured)
   tour = short_tour(distances)
   expect tour.map(visit => visit.piece).sorted() == List.filled_by(pieces.size, i => i)
   expect distances.around(tour) <= distances.around(nearest_first(distances))

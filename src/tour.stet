@@ -3,7 +3,7 @@
 import ./edging { Edging }
 import ./geometry { Point }
 import ./lawn { Width }
-import ./ordering { Distances, Visit }
+import ./ordering { Distances, Place, Visit }
 import ./route { Route }
 import ./stripes { Degrees, Piece }
 import ./tracks { Tracks }
@@ -49,13 +49,19 @@ fn stint(place: Visit?, pieces: [Piece], network: Tracks) -> Stint {
 // A piece's own length counts too, since reversing it moves each U-turn to the stripes' other end.
 fn order(pieces: [Piece], network: Tracks) -> List<Visit> {
   stints = ordering.places(pieces.size).map(place => stint(place, pieces, network))
-  starts = stints.map(next => next.start)
-  lengths = stints.map(next => network.length_of(next.links))
-  ordering.short_tour(Distances(stints.map(done => {
-    var row = network.distances(done.end, starts)
-    for i, length in lengths { row[i] += length }
-    row
-  })))
+  (starts, ends) = (stints.map(next => next.start), stints.map(done => done.end))
+  var places = List<Place>()
+  for i, nearby in take network.nearest(ends, starts, ordering.most_nearby) {
+    places.push(Place {
+      start: network.stops[starts[i]].point,
+      end: network.stops[ends[i]].point,
+      length: network.length_of(stints[i].links),
+      horizon: nearby.values().max() else panic("the gate is a place"),
+      nearby,
+    })
+  }
+
+  ordering.short_tour(Distances(places))
 }
 
 // Returns links from the entry and back, which mow every piece and touch every lap.

@@ -3,7 +3,7 @@
 //
 // Stripe i runs from stop 2i to stop 2i + 1, and the last stop is the entry, by the gate. Stop s is
 // left by link 3s forward along its lap, 3s + 1 backward along it, and 3s + 2 along its stripe.
-import graph { Network }
+import graph { Network, Search, Step }
 import ./edging { Lap }
 import ./geometry { Point }
 import ./route { Track }
@@ -109,11 +109,24 @@ pub fn Tracks.way(self, from: Int, to: Int) -> List<Int> {
 
 pub fn Tracks.length_of(self, links: [Int]) -> Int { links.sum(link => Int(@costs[link])) }
 
-// Returns the length of the shortest way to each goal.
-pub fn Tracks.distances(self, from: Int, goals: [Int]) -> List<Int> {
-  // allow(slow-guard): the list that it checks has one item
-  paths = @network.shortest_paths([from], @costs)
-  goals.map(goal => paths.cost(goal) else panic(joined))
+// For each of `starts`, returns the `count` nearest goals, by their positions in `goals`. Each has
+// the length of the shortest way to it.
+pub fn Tracks.nearest(self, starts: [Int], goals: [Int], count: Int) -> List<Map<Int, Int>> {
+  var goals_at = List.filled(@stops.size, List<Int>()), search = Search(@stops.size)
+  for goal, stop in goals { goals_at[stop].push(goal) }
+  starts.map(start => {
+    var found = Map<Int, Int>()
+
+    // allow(slow-guard): the list that it checks has one item
+    search.start([Step { to: start, cost: 0 }])
+    while found.size < min(count, goals.size) {
+      (stop, length) = search.next() else panic(joined)
+      for goal in goals_at[stop].first_items(count - found.size) { found[goal] = length }
+      search.relax_out_edges(@network, @costs, _ => 0)
+    }
+
+    found
+  })
 }
 
 // Returns the links of a whole lap, from the stop that `arrival` leads to. If that link is on the

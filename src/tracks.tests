@@ -32,7 +32,19 @@ test "every stop can be reached and left without driving a stripe the wrong way"
   (_, tracks) = garden()
   for stop in 0..tracks.stops.size {
     there = tracks.way(tracks.entry(), stop)
-    expect tracks.distances(tracks.entry(), [stop]) == [tracks.length_of(there)]
+    expect tracks.nearest([tracks.entry()], [stop], 1)[0].get(0) == tracks.length_of(there)
     expect tracks.length_of(there + tracks.way(stop, tracks.entry())) < 2500
+  }
+}
+
+test "the nearest goals are found, and no more than were asked for" {
+  (_, tracks) = garden()
+  count = each(1, 7, 999)
+  stops = List.filled_by(tracks.stops.size, stop => stop)
+  goals = stops.reversed() + stops
+  for start, found in tracks.nearest(stops, goals, count) {
+    lengths = goals.map(goal => tracks.length_of(tracks.way(start, goal)))
+    expect found.all((goal, length) => length == lengths[goal])
+    expect found.values() == lengths.sorted().first_items(count)
   }
 }
