@@ -7,7 +7,7 @@ import ./geometry { Outline, Point }
 // The mower's cutting width, in millimeters. Its deck is a disc of this diameter.
 pub type Width = Int where 100 <= it <= 20_000
 
-pub data Tree { center: Point, radius: Int }
+pub data Tree { center: Point, radius: Int } where radius > 0
 
 // Beds and trees may overlap each other and the outline. The gate is on the outline.
 pub data Lawn { outline: Outline, beds: List<Outline>, trees: List<Tree>, gate: Point }

@@ -61,7 +61,18 @@ pub fn is_safe(route: Route, yard: Lawn, width: Width) -> Bool {
 
 // A tree's outline is worked out in floating point, so this checks the circle itself.
 fn misses_tree(legs: [Leg], tree: Tree, width: Width) -> Bool {
-  legs.all(leg => not leg.path.sweeps(tree.center, width + 2 * tree.radius))
+  claim if result {
+    every leg in legs {
+      not goes_over(leg.path, tree.center.x, tree.center.y, width + 2 * tree.radius)
+    }
+  }
+
+  diameter = width + 2 * tree.radius
+  trunk = Segment { from: tree.center, to: tree.center }
+  legs.all(leg => {
+    proof clear_of_point(leg.path, tree.center, diameter)
+    is_far_from(leg.path, trunk, diameter) or not leg.path.sweeps(tree.center, diameter)
+  })
 }
 
 // A gateway is shorter than the mower is wide, and crosses the outline nowhere but at the gate.
@@ -103,6 +114,20 @@ fn keeps_off(legs: [Leg], outline: Outline, width: Width) -> Bool {
   nearby = bounds.grown(width)
   legs.all(leg => {
     not Bounds.around([leg.path.from, leg.path.to]).overlaps(nearby)
-      or edges.all(edge => not leg.path.hits(edge, width))
+      or edges.all(edge => is_far_from(leg.path, edge, width) or not leg.path.hits(edge, width))
   })
+}
+
+// A quick test, which spares the exact one for nearly every pair on a large lawn.
+fn is_far_from(path: Segment, edge: Segment, diameter: Int) -> Bool {
+  claim if result and diameter > 0 { exact.stays_clear(path, edge, diameter) }
+
+  bounds = Bounds.around([edge.from, edge.to])
+  proof {
+    if diameter > 0 and is_far(path, bounds, diameter) {
+      far_from_side(path, edge, bounds, diameter)
+    }
+  }
+
+  not Bounds.around([path.from, path.to]).overlaps(bounds.grown(diameter))
 }

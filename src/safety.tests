@@ -54,4 +54,6 @@ test "skipping distant legs changes no answer" (x: Near, y: Near, to_x: Near, to
   path = Segment { from: at(x, y), to: at(to_x, to_y) }
   expect keeps_off([Leg { path, track: :edging }], outline, 200)
     == geometry.edges(outline).all(edge => not path.hits(edge, 200))
+  expect misses_tree([Leg { path, track: :edging }], Tree { center: at(0, 0), radius: 50 }, 100)
+    == (not path.sweeps(at(0, 0), 200))
 }

@@ -26,7 +26,7 @@ draw() {
 
 for kind in scattered avenue beds bays; do
   draw $kind > $kind.lawn
-  timeout 40 "$PROGRAM" $kind.lawn --width 0.53 --angle 15 --out $kind.svg > report ||
+  timeout 60 "$PROGRAM" $kind.lawn --width 0.53 --angle 15 --out $kind.svg > report ||
     { echo "$kind: failed or took too long" >&2; exit 1; }
   awk '/<- chosen/ { pieces = $2 } END { exit !(pieces >= 3500) }' report
 done

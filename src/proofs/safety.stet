@@ -86,3 +86,17 @@ proof fn beyond(start: Int, end: Int, from: Int, to: Int, width: Int, pairing: P
   claim if max(start, end) + width < min(from, to) { gap > width * pairing.whole }
   claim if min(start, end) - width > max(from, to) { gap < -width * pairing.whole }
 }
+
+// A point is an edge with no length.
+proof fn clear_of_point(path: Segment, point: Point, diameter: Int) {
+  spec edge = Segment { from: point, to: point }
+  claim every share: exact.Share {
+    if exact.stays_clear(path, edge, diameter) {
+      not exact.covers_at(path, share, point.x, point.y, diameter)
+    }
+  } by {
+    pairing = Pairing { on_path: share.done, on_edge: 0, whole: share.whole }
+    prove pairing.is_close(path, edge, diameter)
+      == exact.covers_at(path, share, point.x, point.y, diameter)
+  }
+}
