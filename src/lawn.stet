@@ -14,6 +14,11 @@ pub data Lawn { outline: Outline, beds: List<Outline>, trees: List<Tree>, gate: 
 
 // The outlines of all the beds and trees.
 pub fn Lawn.obstacles(self) -> List<Outline> {
+  // The claim about which patches are lawn goes by this list, so nothing may be missing or added.
+  claim result.size == @beds.size + @trees.size
+  claim every i, bed in @beds { result[i] == bed }
+  claim every i, tree in @trees { result[@beds.size + i] == circle(tree.center, tree.radius) }
+
   @beds + @trees.map(tree => circle(tree.center, tree.radius))
 }
 
