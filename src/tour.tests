@@ -184,3 +184,15 @@ test "if the gate opens onto two stretches of lawn, the larger is mowed" {
   expect tour_of(yard, 0).route.legs.all(leg => leg.path.to.x * east >= 0)
   expect_good_route(yard, 0, 500)
 }
+
+test "a grove with too many pieces to measure every way between them is all cut" {
+  set_time_limit(120s)
+  var text = "lawn 0,0 8,0 8,8 0,8\ngate 0,1\n"
+  for i in 0..25 {
+    text += "tree {1.3 * F64(1 + i % 5)},{1.3 * F64(1 + i / 5)} 0.03\n"
+  }
+
+  yard = drawing.parse(text)
+  expect 2 * tour_of(yard, 30).pieces.size > ordering.most_nearby
+  expect_good_route(yard, 30, 500)
+}
