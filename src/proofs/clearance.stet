@@ -158,7 +158,6 @@ proof fn nearer_is_covered(
 
   if times == 0 { return }
   scaled(diameter * diameter * scale * scale, 4 * (east * east + north * north), times * times)
-  product_grows(times * scale, times * scale, new_scale, new_scale)
 }
 
 proof fn close_on_a_wall(path: Segment, edge: Segment, diameter: Int, pairing: Pairing) {

@@ -63,6 +63,7 @@ proof fn far_from_side(path: Segment, side: Segment, bounds: Bounds, width: Int)
     and bounds.holds(side.to)
 
   claim every pairing: Pairing { not pairing.is_close(path, side, width) } by {
+    // The path may be far to the east or west.
     beyond(path.from.x, path.to.x, side.from.x, side.to.x, width, pairing)
 
     // The path may be far to the north or south instead.
