@@ -7,7 +7,17 @@
 - It says that the mower never enters a bed. Here that's true of the whole deck, which is a disc as
   wide as the cut, and of trees as well as beds.
 - It sets no limit on a lawn's size, so there's none. Memory is about 3 bytes a patch, and another
-  for each core, so a lawn that's drawn in centimeters by mistake can run out of it.
+  for each core, over the whole upright rectangle around the lawn. So a verge of 1 km by 4 m takes
+  25 MB if it runs east, and 1.2 GB if it runs northeast. A lawn that's drawn in centimeters by
+  mistake can run out of memory. Should a very large one be refused, and from what size?
+- It counts sampled patches, so the stated area to trim can miss most of the fringe (see below).
+  Should the report state the fringe too?
+- It gives the gate no width. Here the gate is a point that moves to the lawn's edge from any
+  distance, and in the gateway the deck may overhang the edge, even in a passage that's 4 cm wide.
+  Should a gate that's far from the edge, or narrower than the mower, be refused?
+- It doesn't say what an outline that overlaps itself means. Here the mower crosses none of its
+  sides, so lawn behind an inner one is left for trimming. A bed that's listed once forward and
+  once backward is just a fence, and what's inside it counts as lawn. Should those be refused?
 
 ## Rules that must always hold
 1. The mower follows one unbroken route, from the gate and back to it.
@@ -27,7 +37,8 @@
   most an eighth of their distance. If the points make a shape with no dents, the curve holds it all.
 - A circle is measured as a polygon that's at most 7 mm outside it. An outline is refused if two of its
   sides, as written, cross between their corners, or if its corners are all on one line. One that
-  overlaps itself in another way, as a smoothed curve can, holds all the ground that it goes around.
+  overlaps itself in another way, as a narrow curve can, holds the ground that it goes around, unless
+  it does so as often one way as the other.
 - The mower can turn on the spot. It keeps about 1.5% of its width plus 4 mm from every edge. The
   picture shows that fringe as a scrap, but the report counts only the patches whose centers are in
   it, which may be none. So the stated area to trim can be well under the true one, or over it: on a
@@ -40,14 +51,16 @@
 - A patch is a square a tenth as wide as the mower, and goes by its center. It's crossed twice if
   the deck leaves it and comes back, and a third crossing adds nothing. The picture draws the
   scraps' true shapes, and not their patches.
-- Stripes are evenly spaced, just under a width apart. Rows alternate across the whole lawn, so the
-  pattern lines up on both sides of a bed. A stripe is left out if the laps cut its ground.
+- Stripes are evenly spaced, just under a width apart, or closer on a lawn that's only a few widths
+  across. Rows alternate across the whole lawn, so the pattern lines up on both sides of a bed. A
+  stripe is left out if the laps cut its ground.
 - Between pieces the mower follows laps and stripes, and takes a stripe against its direction only
   if there's no other way. It drives each lap in full as it leaves it for the last time.
 - Laps have a third, middle shade, whichever way they're driven.
 - Directions are in tenths of a degree, and 200° is the same as 20°. A tie goes to the smallest
   angle. With `--angle`, `--directions` has no effect.
 - The command exits with 1 if the drawing is wrong or the gate is blocked, and with 2 for a wrong
-  option or a file that can't be read or saved. It won't save the picture over the drawing.
+  option or a file that can't be read or saved. It won't save the picture over the drawing. If
+  memory runs out, it exits with 102, unless the system kills it first.
 - If the picture goes where standard output does, as with `--out /dev/stdout`, the report goes to
   standard error.

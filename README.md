@@ -41,7 +41,8 @@ Write one shape on each line, in meters, with x to the east and y to the north.
 
 There's one lawn, which can be a `curve` or a `circle` too, and one gate. Beds and trees may overlap
 each other and the edge. A garden takes a moment to plan. With a 0.5 m mower, six hectares with 500
-trees take about 10 seconds, and a square kilometer with a few trees takes 20 seconds and 3 GB.
+trees take about 3 seconds, an orchard of 2,000 trees takes 5, and a square kilometer with a few
+trees takes 20 seconds and 3 GB.
 
 ## How sure it is
 The proofs start from the lawn as it was read, where a curve or a round bed is already a polygon.
@@ -71,10 +72,13 @@ that crosses the outline away from the gate, and that part of it is only tested.
   tenth of its width to spare on each side. A lawn is refused at the gate only if a model finds no
   straight way in with room to spare.
 - The count of turns, against a model.
-- Reading the drawing and the options, putting the gate on the edge, smoothing a curve, that a
-  circle's polygon holds the circle, and which directions are tried by default.
+- Reading the drawing and the options, putting the gate on the edge, that a curve keeps near its
+  points without looping between them, that a circle's polygon holds the circle, and which
+  directions are tried by default.
+- That lawns with thousands of trees, beds or bays are planned in seconds.
 - That the report and the picture state the plan's figures and mark the chosen row, and that the
   picture has the route, its shades, and the beds, trees and gate in their places. These tests read
   the SVG's text, and no browser draws it.
 
-The order of the pieces is a good one, and may not be the best.
+The order of the pieces is a good one, and may not be the best. Among hundreds of trees, another
+order can change a direction's cost by several percent.
