@@ -1,5 +1,4 @@
 // A lawn with its beds, trees and gate.
-import arrays
 import math { pi, tau }
 import vectors { Vec2, vec2 }
 import ./geometry { Outline, Point }
@@ -39,10 +38,9 @@ const sides_per_span = 8
 pub fn curve(corners: Outline) -> Outline {
   count = corners.size
   List.filled_by(sides_per_span * count, i => {
-    [before, from, to, after] = arrays.map([count - 1, 0, 1, 2], ahead => {
-      corners[(i / sides_per_span + ahead) % count].vector()
-    })
-
+    at = i / sides_per_span
+    (before, from) = (corners[(at + count - 1) % count].vector(), corners[at].vector())
+    (to, after) = (corners[(at + 1) % count].vector(), corners[(at + 2) % count].vector())
     leaving = from + handle(from - before, to - from)
     arriving = to - handle(to - from, after - to)
     done = F64(i % sides_per_span) / F64(sides_per_span)
