@@ -65,3 +65,48 @@ test "it saves the picture, but never over the drawing" with scenarios {
     expect read_file("plot") is some(text) and text.starts_with("lawn")
   })
 }
+
+// The drawing is refused with one line, and there's no report or picture.
+fn expect_mistake(text: Str, message: Str) {
+  write_file("a.lawn", text)
+  expect run_command("a.lawn -w 0.5 -o a.svg") == refusal(1, "a.lawn: {message}")
+  expect read_file("a.svg") is none
+}
+
+test "a lawn or a bed that meets itself is refused" with scenarios {
+  message = "the outline crosses or touches itself, so check the order of its corners"
+  with_tool(() => {
+    expect_mistake("lawn 0,0 5,5 10,10 10,0 5,5 0,10\ngate 0,5\n", "line 1: {message}")
+    expect_mistake(
+      "lawn 0,0 20,0 20,10 0,10\ngate 0,5\nbed 5,3 9,3 9,7 5,7 5,3 5,7 9,7 9,3\n",
+      "line 3: {message}",
+    )
+  })
+}
+
+test "corners may repeat or lie along a side, and separate shapes may touch" with scenarios {
+  with_tool(() => {
+    write_file(
+      "a.lawn",
+      """
+        lawn 0,0 10,0 20,0 20,0 20,10 0,10 0,0
+        gate 0,5
+        bed 5,0 9,0 9,4 5,4
+        bed 9,4 12,4 12,7 9,7
+        """,
+    )
+    expect run_command("a.lawn -w 0.5 -o a.svg --angle 0") == CommandResult {
+      stdout: """
+        direction  pieces  turns  twice m²   cost
+               0°       3     45      32.9  245.8  <- chosen
+        Cost = 4 × turns + 2 × m² crossed twice
+
+        Mow at 0°: 440 m from the gate and back, with 45 turns.
+        Lawn     175.00 m²  70,000 patches
+        Cut      174.84 m²  69,936 patches
+        To trim    0.16 m²      64 patches
+
+        """,
+    }
+  })
+}
