@@ -1,4 +1,5 @@
 // Reads the text in which a groundskeeper draws a lawn. README.md describes it.
+import ./exact
 import ./geometry { Outline, Point }
 import ./lawn { Lawn, Tree }
 
@@ -94,6 +95,8 @@ fn parse_shape(words: [Str]) -> Outline {
 }
 
 fn parse_corners(words: [Str]) -> Outline {
+  claim if succeeds { not exact.meets_itself(result) }
+
   var points = words.map(word => parse_point(word))
   points.dedup()
   if points.size > 1 and points.first() == points.last() { points.truncate(points.size - 1) }

@@ -1,3 +1,5 @@
+import ./geometry { Segment }
+
 const square = "lawn 0,0 4,0 4,4 0,4\n"
 
 test "a drawing has a lawn, beds, trees and a gate, in any order" {
@@ -49,11 +51,11 @@ test "however the lines end, every shape is read and every line is counted" (
   }
 
   expect parse(text).beds.size == beds.size
-  expect line_of_mistake("{text}pond") == beds.size + 3
+  expect mistake_in("{text}pond")?.line_number == beds.size + 3
 }
 
-fn line_of_mistake(text: Str) -> Int? {
-  _ = parse(text) catch mistake { return mistake.line_number }
+fn mistake_in(text: Str) -> Mistake? {
+  _ = parse(text) catch mistake { return mistake }
   none
 }
 
@@ -80,6 +82,75 @@ test "each mistake is named, with its line" {
   expect problem_in("gate 0,2") == :second_gate
   expect parse("") fails Mistake { line_number: none, problem: :no_lawn }
   expect parse(square) fails Mistake { line_number: none, problem: :no_gate }
+}
+
+// A model of two sides meeting, which walks along both. It counts the points that they share, and
+// stops at two. Among corners from 0 to 3, sides can only meet in steps of 1/18 or coarser.
+fn shared_points(first: Segment, second: Segment) -> Int {
+  var found = List<Point>()
+  for steps in 1..=18 {
+    for here in walk(first, steps) {
+      if walk(second, steps).has(here) { found.push_unique(here) }
+      if found.size == 2 { return 2 }
+    }
+  }
+
+  found.size
+}
+
+// The points are scaled by a number that every count of steps divides.
+fn walk(side: Segment, steps: Int) -> List<Point> {
+  List.filled_by(steps + 1, done => Point {
+    x: (side.from.x * (steps - done) + side.to.x * done) * (12_252_240 / steps),
+    y: (side.from.y * (steps - done) + side.to.y * done) * (12_252_240 / steps),
+  })
+}
+
+fn problem_with(written: [Point]) -> Problem? {
+  sides = geometry.edges(written).filter(side => side.from != side.to)
+  if sides.size < 3 { return :too_few_corners }
+  if sides.all(side => side.vector().cross(sides[0].vector()) == 0) { return :flat }
+  for later, side in sides {
+    for earlier, other in sides[..later] {
+      are_neighbors = later - earlier == 1 or later - earlier == sides.size - 1
+      if shared_points(side, other) > Int(are_neighbors) { return :tangled }
+    }
+  }
+
+  none
+}
+
+type Place = Int where 0 <= it <= 3
+type Places = List<(Place, Place)> where 3 <= it.size <= 7
+
+test "a lawn or a bed is refused just if its written sides meet" (places: Places) {
+  written = places.map(((x, y)) => Point { x, y })
+  (scale, start) = each((1, 0), (66_666_666, -100_000_000))
+  words = written.map(point => {
+    "{meters(start + scale * point.x)},{meters(start + scale * point.y)}"
+  })
+
+  shape = "{each("", "curve")} {words.join(" ")}"
+  expect problem_in("bed {shape}") == problem_with(written)
+  expect mistake_in("gate {words[0]}\nlawn {shape}")
+    == problem_with(written).map(problem => Mistake { line_number: 2, problem })
+}
+
+fn meters(millimeters: Int) -> Text { (F64(millimeters) / 1000).to_fixed(3) }
+
+test "an outline may come within a millimeter of itself, but not touch" {
+  kind = each("bed", "bed curve")
+  expect problem_in("{kind} 0,0 4,0 4,4 2,0 0,4") == :tangled
+  expect problem_in("{kind} 0,0 4,0 4,4 2,0.0004 0,4") == :tangled
+  expect problem_in("{kind} 0,0 4,0 4,4 2,0.001 0,4") is none
+
+  // A side doubles back, in the middle of the list and at each end of it.
+  expect problem_in("{kind} {each("0,0 4,0 3,0 3,3", "4,0 3,0 3,3 0,0", "3,0 3,3 0,0 4,0")}")
+    == :tangled
+
+  // The last corner is just over the first side, or just short of it, by under a nanometer.
+  expect problem_in("{kind} 0,0 90000.001,90000 0,90000 90000,89999.999") == :tangled
+  expect problem_in("{kind} 0,0 90000.001,90000 0,90000 0.001,0.001") is none
 }
 
 test "a damaged drawing is read or refused, without a panic" (position: u16, byte: u8) {

@@ -1,5 +1,5 @@
-// What the claims mean by "the deck went over it" and "inside a bed". These definitions are about
-// every moment of a move, and call none of the code that's judged by them.
+// What the claims mean by "the deck went over it", "inside a bed" and "meets itself". These
+// definitions are about every point of a segment, and call none of the code that's judged by them.
 import ./geometry { Point, Segment }
 
 // A fraction of the way along a segment.
@@ -103,4 +103,27 @@ pub spec fn is_inside(outline: [Point], position: Position) -> Bool {
 
 pub spec fn stays_clear_of_all(path: Segment, outline: [Point], diameter: Int) -> Bool {
   every corner in 0..outline.size { stays_clear(path, side_of(outline, corner), diameter) }
+}
+
+// Whether the place on the path is the place on the edge.
+pub spec fn Pairing.is_shared(self, path: Segment, edge: Segment) -> Bool {
+  @is_valid() and @east(path, edge) == 0 and @north(path, edge) == 0
+}
+
+// Whether the sides that leave these corners share a point, other than where one meets the next.
+pub spec fn sides_meet(outline: [Point], earlier: Int, later: Int) -> Bool {
+  require 0 <= earlier < later < outline.size
+
+  any pairing: Pairing {
+    Pairing { on_path, on_edge, whole } = pairing
+    pairing.is_shared(side_of(outline, earlier), side_of(outline, later))
+      and not (later == earlier + 1 and on_path == whole and on_edge == 0)
+      and not (earlier == 0 and later == outline.size - 1 and on_path == 0 and on_edge == whole)
+  }
+}
+
+pub spec fn meets_itself(outline: [Point]) -> Bool {
+  any later in 0..outline.size {
+    any earlier in 0..later { sides_meet(outline, earlier, later) }
+  }
 }
