@@ -15,9 +15,6 @@
 - It gives the gate no width. Here the gate is a point that moves to the lawn's edge from any
   distance, and in the gateway the deck may overhang the edge, even in a passage that's 4 cm wide.
   Should a gate that's far from the edge, or narrower than the mower, be refused?
-- It doesn't say what an outline that overlaps itself means. Here the mower crosses none of its
-  sides, so lawn behind an inner one is left for trimming. A bed that's listed once forward and
-  once backward is just a fence, and what's inside it counts as lawn. Should those be refused?
 
 ## Rules that must always hold
 1. The mower follows one unbroken route, from the gate and back to it.
@@ -28,6 +25,7 @@
 5. The chosen direction has the lowest stated cost among those tried, and each cost follows from the
    turns and the ground that are stated beside it.
 6. The picture shows the chosen route, with stripes that are light one way and dark the other.
+7. No lawn or bed whose written sides cross or touch is ever planned.
 
 ## Other rules
 - Measurements are rounded to a millimeter, and go up to 100 km either way, which keeps the
@@ -35,10 +33,10 @@
 - A line of the drawing, and its comment, ends at LF, CR, CR LF or any other Unicode line break.
 - Between two of its points, a curve never doubles back, and it strays from the straight line by at
   most an eighth of their distance. If the points make a shape with no dents, the curve holds it all.
-- A circle is measured as a polygon that's at most 7 mm outside it. An outline is refused if two of its
-  sides, as written, cross between their corners, or if its corners are all on one line. One that
-  overlaps itself in another way, as a narrow curve can, holds the ground that it goes around, unless
-  it does so as often one way as the other.
+- A circle is measured as a polygon that's at most 7 mm outside it.
+- Corners that are all on one line are refused as such, and not as an outline that touches itself.
+- A narrow curve can overlap itself once it's smoothed, and isn't refused for that. It holds the
+  ground that it goes around, unless it does so as often one way as the other.
 - The mower can turn on the spot. It keeps about 1.5% of its width plus 4 mm from every edge. The
   picture shows that fringe as a scrap, but the report counts only the patches whose centers are in
   it, which may be none. So the stated area to trim can be well under the true one, or over it: on a

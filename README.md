@@ -40,14 +40,26 @@ Write one shape on each line, in meters, with x to the east and y to the north.
     tree 2,6.5 0.3                # the same
 
 There's one lawn, which can be a `curve` or a `circle` too, and one gate. Beds and trees may overlap
-each other and the edge. A garden takes a moment to plan. With a 0.5 m mower, six hectares with 500
-trees take about 3 seconds, an orchard of 2,000 trees takes 5, and a square kilometer with a few
-trees takes 20 seconds and 3 GB.
+each other and the edge.
+
+A drawing is refused unless it keeps to these limits:
+- **No lawn or bed may cross or touch itself.** Two of its sides may share only the corner where one
+  meets the next. That goes by the points as written, to the millimeter, for a `curve` too. You may
+  write a corner twice running, repeat the first at the end, or put one partway along a side.
+
+A garden takes a moment to plan. With a 0.5 m mower, six hectares with 500 trees take about 3
+seconds, an orchard of 2,000 trees takes 5, and a square kilometer with a few trees takes 20 seconds
+and 3 GB.
 
 ## How sure it is
 The proofs start from the lawn as it was read, where a curve or a round bed is already a polygon.
 They end at the plan, which is proved to be the one that's handed to the report and the picture.
-They don't say that a plan is always found. src/exact.stet defines "went over" and "inside".
+They don't say that a plan is always found. src/exact.stet defines "went over", "inside" and "meets
+itself".
+
+**Proved,** of the checks on a drawing:
+- A shape's corners count as crossing or touching just if two sides share a point, other than the
+  corner where one meets the next. No such list of corners is accepted.
 
 **Proved,** for every plan that it returns:
 - The chosen route is unbroken, and starts and ends at the gate.

@@ -14,7 +14,7 @@ pub table Problem | message: Str {
   bad_radius      | "a radius has to be at least 0.001"
   too_few_corners | "a shape needs at least three corners"
   flat            | "the corners are all on one line"
-  tangled         | "the outline crosses itself, so check the order of its corners"
+  tangled         | "the outline crosses or touches itself, so check the order of its corners"
   second_lawn     | "there's already a lawn"
   second_gate     | "there's already a gate"
   no_lawn         | "there's no lawn"
@@ -104,10 +104,7 @@ fn parse_corners(words: [Str]) -> Outline {
 
   sides = geometry.edges(corners)
   if corners.all(corner => sides[0].leftward(corner) == 0) { fail Problem.flat }
-  for i, side in sides {
-    if sides[..i].any(other => side.crosses(other)) { fail Problem.tangled }
-  }
-
+  if geometry.is_tangled(corners) { fail Problem.tangled }
   corners
 }
 

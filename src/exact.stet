@@ -105,6 +105,17 @@ pub spec fn stays_clear_of_all(path: Segment, outline: [Point], diameter: Int) -
   every corner in 0..outline.size { stays_clear(path, side_of(outline, corner), diameter) }
 }
 
+// Whether the point is this share of the way along the path.
+pub spec fn Share.is_at(self, path: Segment, point: Point) -> Bool {
+  @is_valid()
+    and (point.x - path.from.x) * @whole == (path.to.x - path.from.x) * @done
+    and (point.y - path.from.y) * @whole == (path.to.y - path.from.y) * @done
+}
+
+pub spec fn lies_on(path: Segment, point: Point) -> Bool {
+  any share: Share { share.is_at(path, point) }
+}
+
 // Whether the place on the path is the place on the edge.
 pub spec fn Pairing.is_shared(self, path: Segment, edge: Segment) -> Bool {
   @is_valid() and @east(path, edge) == 0 and @north(path, edge) == 0

@@ -1,11 +1,11 @@
 // Points, segments and outlines in whole millimeters, with x to the east and y to the north. Every
 // yes-or-no answer here is exact, so rounding can never let the mower into a bed.
-part proofs/geometry, proofs/clearance, proofs/winding
+part proofs/geometry, proofs/clearance, proofs/meeting, proofs/winding
 
 import vectors { Vec2, vec2 }
 import ./exact {
-  Glimpse, Pairing, Share, Position, covers_at, goes_over, in_disc, is_inside, passing, side_of,
-  position_of, stays_clear,
+  Glimpse, Pairing, Share, Position, covers_at, goes_over, in_disc, is_inside, lies_on, passing,
+  side_of, position_of, stays_clear,
 }
 
 pub data Point { x: Int, y: Int }
@@ -81,6 +81,37 @@ pub fn Segment.crosses(self, other: Segment) -> Bool {
   @separates(other) and other.separates(self)
 }
 
+// Whether the point is on the segment, or at one of its ends.
+fn Segment.has(self, point: Point) -> Bool {
+  claim result == lies_on(self, point)
+
+  proof between_the_ends(self, point)
+  @leftward(point) == 0 and Segment { from: point, to: @from }.forward(@to) <= 0
+}
+
+// Whether they cross or touch.
+fn Segment.meets(self, other: Segment) -> Bool {
+  claim result == any pairing: Pairing { pairing.is_shared(self, other) }
+
+  proof meeting_at_an_end(self, other)
+  proof meeting_in_bounds(self, other)
+
+  // This quick test spares the exact one for nearly every pair of a long outline's sides.
+  Bounds.around([@from, @to]).overlaps(Bounds.around([other.from, other.to]))
+    and (@crosses(other)
+      or @has(other.from)
+      or @has(other.to)
+      or other.has(@from)
+      or other.has(@to))
+}
+
+// Whether a segment that starts at this one's end runs back along it.
+fn Segment.is_retraced_by(self, next: Segment) -> Bool {
+  claim result == (lies_on(self, next.to) or lies_on(next, @from))
+
+  @has(next.to) or next.has(@from)
+}
+
 // Whether a disc covers any part of `edge`, as its center moves along the segment. Segments that
 // don't cross are closest at an end of one of them.
 pub fn Segment.hits(self, edge: Segment, diameter: Int) -> Bool {
@@ -136,6 +167,30 @@ pub fn edges(outline: [Point]) -> List<Segment> {
     from: outline[i],
     to: outline[(i + 1) % outline.size],
   })
+}
+
+// Whether two sides share a point, other than the corner where one meets the next.
+pub fn is_tangled(outline: Outline) -> Bool {
+  claim result == exact.meets_itself(outline)
+
+  sides = edges(outline)
+  for later, side in sides {
+    for earlier, other in sides[..later] {
+      is_met = if later == earlier + 1 {
+        other.is_retraced_by(side)
+      } else if earlier == 0 and later == sides.size - 1 {
+        side.is_retraced_by(other)
+      } else {
+        other.meets(side)
+      }
+
+      proof sides_meet_when(outline, earlier, later)
+      prove is_met == exact.sides_meet(outline, earlier, later)
+      if is_met { return true }
+    }
+  }
+
+  false
 }
 
 // Whether the outline goes around the point, even if it does so twice. That's how SVG fills a

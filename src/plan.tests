@@ -35,10 +35,16 @@ test "lawn that's walled off is left for trimming" {
   expect 8 <= square_meters<Tenths>(found.best().coverage.to_trim, found.patch_side) <= 8.1
 }
 
-test "a bed whose corners are listed twice is still a bed" {
-  plot = "lawn 0,0 8,0 8,6 0,6\ngate 0,1\n"
-  expect plan_of("{plot}bed{" -1,-1 4,-1 4,4 -1,4".repeat(2)}") fails edging.GateBlocked {}
-  expect plan_of("{plot}bed{" 2,2 4,2 4,4 2,4".repeat(2)}").lawn_patches == 44 * 400
+// Written sides can't overlap, but a narrow curve's can once it's smoothed.
+test "a bed that goes around its ground twice is still a bed" {
+  expect plan_with_bed_twice("-1,-1 4,-1 4,4 -1,4") fails edging.GateBlocked {}
+  expect plan_with_bed_twice("2,2 4,2 4,4 2,4").lawn_patches == 44 * 400
+}
+
+fn plan_with_bed_twice(corners: Str) -> Plan {
+  once = drawing.parse("lawn 0,0 8,0 8,6 0,6\ngate 0,1\nbed {corners}")
+  yard = Lawn { ..once, beds: [once.beds[0] + once.beds[0]] }
+  make(yard, 500, usual_directions(yard, 4), prices)
 }
 
 test "the uncut fringe counts as left for trimming only where it has a patch's center" {

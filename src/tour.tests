@@ -179,8 +179,8 @@ test "a lawn barely wider than the mower gets a route" {
 
 test "if the gate opens onto two stretches of lawn, the larger is mowed" {
   east = each(1, -1)
-  far = 4 * east
-  yard = drawing.parse("lawn 0,0 {-2 * east},-2 {-2 * east},2 0,0 {far},-4 {far},4\ngate 0,0")
+  (near, far) = (-2 * east, 4 * east)
+  yard = drawing.parse("lawn 0,0 {near},-2 {near},2 0,0.001 {far},4 {far},-4\ngate 0,0")
   expect tour_of(yard, 0).route.legs.all(leg => leg.path.to.x * east >= 0)
   expect_good_route(yard, 0, 500)
 }

@@ -114,6 +114,7 @@ spec fn slide(path: Segment, edge: Segment, diameter: Int, here: Pairing) -> Pai
 
   require here.is_close(path, edge, diameter) and not is_midway(crossing(path, edge))
   claim result.is_close(path, edge, diameter) and not is_midway(result)
+  claim if here.is_shared(path, edge) { result.is_shared(path, edge) }
 
   there = goal(path, edge)
   blend = furthest(here, there, 4)
