@@ -59,7 +59,7 @@ test "the uncut fringe counts as left for trimming only where it has a patch's c
 
 test "the stated figures are those of each route" (seed: u64, turn: u16, twice: u16) {
   set_time_limit(120s)
-  yard = drawing.parse(samples.awkward_drawing(seed)) catch _ { return }
+  yard = drawing.parse(samples.awkward_drawing(seed))
   found = make(yard, 800, [0, 50, 100], Prices { turn, twice }) catch edging.GateBlocked(_) {
     return
   }

@@ -2,6 +2,7 @@
 import math { tau }
 import random
 import vectors { Vec2, vec2 }
+import ./drawing
 import ./geometry { Point }
 import ./route { Route }
 
@@ -32,7 +33,8 @@ pub fn is_surrounded(point: Point, outline: [Point]) -> Bool {
 pub fn awkward_drawing(seed: u64, scale: F64 = 1, middle: Vec2<F64> = vec2(0.0, 0.0)) -> Text {
   var rng = random.new(seed)
   paper = Paper { snap: if rng.below(2) == 0 { 0.25 } else { 0.001 }, scale, middle }
-  var text = "lawn {blob(edit rng, vec2(0.0, 0.0), 4.5, paper)}\n"
+  shape = blob(edit rng, vec2(0.0, 0.0), 4.5, paper)
+  var text = "lawn {shape}\n"
   for _ in 0..rng.below(4) {
     center = spot(edit rng)
     text += "bed {blob(edit rng, center, 1.5, paper)}\n"
@@ -43,19 +45,30 @@ pub fn awkward_drawing(seed: u64, scale: F64 = 1, middle: Vec2<F64> = vec2(0.0, 
     text += "tree {center} {((0.02 + rng.float() / 2) * scale).to_fixed(3)}\n"
   }
 
-  text + "gate {written(spot(edit rng) * 2, paper)}\n"
+  text + "gate {gate_near(shape, placed(spot(edit rng) * 2, paper))}\n"
+}
+
+// If the place is over 0.99 m from the lawn's edge, this brings it straight in to that distance.
+fn gate_near(shape: Str, place: Vec2<F64>) -> Text {
+  corner = shape.words().last() else panic("a blob has corners")
+  outline = drawing.parse("lawn {shape}\ngate {corner}").outline
+  edge = geometry.closest_on(outline, Point.nearest_to(place * 1000)).1.vector() / 1000
+  in_meters(edge + (place - edge).normalize_or_zero() * min((place - edge).length(), 0.99))
 }
 
 data Paper { snap: F64, scale: F64, middle: Vec2<F64> }
 
 fn spot(edit rng: random.Rng) -> Vec2<F64> { vec2(rng.float() * 7 - 3.5, rng.float() * 7 - 3.5) }
 
-fn written(place: Vec2<F64>, paper: Paper) -> Text {
-  rounded = (place / paper.snap).map(F64.round) * paper.snap * paper.scale + paper.middle
-  "{rounded.x.to_fixed(3)},{rounded.y.to_fixed(3)}"
+fn placed(place: Vec2<F64>, paper: Paper) -> Vec2<F64> {
+  (place / paper.snap).map(F64.round) * paper.snap * paper.scale + paper.middle
 }
 
-// The corners go around the center in order, so the outline doesn't cross itself.
+fn in_meters(place: Vec2<F64>) -> Text { "{place.x.to_fixed(3)},{place.y.to_fixed(3)}" }
+
+fn written(place: Vec2<F64>, paper: Paper) -> Text { in_meters(placed(place, paper)) }
+
+// The corners go around the center in order, so the outline doesn't cross or touch itself.
 fn blob(edit rng: random.Rng, center: Vec2<F64>, size: F64, paper: Paper) -> Text {
   count = 3 + rng.below(6)
   var text = if rng.below(3) == 0 { "curve" } else { "" }

@@ -123,7 +123,7 @@ test "on awkward lawns, the route is safe and cuts all that it can reach" (
   width: UsualWidth,
 ) {
   set_time_limit(120s)
-  yard = drawing.parse(samples.awkward_drawing(seed)) catch _ { return }
+  yard = drawing.parse(samples.awkward_drawing(seed))
   expect_good_route_or_no_room(yard, Degrees.units(tenths), width)
 }
 
@@ -141,7 +141,7 @@ test "the same holds for every width, anywhere within 100 km" (
 ) {
   set_time_limit(120s)
   text = samples.awkward_drawing(seed, F64(width) / F64(usual), vec2(F64(x), F64(y)))
-  yard = drawing.parse(text) catch _ { return }
+  yard = drawing.parse(text)
   expect_good_route_or_no_room(yard, Degrees.units(tenths), width)
 }
 
@@ -153,10 +153,10 @@ test "the narrowest and widest mowers get good routes in the furthest corners" {
   expect_good_route(yard, 37.3, width)
 }
 
-test "most of those lawns can be drawn and entered" {
+test "all of those lawns can be drawn, and most can be entered" {
   var roomy = 0, planned = 0
   for seed in 0..50 {
-    yard = drawing.parse(samples.awkward_drawing(u64(seed))) catch _ { continue }
+    yard = drawing.parse(samples.awkward_drawing(u64(seed)))
     if has_room_at_gate(yard, 500) { roomy += 1 }
     _ = tour_of(yard, 0) catch _ { continue }
     planned += 1
