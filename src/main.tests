@@ -110,3 +110,30 @@ test "corners may repeat or lie along a side, and separate shapes may touch" wit
     }
   })
 }
+
+test "a gate that's more than 1 m from the edge is refused" with scenarios {
+  (plot, message) = ("lawn 0,0 20,0 20,10 0,10\n", "the gate is more than 1 m from the lawn's edge")
+  with_tool(() => {
+    expect_mistake("{plot}gate 500,5\n", "line 2: {message}")
+    expect_mistake("gate -1.001,5\n{plot}", "line 1: {message}")
+  })
+}
+
+test "a gate that's exactly 1 m from the edge moves onto it" with scenarios {
+  with_tool(() => {
+    write_file("a.lawn", "gate -1,5\nlawn 0,0 20,0 20,10 0,10\n")
+    expect run_command("a.lawn -w 0.5 -o a.svg --angle 0") == CommandResult {
+      stdout: """
+        direction  pieces  turns  twice m²   cost
+               0°       1     23      25.9  143.8  <- chosen
+        Cost = 4 × turns + 2 × m² crossed twice
+
+        Mow at 0°: 465 m from the gate and back, with 23 turns.
+        Lawn     200.00 m²  80,000 patches
+        Cut      199.92 m²  79,968 patches
+        To trim    0.08 m²      32 patches
+
+        """,
+    }
+  })
+}
