@@ -1,4 +1,6 @@
+import vectors { vec2 }
 import ./geometry { Segment }
+import ./samples { at }
 
 const square = "lawn 0,0 4,0 4,4 0,4\n"
 
@@ -151,6 +153,76 @@ test "an outline may come within a millimeter of itself, but not touch" {
   // The last corner is just over the first side, or just short of it, by under a nanometer.
   expect problem_in("{kind} 0,0 90000.001,90000 0,90000 90000,89999.999") == :tangled
   expect problem_in("{kind} 0,0 90000.001,90000 0,90000 0.001,0.001") is none
+}
+
+fn expect_far_gate(text: Str, line_number: Int) {
+  expect mistake_in(text)?.message()
+    == "line {line_number}: the gate is more than 1 m from the lawn's edge"
+}
+
+type Gap = Int where 0 <= it <= 3000
+
+test "a gate moves to the nearest part of the edge if that's within 1 m, and is otherwise refused" (
+  seed: u64,
+  side: u16,
+  along: u8,
+  gap: Gap,
+  degrees: u16,
+) {
+  text = each(
+    samples.awkward_drawing(seed),
+    samples.awkward_drawing(seed, 30, vec2(99_600.0, -99_600.0)),
+    "lawn circle 7,-2 3\ngate 10,-2",
+  )
+  sides = geometry.edges(parse(text).outline)
+  chosen = sides[Int(side) % sides.size]
+  start = chosen.from.vector().mix(chosen.to.vector(), F64(along) / 255)
+
+  // Those that are 1 m straight out or straight in are rounded to either side of the limit.
+  (heading, angle) = (chosen.vector().normalize_or_zero(), F64(degrees).to_radians())
+  written = Point.nearest_to(
+    start + each(
+      vec2(angle.cos(), angle.sin()) * F64(gap),
+      vec2(heading.y, -heading.x) * 1000,
+      vec2(-heading.y, heading.x) * 1000,
+    )
+  )
+
+  moved = "{text.lines()[0]}\ngate {meters(written.x)},{meters(written.y)}"
+  distance = sides.map(edge => edge.distance(written)).min() else panic("a lawn has sides")
+  if distance > 1000.000001 { expect_far_gate(moved, 2) }
+  if distance < 999.999999 {
+    // Rounding to a millimeter moves it by up to 0.71.
+    gate = parse(moved).gate
+    expect gate.distance(written) < distance + 0.71
+    expect sides.any(edge => edge.distance(gate) < 0.71)
+  }
+}
+
+test "a gate may be exactly 1 m from a side or a corner, and no more" {
+  expect parse("{square}gate 1,2").gate == at(0, 2000)
+  expect_far_gate("{square}gate 1.001,2", 2)
+  expect parse("{square}gate 4.6,4.8").gate == at(4000, 4000)
+  expect_far_gate("{square}gate 5,4.001", 2)
+
+  // The gate is 1 m from the slope, and the millimeter that it moves to is 0.08 mm further.
+  slope = "lawn 0,0 12,5 0,5\n"
+  expect parse("{slope}gate 5,1").gate == at(4615, 1923)
+
+  // This one is itself 0.08 mm too far from the slope.
+  expect_far_gate("{slope}gate 4.993,0.997", 2)
+}
+
+test "a curve's edge is the smooth one, and a circle's is its polygon" {
+  bulging = "lawn curve 0,0 16,0 16,16 0,16\n"
+  expect parse("{bulging}gate 8,-3").gate == at(8000, -2000)
+  expect_far_gate("{bulging}gate 8,0", 2)
+  expect parse("lawn circle 0,0 5\ngate 6.006,0").gate == at(5006, 0)
+  expect_far_gate("lawn circle 0,0 5\ngate 6.007,0", 2)
+}
+
+test "a bed's edge is no place for a gate, and the gate's own line is named" {
+  expect_far_gate("# The plot\n\ngate 2,2\n{square}bed 2,2 3,2 3,3", 3)
 }
 
 test "a damaged drawing is read or refused, without a panic" (position: u16, byte: u8) {
