@@ -12,9 +12,6 @@
   mistake can run out of memory. Should a very large one be refused, and from what size?
 - It counts sampled patches, so the stated area to trim can miss most of the fringe (see below).
   Should the report state the fringe too?
-- It gives the gate no width. Here the gate is a point that moves to the lawn's edge from any
-  distance, and in the gateway the deck may overhang the edge, even in a passage that's 4 cm wide.
-  Should a gate that's far from the edge, or narrower than the mower, be refused?
 
 ## Rules that must always hold
 1. The mower follows one unbroken route, from the gate and back to it.
@@ -26,6 +23,8 @@
    turns and the ground that are stated beside it.
 6. The picture shows the chosen route, with stripes that are light one way and dark the other.
 7. No lawn or bed whose written sides cross or touch is ever planned.
+8. The route starts and ends within 1 m of where I wrote the gate, apart from rounding to a
+   millimeter.
 
 ## Other rules
 - Measurements are rounded to a millimeter, and go up to 100 km either way, which keeps the
@@ -43,6 +42,10 @@
   20 by 10 m lawn, a 0.5 m mower leaves a fringe of 0.7 m², and 0.08 m² is stated, for the corners.
 - A gap of under about 1.2 widths may be treated as too narrow. Lawn that the mower can't get to is
   left for trimming.
+- A gate's distance from the edge is judged exactly, and then its place on the edge is rounded to a
+  millimeter. So beside a slanted side, that place can be up to 0.71 mm more than 1 m away.
+- The gate has no width. In the gateway the deck may overhang the edge, even in a passage that's
+  4 cm wide.
 - The gateway is a straight leg, shorter than one width, from the gate to the outer lap. If there's
   none, as in a corner sharper than about 75°, the lawn is refused. If the gate opens onto two
   stretches of lawn that aren't joined, the larger is mowed.

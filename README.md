@@ -46,6 +46,8 @@ A drawing is refused unless it keeps to these limits:
 - **No lawn or bed may cross or touch itself.** Two of its sides may share only the corner where one
   meets the next. That goes by the points as written, to the millimeter, for a `curve` too. You may
   write a corner twice running, repeat the first at the end, or put one partway along a side.
+- **The gate is at most 1 m from the lawn's edge,** inside or outside. For a curve or a circle,
+  that's the edge as it's pictured.
 
 A garden takes a moment to plan. With a 0.5 m mower, six hectares with 500 trees take about 3
 seconds, an orchard of 2,000 trees takes 5, and a square kilometer with a few trees takes 20 seconds
@@ -60,6 +62,8 @@ itself".
 **Proved,** of the checks on a drawing:
 - A shape's corners count as crossing or touching just if two sides share a point, other than the
   corner where one meets the next. No such list of corners is accepted.
+- A gate counts as too far just if no point of the lawn's edge is within 1 m of it. That it then
+  moves by less than 1.001 m is checked on every run.
 
 **Proved,** for every plan that it returns:
 - The chosen route is unbroken, and starts and ends at the gate.

@@ -6,6 +6,9 @@ import ./lawn { Lawn, Tree }
 // Within this many meters, the products in the geometry module fit in an i128.
 const max_meters = 100_000.0
 
+// How far from the lawn's edge a gate may be written, in millimeters.
+const gate_reach = 1000
+
 pub table Problem | message: Str {
   unknown_word    | "expected lawn, bed, tree or gate"
   bad_number      | "expected a number of meters from -100000 to 100000"
@@ -19,6 +22,7 @@ pub table Problem | message: Str {
   second_gate     | "there's already a gate"
   no_lawn         | "there's no lawn"
   no_gate         | "there's no gate"
+  far_gate        | "the gate is more than 1 m from the lawn's edge"
 }
 
 // A problem with the whole drawing has no line number.
@@ -34,22 +38,48 @@ type Sketch {
   outline: Outline? = none,
   beds: List<Outline> = [],
   trees: List<Tree> = [],
-  gate: Point? = none,
+  gate: WrittenGate? = none,
 }
+
+// A gate can't be judged until the lawn is known, which may be on a later line.
+data WrittenGate { place: Point, line_number: Int }
 
 pub fn parse(text: Str) -> Lawn {
   var sketch = Sketch {}
   for index, line in with_plain_line_ends(text).lines() {
     (content, _) = line.cut('#')
-    sketch.add(content.words().list()) catch problem {
-      fail Mistake { line_number: index + 1, problem }
+    line_number = index + 1
+    sketch.add(content.words().list(), line_number) catch problem {
+      fail Mistake { line_number, problem }
     }
   }
 
   outline = sketch.outline else fail Mistake { line_number: none, problem: :no_lawn }
-  near_gate = sketch.gate else fail Mistake { line_number: none, problem: :no_gate }
-  (_, gate) = geometry.closest_on(outline, near_gate)
+  written = sketch.gate else fail Mistake { line_number: none, problem: :no_gate }
+  gate = gate_on(outline, written.place)
+    else fail Mistake { line_number: written.line_number, problem: :far_gate }
   Lawn { outline, beds: sketch.beds, trees: sketch.trees, gate }
+}
+
+// Moves the gate onto the edge. Returns none if that's too far.
+fn gate_on(outline: Outline, written: Point) -> Point? {
+  claim (result is not none) == any corner in 0..outline.size {
+    exact.passes_within(exact.side_of(outline, corner), written, 1000)
+  }
+
+  // It stays within 1 m of where it was written, apart from rounding to a millimeter.
+  claim if result is some(gate) {
+    exact.in_disc(gate.x - written.x, gate.y - written.y, 1, 2 * 1001)
+  }
+
+  if not geometry.edges(outline).any(side => side.comes_within(written, gate_reach)) { return none }
+
+  (_, gate) = geometry.closest_on(outline, written)
+  if not written.covers(gate, 2 * (gate_reach + 1)) {
+    panic("the nearest part of the edge is in reach, and rounding moves it under a millimeter")
+  }
+
+  gate
 }
 
 // A comment has to end wherever an editor may show a new line, or it would hide the next shape.
@@ -62,7 +92,7 @@ fn with_plain_line_ends(text: Str) -> Text {
   plain
 }
 
-fn Sketch.add(edit self, words: [Str]) {
+fn Sketch.add(edit self, words: [Str], line_number: Int) {
   match words {
     [] => {}
     ["lawn", ..] => {
@@ -76,7 +106,7 @@ fn Sketch.add(edit self, words: [Str]) {
     }
     ["gate", place] => {
       if @gate is not none { fail Problem.second_gate }
-      @gate = parse_point(place)
+      @gate = WrittenGate { place: parse_point(place), line_number }
     }
     ["gate", ..] => fail Problem.bad_point
     else => fail Problem.unknown_word

@@ -116,6 +116,17 @@ pub spec fn lies_on(path: Segment, point: Point) -> Bool {
   any share: Share { share.is_at(path, point) }
 }
 
+// Whether the place that's this share of the way along the path is at most `reach` from the point.
+pub spec fn Share.is_within(self, path: Segment, point: Point, reach: Int) -> Bool {
+  east = (point.x - path.from.x) * @whole - (path.to.x - path.from.x) * @done
+  north = (point.y - path.from.y) * @whole - (path.to.y - path.from.y) * @done
+  @is_valid() and east * east + north * north <= reach * reach * @whole * @whole
+}
+
+pub spec fn passes_within(path: Segment, point: Point, reach: Int) -> Bool {
+  any share: Share { share.is_within(path, point, reach) }
+}
+
 // Whether the place on the path is the place on the edge.
 pub spec fn Pairing.is_shared(self, path: Segment, edge: Segment) -> Bool {
   @is_valid() and @east(path, edge) == 0 and @north(path, edge) == 0

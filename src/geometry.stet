@@ -1,6 +1,6 @@
 // Points, segments and outlines in whole millimeters, with x to the east and y to the north. Every
 // yes-or-no answer here is exact, so rounding can never let the mower into a bed.
-part proofs/geometry, proofs/clearance, proofs/meeting, proofs/winding
+part proofs/geometry, proofs/clearance, proofs/meeting, proofs/reach, proofs/winding
 
 import vectors { Vec2, vec2 }
 import ./exact {
@@ -66,6 +66,22 @@ pub fn Segment.sweeps(self, point: Point, diameter: Int) -> Bool {
 
   aside = @leftward(point)
   4 * aside * aside < i128(diameter) * diameter * length_squared
+}
+
+// Whether some part of the segment is at most `reach` from the point. Unlike a disc's rim in
+// `sweeps`, exactly that far counts.
+pub fn Segment.comes_within(self, point: Point, reach: Int) -> Bool {
+  claim result == exact.passes_within(self, point, reach)
+
+  proof closest_place_decides(self, point, reach)
+  limit = i128(reach) * reach
+  ahead = @forward(point)
+  length_squared = @from.distance_squared(@to)
+  if ahead <= 0 { return @from.distance_squared(point) <= limit }
+  if ahead >= length_squared { return @to.distance_squared(point) <= limit }
+
+  aside = @leftward(point)
+  aside * aside <= limit * length_squared
 }
 
 fn Segment.separates(self, other: Segment) -> Bool {
