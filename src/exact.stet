@@ -149,3 +149,14 @@ pub spec fn meets_itself(outline: [Point]) -> Bool {
     any earlier in 0..later { sides_meet(outline, earlier, later) }
   }
 }
+
+// Whether the upright rectangle around the outline has more than this area.
+pub spec fn spans_more_than(outline: [Point], area: Int) -> Bool {
+  any west in outline {
+    any east in outline {
+      any south in outline {
+        any north in outline { (east.x - west.x) * (north.y - south.y) > area }
+      }
+    }
+  }
+}

@@ -5,6 +5,7 @@ import system
 import ./animation { Seconds }
 import ./drawing
 import ./edging
+import ./exact
 import ./lawn { Width }
 import ./picture
 import ./plan { DirectionCount, Prices }
@@ -39,6 +40,11 @@ claim before plan.make(yard, _, _, _) { drawing.parse returned yard }
 claim before picture.svg(yard, found, _) { plan.make(yard) returned found }
 claim before report.text(found) { plan.make returned found }
 claim before io.save_or_print(_, _) { plan.make returned _ }
+
+// Planning takes memory for every patch of the rectangle around the lawn, so that's limited.
+claim before plan.make(yard, width, _, _) {
+  not exact.spans_more_than(yard.outline, 4_000_000 * width * width)
+}
 
 fn run(options: Options) {
   if io.is_same_file(options.lawn.path(), options.out.path()) { fail WouldOverwrite {} }
