@@ -6,10 +6,6 @@
   the user can change the prices.
 - It says that the mower never enters a bed. Here that's true of the whole deck, which is a disc as
   wide as the cut, and of trees as well as beds.
-- It sets no limit on a lawn's size, so there's none. Memory is about 3 bytes a patch, and another
-  for each core, over the whole upright rectangle around the lawn. So a verge of 1 km by 4 m takes
-  25 MB if it runs east, and 1.2 GB if it runs northeast. A lawn that's drawn in centimeters by
-  mistake can run out of memory. Should a very large one be refused, and from what size?
 - It counts sampled patches, so the stated area to trim can miss most of the fringe (see below).
   Should the report state the fringe too?
 
@@ -33,6 +29,10 @@
 - Between two of its points, a curve never doubles back, and it strays from the straight line by at
   most an eighth of their distance. If the points make a shape with no dents, the curve holds it all.
 - A circle is measured as a polygon that's at most 7 mm outside it.
+- The size limit goes by that polygon, and by a curve as it's smoothed. So a 0.5 m mower gets a
+  square that's 1 km across, but not quite a circle.
+- Mistakes on a line are reported first, then a missing lawn or gate, a far gate, a lawn that's too
+  large, and last a blocked gate.
 - Corners that are all on one line are refused as such, and not as an outline that touches itself.
 - A narrow curve can overlap itself once it's smoothed, and isn't refused for that. It holds the
   ground that it goes around, unless it does so as often one way as the other.

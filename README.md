@@ -48,10 +48,13 @@ A drawing is refused unless it keeps to these limits:
   write a corner twice running, repeat the first at the end, or put one partway along a side.
 - **The gate is at most 1 m from the lawn's edge,** inside or outside. For a curve or a circle,
   that's the edge as it's pictured.
+- **The upright rectangle around the lawn's edge is at most 4,000,000 times the square of the
+  cutting width.** With a 0.5 m mower, that's a square of 1 km. Beds and trees don't count.
 
 A garden takes a moment to plan. With a 0.5 m mower, six hectares with 500 trees take about 3
-seconds, an orchard of 2,000 trees takes 5, and a square kilometer with a few trees takes 20 seconds
-and 3 GB.
+seconds, and an orchard of 2,000 trees takes 5. A lawn at the size limit takes 30 seconds to a minute
+on four cores, and 3 to 3.5 GB. Memory goes by the rectangle, so a thin diagonal verge needs as much
+as a square, and each further core takes about 0.4 GB more.
 
 ## How sure it is
 The proofs start from the lawn as it was read, where a curve or a round bed is already a polygon.
@@ -64,6 +67,7 @@ itself".
   corner where one meets the next. No such list of corners is accepted.
 - A gate counts as too far just if no point of the lawn's edge is within 1 m of it. That it then
   moves by less than 1.001 m is checked on every run.
+- A lawn counts as too large just if it's over the size limit, and no such lawn reaches the planner.
 
 **Proved,** for every plan that it returns:
 - The chosen route is unbroken, and starts and ends at the gate.

@@ -1,13 +1,16 @@
 // Reads the text in which a groundskeeper draws a lawn. README.md describes it.
 import ./exact
-import ./geometry { Outline, Point }
-import ./lawn { Lawn, Tree }
+import ./geometry { Bounds, Outline, Point }
+import ./lawn { Lawn, Tree, Width }
 
 // Within this many meters, the products in the geometry module fit in an i128.
 const max_meters = 100_000.0
 
 // How far from the lawn's edge a gate may be written, in millimeters.
 const gate_reach = 1000
+
+// The largest rectangle around a lawn, in squares as wide as the mower.
+const max_squares = 4_000_000
 
 pub table Problem | message: Str {
   unknown_word    | "expected lawn, bed, tree or gate"
@@ -23,6 +26,7 @@ pub table Problem | message: Str {
   no_lawn         | "there's no lawn"
   no_gate         | "there's no gate"
   far_gate        | "the gate is more than 1 m from the lawn's edge"
+  too_large       | "the lawn is too large for this width, so check that it's drawn in meters"
 }
 
 // A problem with the whole drawing has no line number.
@@ -59,6 +63,14 @@ pub fn parse(text: Str) -> Lawn {
   gate = gate_on(outline, written.place)
     else fail Mistake { line_number: written.line_number, problem: :far_gate }
   Lawn { outline, beds: sketch.beds, trees: sketch.trees, gate }
+}
+
+pub fn check_size(yard: Lawn, width: Width) {
+  claim fails == exact.spans_more_than(yard.outline, 4_000_000 * width * width)
+
+  if Bounds.around(yard.outline).area() > max_squares * width * width {
+    fail Mistake { line_number: none, problem: :too_large }
+  }
 }
 
 // Moves the gate onto the edge. Returns none if that's too far.

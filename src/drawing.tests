@@ -225,6 +225,32 @@ test "a bed's edge is no place for a gate, and the gate's own line is named" {
   expect_far_gate("# The plot\n\ngate 2,2\n{square}bed 2,2 3,2 3,3", 3)
 }
 
+fn is_too_large(shapes: Str, width: Width = 500) -> Bool {
+  check_size(parse("{shapes}\ngate 0,0"), width) catch mistake {
+    expect mistake == Mistake { line_number: none, problem: :too_large }
+    return true
+  }
+
+  false
+}
+
+test "a lawn may be a square of 2,000 widths, and not a millimeter more" (width: Width) {
+  (side, longer) = (meters(2000 * width), meters(2000 * width + 1))
+  expect not is_too_large("lawn 0,0 {side},0 {side},{side} 0,{side}", width)
+  expect is_too_large("lawn 0,0 {longer},0 {side},{side} 0,{side}", width)
+  expect is_too_large("lawn 0,0 {side},0 0,-{longer}", width)
+}
+
+test "the size is that of the rectangle around the pictured edge, without beds or trees" {
+  expect not is_too_large("lawn -100000,0 100000,0 100000,5 -100000,5")
+  expect not is_too_large("{square}bed 0,0 90000,0 0,90000\ntree -90000,-90000 5000")
+  expect not is_too_large("lawn curve 0,0 800,0 800,800 0,800")
+  expect is_too_large("lawn curve 0,0 801,0 801,800 0,800")
+  expect not is_too_large("lawn circle 499.99,0 499.99")
+  expect is_too_large("lawn circle 500,0 500")
+  expect is_too_large("lawn circle 100000,0 100000", 20_000)
+}
+
 test "a damaged drawing is read or refused, without a panic" (position: u16, byte: u8) {
   var bytes =
     copy "{square}bed curve 1,1 2,1 2,2\nbed circle 1,3 0.5\ntree 3,3 1e-1\ngate 0,1".bytes

@@ -238,6 +238,12 @@ pub fn Bounds.around(points: [Point]) -> Bounds {
 
   claim every point in points { result.holds(point) }
 
+  // Each of its sides has a point on it.
+  claim any point in points { point.x == result.low.x }
+  claim any point in points { point.y == result.low.y }
+  claim any point in points { point.x == result.high.x }
+  claim any point in points { point.y == result.high.y }
+
   var low = points[0], high = points[0]
   for point in points {
     low = Point { x: min(low.x, point.x), y: min(low.y, point.y) }
@@ -246,6 +252,8 @@ pub fn Bounds.around(points: [Point]) -> Bounds {
 
   Bounds { low, high }
 }
+
+pub fn Bounds.area(self) -> Int { (@high.x - @low.x) * (@high.y - @low.y) }
 
 pub fn Bounds.grown(self, margin: Int) -> Bounds {
   Bounds {

@@ -49,7 +49,10 @@ claim before plan.make(yard, width, _, _) {
 fn run(options: Options) {
   if io.is_same_file(options.lawn.path(), options.out.path()) { fail WouldOverwrite {} }
 
+  width = Width(options.width.units)
   yard = drawing.parse(io.read_text(options.lawn.path()))
+  drawing.check_size(yard, width)
+
   directions = if options.angles.is_empty() {
     plan.usual_directions(yard, options.directions)
   } else {
@@ -57,7 +60,7 @@ fn run(options: Options) {
   }
 
   prices = Prices { turn: options.turn_cost, twice: options.twice_cost }
-  found = plan.make(yard, Width(options.width.units), directions, prices)
+  found = plan.make(yard, width, directions, prices)
 
   // Saving replaces the file, so this has to be asked first.
   prints_picture = io.is_same_file(options.out.path(), "/dev/stdout")

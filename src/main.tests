@@ -137,3 +137,16 @@ test "a gate that's exactly 1 m from the edge moves onto it" with scenarios {
     }
   })
 }
+
+test "a lawn's size is judged after every other mistake, and before a blocked gate" with scenarios {
+  park = "lawn 0,0 20000,0 20000,10000 0,10000\n"
+  with_tool(() => {
+    expect_mistake("{park}gate 0,5\npond", "line 3: expected lawn, bed, tree or gate")
+    expect_mistake(park, "there's no gate")
+    expect_mistake("{park}gate 5,5", "line 2: the gate is more than 1 m from the lawn's edge")
+    expect_mistake(
+      "{park}gate 0,5\ntree 0,5 3",
+      "the lawn is too large for this width, so check that it's drawn in meters",
+    )
+  })
+}
