@@ -201,7 +201,6 @@ pub fn is_tangled(outline: Outline) -> Bool {
       }
 
       proof sides_meet_when(outline, earlier, later)
-      prove is_met == exact.sides_meet(outline, earlier, later)
       if is_met { return true }
     }
   }

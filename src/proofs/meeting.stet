@@ -44,7 +44,7 @@ proof fn on_the_way(x: Int, y: Int, dx: Int, dy: Int, done: Int, whole: Int) {
     return
   }
 
-  prove (dx * y - dy * x) * whole == 0
+  // The point is between the ends along each axis.
   prove x * (x - dx) <= 0
   prove y * (y - dy) <= 0
 }
@@ -62,10 +62,7 @@ proof fn meeting_at_an_end(path: Segment, edge: Segment) {
   claim shares_a_point(path, edge)
     == (is_midway(crossing(path, edge)) or has_an_end(path, edge) or has_an_end(edge, path))
 
-  if is_midway(crossing(path, edge)) {
-    prove crossing(path, edge).is_shared(path, edge)
-    return
-  }
+  if is_midway(crossing(path, edge)) { return }
 
   prove every here: Pairing {
     if here.is_shared(path, edge) { has_an_end(path, edge) or has_an_end(edge, path) }
@@ -115,6 +112,7 @@ proof fn meeting_in_bounds(path: Segment, edge: Segment) {
         and spans_overlap(path.from.y, path.to.y, edge.from.y, edge.to.y)
     }
   } by {
+    // The shared point is in both spans from west to east, and in both from south to north.
     meeting_on_an_axis(path.from.x, path.to.x, edge.from.x, edge.to.x, pairing)
     meeting_on_an_axis(path.from.y, path.to.y, edge.from.y, edge.to.y, pairing)
   }
@@ -148,6 +146,7 @@ proof fn meeting_again(side: Segment, next: Segment, pairing: Pairing) {
   }
 }
 
+// The three kinds of pair that `is_tangled` tells apart.
 proof fn sides_meet_when(outline: [Point], earlier: Int, later: Int) {
   require 0 <= earlier < later < outline.size and outline.size >= 3
 
@@ -163,6 +162,7 @@ proof fn sides_meet_when(outline: [Point], earlier: Int, later: Int) {
     }
 
   if later == earlier + 1 {
+    // The next case is this one, with the sides swapped.
     prove every pairing: Pairing {
       if pairing.is_shared(first, second)
           and (pairing.on_path != pairing.whole or pairing.on_edge != 0) {

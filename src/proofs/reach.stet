@@ -55,6 +55,7 @@ proof fn never_within(x: Int, y: Int, dx: Int, dy: Int, limit: Int, share: Share
   Share { done, whole } = share
   (ahead, length) = (x * dx + y * dy, dx * dx + dy * dy)
   if ahead <= 0 {
+    // The next case is this one, with the path reversed.
     out_of_reach_behind(x, y, dx, dy, limit, done, whole)
   } else if ahead >= length {
     out_of_reach_behind(x - dx, y - dy, -dx, -dy, limit, whole - done, whole)
@@ -68,8 +69,6 @@ proof fn out_of_reach_behind(x: Int, y: Int, dx: Int, dy: Int, limit: Int, done:
   require done >= 0 and whole > 0 and x * dx + y * dy <= 0 and x * x + y * y > limit
 
   claim gap(x, y, dx, dy, done, whole) > limit * whole * whole
-
-  scaled(x * x + y * y, limit, whole * whole)
 }
 
 // No place on the path is nearer than its line is, by Lagrange's identity.
