@@ -1,13 +1,7 @@
 # Notes
 
 ## Open questions
-- SPEC.md doesn't say how a lawn is drawn. Here it's a text file of shapes, measured in meters.
-- It doesn't say how turns weigh against ground crossed twice. Here both are priced in seconds, and
-  the user can change the prices.
-- It says that the mower never enters a bed. Here that's true of the whole deck, which is a disc as
-  wide as the cut, and of trees as well as beds.
-- It counts sampled patches, so the stated area to trim can miss most of the fringe (see below).
-  Should the report state the fringe too?
+None.
 
 ## Rules that must always hold
 1. The mower follows one unbroken route, from the gate and back to it.
@@ -36,6 +30,7 @@
 - Corners that are all on one line are refused as such, and not as an outline that touches itself.
 - A narrow curve can overlap itself once it's smoothed, and isn't refused for that. It holds the
   ground that it goes around, unless it does so as often one way as the other.
+- The mower's deck is a disc as wide as the cut, and all of it keeps out of beds and trees.
 - The mower can turn on the spot. It keeps about 1.5% of its width plus 4 mm from every edge. The
   picture shows that fringe as a scrap, but the report counts only the patches whose centers are in
   it, which may be none. So the stated area to trim can be well under the true one, or over it: on a

@@ -57,14 +57,14 @@ on four cores, and 3 to 3.5 GB. Memory goes by the rectangle, so a thin diagonal
 as a square, and each further core takes about 0.4 GB more.
 
 ## How sure it is
-The proofs start from the lawn as it was read, where a curve or a round bed is already a polygon.
-They end at the plan, which is proved to be the one that's handed to the report and the picture.
-They don't say that a plan is always found. src/exact.stet defines "went over", "inside" and "meets
-itself".
+The proofs start from the points as they were read. Apart from the check on a curve's written points,
+a curve or a round bed is already a polygon. They end at the plan, which is proved to be the one
+that's handed to the report and the picture. They don't say that a plan is always found.
+src/exact.stet defines "went over", "inside" and "meets itself".
 
 **Proved,** of the checks on a drawing:
 - A shape's corners count as crossing or touching just if two sides share a point, other than the
-  corner where one meets the next. No such list of corners is accepted.
+  corner where one meets the next. The reader of a shape's corners returns no such list.
 - A gate counts as too far just if no point of the lawn's edge is within 1 m of it. That it then
   moves by less than 1.001 m is checked on every run.
 - A lawn counts as too large just if it's over the size limit, and no such lawn reaches the planner.
@@ -92,10 +92,13 @@ that crosses the outline away from the gate, and that part of it is only tested.
   tenth of its width to spare on each side. A lawn is refused at the gate only if a model finds no
   straight way in with room to spare.
 - The count of turns, against a model.
-- Reading the drawing and the options, putting the gate on the edge, that a curve keeps near its
-  points without looping between them, that a circle's polygon holds the circle, and which
-  directions are tried by default.
-- That lawns with thousands of trees, beds or bays are planned in seconds.
+- Reading the drawing and the options. That includes giving each shape's corners and the gate to
+  their checks, and which mistake and line are reported.
+- That the gate goes on the nearest part of the edge, that a curve keeps near its points without
+  looping between them, that a circle's polygon holds the circle, and which directions are tried by
+  default.
+- That lawns with thousands of trees, beds or bays are planned in seconds, and that one at the size
+  limit is planned at all. That last test is slow/square.sh, which is run by hand.
 - That the report and the picture state the plan's figures and mark the chosen row, and that the
   picture has the route, its shades, and the beds, trees and gate in their places. These tests read
   the SVG's text, and no browser draws it.
