@@ -6,15 +6,18 @@ None.
 ## Rules that must always hold
 1. The mower follows one unbroken route, from the gate and back to it.
 2. No part of the mower goes over a bed or a tree, and it stays on the lawn except in the gateway.
-3. Every sampled patch of lawn is counted once: as cut if the mower went over it, and otherwise as
-   left for trimming.
-4. I'm not left to trim by hand what the mower could have reached with room to spare.
+3. Every sampled patch inside the outline, and in no bed or tree, is counted once: as paving if it's
+   paved, or else as cut if the mower went over it, and otherwise as left for trimming.
+4. I'm not left to trim by hand what the mower could have reached with room to spare, whatever is
+   paved.
 5. The chosen direction has the lowest stated cost among those tried, and each cost follows from the
-   turns and the ground that are stated beside it.
+   turns, the ground and the meters on paving that are stated beside it.
 6. The picture shows the chosen route, with stripes that are light one way and dark the other.
-7. No lawn or bed whose written sides cross or touch is ever planned.
+7. No lawn, bed or paving whose written sides cross or touch is ever planned.
 8. The route starts and ends within 1 m of where I wrote the gate, apart from rounding to a
    millimeter.
+9. Paving is driven over only for the sake of grass.
+10. A drawing without paving gets the same report and picture as before paving could be drawn.
 
 ## Other rules
 - Measurements are rounded to a millimeter, and go up to 100 km either way, which keeps the
@@ -22,11 +25,14 @@ None.
 - A line of the drawing, and its comment, ends at LF, CR, CR LF or any other Unicode line break.
 - Between two of its points, a curve never doubles back, and it strays from the straight line by at
   most an eighth of their distance. If the points make a shape with no dents, the curve holds it all.
-- A circle is measured as a polygon that's at most 7 mm outside it.
+- A circle is measured as a polygon that's at most 7 mm outside it, and so is a path, whose ends
+  and bends are round.
 - The size limit goes by that polygon, and by a curve as it's smoothed. So a 0.5 m mower gets a
   square that's 1 km across, but not quite a circle.
 - Mistakes on a line are reported first, then a missing lawn or gate, a far gate, a lawn that's too
-  large, and last a blocked gate.
+  large, a blocked gate, and last that the mower can't reach any grass.
+- A path's width is judged before its points. A first word that isn't a number counts as no width.
+  A point that can't be read, or a width over 100 km, is the same mistake as on any other line.
 - Corners that are all on one line are refused as such, and not as an outline that touches itself.
 - A narrow curve can overlap itself once it's smoothed, and isn't refused for that. It holds the
   ground that it goes around, unless it does so as often one way as the other.
@@ -43,20 +49,29 @@ None.
   4 cm wide.
 - The gateway is a straight leg, shorter than one width, from the gate to the outer lap. If there's
   none, as in a corner sharper than about 75°, the lawn is refused. If the gate opens onto two
-  stretches of lawn that aren't joined, the larger is mowed.
+  stretches of lawn that aren't joined, the one with more grass in the deck's reach is mowed. In a
+  drawing without paving, it's the one with more room for the mower's center.
 - A patch is a square a tenth as wide as the mower, and goes by its center. It's crossed twice if
   the deck leaves it and comes back, and a third crossing adds nothing. The picture draws the
   scraps' true shapes, and not their patches.
 - Stripes are evenly spaced, just under a width apart, or closer on a lawn that's only a few widths
   across. Rows alternate across the whole lawn, so the pattern lines up on both sides of a bed. A
   stripe is left out if the laps cut its ground.
+- A stripe or a lap carries on over paving just if grass resumes within six widths, anywhere across
+  the deck. Otherwise it ends half a width past the last grass, so that the mower turns on paving.
+- A stripe also crosses up to six widths of paving to end on a lap that's driven there, if that keeps
+  it within three widths of grass. So a stepping stone by the fence changes nothing.
 - Between pieces the mower follows laps and stripes, and takes a stripe against its direction only
-  if there's no other way. It drives each lap in full as it leaves it for the last time.
+  if there's no other way. In a direction where paving breaks or replaces a lap or a stripe, it also
+  cuts straight across paving that's about as wide as the deck, or wider.
+- It drives each whole lap as it leaves it for the last time. What paving leaves of a lap is driven
+  after the stripes that end on it, and isn't counted as a piece. No lap follows the paving's edge.
+- The prices only choose among the directions, so `--paving-cost` changes no direction's route.
 - Laps have a third, middle shade, whichever way they're driven.
 - Directions are in tenths of a degree, and 200° is the same as 20°. A tie goes to the smallest
   angle. With `--angle`, `--directions` has no effect.
-- The command exits with 1 if the drawing is wrong or the gate is blocked, and with 2 for a wrong
-  option or a file that can't be read or saved. It won't save the picture over the drawing. If
-  memory runs out, it exits with 102, unless the system kills it first.
+- The command exits with 1 if the drawing is wrong, the gate is blocked or no grass can be reached,
+  and with 2 for a wrong option or a file that can't be read or saved. It won't save the picture
+  over the drawing. If memory runs out, it exits with 102, unless the system kills it first.
 - If the picture goes where standard output does, as with `--out /dev/stdout`, the report goes to
   standard error.
