@@ -13,11 +13,12 @@ const gate_reach = 1000
 const max_squares = 4_000_000
 
 pub table Problem | message: Str {
-  unknown_word    | "expected lawn, bed, tree or gate"
+  unknown_word    | "expected lawn, bed, tree, paving, path or gate"
   bad_number      | "expected a number of meters from -100000 to 100000"
   bad_point       | "expected a point, such as 3,4.5"
   bad_circle      | "expected a center and a radius, such as 3,4.5 0.25"
   bad_radius      | "a radius has to be at least 0.001"
+  bad_path        | "a path needs a width and two different points"
   too_few_corners | "a shape needs at least three corners"
   flat            | "the corners are all on one line"
   tangled         | "the outline crosses or touches itself, so check the order of its corners"
@@ -42,6 +43,7 @@ type Sketch {
   outline: Outline? = none,
   beds: List<Outline> = [],
   trees: List<Tree> = [],
+  paving: List<Outline> = [],
   gate: WrittenGate? = none,
 }
 
@@ -62,7 +64,7 @@ pub fn parse(text: Str) -> Lawn {
   written = sketch.gate else fail Mistake { line_number: none, problem: :no_gate }
   gate = gate_on(outline, written.place)
     else fail Mistake { line_number: written.line_number, problem: :far_gate }
-  Lawn { outline, beds: sketch.beds, trees: sketch.trees, gate }
+  Lawn { outline, beds: sketch.beds, trees: sketch.trees, paving: sketch.paving, gate }
 }
 
 pub fn check_size(yard: Lawn, width: Width) {
@@ -116,6 +118,8 @@ fn Sketch.add(edit self, words: [Str], line_number: Int) {
       (center, radius) = parse_circle(words[1..])
       @trees.push(Tree { center, radius })
     }
+    ["paving", ..] => @paving.push(parse_shape(words[1..]))
+    ["path", ..] => @paving.append(parse_path(words[1..]))
     ["gate", place] => {
       if @gate is not none { fail Problem.second_gate }
       @gate = WrittenGate { place: parse_point(place), line_number }
@@ -148,6 +152,19 @@ fn parse_corners(words: [Str]) -> Outline {
   if corners.all(corner => sides[0].leftward(corner) == 0) { fail Problem.flat }
   if geometry.is_tangled(corners) { fail Problem.tangled }
   corners
+}
+
+fn parse_path(words: [Str]) -> List<Outline> {
+  [size, ..] = words else fail Problem.bad_path
+  if not (size.to_float() is some(meters) and meters > 0) { fail Problem.bad_path }
+
+  breadth = parse_millimeters(size)
+  if breadth < 1 { fail Problem.bad_path }
+
+  var points = words[1..].map(word => parse_point(word))
+  points.dedup()
+  if points.size < 2 { fail Problem.bad_path }
+  lawn.path(points, breadth)
 }
 
 fn parse_circle(words: [Str]) -> (Point, Int) {

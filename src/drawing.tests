@@ -86,6 +86,27 @@ test "each mistake is named, with its line" {
   expect parse(square) fails Mistake { line_number: none, problem: :no_gate }
 }
 
+test "paving takes a shape as a bed does" {
+  shape = each("1,1 2,1 1.5,2", "circle 1,3 0.5", "curve 2,1 3,1 3,2")
+  yard = parse("{square}gate 0,1\nbed {shape}\npaving {shape}\npaving {shape}")
+  expect yard.paving == yard.beds + yard.beds
+  expect yard.obstacles().size == 1
+}
+
+test "a path may repeat a point, cross itself and end where it began" {
+  expect parse("{square}gate 0,1\npath 1.2 0,0 3,3 3,3 3,0 0,3 0,0").paving
+    == lawn.path([at(0, 0), at(3000, 3000), at(3000, 0), at(0, 3000), at(0, 0)], 1200)
+}
+
+test "a path needs a width and two different points" {
+  no_width = each("", "0", "0.0004", "-1", "-1e9", "nan", "wide")
+  expect problem_in("path {no_width} 0,0 1,1 2,2") == :bad_path
+  expect problem_in("path {each("", "1", "1 2,2", "1 2,2 2,2.0004 2,2")}") == :bad_path
+  expect problem_in("path 0.001 2,2 2,2.001") is none
+  expect problem_in("path 1 0,0 1;1") == :bad_point
+  expect problem_in("path 100001 0,0 1,1") == :bad_number
+}
+
 // A model of two sides meeting, which walks along both. It counts the points that they share, and
 // stops at two. Among corners from 0 to 3, sides can only meet in steps of 1/18 or coarser.
 fn shared_points(first: Segment, second: Segment) -> Int {
@@ -125,7 +146,7 @@ fn problem_with(written: [Point]) -> Problem? {
 type Place = Int where 0 <= it <= 3
 type Places = List<(Place, Place)> where 3 <= it.size <= 7
 
-test "a lawn or a bed is refused just if its written sides meet" (places: Places) {
+test "a lawn, a bed or paving is refused just if its written sides meet" (places: Places) {
   written = places.map(((x, y)) => Point { x, y })
   (scale, start) = each((1, 0), (66_666_666, -100_000_000))
   words = written.map(point => {
@@ -134,6 +155,7 @@ test "a lawn or a bed is refused just if its written sides meet" (places: Places
 
   shape = "{each("", "curve")} {words.join(" ")}"
   expect problem_in("bed {shape}") == problem_with(written)
+  expect problem_in("paving {shape}") == problem_with(written)
   expect mistake_in("gate {words[0]}\nlawn {shape}")
     == problem_with(written).map(problem => Mistake { line_number: 2, problem })
 }
@@ -252,8 +274,8 @@ test "the size is that of the rectangle around the pictured edge, without beds o
 }
 
 test "a damaged drawing is read or refused, without a panic" (position: u16, byte: u8) {
-  var bytes =
-    copy "{square}bed curve 1,1 2,1 2,2\nbed circle 1,3 0.5\ntree 3,3 1e-1\ngate 0,1".bytes
+  shapes = "bed curve 1,1 2,1 2,2\nbed circle 1,3 0.5\ntree 3,3 1e-1\npath 1 0,0 0,1 1,1"
+  var bytes = copy "{square}{shapes}\ngate 0,1".bytes
   bytes[Int(position) % bytes.size] = byte
   _ = parse(bytes.utf8_lossy()) catch _ { return }
 }

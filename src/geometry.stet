@@ -44,6 +44,13 @@ pub fn Segment.vector(self) -> Vec2<F64> { @to.vector() - @from.vector() }
 
 pub fn Segment.length(self) -> F64 { @from.distance(@to) }
 
+pub fn Segment.moved(self, offset: Vec2<F64>) -> Segment {
+  Segment {
+    from: Point.nearest_to(@from.vector() + offset),
+    to: Point.nearest_to(@to.vector() + offset),
+  }
+}
+
 // How far the point is to the left of the segment's line, times the segment's length.
 pub fn Segment.leftward(self, point: Point) -> i128 {
   i128(@to.x - @from.x) * (point.y - @from.y) - i128(@to.y - @from.y) * (point.x - @from.x)

@@ -1,15 +1,21 @@
-// A lawn with its beds, trees and gate.
+// A lawn with its beds, trees, paving and gate.
 import math { pi, tau }
 import vectors { Vec2, vec2 }
-import ./geometry { Outline, Point }
+import ./geometry { Outline, Point, Segment }
 
 // The mower's cutting width, in millimeters. Its deck is a disc of this diameter.
 pub type Width = Int where 100 <= it <= 20_000
 
 pub data Tree { center: Point, radius: Int } where radius > 0
 
-// Beds and trees may overlap each other and the outline. The gate is on the outline.
-pub data Lawn { outline: Outline, beds: List<Outline>, trees: List<Tree>, gate: Point }
+// Beds, trees and paving may overlap each other and the outline. The gate is on the outline.
+pub data Lawn {
+  outline: Outline,
+  beds: List<Outline>,
+  trees: List<Tree>,
+  paving: List<Outline> = [],
+  gate: Point,
+}
 
 // The outlines of all the beds and trees.
 pub fn Lawn.obstacles(self) -> List<Outline> {
@@ -30,6 +36,23 @@ pub fn circle(center: Point, radius: Int) -> Outline {
     angle = tau * F64(i) / F64(sides)
     Point.nearest_to(center.vector() + vec2(angle.cos(), angle.sin()) * reach)
   })
+}
+
+// Returns polygons that together hold the ground within half of `breadth` of the line through the
+// points, and are at most 7 mm outside it: a circle at each point, and a rectangle to the next.
+pub fn path(points: [Point], breadth: Int) -> List<Outline> {
+  var shapes = points.map(point => circle(point, breadth.ceil_div(2)))
+  for i in 1..points.size {
+    line = Segment { from: points[i - 1], to: points[i] }
+    aside = line.vector().perpendicular() * F64(breadth) / (2 * line.length())
+
+    // Rounding outward adds nothing to a path that runs north or east, which is measured exactly.
+    outward = aside.map(part => if part < 0 { part.floor() } else { part.ceil() })
+    (left, right) = (line.moved(outward), line.moved(-outward))
+    shapes.push([right.from, right.to, left.to, left.from])
+  }
+
+  shapes
 }
 
 const sides_per_span = 8

@@ -11,6 +11,31 @@ test "a circle's polygon holds it closely" (radius: Radius) {
   expect outline.all(corner => center.covers(corner, 2 * (radius + 7)))
 }
 
+type Breadth = Int where 1 <= it <= 30_000
+type Places = List<(i16, i16)> where 2 <= it.size <= 5
+
+test "a path's polygons hold it closely" (places: Places, breadth: Breadth) {
+  var points = places.map(((x, y)) => Point { x, y })
+  points.dedup()
+  shapes = path(points, breadth)
+  lines = geometry.edges(points)[..points.size - 1]
+  half = F64(breadth) / 2
+  for line in lines {
+    for degrees in 0..360 by 15 {
+      (angle, heading) = (F64(degrees).to_radians(), line.vector().normalize_or_zero())
+      outward = heading * angle.cos() + heading.perpendicular() * angle.sin()
+      for share in [0, 0.01, 0.5, 1] {
+        for reach in [0, half - 1, half, half + 8] {
+          spot = Point.nearest_to(line.from.vector() + line.vector() * share + outward * reach)
+          is_held = shapes.any(shape => geometry.encloses(shape, spot))
+          if lines.any(near => near.distance(spot) < half) { expect is_held }
+          if lines.all(far => far.distance(spot) > half + 7) { expect not is_held }
+        }
+      }
+    }
+  }
+}
+
 test "a curve goes through its corners, and bulges between them" {
   corners: Outline = [(0, 0), (1000, 0), (1000, 1000), (0, 1000)].map(((x, y)) => Point { x, y })
   outline = curve(corners)

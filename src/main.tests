@@ -141,12 +141,27 @@ test "a gate that's exactly 1 m from the edge moves onto it" with scenarios {
 test "a lawn's size is judged after every other mistake, and before a blocked gate" with scenarios {
   park = "lawn 0,0 20000,0 20000,10000 0,10000\n"
   with_tool(() => {
-    expect_mistake("{park}gate 0,5\npond", "line 3: expected lawn, bed, tree or gate")
+    expect_mistake("{park}gate 0,5\npond", "line 3: expected lawn, bed, tree, paving, path or gate")
     expect_mistake(park, "there's no gate")
     expect_mistake("{park}gate 5,5", "line 2: the gate is more than 1 m from the lawn's edge")
     expect_mistake(
       "{park}gate 0,5\ntree 0,5 3",
       "the lawn is too large for this width, so check that it's drawn in meters",
+    )
+  })
+}
+
+const long_plot = "lawn 0,0 20,0 20,10 0,10\ngate 0,5\n"
+
+test "paving that meets itself is refused, and so is a path that goes nowhere" with scenarios {
+  with_tool(() => {
+    expect_mistake(
+      "{long_plot}paving 2,2 6,6 6,2 2,6\n",
+      "line 3: the outline crosses or touches itself, so check the order of its corners",
+    )
+    expect_mistake(
+      "{long_plot}path 1.2 4,4 4,4\n",
+      "line 3: a path needs a width and two different points",
     )
   })
 }
