@@ -34,32 +34,35 @@ spec fn arrives(path: Segment, is_first: Bool, x: Int, y: Int, width: Int) -> Bo
     and (is_first or not in_disc(x - path.from.x, y - path.from.y, 1, width))
 }
 
-// A patch of lawn is cut if the deck went over its center, and is otherwise left for trimming. It's
-// crossed twice if the deck came onto it more than once.
+// A patch of grass is cut if the deck went over its center, and is otherwise left for trimming.
+// It's crossed twice if the deck came onto it more than once.
 pub spec fn is_true_of(coverage: Coverage, legs: [Leg], ground: Patches, width: Int) -> Bool {
-  Patches { grid, is_lawn } = ground
-  all = range_list(0, is_lawn.size)
-  coverage.cut == all.count(i => is_lawn[i] and is_cut(legs, grid, i, width))
-    and coverage.to_trim == all.count(i => is_lawn[i] and not is_cut(legs, grid, i, width))
-    and coverage.crossed_twice == all.count(i => is_lawn[i] and arrivals(legs, grid, i, width) >= 2)
+  Patches { grid, surfaces } = ground
+  all = range_list(0, surfaces.size)
+  coverage.cut == all.count(i => surfaces[i] is :grass and is_cut(legs, grid, i, width))
+    and coverage.to_trim
+      == all.count(i => surfaces[i] is :grass and not is_cut(legs, grid, i, width))
+    and coverage.crossed_twice
+      == all.count(i => surfaces[i] is :grass and arrivals(legs, grid, i, width) >= 2)
 }
 
 pub fn measure(route: Route, ground: Patches, width: Width) -> Coverage {
   claim is_true_of(result, route.legs, ground, width)
 
-  // Every patch of lawn is counted once, as either cut or left for trimming, and nothing else is.
-  claim result.cut + result.to_trim == ground.is_lawn.count(is_lawn => is_lawn)
+  // Every patch of grass is counted once, as either cut or left for trimming, and nothing else is.
+  claim result.cut + result.to_trim == ground.count(:grass)
   claim 0 <= result.crossed_twice <= result.cut and result.to_trim >= 0
 
   passes = passes_over(ground.grid, route, width)
   var coverage = Coverage { cut: 0, to_trim: 0, crossed_twice: 0 }
-  for patch, is_lawn in ground.is_lawn {
+  for patch, surface in ground.surfaces {
     invariant is_true_up_to(patch, coverage, route.legs, ground, width)
-    invariant coverage.cut + coverage.to_trim == ground.is_lawn[..patch].count(is_lawn => is_lawn)
+    invariant coverage.cut + coverage.to_trim
+      == ground.surfaces[..patch].count(done => done == :grass)
     invariant 0 <= coverage.crossed_twice <= coverage.cut and coverage.to_trim >= 0
 
     proof cut_if_arrived(route.legs, ground.grid, patch, width)
-    if not is_lawn { continue }
+    if surface is not :grass { continue }
     if passes[patch] is :no_pass { coverage.to_trim += 1 } else { coverage.cut += 1 }
     if passes[patch] is :several { coverage.crossed_twice += 1 }
   }

@@ -18,6 +18,13 @@ test "a stripe in several legs is one pass, and driving it again crosses it twic
     == Coverage { cut: 400, to_trim: 1200, crossed_twice: 400 }
 }
 
+test "paving is neither cut, nor left to trim, nor crossed twice" {
+  yard = drawing.parse("lawn 0,0 2,0 2,2 0,2\ngate 0,0\npaving 0,0 0.5,0 0.5,2 0,2")
+  route = route_through([(-500, 250), (2500, 250), (-500, 250)])
+  expect measure(route, patches.sample(yard, 500), 500)
+    == Coverage { cut: 300, to_trim: 900, crossed_twice: 300 }
+}
+
 type Place = Int where -3 <= it <= 23
 type Places = List<(Place, Place)> where 2 <= it.size <= 6
 
@@ -26,8 +33,8 @@ test "matches a model that watches one patch at a time" (places: Places) {
   route = route_through(places.map(((x, y)) => (x * 101, y * 97)))
   ground = square()
   var expected = Coverage { cut: 0, to_trim: 0, crossed_twice: 0 }
-  for patch, is_lawn in ground.is_lawn {
-    if not is_lawn { continue }
+  for patch, surface in ground.surfaces {
+    if surface is not :grass { continue }
     center = ground.grid.center(patch)
     var arrivals = 0, is_under = false
     for leg in route.legs {

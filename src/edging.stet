@@ -27,7 +27,10 @@ pub fn find(yard: Lawn, ground: Patches, width: Width) -> Edging {
   grid = ground.grid
   clearances = measure_clearances(yard, grid, width)
   level = lap_clearance(width)
-  is_roomy = List.filled_by(grid.patch_count(), i => ground.is_lawn[i] and clearances[i] >= level)
+  is_roomy = List.filled_by(grid.patch_count(), i => {
+    ground.surfaces[i] is not :off_limits and clearances[i] >= level
+  })
+
   is_reached = reach_from_gate(is_roomy, grid, yard, width)
 
   var contours = trace_contours(is_reached, grid, clearances, level)

@@ -75,6 +75,7 @@ fn main() -> u8 {
     return match e {
       drawing.Mistake(mistake) => stop(1, "{options.lawn.text()}: {mistake.message()}")
       edging.GateBlocked(_) => stop(1, gate_blocked)
+      plan.NoGrassInReach(_) => stop(1, "the mower can't reach any grass")
       WouldOverwrite(_) => stop(2, "--out would overwrite the drawing")
       io.Error(reason) => stop(2, "{reason}")
     }

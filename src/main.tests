@@ -165,3 +165,17 @@ test "paving that meets itself is refused, and so is a path that goes nowhere" w
     )
   })
 }
+
+test "if paving leaves no grass to cut, it says so, unless the gate is blocked" with scenarios {
+  paving = each(
+    "paving -1,-1 21,-1 21,11 -1,11",
+    "bed 9,-1 10,-1 10,11 9,11\npaving -1,-1 9.5,-1 9.5,11 -1,11",
+  )
+  with_tool(() => {
+    write_file("a.lawn", "{long_plot}{paving}\n")
+    expect run_command("a.lawn -w 0.5 -o a.svg") == refusal(1, "the mower can't reach any grass")
+    write_file("a.lawn", "{long_plot}{paving}\ntree 0,5 1\n")
+    expect run_command("a.lawn -w 0.5 -o a.svg") == refusal(1, gate_blocked)
+    expect read_file("a.svg") is none
+  })
+}

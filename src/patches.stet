@@ -2,14 +2,20 @@
 part proofs/patches, proofs/sampling
 
 import ./exact { Position, Share, covers_at, goes_over, is_inside, passing, side_of }
-import ./geometry { Bounds, Point, Segment }
+import ./geometry { Bounds, Outline, Point, Segment }
 import ./lawn { Lawn, Width }
 
 // Patches are numbered row by row, from the one in the southwest, whose center is `origin`.
 pub data Grid { origin: Point, step: Int, columns: Int, rows: Int }
   where step >= 1 and columns >= 1 and rows >= 1
 
-pub data Patches { grid: Grid, is_lawn: List<Bool> } where is_lawn.size == grid.columns * grid.rows
+// Beds, trees and what's outside the outline are all off limits.
+pub type Surface = off_limits | grass | paving
+
+pub data Patches { grid: Grid, surfaces: List<Surface> }
+  where surfaces.size == grid.columns * grid.rows
+
+pub fn Patches.count(self, wanted: Surface) -> Int { @surfaces.count(surface => surface == wanted) }
 
 pub fn Grid.over(bounds: Bounds, step: Int) -> Grid {
   Grid {
@@ -128,12 +134,20 @@ fn x_on(segment: Segment, y: Int) -> Int {
 // Where an edge crosses a row, and 1 if it's going north or -1 if it's going south.
 data Crossing { x: Int, rise: Int }
 
-// Sets every patch whose center is inside the outline.
-fn Grid.fill(self, edit marks: [Bool], outline: [Point], mark: Bool) {
+// Changes one surface to another, and leaves the rest alone.
+data Change { from: Surface, to: Surface }
+
+fn Change.of(self, surface: Surface) -> Surface {
+  if surface == @from { @to } else { surface }
+}
+
+// Changes every patch whose center is inside the outline.
+fn Grid.fill(self, edit marks: [Surface], outline: [Point], change: Change) {
   proved require marks.size == @columns * @rows
 
   claim every patch in 0..marks.size {
-    marks[patch] == if is_inside(outline, @position_of(patch)) { mark } else { (old marks)[patch] }
+    is_set = is_inside(outline, @position_of(patch))
+    marks[patch] == if is_set { change.of((old marks)[patch]) } else { (old marks)[patch] }
   }
 
   bounds = Bounds.around(outline)
@@ -146,10 +160,10 @@ fn Grid.fill(self, edit marks: [Bool], outline: [Point], mark: Bool) {
   for row in @row_from(bounds.low.y)..@row_from(bounds.high.y) {
     invariant every patch in 0..marks.size {
       is_set = patch / @columns < row and is_inside(outline, @position_of(patch))
-      marks[patch] == if is_set { mark } else { (old marks)[patch] }
+      marks[patch] == if is_set { change.of((old marks)[patch]) } else { (old marks)[patch] }
     }
 
-    @fill_row(edit marks, row, crossings_at(outline, @origin.y + row * @step), mark)
+    @fill_row(edit marks, row, crossings_at(outline, @origin.y + row * @step), change)
   }
 }
 
@@ -179,13 +193,13 @@ fn crossings_at(outline: [Point], y: Int) -> List<Crossing> {
   crossings.sorted_by(crossing => crossing.x)
 }
 
-fn Grid.fill_row(self, edit marks: [Bool], row: Int, crossings: [Crossing], mark: Bool) {
+fn Grid.fill_row(self, edit marks: [Surface], row: Int, crossings: [Crossing], change: Change) {
   proved require marks.size == @columns * @rows and 0 <= row < @rows
   proved require is_west_to_east(crossings) and crossings.sum(crossing => crossing.rise) == 0
 
   claim every patch in 0..marks.size {
     is_set = patch / @columns == row and winding_at(crossings, @x_of(patch)) != 0
-    marks[patch] == if is_set { mark } else { (old marks)[patch] }
+    marks[patch] == if is_set { change.of((old marks)[patch]) } else { (old marks)[patch] }
   }
 
   var winding = 0
@@ -194,7 +208,7 @@ fn Grid.fill_row(self, edit marks: [Bool], row: Int, crossings: [Crossing], mark
     invariant every patch in 0..marks.size {
       is_passed = i > 0 and @x_of(patch) < crossings[i - 1].x
       is_set = patch / @columns == row and is_passed and winding_at(crossings, @x_of(patch)) != 0
-      marks[patch] == if is_set { mark } else { (old marks)[patch] }
+      marks[patch] == if is_set { change.of((old marks)[patch]) } else { (old marks)[patch] }
     }
 
     prove every patch in 0..marks.size {
@@ -204,32 +218,63 @@ fn Grid.fill_row(self, edit marks: [Bool], row: Int, crossings: [Crossing], mark
     }
 
     if winding != 0 {
-      @fill_span(edit marks, row, crossings[i - 1].x, crossing.x, mark)
+      @fill_span(edit marks, row, crossings[i - 1].x, crossing.x, change)
     }
 
     winding += crossing.rise
   }
 }
 
-fn Grid.fill_span(self, edit marks: [Bool], row: Int, west: Int, east: Int, mark: Bool) {
+fn Grid.fill_span(self, edit marks: [Surface], row: Int, west: Int, east: Int, change: Change) {
   proved require marks.size == @columns * @rows and 0 <= row < @rows
 
   claim every patch in 0..marks.size {
     is_set = patch / @columns == row and west <= @x_of(patch) < east
-    marks[patch] == if is_set { mark } else { (old marks)[patch] }
+    marks[patch] == if is_set { change.of((old marks)[patch]) } else { (old marks)[patch] }
   }
 
   first = @column_from(west)
-  for column in first..@column_from(east) { marks[row * @columns + column] = mark }
+  for column in first..@column_from(east) {
+    patch = row * @columns + column
+    marks[patch] = change.of(marks[patch])
+  }
+}
+
+// Sets every patch of grass whose center is inside any of the shapes.
+fn Grid.cover_grass(self, edit marks: [Surface], shapes: [Outline], surface: Surface) {
+  proved require marks.size == @columns * @rows
+
+  claim every patch in 0..marks.size {
+    is_set = (old marks)[patch] is :grass and is_in_any(shapes, @position_of(patch))
+    marks[patch] == if is_set { surface } else { (old marks)[patch] }
+  }
+
+  for i, shape in shapes {
+    invariant every patch in 0..marks.size {
+      is_set = (old marks)[patch] is :grass and is_in_any(shapes[..i], @position_of(patch))
+      marks[patch] == if is_set { surface } else { (old marks)[patch] }
+    }
+
+    @fill(edit marks, shape, Change { from: :grass, to: surface })
+  }
+}
+
+spec fn is_in_any(shapes: [Outline], position: Position) -> Bool {
+  any shape in shapes { is_inside(shape, position) }
 }
 
 pub fn sample(yard: Lawn, width: Width) -> Patches {
-  // A patch is lawn just if its center is inside the outline, and inside no bed or tree.
-  claim every patch, is_lawn in result.is_lawn {
+  // A patch counts just if its center is inside the outline, and inside no bed or tree. It's then
+  // paving if its center is inside some paving, and otherwise grass.
+  claim every patch, surface in result.surfaces {
     center = result.grid.position_of(patch)
-    is_lawn
-      == (is_inside(yard.outline, center)
-        and every obstacle in yard.obstacles() { not is_inside(obstacle, center) })
+    if not is_inside(yard.outline, center) or is_in_any(yard.obstacles(), center) {
+      surface is :off_limits
+    } else if is_in_any(yard.paving, center) {
+      surface is :paving
+    } else {
+      surface is :grass
+    }
   }
 
   // The patches reach every corner of the lawn.
@@ -237,21 +282,11 @@ pub fn sample(yard: Lawn, width: Width) -> Patches {
   claim every corner in yard.outline { result.grid.spans(corner) }
 
   grid = Grid.over(Bounds.around(yard.outline), width / 10)
-  var is_lawn = List.filled(grid.patch_count(), false)
-  grid.fill(edit is_lawn, yard.outline, true)
-  obstacles = yard.obstacles()
-  for i, obstacle in obstacles {
-    invariant every patch in 0..is_lawn.size {
-      center = grid.position_of(patch)
-      is_lawn[patch]
-        == (is_inside(yard.outline, center)
-          and every done in obstacles[..i] { not is_inside(done, center) })
-    }
-
-    grid.fill(edit is_lawn, obstacle, false)
-  }
-
-  Patches { grid, is_lawn }
+  var surfaces = List.filled(grid.patch_count(), Surface.off_limits)
+  grid.fill(edit surfaces, yard.outline, Change { from: :off_limits, to: :grass })
+  grid.cover_grass(edit surfaces, yard.obstacles(), :off_limits)
+  grid.cover_grass(edit surfaces, yard.paving, :paving)
+  Patches { grid, surfaces }
 }
 
 // Whether the point is in one of the squares.

@@ -1,6 +1,10 @@
 import ./drawing
 import ./samples { at, is_surrounded }
 
+fn surface_of(is_lawn: Bool, is_paved: Bool) -> Surface {
+  if not is_lawn { :off_limits } else if is_paved { :paving } else { :grass }
+}
+
 test "a patch is lawn if its center is inside the outline, and in no bed or tree" {
   yard = drawing.parse("""
     lawn -1,0 4,0.3 3.025,2.025 1.025,2.025 0,4
@@ -11,10 +15,10 @@ test "a patch is lawn if its center is inside the outline, and in no bed or tree
     """)
   ground = sample(yard, each(500, 730))
   obstacles = yard.obstacles()
-  for patch, is_lawn in ground.is_lawn {
+  for patch, surface in ground.surfaces {
     center = ground.grid.center(patch)
     is_taken = obstacles.any(obstacle => geometry.encloses(obstacle, center))
-    expect is_lawn == (geometry.encloses(yard.outline, center) and not is_taken)
+    expect surface == surface_of(geometry.encloses(yard.outline, center) and not is_taken, false)
   }
 }
 
@@ -25,22 +29,25 @@ type Corners = List<(Corner, Corner)> where 3 <= it.size <= 8
 test "a patch is lawn if the outline goes around it and no bed does" (
   outer: Corners,
   inner: Corners,
+  paved: Corners,
 ) {
   outline = outer.map(((x, y)) => at(125 * x, 125 * y))
   bed = inner.map(((x, y)) => at(150 * x - 100, 150 * y - 100))
-  ground = sample(Lawn { outline, beds: [bed], trees: [], gate: outline[0] }, 500)
+  patio = paved.map(((x, y)) => at(160 * x - 200, 160 * y - 200))
+  ground = sample(Lawn { outline, beds: [bed], trees: [], paving: [patio], gate: outline[0] }, 500)
   walls = geometry.edges(outline) + geometry.edges(bed)
-  for patch, is_lawn in ground.is_lawn {
+  for patch, surface in ground.surfaces {
     center = ground.grid.center(patch)
     if walls.any(wall => wall.distance(center) < 0.001) { continue }
-    expect is_lawn == (is_surrounded(center, outline) and not is_surrounded(center, bed))
+    is_lawn = is_surrounded(center, outline) and not is_surrounded(center, bed)
+    expect surface == surface_of(is_lawn, geometry.encloses(patio, center))
     expect geometry.encloses(bed, center) == is_surrounded(center, bed)
   }
 }
 
 test "the patches of a rectangle add up to its area" {
   ground = sample(drawing.parse("lawn 0,0 4,0 4,3 0,3\nbed 1,1 2,1 2,2 1,2\ngate 0,0"), 500)
-  expect ground.is_lawn.count(is_lawn => is_lawn) == 11 * 400
+  expect ground.count(:grass) == 11 * 400
 }
 
 type Place = Int where -60 <= it <= 160

@@ -29,9 +29,13 @@ pub data Plan {
   prices: Prices,
   patch_side: Int,
   lawn_patches: Int,
+  paving_patches: Int,
+  has_paving: Bool,  // It was drawn, even if none of it counts.
   trials: List<Trial>,
   chosen: Size,
 } where chosen < trials.size
+
+pub data NoGrassInReach {}
 
 pub type DirectionCount = Int where 1 <= it <= 1800  // Directions are a tenth of a degree apart.
 
@@ -105,7 +109,7 @@ pub fn make(yard: Lawn, width: Width, directions: [Degrees], prices: Prices) -> 
     }
   }
 
-  // In every direction, each patch of lawn is counted as cut if the deck went over it, and
+  // In every direction, each patch of grass is counted as cut if the deck went over it, and
   // otherwise as left for trimming.
   claim if succeeds {
     every trial in result.trials {
@@ -120,9 +124,13 @@ pub fn make(yard: Lawn, width: Width, directions: [Degrees], prices: Prices) -> 
   }
 
   claim if succeeds {
-    result.lawn_patches == patches.sample(yard, width).is_lawn.count(is_lawn => is_lawn)
+    result.lawn_patches == patches.sample(yard, width).count(:grass)
+      and result.paving_patches == patches.sample(yard, width).count(:paving)
       and result.patch_side == width / 10
   }
+
+  // The mower is never sent out to cut nothing.
+  claim if succeeds { result.best().coverage.cut > 0 }
 
   // The chosen route goes from the gate and back, keeps the whole deck out of every bed and tree,
   // and keeps it on the lawn except in the gateway.
@@ -148,12 +156,21 @@ pub fn make(yard: Lawn, width: Width, directions: [Degrees], prices: Prices) -> 
 
   chosen = trials.find_min_by(trial => (trial.cost.units, trial.direction.units))
     else panic("there's a direction")
+  if trials[chosen].coverage.cut == 0 { fail NoGrassInReach {} }
   if not safety.is_safe(trials[chosen].tour.route, yard, width) {
     panic("the planned route would take the mower into a bed or off the lawn")
   }
 
-  lawn_patches = ground.is_lawn.count(is_lawn => is_lawn)
-  Plan { width, prices, patch_side: ground.grid.step, lawn_patches, trials, chosen }
+  Plan {
+    width,
+    prices,
+    patch_side: ground.grid.step,
+    lawn_patches: ground.count(:grass),
+    paving_patches: ground.count(:paving),
+    has_paving: not yard.paving.is_empty(),
+    trials,
+    chosen,
+  }
 }
 
 fn attempt(

@@ -32,17 +32,19 @@ pub fn route_summary(found: Plan) -> Text {
 // In square meters. There are two places, since the scraps on a tidy lawn come to very little.
 pub type Area = Decimal(2)
 
-pub data Areas { lawn: Area, cut: Area, to_trim: Area }
+pub data Areas { lawn: Area, cut: Area, to_trim: Area, paving: Area }
 
 // The cut area takes up the rounding, so that the stated figures add up.
 pub fn areas(found: Plan) -> Areas {
   claim result.cut + result.to_trim == result.lawn
   claim result.lawn == plan.square_meters<Area>(found.lawn_patches, found.patch_side)
   claim result.to_trim == plan.square_meters<Area>(found.best().coverage.to_trim, found.patch_side)
+  claim result.paving == plan.square_meters<Area>(found.paving_patches, found.patch_side)
 
   lawn = plan.square_meters<Area>(found.lawn_patches, found.patch_side)
   to_trim = plan.square_meters<Area>(found.best().coverage.to_trim, found.patch_side)
-  Areas { lawn, cut: lawn - to_trim, to_trim }
+  paving = plan.square_meters<Area>(found.paving_patches, found.patch_side)
+  Areas { lawn, cut: lawn - to_trim, to_trim, paving }
 }
 
 pub fn text(found: Plan) -> Text {
@@ -55,11 +57,15 @@ pub fn text(found: Plan) -> Text {
 
   coverage = found.best().coverage
   area = areas(found)
-  totals = [
+  var totals: List<List<Text>> = [
     total("Lawn", area.lawn, found.lawn_patches),
     total("Cut", area.cut, coverage.cut),
     total("To trim", area.to_trim, coverage.to_trim),
   ]
+
+  if found.has_paving {
+    totals.push(total("Paving", area.paving, found.paving_patches))
+  }
 
   """
     {unicode.format_table(rows, [:right, :right, :right, :right, :right])}{formula(found)}

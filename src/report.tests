@@ -22,3 +22,11 @@ test "the report marks the chosen row, and gives the totals of that row's route"
   expect lines[8].ends_with(" {best.coverage.cut.with_commas()} patches")
   expect lines[9].ends_with(" {best.coverage.to_trim} patches")
 }
+
+test "paving has the last row, and is no part of the lawn's area" {
+  yard = drawing.parse("lawn 0,0 4,0 4,9 0,9\npath 1 -1,3 5,3\nbed 1,2 2,2 2,4 1,4\ngate 0,1")
+  found = plan.make(yard, 500, [90], Prices { turn: 4, twice: 2 })
+  lines = text(found).lines().map(line => line.words().list().join(" "))
+  expect lines[5] == "Lawn 31.00 m² 12,400 patches"
+  expect lines[8..] == ["Paving 3.00 m² 1,200 patches"]
+}

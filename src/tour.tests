@@ -3,7 +3,7 @@ import ./coverage
 import ./drawing
 import ./geometry { Segment }
 import ./lawn { Lawn }
-import ./patches { Patches }
+import ./patches { Patches, Surface }
 import ./safety
 import ./samples
 
@@ -28,7 +28,8 @@ test "a plain lawn gets each stripe once, and then a lap" {
 fn within_reach(yard: Lawn, ground: Patches, starts: [Point], width: Width) -> Patches {
   grid = ground.grid
   walls = (yard.obstacles() + [yard.outline]).flat_map(outline => geometry.edges(outline))
-  var is_seen = List.filled(grid.patch_count(), false), is_cut = copy is_seen
+  var is_seen = List.filled(grid.patch_count(), false)
+  var surfaces = List.filled(grid.patch_count(), Surface.off_limits)
   var waiting = List<Int>()
   for start in starts {
     (column, row) = ((start.x - grid.origin.x) / grid.step, (start.y - grid.origin.y) / grid.step)
@@ -47,12 +48,15 @@ fn within_reach(yard: Lawn, ground: Patches, starts: [Point], width: Width) -> P
     waiting.extend([patch - 1, patch + 1, patch - grid.columns, patch + grid.columns])
     for up in -5..=5 {
       for right in -5..=5 {
-        if up * up + right * right <= 25 { is_cut[patch + up * grid.columns + right] = true }
+        if up * up + right * right <= 25 {
+          under = patch + up * grid.columns + right
+          surfaces[under] = ground.surfaces[under]
+        }
       }
     }
   }
 
-  Patches { grid, is_lawn: is_cut }
+  Patches { grid, surfaces }
 }
 
 fn expect_good_route(yard: Lawn, direction: Degrees, width: Width) {

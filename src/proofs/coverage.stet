@@ -8,14 +8,15 @@ spec fn is_true_up_to(
   ground: Patches,
   width: Int,
 ) -> Bool {
-  require 0 <= end <= ground.is_lawn.size
+  require 0 <= end <= ground.surfaces.size
 
-  Patches { grid, is_lawn } = ground
+  Patches { grid, surfaces } = ground
   done = range_list(0, end)
-  coverage.cut == done.count(i => is_lawn[i] and is_cut(legs, grid, i, width))
-    and coverage.to_trim == done.count(i => is_lawn[i] and not is_cut(legs, grid, i, width))
+  coverage.cut == done.count(i => surfaces[i] is :grass and is_cut(legs, grid, i, width))
+    and coverage.to_trim
+      == done.count(i => surfaces[i] is :grass and not is_cut(legs, grid, i, width))
     and coverage.crossed_twice
-      == done.count(i => is_lawn[i] and arrivals(legs, grid, i, width) >= 2)
+      == done.count(i => surfaces[i] is :grass and arrivals(legs, grid, i, width) >= 2)
 }
 
 // One leg's way over the grid.
