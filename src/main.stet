@@ -23,6 +23,7 @@ data Options {
   angles: List<Degrees>,            // try only these, counterclockwise from east
   turn_cost: u16 = 4,               // what a turn costs
   twice_cost: u16 = 2,              // what a square meter that's crossed twice costs
+  paving_cost: u16 = 1,             // what a meter on paving costs
   seconds: Seconds = 45,            // how long the mowing takes in the picture
 }
 
@@ -59,7 +60,12 @@ fn run(options: Options) {
     plan.distinct_directions(options.angles)
   }
 
-  prices = Prices { turn: options.turn_cost, twice: options.twice_cost }
+  prices = Prices {
+    turn: options.turn_cost,
+    twice: options.twice_cost,
+    paving: options.paving_cost,
+  }
+
   found = plan.make(yard, width, directions, prices)
 
   // Saving replaces the file, so this has to be asked first.

@@ -64,6 +64,22 @@ test "the table has a row for each direction, and marks only the chosen one" {
   }
 }
 
+test "with paving, the table has its column, and each bar has its share" {
+  yard = drawing.parse("{plot}\npath 1 -1,6 5,6")
+  found = plan.make(yard, 500, [90], Prices { turn: 4, twice: 2, paving: 3 })
+  (page, trial) = (svg(yard, found, 45), found.best())
+  expect words_in(line_with(page, "direction")) == "direction pieces turns twice m² paved m cost"
+  row = line_with(page, chosen_color)
+  expect words_in(row).ends_with(" {trial.area_twice} {trial.paved_meters} {trial.cost}")
+  expect page.contains(" + 3 × m on paving<") and page.contains(">on paving<")
+
+  expect values(row, `height="13"`, "fill") == [paved_color, twice_color, turns_color]
+  ends = floats_in(values(row, `height="13"`, "width").join(";"))
+  expect ends[0] == 110 and trial.paved_meters > 5
+  expect (ends[0] - ends[1]).is_near(110 * 3 * F64(trial.paved_meters) / F64(trial.cost), 0.1)
+  expect not planned().1.contains("pav")
+}
+
 // Returns the text that shows between the tags.
 fn words_in(line: Str) -> Text {
   line.split('<').filter_map(tag => tag.cut('>').1).filter(text => not text.is_blank()).join(" ")

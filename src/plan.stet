@@ -5,6 +5,8 @@ import ./edging { Edging }
 import ./geometry
 import ./lawn { Lawn, Width }
 import ./patches { Patches }
+import ./paving { Paving }
+import ./route { Route }
 import ./safety
 import ./stripes { Degrees }
 import ./tour { Tour }
@@ -12,8 +14,8 @@ import ./tour { Tour }
 // Areas and costs are kept just as they're stated, so the choice never rests on a hidden digit.
 pub type Tenths = Decimal(1)
 
-// What a turn costs, and a square meter that's crossed twice.
-pub data Prices { turn: u16, twice: u16 }
+// What a turn costs, a square meter that's crossed twice, and a meter on paving.
+pub data Prices { turn: u16, twice: u16, paving: u16 = 1 }
 
 pub data Trial {
   direction: Degrees,
@@ -21,6 +23,7 @@ pub data Trial {
   coverage: Coverage,
   turns: Int,
   area_twice: Tenths,
+  paved_meters: Tenths,
   cost: Tenths,
 }
 
@@ -48,6 +51,10 @@ pub fn square_meters<D: Decimal>(patch_count: Int, patch_side: Int) -> D {
 
   D.from_ratio(patch_count * patch_side * patch_side, 1_000_000, :half_even)
     else panic("a lawn is at most a few hundred kilometers across")
+}
+
+fn meters_on(paved: Paving, route: Route) -> Tenths {
+  Tenths.units(geometry.nearest_int(paved.length_under(route) / 100))
 }
 
 // Evenly spaced directions, and that of the lawn's longest side, which is often the best.
@@ -94,18 +101,22 @@ pub fn make(yard: Lawn, width: Width, directions: [Degrees], prices: Prices) -> 
     }
   }
 
-  // Each cost follows from the stated prices, turns and area, which are those of the trial's route.
+  // Each cost follows from the stated prices and figures, which are those of the trial's route.
   claim if succeeds { result.prices == prices and result.width == width }
   claim if succeeds {
     every trial in result.trials {
       trial.turns == trial.tour.route.turns(width)
         and trial.area_twice == square_meters<Tenths>(trial.coverage.crossed_twice, width / 10)
+        and trial.paved_meters == meters_on(Paving(yard), trial.tour.route)
     }
   }
 
   claim if succeeds {
     every trial in result.trials {
-      trial.cost.units == 10 * trial.turns * prices.turn + trial.area_twice.units * prices.twice
+      trial.cost.units
+        == 10 * trial.turns * prices.turn
+          + trial.area_twice.units * prices.twice
+          + trial.paved_meters.units * prices.paving
     }
   }
 
@@ -150,8 +161,9 @@ pub fn make(yard: Lawn, width: Width, directions: [Degrees], prices: Prices) -> 
 
   ground = patches.sample(yard, width)
   edges = edging.find(yard, ground, width)
+  paved = Paving(yard)
   trials = parallel.map(directions, direction => {
-    attempt(yard, ground, edges, width, direction, prices)
+    attempt(yard, ground, edges, paved, width, direction, prices)
   })
 
   chosen = trials.find_min_by(trial => (trial.cost.units, trial.direction.units))
@@ -177,6 +189,7 @@ fn attempt(
   yard: Lawn,
   ground: Patches,
   edges: Edging,
+  paved: Paving,
   width: Width,
   direction: Degrees,
   prices: Prices,
@@ -185,6 +198,7 @@ fn attempt(
   covered = coverage.measure(found.route, ground, width)
   turns = found.route.turns(width)
   area_twice = square_meters<Tenths>(covered.crossed_twice, ground.grid.step)
-  cost = Tenths(turns * prices.turn) + area_twice * prices.twice
-  Trial { direction, tour: found, coverage: covered, turns, area_twice, cost }
+  paved_meters = meters_on(paved, found.route)
+  cost = Tenths(turns * prices.turn) + area_twice * prices.twice + paved_meters * prices.paving
+  Trial { direction, tour: found, coverage: covered, turns, area_twice, paved_meters, cost }
 }

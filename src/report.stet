@@ -4,23 +4,31 @@ import ./geometry
 import ./plan { Plan, Trial }
 import ./stripes { Degrees }
 
-pub const headings: List<Text> = ["direction", "pieces", "turns", "twice m²", "cost"]
+pub fn headings(found: Plan) -> List<Text> {
+  var row: List<Text> = ["direction", "pieces", "turns", "twice m²"]
+  if found.has_paving { row.push("paved m") }
+  row.push("cost")
+  row
+}
 
 pub fn degrees(direction: Degrees) -> Text { "{direction.text().without_trailing_zeros()}°" }
 
 // One cell for each of `headings`.
-pub fn cells(trial: Trial) -> List<Text> {
-  [
+pub fn cells(trial: Trial, found: Plan) -> List<Text> {
+  var row: List<Text> = [
     degrees(trial.direction),
     "{trial.tour.pieces.size}",
     "{trial.turns}",
     "{trial.area_twice}",
-    "{trial.cost}",
   ]
+  if found.has_paving { row.push("{trial.paved_meters}") }
+  row.push("{trial.cost}")
+  row
 }
 
 pub fn formula(found: Plan) -> Text {
-  "Cost = {found.prices.turn} × turns + {found.prices.twice} × m² crossed twice"
+  on_paving = if found.has_paving { " + {found.prices.paving} × m on paving" } else { "" }
+  "Cost = {found.prices.turn} × turns + {found.prices.twice} × m² crossed twice{on_paving}"
 }
 
 pub fn route_summary(found: Plan) -> Text {
@@ -48,9 +56,9 @@ pub fn areas(found: Plan) -> Areas {
 }
 
 pub fn text(found: Plan) -> Text {
-  var rows: List<List<Text>> = [headings]
+  var rows: List<List<Text>> = [headings(found)]
   for i, trial in found.trials {
-    var row = cells(trial)
+    var row = cells(trial, found)
     if i == found.chosen { row.push("<- chosen") }
     rows.push(row)
   }
@@ -68,7 +76,7 @@ pub fn text(found: Plan) -> Text {
   }
 
   """
-    {unicode.format_table(rows, [:right, :right, :right, :right, :right])}{formula(found)}
+    {unicode.format_table(rows, rows[0].map(_ => :right))}{formula(found)}
 
     Mow at {degrees(found.best().direction)}: {route_summary(found)}.
     {unicode.format_table(totals, [:left, :right, :right])}
