@@ -11,7 +11,9 @@ pub const light = "#9ed66b"
 pub const dark = "#4f9a3f"
 pub const edged = "#74b853"
 pub const scrap = "#ff7a1a"
+pub const stone = "#cfc8ba"
 const long_grass = "#4c5f2b"
+const wheel_marks = "#6f685c"
 
 // Where the lawn goes on the page, in pixels.
 pub data Frame { bounds: Bounds, left: F64, top: F64, pixels_per_mm: F64 }
@@ -53,7 +55,7 @@ pub fn draw(yard: Lawn, found: Tour, width: Width, frame: Frame, seconds: Second
     <path d="{outline}" stroke="#6b5b45" stroke-width="{frame.mm(8)}"/>
     {gate(frame.local(yard.gate), width, frame)}
     <g clip-path="url(#lawn)">
-    {grass(outline, found.route, width, frame, timeline)}
+    {grass(outline, found.route, width, frame, timeline)}{paving(yard, found.route, width, frame, timeline)}
     {beds(yard, frame)}
     {yard.trees.map(tree => draw_tree(frame.local(tree.center), tree.radius))}
     </g>
@@ -92,6 +94,20 @@ fn grass(outline: Str, route: Route, width: Width, frame: Frame, timeline: Timel
     <path fill="{long_grass}" d="{outline}"/>
     {timeline.when_done(scraps)}
     {striped}{edging}</g>
+    """
+}
+
+// The paving hides the stripes and scraps under it, and shows the route as a thin line instead.
+fn paving(yard: Lawn, route: Route, width: Width, frame: Frame, timeline: Timeline) -> Html {
+  if yard.paving.is_empty() { return "" }
+
+  shapes: List<Html> = yard.paving.map(shape => "<path d='{path_data(shape, frame)}Z'/>")
+  line = timeline.growing_path(legs_data(route.legs, frame), wheel_marks, 0, route.length())
+  """
+
+    <g fill="{stone}">{shapes}</g>
+    <clipPath id="paving">{shapes}</clipPath>
+    <g clip-path="url(#paving)" stroke-width="{width / 16}">{line}</g>
     """
 }
 

@@ -40,7 +40,7 @@ pub fn svg(yard: Lawn, found: Plan, seconds: Seconds) -> Text {
     <text x="{margin}" y="48" font-size="26" font-weight="bold">{title}</text>
     <text x="{margin}" y="72" font-size="14">{report.route_summary(found)}. Of {area.lawn} m², it cuts {area.cut} m² and leaves {area.to_trim} m² to trim.</text>
     {garden.draw(yard, best.tour, found.width, frame, seconds)}
-    <g transform="translate({margin} {key_top})">{key(frame)}</g>
+    <g transform="translate({margin} {key_top})">{key(frame, found)}</g>
     <g transform="translate({panel_left} {top})">{comparison(found)}</g>
     </svg>
 
@@ -52,17 +52,18 @@ fn swatch(x: Int, y: Int, color: Str, label: Str) -> Html {
   "<rect x='{x}' y='{y - 11}' width='13' height='13' rx='3' fill='{color}'/><text x='{x + 19}' y='{y}'>{label}</text>"
 }
 
-fn key(frame: Frame) -> Html {
+fn key(frame: Frame, found: Plan) -> Html {
   // The scale bar is a round length of at most 160 pixels.
   longest = 160 / frame.pixels_per_mm
   power = F64(10).pow(longest.log10().floor())
   millimeters = power * if longest >= 5 * power { 5 } else if longest >= 2 * power { 2 } else { 1 }
   length = (millimeters * frame.pixels_per_mm).to_fixed(1)
+  paving: Html = if found.has_paving { swatch(332, 28, garden.stone, "paving") } else { "" }
   """
     {swatch(0, 0, garden.light, "out")}{swatch(58, 0, garden.dark, "back")}{swatch(126, 0, garden.edged, "edging")}{swatch(208, 0, garden.scrap, "trim by hand")}
     <circle cx="338" cy="-4.5" r="6.5" fill="#e3d5b8" stroke="#6b5b45"/><text x="351">gate</text>
     <text x="402">1, 2, 3 the pieces</text>
-    <path d="M0 20v6h{length}v-6" fill="none" stroke="#33302a"/><text x="{length}" dx="8" y="28">{millimeters / 1000} m</text>
+    <path d="M0 20v6h{length}v-6" fill="none" stroke="#33302a"/><text x="{length}" dx="8" y="28">{millimeters / 1000} m</text>{paving}
     """
 }
 

@@ -121,6 +121,23 @@ test "the beds, trees and gate are where they were drawn, with north at the top"
   expect after_grass.contains("url(#flowers)") and after_grass.contains(trees)
 }
 
+test "paving lies over the stripes and scraps and under the beds, with a thin line on it" {
+  yard = drawing.parse("{plot}\npaving -1,5 5,5 5,6 -1,6")
+  page = svg(yard, plan.make(yard, 500, [90], Prices { turn: 4, twice: 2 }), 45)
+  stones = line_with(page, "<g fill=\"{garden.stone}\">")
+  expect values(stones, "path ", "d") == ["M-1000 5000 5000 5000 5000 6000 -1000 6000Z"]
+  (under, some(over)) = page.cut_text(stones) else panic("that's one of its lines")
+  expect under.contains("url(#lawn)") and under.contains(`id="route"`)
+  expect not over.contains("stroke='{garden.light}'") and over.contains("url(#flowers)")
+
+  line = line_with(over, "url(#paving)")
+  expect values(line_with(over, `id="paving"`), "path d", "d") == values(stones, "path ", "d")
+  expect values(line, "url(#paving)", "stroke-width") == ["31"]
+  expect values(line, "path stroke=", "d") == values(page, `id="route"`, "d")
+  expect values(line, "animate", "keyTimes") == ["0;0;0;0.9;1"]
+  expect line_with(page, ">paving<").contains(garden.stone)
+}
+
 test "a lawn that's 100 km away has the same picture" {
   (x, y) = each((99_990, 99_990), (-100_000, 50_000))
   yard = drawing.parse("""
