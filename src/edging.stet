@@ -31,9 +31,16 @@ pub fn find(yard: Lawn, ground: Patches, width: Width) -> Edging {
     ground.surfaces[i] is not :off_limits and clearances[i] >= level
   })
 
-  is_reached = reach_from_gate(is_roomy, grid, yard, width)
+  stretches = stretches_at_gate(is_roomy, grid, yard, width)
+  best = stretches.find_max_by(stretch => {
+    if stretches.size == 1 or yard.paving.is_empty() {
+      stretch.count(is_reached => is_reached)
+    } else {
+      grass_in_reach(stretch, trace_contours(stretch, grid, clearances, level), ground, width)
+    }
+  }) else fail GateBlocked {}
 
-  var contours = trace_contours(is_reached, grid, clearances, level)
+  var contours = trace_contours(stretches[best], grid, clearances, level)
   outer = contours[0]
   entry = entry_on(outer, yard, width) else fail GateBlocked {}
   contours[0] = outer[entry..] + outer[..entry]
@@ -70,8 +77,13 @@ fn measure_clearances(yard: Lawn, grid: Grid, width: Width) -> List<u16> {
   clearances
 }
 
-// Marks the largest stretch of roomy patches that the gate opens onto.
-fn reach_from_gate(take is_roomy: List<Bool>, grid: Grid, yard: Lawn, width: Width) -> List<Bool> {
+// Marks each stretch of roomy patches that the gate opens onto.
+fn stretches_at_gate(
+  take is_roomy: List<Bool>,
+  grid: Grid,
+  yard: Lawn,
+  width: Width,
+) -> List<List<Bool>> {
   var stretches = List<List<Bool>>()
   grid.each_near(Segment { from: yard.gate, to: yard.gate }, width, (patch, center) => {
     if is_roomy[patch] and safety.can_enter_at(center, yard, width) {
@@ -79,8 +91,28 @@ fn reach_from_gate(take is_roomy: List<Bool>, grid: Grid, yard: Lawn, width: Wid
     }
   })
 
-  largest = stretches.find_max_by(marks => marks.count(mark => mark)) else fail GateBlocked {}
-  stretches.swap_remove(largest)
+  stretches
+}
+
+// Counts the grass beside the stretch too, since all of it may be in a verge that's not roomy.
+fn grass_in_reach(
+  take is_in_reach: List<Bool>,
+  contours: [Lap],
+  ground: Patches,
+  width: Width,
+) -> Int {
+  for side in contours.flat_map(contour => geometry.edges(contour)) {
+    ground.grid.each_near(side, width / 2 + 1, (patch, center) => {
+      if side.sweeps(center, width) { is_in_reach[patch] = true }
+    })
+  }
+
+  var count = 0
+  for patch, surface in ground.surfaces {
+    if surface is :grass and is_in_reach[patch] { count += 1 }
+  }
+
+  count
 }
 
 // Unmarks the patches that join `seed` by sides or corners, and returns marks for just those. A

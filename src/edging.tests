@@ -42,6 +42,18 @@ test "the gate may be in a corner, or beside a bed" {
   expect lap_count("bed 0,1.26 2,1.26 2,2 0,2") == 1
 }
 
+test "of two stretches at the gate, the one with more grass gets the laps" {
+  // The west one is 4 m², and the east one 16. The last two cases leave only a verge of 0.2 m.
+  (paving, east) = each(
+    ("paving 0,-5 3.5,-5 3.5,5 0,5", -1),
+    ("paving 0,-5 3,-5 3,5 0,5", 1),
+    ("paving -1.8,-5 5,-5 5,5 -1.8,5", -1),
+    ("paving -5,-5 3.8,-5 3.8,5 -5,5", 1),
+  )
+  laps = edging_of("lawn 0,0 -2,-2 -2,2 0,0.001 4,4 4,-4\ngate 0,0\n{paving}").laps
+  expect laps[0].all(corner => corner.x * east > 0)
+}
+
 test "a gate that the mower can't get through is refused" {
   expect edging_of("{plot}tree 0.3,1 0.1") fails GateBlocked {}
   expect edging_of("{plot}bed -1,-1 9,-1 9,7 -1,7") fails GateBlocked {}
