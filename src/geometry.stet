@@ -44,6 +44,11 @@ pub fn Segment.vector(self) -> Vec2<F64> { @to.vector() - @from.vector() }
 
 pub fn Segment.length(self) -> F64 { @from.distance(@to) }
 
+// The point that's this many millimeters along it.
+pub fn Segment.point_at(self, distance: F64) -> Point {
+  Point.nearest_to(@from.vector() + @vector().normalize_or_zero() * distance)
+}
+
 pub fn Segment.moved(self, offset: Vec2<F64>) -> Segment {
   Segment {
     from: Point.nearest_to(@from.vector() + offset),

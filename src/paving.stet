@@ -18,6 +18,15 @@ pub fn Paving.length_under(self, route: Route) -> F64 {
   route.legs.sum(leg => @along(leg.path).sum(span => span.length()))
 }
 
+// Returns where any of the lines that run this far to the left of the path is off the paving.
+// Rounding can leave a crack between two shapes, so only a part that's longer than `crack` counts.
+pub fn Paving.unpaved(self, path: Segment, offsets: [F64], crack: Int) -> List<Span> {
+  left = path.vector().normalize_or_zero().perpendicular()
+  whole = Span { start: 0, end: path.length() }
+  parts = offsets.flat_map(offset => spans.gaps(@along(path.moved(left * offset)), whole))
+  spans.joined(parts.filter(part => part.length() > F64(crack)))
+}
+
 // Returns the paved parts of the path, in order.
 pub fn Paving.along(self, path: Segment) -> List<Span> {
   spans.joined(@boxes.met_by(path).flat_map(shape => inside(@shapes[shape], path)))

@@ -1,6 +1,6 @@
 // Lays parallel stripes between the edging laps, and groups them into pieces.
 import vectors { Vec2, vec2 }
-import ./edging { Edging }
+import ./edging { Edging, Lap }
 import ./geometry { Point, Segment }
 import ./lawn { Width }
 import ./route { Track }
@@ -19,6 +19,11 @@ pub data Stripe { row: Int, span: (F64, F64), from: Stop, to: Stop }
 pub type Piece = List<Int>
 
 data Crossing { along: F64, stop: Stop }
+
+// Sorts the stops of one lap in the order that it passes them.
+pub fn Stop.progress(self, corners: Lap) -> (Int, F64) {
+  (@corner, @point.distance(corners[@corner]))
+}
 
 pub fn Stripe.path(self) -> Segment { Segment { from: @from.point, to: @to.point } }
 

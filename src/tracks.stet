@@ -74,10 +74,9 @@ fn Link.centimeters(self) -> u32 {
 
 // Returns the link from each stop to the next one around its lap.
 fn forward_links(laps: [Lap], stops: [Stop]) -> List<Link> {
-  in_lap_order = List.filled_by(stops.size, i => i).sorted_by(i => {
-    Stop { lap, corner, point } = stops[i]
-    (lap, corner, point.distance(laps[lap][corner]))
-  })
+  in_lap_order = List
+    .filled_by(stops.size, i => i)
+    .sorted_by(i => { (stops[i].lap, stops[i].progress(laps[stops[i].lap])) })
 
   var links = List<Link>()
   for ring in in_lap_order.chunks_by(i => stops[i].lap) {
