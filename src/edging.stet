@@ -11,7 +11,8 @@ import ./safety
 // A closed loop, with the open lawn on its left.
 pub type Lap = List<Point>
 
-// The first lap is the outer one, and starts where the gateway meets it.
+// The first lap is the outer one, and starts where the gateway meets it. Paving's clearance is kept
+// as 0, since it needs a stripe no more than the very edge does.
 pub type Edging { pub readonly laps: List<Lap>, grid: Grid, clearances: List<u16>, width: Width }
 
 pub data GateBlocked {}
@@ -25,7 +26,7 @@ fn lap_clearance(width: Width) -> Int { width / 2 + width / 200 + tolerance(widt
 
 pub fn find(yard: Lawn, ground: Patches, width: Width) -> Edging {
   grid = ground.grid
-  clearances = measure_clearances(yard, grid, width)
+  var clearances = measure_clearances(yard, grid, width)
   level = lap_clearance(width)
   is_roomy = List.filled_by(grid.patch_count(), i => {
     ground.surfaces[i] is not :off_limits and clearances[i] >= level
@@ -45,11 +46,16 @@ pub fn find(yard: Lawn, ground: Patches, width: Width) -> Edging {
   entry = entry_on(outer, yard, width) else fail GateBlocked {}
   contours[0] = outer[entry..] + outer[..entry]
   laps = contours.map(contour => simplified(contour, F64(tolerance(width))))
+
+  for patch, surface in ground.surfaces {
+    if surface is :paving { clearances[patch] = 0 }
+  }
+
   Edging { laps, grid, clearances, width }
 }
 
-// Whether the laps cut all that a pass along `path` would. They cut up to a width from every edge,
-// and the extra patch here allows for the ground between patches' centers.
+// Whether the laps cut all the grass that a pass along `path` would. They cut up to a width from
+// every edge, and the extra patch here allows for the ground between patches' centers.
 pub fn Edging.already_cuts(self, path: Segment) -> Bool {
   step = @grid.step
   var is_cut = true

@@ -2,18 +2,23 @@
 // grass, and then broken wherever the deck would be on paving for too long. So the route still cuts
 // all the grass that it would have cut.
 import ./edging { Lap }
-import ./geometry { Segment }
+import ./geometry { Point, Segment }
 import ./lawn { Width }
 import ./patches { Patches }
 import ./paving { Paving }
+import ./site { Site }
 import ./spans { Span }
-import ./stripes { Stop }
+import ./stripes { Rows, Stop, Stripe }
 
 // The part of a lap that runs forward from one stop to another.
 pub data Arc { from: Stop, to: Stop }
 
 // How much of a lap is driven. One that cuts no grass has no arcs.
 pub type Round = whole | arcs(List<Arc>)
+
+// The parts of stripes that are left, and those that are only paving. Both are in the order that
+// the stripes were laid.
+pub data Layout { kept: List<Stripe>, skipped: List<Stripe> }
 
 // The most paving that a lap or a stripe carries on over. Rounding can add a few millimeters.
 fn longest_gap(width: Width) -> F64 { F64(6 * width + 5) }
@@ -59,6 +64,70 @@ pub fn of_lap(lap: Int, corners: Lap, ground: Patches, paved: Paving, width: Wid
 fn stop_at(distance: F64, lap: Int, sides: [Segment], starts: [F64]) -> Stop {
   corner = starts.partition_point(start => start <= distance) - 1
   Stop { lap, corner, point: sides[corner].point_at(distance - starts[corner]) }
+}
+
+pub fn of_stripes(laid: [Stripe], rows: Rows, place: Site) -> Layout {
+  var layout = Layout { kept: [], skipped: [] }
+  for stripe in laid {
+    breaks = breaks_in(stripe, place)
+    if breaks.is_empty() {
+      layout.kept.push(stripe)
+      continue
+    }
+
+    whole = Span { start: 0, end: stripe.path().length() }
+    layout.kept += spans.gaps(breaks, whole).map(run => stripe.part(run, rows))
+    layout.skipped += breaks.map(gap => stripe.part(gap, rows))
+  }
+
+  layout
+}
+
+// They're measured from the stripe's low end.
+fn breaks_in(stripe: Stripe, place: Site) -> List<Span> {
+  (low, high) = stripe.ends()
+  path = Segment { from: low.point, to: high.point }
+  (width, length) = (place.width, path.length())
+
+  // The deck's edges find a sliver of grass beside the paving, which the picture would show as
+  // scrap.
+  edge = F64(width) / 2 - 1
+  grass = grass_along(path, [-edge, 0, edge], place.ground, place.paved, width)
+
+  var breaks = List<Span>()
+  for gap in spans.gaps(grass, Span { start: 0, end: length }) {
+    (is_first, is_last) = (gap.start == 0, gap.end == length)
+    carries_on = gap.length() <= longest_gap(width)
+      and (not is_first or place.is_edged_at(low))
+      and (not is_last or place.is_edged_at(high))
+      and (not (is_first or is_last) or keeps_near_grass(path, gap, place))
+    start = if is_first { 0 } else { gap.start + overrun(width) }
+    end = if is_last { length } else { gap.end - overrun(width) }
+    if not carries_on and start < end { breaks.push(Span { start, end }) }
+  }
+
+  breaks
+}
+
+// Whether a gap that has grass at one end keeps within three widths of some.
+fn keeps_near_grass(path: Segment, gap: Span, place: Site) -> Bool {
+  reach = 3 * place.width
+  gap.length() <= F64(reach) or List.filled_by(13, i => F64(i) / 12).all(share => {
+    has_grass_within(
+      reach + place.ground.grid.step,
+      path.point_at(gap.start + share * gap.length()),
+      place.ground,
+    )
+  })
+}
+
+fn has_grass_within(reach: Int, spot: Point, ground: Patches) -> Bool {
+  var is_found = false
+  ground.grid.each_near(Segment { from: spot, to: spot }, reach, (patch, center) => {
+    if ground.surfaces[patch] is :grass and spot.covers(center, 2 * reach) { is_found = true }
+  })
+
+  is_found
 }
 
 // Returns the parts of the path that have grass across from them, under the deck. It's looked for

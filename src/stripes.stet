@@ -4,12 +4,14 @@ import ./edging { Edging, Lap }
 import ./geometry { Point, Segment }
 import ./lawn { Width }
 import ./route { Track }
+import ./spans { Span }
 
 // The direction of the stripes, in degrees counterclockwise from east.
 pub type Degrees = Decimal(1)
 
-// A place on a lap: `point` is on the side that leaves the corner with this number.
-pub data Stop { lap: Int, corner: Int, point: Point }
+// A place on a lap: `point` is on the side that leaves the corner with this number. A stripe that
+// paving cuts short has a stop that's on no lap.
+pub data Stop { lap: Int?, corner: Int, point: Point }
 
 // A stripe is driven from `from` to `to`. Even rows run out and odd rows run back, so the pattern
 // lines up on both sides of a bed. `span` is the part of its row that it takes up, low end first.
@@ -19,6 +21,59 @@ pub data Stripe { row: Int, span: (F64, F64), from: Stop, to: Stop }
 pub type Piece = List<Int>
 
 data Crossing { along: F64, stop: Stop }
+
+// The outer lap is `breadth` across, from `edge`, and the rows divide that into equal `gaps`.
+pub type Rows { pub readonly along: Vec2<F64>, edge: F64, breadth: F64, gaps: Int }
+
+// No row is needed at either extreme, where the lap itself cuts.
+pub fn Rows.new(edges: Edging, direction: Degrees, width: Width) -> Rows {
+  along = heading(direction)
+  offsets = edges.laps[0].map(corner => corner.vector().dot(along.perpendicular())).sorted()
+  breadth = offsets[offsets.size - 1] - offsets[0]
+
+  // Rounding a stripe's ends can move it by nearly a millimeter, which mustn't open a gap.
+  gaps = geometry.nearest_int((breadth / F64(width - 2)).ceil())
+  Rows { along, edge: offsets[0], breadth, gaps }
+}
+
+// This is a row's number for a point on it, and a fraction between rows.
+pub fn Rows.level(self, point: Point) -> F64 {
+  (point.vector().dot(@along.perpendicular()) - @edge) / @breadth * F64(@gaps) - 1
+}
+
+// Rounding a point on the rounded stripe instead could move it far enough to open a gap.
+fn Rows.crossing(self, row: Int, along: F64) -> Crossing {
+  across = @edge + F64(row + 1) * @breadth / F64(@gaps)
+  point = Point.nearest_to(@along * along + @along.perpendicular() * across)
+  Crossing { along, stop: Stop { lap: none, corner: 0, point } }
+}
+
+fn Stripe.between(row: Int, low: Crossing, high: Crossing) -> Stripe {
+  (from, to) = if row % 2 == 0 { (low, high) } else { (high, low) }
+  Stripe { row, span: (low.along, high.along), from: from.stop, to: to.stop }
+}
+
+// Returns its stops, low end first.
+pub fn Stripe.ends(self) -> (Stop, Stop) {
+  if @row % 2 == 0 { (@from, @to) } else { (@to, @from) }
+}
+
+// The span is measured from the stripe's low end.
+pub fn Stripe.part(self, span: Span, rows: Rows) -> Stripe {
+  low = if span.start == 0 {
+    Crossing { along: @span.0, stop: @ends().0 }
+  } else {
+    rows.crossing(@row, @span.0 + span.start)
+  }
+
+  high = if span.end == @path().length() {
+    Crossing { along: @span.1, stop: @ends().1 }
+  } else {
+    rows.crossing(@row, @span.0 + span.end)
+  }
+
+  Stripe.between(@row, low, high)
+}
 
 // Sorts the stops of one lap in the order that it passes them.
 pub fn Stop.progress(self, corners: Lap) -> (Int, F64) {
@@ -37,46 +92,37 @@ pub fn heading(direction: Degrees) -> Vec2<F64> {
 }
 
 // Returns the stripes in order of their rows, and in each row in order of their spans.
-pub fn lay(edges: Edging, direction: Degrees, width: Width) -> List<Stripe> {
+pub fn lay(edges: Edging, rows: Rows) -> List<Stripe> {
   var stripes = List<Stripe>()
-  for row, crossings in row_crossings(edges, heading(direction), width) {
+  for row, crossings in row_crossings(edges, rows) {
     for ends in crossings.sorted_by(crossing => crossing.along).chunks(2) {
-      (from, to) = if row % 2 == 0 { (ends[0], ends[1]) } else { (ends[1], ends[0]) }
-      span = (ends[0].along, ends[1].along)
-      stripes.push(Stripe { row, span, from: from.stop, to: to.stop })
+      stripes.push(Stripe.between(row, ends[0], ends[1]))
     }
   }
 
   stripes
 }
 
-// Spaces rows evenly across the outer lap, and finds where the laps cross each. No row is needed at
-// either extreme, where the lap itself cuts.
-fn row_crossings(edges: Edging, along: Vec2<F64>, width: Width) -> List<List<Crossing>> {
-  across = along.perpendicular()
-  offsets = edges.laps[0].map(corner => corner.vector().dot(across)).sorted()
-  breadth = offsets[offsets.size - 1] - offsets[0]
+// Finds where the laps cross each row.
+fn row_crossings(edges: Edging, rows: Rows) -> List<List<Crossing>> {
+  if rows.gaps < 2 { return [] }
 
-  // Rounding a stripe's ends can move it by nearly a millimeter, which mustn't open a gap.
-  gaps = geometry.nearest_int((breadth / F64(width - 2)).ceil())
-  if gaps < 2 { return [] }
-
-  var rows = List.filled(gaps - 1, List<Crossing>())
+  var crossings = List.filled(rows.gaps - 1, List<Crossing>())
   for lap, corners in edges.laps {
     // Each corner's level is worked out once, so a lap crosses each row an even number of times.
-    levels = corners.map(at => (at.vector().dot(across) - offsets[0]) / breadth * F64(gaps) - 1)
+    levels = corners.map(at => rows.level(at))
     for corner, side in geometry.edges(corners) {
       (start, end) = (levels[corner], levels[(corner + 1) % corners.size])
       first = max(geometry.nearest_int(min(start, end).ceil()), 0)
-      for row in first..min(geometry.nearest_int(max(start, end).ceil()), rows.size) {
+      for row in first..min(geometry.nearest_int(max(start, end).ceil()), crossings.size) {
         position = side.from.vector().mix(side.to.vector(), (F64(row) - start) / (end - start))
         stop = Stop { lap, corner, point: Point.nearest_to(position) }
-        rows[row].push(Crossing { along: position.dot(along), stop })
+        crossings[row].push(Crossing { along: position.dot(rows.along), stop })
       }
     }
   }
 
-  rows
+  crossings
 }
 
 // A piece goes on for as long as each stripe has just one neighbor in the next row, and shares it

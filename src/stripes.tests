@@ -10,12 +10,13 @@ fn edging_of(text: Str) -> Edging {
 
 fn piece_sizes(text: Str, direction: Degrees) -> List<Int> {
   edges = edging_of(text)
-  divide(lay(edges, direction, 500), edges).map(piece => piece.size)
+  divide(lay(edges, Rows(edges, direction, 500)), edges).map(piece => piece.size)
 }
 
 test "stripes follow the direction, alternate, and are just under a width apart" {
   direction: Degrees = each(0, 30, 90, 112.5)
-  stripes = lay(edging_of(plot), direction, 500)
+  edges = edging_of(plot)
+  stripes = lay(edges, Rows(edges, direction, 500))
   for i, stripe in stripes {
     travel = stripe.path().vector()
     expect travel.cross(heading(direction)).abs() < 2

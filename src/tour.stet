@@ -5,7 +5,7 @@ import ./geometry { Point }
 import ./lawn { Width }
 import ./ordering { Distances, Place, Visit }
 import ./route { Route }
-import ./stripes { Degrees, Piece }
+import ./stripes { Degrees, Piece, Rows }
 import ./tracks { Tracks }
 
 // `pieces` has a point in the middle of each piece, in the order that they're mowed.
@@ -17,7 +17,7 @@ data Stint { start: Int, end: Int, links: List<Int> }
 pub fn drive(gate: Point, edges: Edging, direction: Degrees, width: Width) -> Tour {
   claim result.route.start == gate and result.route.end == gate
 
-  all_stripes = stripes.lay(edges, direction, width)
+  all_stripes = stripes.lay(edges, Rows(edges, direction, width))
   pieces = stripes.divide(all_stripes, edges)
   network = Tracks(edges.laps, all_stripes)
   visits = order(pieces, network)
@@ -91,7 +91,7 @@ fn through(visits: [Visit], pieces: [Piece], network: Tracks) -> List<Int> {
 fn with_laps(links: [Int], network: Tracks) -> List<Int> {
   if links.is_empty() { return network.lap_after(none) }
 
-  var last_touch = Map<Int, Int>(), all = List<Int>()
+  var last_touch = Map<Int?, Int>(), all = List<Int>()
   for i, link in links { last_touch[network.lap_at_end(link)] = i }
   for i, link in links {
     all.push(link)

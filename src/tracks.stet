@@ -27,7 +27,7 @@ pub fn link_along(stripe: Int) -> Int { 3 * start_of(stripe) + 2 }
 
 pub fn Tracks.entry(self) -> Int { @stops.size - 1 }
 
-pub fn Tracks.lap_at_end(self, link: Int) -> Int { @stops[@links[link].to].lap }
+pub fn Tracks.lap_at_end(self, link: Int) -> Int? { @stops[@links[link].to].lap }
 
 pub fn Tracks.new(laps: [Lap], all_stripes: [Stripe]) -> Tracks {
   stops = all_stripes.flat_map(stripe => [stripe.from, stripe.to])
@@ -62,6 +62,11 @@ pub fn Tracks.new(laps: [Lap], all_stripes: [Stripe]) -> Tracks {
   Tracks { stops, links, network, costs }
 }
 
+// Takes the place of a link that a stop lacks, which keeps the numbering.
+fn standstill(number: Int, stop: Stop) -> Link {
+  Link { from: number, to: number, points: [stop.point], track: :edging }
+}
+
 fn Link.reversed(self, track: Track) -> Link {
   Link { from: @to, to: @from, points: @points.reversed(), track }
 }
@@ -74,13 +79,13 @@ fn Link.centimeters(self) -> u32 {
 
 // Returns the link from each stop to the next one around its lap.
 fn forward_links(laps: [Lap], stops: [Stop]) -> List<Link> {
-  in_lap_order = List
-    .filled_by(stops.size, i => i)
-    .sorted_by(i => { (stops[i].lap, stops[i].progress(laps[stops[i].lap])) })
+  var links = List<Link>(), rings = List.filled(laps.size, List<Int>())
+  for i, stop in stops {
+    if stop.lap is some(lap) { rings[lap].push(i) } else { links.push(standstill(i, stop)) }
+  }
 
-  var links = List<Link>()
-  for ring in in_lap_order.chunks_by(i => stops[i].lap) {
-    corners = laps[stops[ring[0]].lap]
+  for lap, corners in laps {
+    ring = rings[lap].sorted_by(i => stops[i].progress(corners))
     for i, from in ring {
       to = ring[(i + 1) % ring.size]
       last_corner = stops[to].corner + if i + 1 == ring.size { corners.size } else { 0 }

@@ -4,7 +4,7 @@ import ./patches
 fn garden() -> (List<Lap>, Tracks) {
   yard = drawing.parse("lawn 0,0 6,0 6,4 0,4\nbed 2,1.5 4,1.5 3,2.5\ngate 0,1")
   edges = edging.find(yard, patches.sample(yard, 500), 500)
-  (edges.laps, Tracks(edges.laps, stripes.lay(edges, each(0, 40), 500)))
+  (edges.laps, Tracks(edges.laps, stripes.lay(edges, stripes.Rows(edges, each(0, 40), 500))))
 }
 
 test "each link is numbered by its stop, and runs from that stop to another" {
@@ -20,7 +20,7 @@ test "each link is numbered by its stop, and runs from that stop to another" {
 test "a lap from any stop, either way, passes each of its corners and no more" {
   (laps, tracks) = garden()
   for arrival, link in tracks.links {
-    corners = laps[tracks.stops[link.to].lap]
+    corners = laps[tracks.stops[link.to].lap else panic("there's no paving")]
     lap = tracks.lap_after(arrival)
     expect corners.all(corner => lap.any(i => tracks.links[i].points.has(corner)))
     perimeter = geometry.edges(corners).sum(side => side.length())
