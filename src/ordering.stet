@@ -11,8 +11,15 @@ pub const most_nearby = 64
 
 // A visit, or the gate. `nearby` has the way from its end to the starts of the nearest places, by
 // their positions in `places`, and no other is nearer than `horizon`. Lengths are in centimeters.
-pub data Place { start: Point, end: Point, length: Int, nearby: Map<Int, Int>, horizon: Int }
-  where nearby.size <= most_nearby
+// The pieces in `after` have to be visited first, and mustn't themselves wait for any.
+pub data Place {
+  start: Point,
+  end: Point,
+  length: Int,
+  nearby: Map<Int, Int>,
+  horizon: Int,
+  after: List<Int> = [],
+} where nearby.size <= most_nearby
 
 // How far the mower travels to go from one visit through the next, where none stands for the gate.
 pub type Distances { places: List<Place> }
@@ -30,7 +37,7 @@ fn place_in(slot: Int) -> Visit? {
   if slot == 0 { none } else { Visit { piece: (slot - 1) / 2, is_reversed: slot % 2 == 0 } }
 }
 
-fn slot_of(place: Visit?) -> Int {
+pub fn slot_of(place: Visit?) -> Int {
   visit = place else return 0
   2 * visit.piece + if visit.is_reversed { 2 } else { 1 }
 }
@@ -50,6 +57,8 @@ fn Distances.between(self, from: Visit?, to: Visit?) -> Int {
 fn Distances.near(self, from: Visit?) -> List<Visit?> {
   @places[slot_of(from)].nearby.map((slot, _) => place_in(slot))
 }
+
+fn Distances.waits_for(self, visit: Visit) -> [Int] { @places[slot_of(visit)].after }
 
 fn Distances.within(self, run: [Visit]) -> Int {
   var total = 0
@@ -83,8 +92,8 @@ fn nearest_first(distances: Distances) -> List<Visit> {
   var tour = List<Visit>(), is_done = List.filled(piece_count, false)
   for _ in 0..piece_count {
     at = tour.last()
-    var choices = waiting(distances.near(at), is_done)
-    if choices.is_empty() { choices = waiting(places(piece_count), is_done) }
+    var choices = distances.ready(distances.near(at), is_done)
+    if choices.is_empty() { choices = distances.ready(places(piece_count), is_done) }
     next = choices.min_by(visit => (distances.between(at, visit), slot_of(visit)))
       else panic("a piece is left")
     is_done[next.piece] = true
@@ -94,8 +103,10 @@ fn nearest_first(distances: Distances) -> List<Visit> {
   tour
 }
 
-fn waiting(among: [Visit?], is_done: [Bool]) -> List<Visit> {
-  among.filter_map(place => place).filter(visit => not is_done[visit.piece])
+fn Distances.ready(self, among: [Visit?], is_done: [Bool]) -> List<Visit> {
+  among.filter_map(place => place).filter(visit => {
+    not is_done[visit.piece] and @waits_for(visit).all(piece => is_done[piece])
+  })
 }
 
 // `positions` says where each piece is in `visits`. Gap i is just before visit i.
@@ -114,6 +125,20 @@ fn Order.gap_before(self, place: Visit?) -> Int? {
   if @visits[gap] == visit { gap } else { none }
 }
 
+// Whether any of these visits has to come after one that's now in `start..end`.
+fn Order.any_waits(self, visits: [Visit], start: Int, end: Int, distances: Distances) -> Bool {
+  visits.any(visit => distances.waits_for(visit).any(piece => start <= @positions[piece] < end))
+}
+
+// Whether the run in `start..end` can pass the visits between it and the gap.
+fn Order.can_move(self, start: Int, end: Int, gap: Int, distances: Distances) -> Bool {
+  if gap <= start {
+    not @any_waits(@visits[start..end], gap, start, distances)
+  } else {
+    not @any_waits(@visits[end..gap], start, end, distances)
+  }
+}
+
 // Moves a run to its best place nearby, forward or backward. Returns false if no move is a gain.
 fn Order.move_run(edit self, start: Int, size: Int, distances: Distances) -> Bool {
   end = start + size
@@ -121,12 +146,16 @@ fn Order.move_run(edit self, start: Int, size: Int, distances: Distances) -> Boo
   now = distances.within(run) + distances.detour(@visits.get(start - 1), run, @visits.get(end))
   var least = now, best_gap = start, best_way = copy run
   for way in [run, run.reversed().map(visit => visit.flipped())] {
+    if way != run and @any_waits(run, start, end, distances) { continue }
+
     within = distances.within(way)
     gaps = distances.near(way.last()).filter_map(place => @gap_before(place))
     for gap in (gaps.filter(gap => gap < start or gap > end) + [start]).sorted() {
       after = @visits.get(if gap == start { end } else { gap })
       added = within + distances.detour(@visits.get(gap - 1), way, after)
-      if added < least { (least, best_gap, best_way) = (added, gap, way) }
+      if added < least and @can_move(start, end, gap, distances) {
+        (least, best_gap, best_way) = (added, gap, way)
+      }
     }
   }
 

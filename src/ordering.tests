@@ -47,3 +47,24 @@ test "every piece is visited once, and moving runs never lengthens the tour" (
   expect tour.map(visit => visit.piece).sorted() == List.filled_by(pieces.size, i => i)
   expect distances.around(tour) <= distances.around(nearest_first(distances))
 }
+
+test "no piece comes before one that it waits for" (
+  pieces: Pieces,
+  measured: Measured,
+  waits: List<(u8, u8)>,
+) {
+  var distances = along_a_line(pieces.map(((first, last)) => (Int(first), Int(last))), measured)
+  half = pieces.size / 2
+  if half == 0 { return }
+
+  pairs = waits.map(((first, then)) => (Int(first) % half, half + Int(then) % half))
+  for (first, then) in pairs {
+    for is_reversed in [false, true] {
+      distances.places[slot_of(Visit { piece: then, is_reversed })].after.push(first)
+    }
+  }
+
+  order = short_tour(distances).map(visit => visit.piece)
+  expect order.sorted() == List.filled_by(pieces.size, i => i)
+  for (first, then) in pairs { expect order[..order.find(then) else 0].has(first) }
+}
