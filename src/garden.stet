@@ -39,9 +39,9 @@ fn Frame.local(self, point: Point) -> Point {
 fn Frame.mm(self, pixels: F64) -> Text { (pixels / @pixels_per_mm).to_fixed(2) }
 
 table color(track: Track) -> Str {
-  :stripe_out         => light
-  :stripe_back        => dark
-  :edging or :gateway => edged
+  :stripe_out                      => light
+  :stripe_back                     => dark
+  :edging or :gateway or :crossing => edged
 }
 
 pub fn draw(yard: Lawn, found: Tour, width: Width, frame: Frame, seconds: Seconds) -> Html {

@@ -1,13 +1,13 @@
 // Tries several stripe directions, and chooses the cheapest.
 import parallel
 import ./coverage { Coverage }
-import ./edging { Edging }
 import ./geometry
 import ./lawn { Lawn, Width }
-import ./patches { Patches }
+import ./patches
 import ./paving { Paving }
 import ./route { Route }
 import ./safety
+import ./site { Site }
 import ./stripes { Degrees }
 import ./tour { Tour }
 
@@ -159,12 +159,8 @@ pub fn make(yard: Lawn, width: Width, directions: [Degrees], prices: Prices) -> 
 
   claim if succeeds { safety.is_safe(result.best().tour.route, yard, width) }
 
-  ground = patches.sample(yard, width)
-  edges = edging.find(yard, ground, width)
-  paved = Paving(yard)
-  trials = parallel.map(directions, direction => {
-    attempt(yard, ground, edges, paved, width, direction, prices)
-  })
+  place = Site(yard, width)
+  trials = parallel.map(directions, direction => attempt(place, direction, prices))
 
   chosen = trials.find_min_by(trial => (trial.cost.units, trial.direction.units))
     else panic("there's a direction")
@@ -176,29 +172,21 @@ pub fn make(yard: Lawn, width: Width, directions: [Degrees], prices: Prices) -> 
   Plan {
     width,
     prices,
-    patch_side: ground.grid.step,
-    lawn_patches: ground.count(:grass),
-    paving_patches: ground.count(:paving),
+    patch_side: place.ground.grid.step,
+    lawn_patches: place.ground.count(:grass),
+    paving_patches: place.ground.count(:paving),
     has_paving: not yard.paving.is_empty(),
     trials,
     chosen,
   }
 }
 
-fn attempt(
-  yard: Lawn,
-  ground: Patches,
-  edges: Edging,
-  paved: Paving,
-  width: Width,
-  direction: Degrees,
-  prices: Prices,
-) -> Trial {
-  found = tour.drive(yard.gate, edges, direction, width)
-  covered = coverage.measure(found.route, ground, width)
-  turns = found.route.turns(width)
-  area_twice = square_meters<Tenths>(covered.crossed_twice, ground.grid.step)
-  paved_meters = meters_on(paved, found.route)
+fn attempt(place: Site, direction: Degrees, prices: Prices) -> Trial {
+  found = tour.drive(place, direction)
+  covered = coverage.measure(found.route, place.ground, place.width)
+  turns = found.route.turns(place.width)
+  area_twice = square_meters<Tenths>(covered.crossed_twice, place.ground.grid.step)
+  paved_meters = meters_on(place.paved, found.route)
   cost = Tenths(turns * prices.turn) + area_twice * prices.twice + paved_meters * prices.paving
   Trial { direction, tour: found, coverage: covered, turns, area_twice, paved_meters, cost }
 }

@@ -1,4 +1,5 @@
 import ./drawing
+import ./edging
 import ./samples
 
 const prices = Prices { turn: 4, twice: 2 }

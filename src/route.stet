@@ -3,8 +3,9 @@ import math { pi }
 import ./geometry { Point, Segment }
 import ./lawn { Width }
 
-// What the mower is following. A stripe runs `out` in the direction being tried, or `back`.
-pub type Track = gateway | edging | stripe_out | stripe_back
+// What the mower is following. A stripe runs `out` in the direction being tried, or `back`. A
+// crossing goes over paving, and isn't meant to cut anything.
+pub type Track = gateway | edging | stripe_out | stripe_back | crossing
 
 pub data Leg { path: Segment, track: Track }
 

@@ -11,7 +11,7 @@ import ./spans { Span }
 import ./stripes { Rows, Stop, Stripe }
 
 // The part of a lap that runs forward from one stop to another.
-pub data Arc { from: Stop, to: Stop }
+pub data Arc { lap: Int, from: Stop, to: Stop }
 
 // How much of a lap is driven. One that cuts no grass has no arcs.
 pub type Round = whole | arcs(List<Arc>)
@@ -55,6 +55,7 @@ pub fn of_lap(lap: Int, corners: Lap, ground: Patches, paved: Paving, width: Wid
   if gaps.is_empty() { return :whole }
 
   :arcs(List.filled_by(gaps.size, i => Arc {
+    lap,
     from: stop_at((gaps[i].end - overrun(width)) % length, lap, sides, starts),
     to: stop_at((gaps[(i + 1) % gaps.size].start + overrun(width)) % length, lap, sides, starts),
   }))

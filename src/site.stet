@@ -4,7 +4,7 @@ import ./geometry { Point }
 import ./lawn { Lawn, Width }
 import ./patches { Patches }
 import ./paving { Paving }
-import ./runs { Round }
+import ./runs { Arc, Round }
 import ./stripes { Stop }
 
 // There's a round for each lap.
@@ -27,6 +27,15 @@ pub fn Site.new(yard: Lawn, width: Width) -> Site {
 
   Site { gate: yard.gate, width, ground, paved, edges, rounds }
 }
+
+// Where the gateway meets the outer lap.
+pub fn Site.entry(self) -> Stop { Stop { lap: 0, corner: 0, point: @edges.laps[0][0] } }
+
+pub fn Site.arcs(self) -> List<Arc> {
+  @rounds.flat_map(round => if round is :arcs(arcs) { arcs } else { [] })
+}
+
+pub fn Site.arc_ends(self) -> List<Stop> { @arcs().flat_map(arc => [arc.from, arc.to]) }
 
 // Whether the stop is on a lap that's driven just ahead of it.
 pub fn Site.is_edged_at(self, stop: Stop) -> Bool {

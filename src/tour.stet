@@ -1,39 +1,96 @@
 // Builds the route for one stripe direction: in at the gate, back and forth over each piece, once
-// around each lap, and out again.
-import ./edging { Edging }
+// around each lap or what paving leaves of it, and out again.
 import ./geometry { Point }
-import ./lawn { Width }
 import ./ordering { Distances, Place, Visit }
 import ./route { Route }
+import ./runs
+import ./site { Site }
 import ./stripes { Degrees, Piece, Rows }
-import ./tracks { Tracks }
+import ./tracks { Crossing, Tracks }
 
 // `pieces` has a point in the middle of each piece, in the order that they're mowed.
 pub data Tour { route: Route, pieces: List<Point> }
 
-// A way through one piece, or none at all for the gate.
-data Stint { start: Int, end: Int, links: List<Int> }
+// What's put in order. Some edging runs forward between two stops, and follows the pieces that end
+// on it, to tidy away the marks of their U-turns.
+type Job = mow(Piece) | edge(Edge)
 
-pub fn drive(gate: Point, edges: Edging, direction: Degrees, width: Width) -> Tour {
-  claim result.route.start == gate and result.route.end == gate
+data Edge { lap: Int, from: Int, to: Int, after: List<Int> }
 
-  all_stripes = stripes.lay(edges, Rows(edges, direction, width))
-  pieces = stripes.divide(all_stripes, edges)
-  network = Tracks(edges.laps, all_stripes)
-  visits = order(pieces, network)
-  links = with_laps(through(visits, pieces, network), network)
-  middles = visits.map(visit => {
-    piece = pieces[visit.piece]
-    path = all_stripes[piece[piece.size / 2]].path()
+// A way through one job, or none at all for the gate.
+data Stint { start: Int, end: Int, links: List<Int>, after: List<Int> = [] }
+
+pub fn drive(place: Site, direction: Degrees) -> Tour {
+  claim result.route.start == place.gate and result.route.end == place.gate
+
+  rows = Rows(place.edges, direction, place.width)
+  layout = runs.of_stripes(stripes.lay(place.edges, rows), rows, place)
+  pieces = stripes.divide(layout.kept, place.edges)
+  crossings = layout.skipped.map(part => Crossing { from: part.from, to: part.to })
+  network = Tracks(place, layout.kept, crossings)
+
+  // Until paving breaks a lap or a stripe, the route is just what it would be on grass.
+  is_broken = not layout.skipped.is_empty() or place.rounds.any(round => round is not :whole)
+  edges = if is_broken { edges_to_order(place, pieces, network) } else { [] }
+  jobs = pieces.map(piece => Job.mow(piece)) + edges.map(edge => Job.edge(edge))
+  stints = ordering.places(jobs.size).map(visit => stint(visit, jobs, network))
+  visits = order(stints, network)
+
+  var is_due = place.rounds.map(round => round is :whole)
+  for edge in edges { is_due[edge.lap] = false }
+  links = with_laps(through(visits, stints, is_due, network), is_due, network)
+  middles = visits.filter_map(visit => pieces.get(visit.piece)).map(piece => {
+    path = layout.kept[piece[piece.size / 2]].path()
     Point.nearest_to(path.from.vector().mix(path.to.vector(), 0.5))
   })
 
-  Tour { route: follow(gate, links, network), pieces: middles }
+  Tour { route: follow(place.gate, links, network), pieces: middles }
 }
 
-fn stint(place: Visit?, pieces: [Piece], network: Tracks) -> Stint {
-  visit = place else return Stint { start: network.entry(), end: network.entry(), links: [] }
-  piece = if visit.is_reversed { pieces[visit.piece].reversed() } else { pieces[visit.piece] }
+// A whole lap is usually driven in passing. That leaves the arcs, and the islands that no piece
+// ends on, which paving can put far apart.
+fn edges_to_order(place: Site, pieces: [Piece], network: Tracks) -> List<Edge> {
+  var piece_at = Map<Int, Int>()
+  for number, piece in pieces {
+    for stripe in piece {
+      piece_at[tracks.start_of(stripe)] = number
+      piece_at[tracks.end_of(stripe)] = number
+    }
+  }
+
+  var edges = place.arcs().map(arc => {
+    (from, to) = (network.number_of(arc.from), network.number_of(arc.to))
+    passed =
+      network.around(from, to, false).filter_map(link => piece_at.get(network.links[link].to))
+    Edge { lap: arc.lap, from, to, after: Set.of(passed).keys() }
+  })
+
+  for lap, stops in List.filled_by(network.stops.size, i => i).group_by(i => network.stops[i].lap) {
+    if lap is some(island)
+        and island > 0
+        and place.rounds[island] is :whole
+        and not stops.any(stop => piece_at.has(stop)) {
+      nearest = stops.min_by(stop => network.stops[stop].point.distance(place.gate))
+        else panic("a group isn't empty")
+      edges.push(Edge { lap: island, from: nearest, to: nearest, after: [] })
+    }
+  }
+
+  edges
+}
+
+fn stint(place: Visit?, jobs: [Job], network: Tracks) -> Stint {
+  visit = place else return Stint { start: network.entry, end: network.entry, links: [] }
+  match jobs[visit.piece] {
+    :mow(piece) => mow(if visit.is_reversed { piece.reversed() } else { piece }, network)
+    :edge(edge) => {
+      (start, end) = if visit.is_reversed { (edge.to, edge.from) } else { (edge.from, edge.to) }
+      Stint { start, end, links: network.around(start, end, visit.is_reversed), after: edge.after }
+    }
+  }
+}
+
+fn mow(piece: Piece, network: Tracks) -> Stint {
   var links = List<Int>()
   for i, stripe in piece {
     if i > 0 {
@@ -47,8 +104,7 @@ fn stint(place: Visit?, pieces: [Piece], network: Tracks) -> Stint {
 }
 
 // A piece's own length counts too, since reversing it moves each U-turn to the stripes' other end.
-fn order(pieces: [Piece], network: Tracks) -> List<Visit> {
-  stints = ordering.places(pieces.size).map(place => stint(place, pieces, network))
+fn order(stints: [Stint], network: Tracks) -> List<Visit> {
   (starts, ends) = (stints.map(next => next.start), stints.map(done => done.end))
   var places = List<Place>()
   for i, nearby in take network.nearest(ends, starts, ordering.most_nearby) {
@@ -58,44 +114,48 @@ fn order(pieces: [Piece], network: Tracks) -> List<Visit> {
       length: network.length_of(stints[i].links),
       horizon: nearby.values().max() else panic("the gate is a place"),
       nearby,
+      after: stints[i].after,
     })
   }
 
   ordering.short_tour(Distances(places))
 }
 
-// Returns links from the entry and back, which mow every piece and touch every lap.
-fn through(visits: [Visit], pieces: [Piece], network: Tracks) -> List<Int> {
-  var links = List<Int>(), at = network.entry()
+// Returns links from the entry and back, which do every job and touch every lap that's due.
+fn through(visits: [Visit], stints: [Stint], is_due: [Bool], network: Tracks) -> List<Int> {
+  var links = List<Int>(), at = network.entry
   for visit in visits {
-    next = stint(visit, pieces, network)
+    next = stints[ordering.slot_of(visit)]
     links += network.way(at, next.start) + next.links
     at = next.end
   }
 
   // An island has no piece beside it if the laps cut all the ground there.
-  var touched = Set.of(links.map(link => network.lap_at_end(link)))
+  var touched = Set.of(links.filter_map(link => network.lap_at_end(link)))
   touched.add(0)
   for number, stop in network.stops {
-    if touched.has(stop.lap) { continue }
+    lap = stop.lap else continue
+    if touched.has(lap) or not is_due[lap] { continue }
     links += network.way(at, number)
     at = number
-    touched.add(stop.lap)
+    touched.add(lap)
   }
 
-  links + network.way(at, network.entry())
+  links + network.way(at, network.entry)
 }
 
-// Drives each lap as the mower leaves it for the last time, which tidies away the marks of the
-// U-turns. So the outer lap comes last of all.
-fn with_laps(links: [Int], network: Tracks) -> List<Int> {
-  if links.is_empty() { return network.lap_after(none) }
+// Drives each lap that's due as the mower leaves it for the last time, which tidies away the marks
+// of the U-turns. So the outer lap comes last of all.
+fn with_laps(links: [Int], is_due: [Bool], network: Tracks) -> List<Int> {
+  if links.is_empty() and is_due[0] { return network.lap_after(none) }
 
   var last_touch = Map<Int?, Int>(), all = List<Int>()
   for i, link in links { last_touch[network.lap_at_end(link)] = i }
   for i, link in links {
     all.push(link)
-    if last_touch.get(network.lap_at_end(link)) == i { all += network.lap_after(link) }
+    if network.lap_at_end(link) is some(lap) and is_due[lap] and last_touch.get(lap) == i {
+      all += network.lap_after(link)
+    }
   }
 
   all
@@ -103,7 +163,7 @@ fn with_laps(links: [Int], network: Tracks) -> List<Int> {
 
 fn follow(gate: Point, links: [Int], network: Tracks) -> Route {
   var route = Route(gate)
-  route.drive_to(network.stops[network.entry()].point, :gateway)
+  route.drive_to(network.stops[network.entry].point, :gateway)
   for number in links {
     link = network.links[number]
     for point in link.points { route.drive_to(point, link.track) }

@@ -1,14 +1,15 @@
 import vectors { vec2 }
 import ./coverage
 import ./drawing
+import ./edging
 import ./geometry { Segment }
-import ./lawn { Lawn }
+import ./lawn { Lawn, Width }
 import ./patches { Patches, Surface }
 import ./safety
 import ./samples
 
 fn tour_of(yard: Lawn, direction: Degrees, width: Width = 500) -> Tour {
-  drive(yard.gate, edging.find(yard, patches.sample(yard, width), width), direction, width)
+  drive(Site(yard, width), direction)
 }
 
 test "a plain lawn gets each stripe once, and then a lap" {
@@ -199,4 +200,44 @@ test "a grove with too many pieces to measure every way between them is all cut"
   yard = drawing.parse(text)
   expect 2 * tour_of(yard, 30).pieces.size > ordering.most_nearby
   expect_good_route(yard, 30, 500)
+}
+
+const half_paved = "lawn 0,0 20,0 20,10 0,10\ngate 20,5\npaving 10,-1 21,-1 21,11 10,11\n"
+
+test "no stripe or lap is driven in a yard, even around a tree" {
+  yard = drawing.parse("{half_paved}tree 15,7 0.3")
+  direction: Degrees = each(0, 30, 90)
+  expect_good_route(yard, direction, 500)
+  for leg in tour_of(yard, direction).route.legs {
+    if max(leg.path.from.x, leg.path.to.x) > 10_550 { expect leg.track is :crossing | :gateway }
+  }
+}
+
+test "what's left of a lap is driven after the stripes that end on it" {
+  legs = tour_of(drawing.parse(half_paved), each(0, 30, 90)).route.legs
+  last_stripe = legs.find_last_where(leg => leg.track is :stripe_out | :stripe_back) else 0
+  expect legs[last_stripe..].filter(leg => leg.track is :edging).sum(leg => leg.path.length())
+    > 29_000
+}
+
+test "a tree that has only a collar of grass gets its lap" {
+  collar = "paving 10,-1 21,-1 21,4.5 10,4.5\npaving 10,5.5 21,5.5 21,11 10,11\n"
+    + "path 3 12,5 13,5\npath 3 17,5 20,5\ntree 15,5 0.2"
+  yard = drawing.parse("lawn 0,0 20,0 20,10 0,10\ngate 20,5\n{collar}")
+  expect_good_route(yard, each(0, 30), 500)
+}
+
+test "stepping stones, or a narrow path square to the stripes, leave the route as it is" {
+  plot = "lawn 0,0 20,0 20,10 0,10\ngate 0,5\ntree 10,3 0.2\nbed 11.3,6 14,6 14,7.5 11.3,7.5\n"
+  stones = List.filled_by(26, i => "paving circle {0.8 * F64(i)},{5 + 0.2 * F64(i)} 0.3").join("\n")
+  (paving, direction): (Text, Degrees) = each(
+    (stones, 0),
+    (stones, 14),
+    (stones, 100),
+    ("path 1.2 10,-1 10,11", 0),
+    ("path 2.5 10.25,4.5 10.25,11", 0),
+    ("path 1 6,-1 2,11", 18.4),
+  )
+  expect tour_of(drawing.parse("{plot}{paving}"), direction)
+    == tour_of(drawing.parse(plot), direction)
 }

@@ -1,20 +1,26 @@
-// The laps and stripes as a network. The mower gets about only by these tracks, so it never scores
-// a line across finished stripes.
+// The laps, stripes and ways over paving as a network. The mower gets about only by these tracks,
+// so it never scores a line across finished stripes.
 //
-// Stripe i runs from stop 2i to stop 2i + 1, and the last stop is the entry, by the gate. Stop s is
-// left by link 3s forward along its lap, 3s + 1 backward along it, and 3s + 2 along its stripe.
+// Stripe i runs from stop 2i to stop 2i + 1. Next comes the entry, by the gate, and then the stops
+// that only paving calls for. Stop s is left by link 3s forward along its lap, 3s + 1 backward
+// along it, and 3s + 2 along its stripe. The links over paving come after all of those.
 import graph { Network, Search, Step }
-import ./edging { Lap }
 import ./geometry { Point }
 import ./route { Track }
+import ./site { Site }
 import ./stripes { Stop, Stripe }
 
 // `points` includes both ends.
 pub data Link { from: Int, to: Int, points: List<Point>, track: Track }
 
+// A way over paving, which can be driven in either direction. It's straight, apart from any bend.
+pub data Crossing { from: Stop, bend: Point? = none, to: Stop }
+
 pub type Tracks {
   pub readonly stops: List<Stop>,
   pub readonly links: List<Link>,
+  pub readonly entry: Int,
+  numbers: Map<Stop, Int>,
   network: Network,
   costs: List<u32>,
 }
@@ -25,15 +31,23 @@ pub fn end_of(stripe: Int) -> Int { 2 * stripe + 1 }
 
 pub fn link_along(stripe: Int) -> Int { 3 * start_of(stripe) + 2 }
 
-pub fn Tracks.entry(self) -> Int { @stops.size - 1 }
+pub fn Tracks.number_of(self, stop: Stop) -> Int {
+  @numbers.get(stop) else panic("every stripe's, arc's and crossing's end is a stop")
+}
 
 pub fn Tracks.lap_at_end(self, link: Int) -> Int? { @stops[@links[link].to].lap }
 
-pub fn Tracks.new(laps: [Lap], all_stripes: [Stripe]) -> Tracks {
-  stops = all_stripes.flat_map(stripe => [stripe.from, stripe.to])
-    + [Stop { lap: 0, corner: 0, point: laps[0][0] }]
-  forward = forward_links(laps, stops)
-  backward = forward.map(link => link.reversed(:edging)).sorted_by(link => link.from)
+pub fn Tracks.new(place: Site, all_stripes: [Stripe], crossings: [Crossing]) -> Tracks {
+  var stops = all_stripes.flat_map(stripe => [stripe.from, stripe.to]) + [place.entry()]
+  entry = stops.size - 1
+  var numbers = Map<Stop, Int>()
+  for number, stop in stops { numbers[stop] = number }
+  for stop in place.arc_ends() + crossings.flat_map(crossing => [crossing.from, crossing.to]) {
+    if numbers.get_or_insert(stop, stops.size) == stops.size { stops.push(stop) }
+  }
+
+  forward = forward_links(place, stops)
+  backward = forward.map(link => link.reversed(link.track)).sorted_by(link => link.from)
 
   var links = List<Link>(), costs = List<u32>()
   for stop in 0..stops.size {
@@ -42,7 +56,12 @@ pub fn Tracks.new(laps: [Lap], all_stripes: [Stripe]) -> Tracks {
       links.push(link)
     }
 
-    stripe = all_stripes.get(stop / 2) else break
+    stripe = all_stripes.get(stop / 2) else {
+      costs.push(0)
+      links.push(standstill(stop, stops[stop]))
+      continue
+    }
+
     (from, to) = (start_of(stop / 2), end_of(stop / 2))
     along = Link { from, to, points: [stripe.from.point, stripe.to.point], track: stripe.track() }
     if stop == from {
@@ -57,14 +76,27 @@ pub fn Tracks.new(laps: [Lap], all_stripes: [Stripe]) -> Tracks {
     }
   }
 
+  for crossing in crossings {
+    Crossing { from, bend, to } = crossing
+    over = Link {
+      from: numbers.get(from) else panic("its ends were numbered"),
+      to: numbers.get(to) else panic("its ends were numbered"),
+      points: [from.point, bend else from.point, to.point],
+      track: :crossing,
+    }
+
+    costs.extend([over.centimeters(), over.centimeters()])
+    links += [over, over.reversed(:crossing)]
+  }
+
   network = Network.from_edges(stops.size, links.map(link => (link.from, link.to)))
     else panic("links join stops")
-  Tracks { stops, links, network, costs }
+  Tracks { stops, links, entry, numbers, network, costs }
 }
 
 // Takes the place of a link that a stop lacks, which keeps the numbering.
 fn standstill(number: Int, stop: Stop) -> Link {
-  Link { from: number, to: number, points: [stop.point], track: :edging }
+  Link { from: number, to: number, points: [stop.point], track: :crossing }
 }
 
 fn Link.reversed(self, track: Track) -> Link {
@@ -78,7 +110,8 @@ fn Link.centimeters(self) -> u32 {
 }
 
 // Returns the link from each stop to the next one around its lap.
-fn forward_links(laps: [Lap], stops: [Stop]) -> List<Link> {
+fn forward_links(place: Site, stops: [Stop]) -> List<Link> {
+  laps = place.edges.laps
   var links = List<Link>(), rings = List.filled(laps.size, List<Int>())
   for i, stop in stops {
     if stop.lap is some(lap) { rings[lap].push(i) } else { links.push(standstill(i, stop)) }
@@ -95,7 +128,8 @@ fn forward_links(laps: [Lap], stops: [Stop]) -> List<Link> {
       }
 
       points.push(stops[to].point)
-      links.push(Link { from, to, points, track: :edging })
+      track: Track = if place.is_edged_at(stops[from]) { :edging } else { :crossing }
+      links.push(Link { from, to, points, track })
     }
   }
 
@@ -136,12 +170,17 @@ pub fn Tracks.nearest(self, starts: [Int], goals: [Int], count: Int) -> List<Map
 // Returns the links of a whole lap, from the stop that `arrival` leads to. If that link is on the
 // lap, they carry on in its direction.
 pub fn Tracks.lap_after(self, arrival: Int?) -> List<Int> {
-  start = if arrival is some(link) { @links[link].to } else { @entry() }
-  direction = if arrival is some(link) and link % 3 == 1 { 1 } else { 0 }
-  var lap = List<Int>(), stop = start
+  start = if arrival is some(link) { @links[link].to } else { @entry }
+  @around(start, start, arrival is some(link) and link < 3 * @stops.size and link % 3 == 1)
+}
+
+// Returns the links along a lap between two of its stops. If they're the same, that's all of it.
+pub fn Tracks.around(self, from: Int, to: Int, is_backward: Bool) -> List<Int> {
+  direction = Int(is_backward)
+  var lap = List<Int>(), stop = from
   loop {
     lap.push(3 * stop + direction)
     stop = @links[3 * stop + direction].to
-    if stop == start { return lap }
+    if stop == to { return lap }
   }
 }

@@ -1,10 +1,11 @@
 import ./drawing
-import ./patches
+import ./edging { Lap }
 
 fn garden() -> (List<Lap>, Tracks) {
   yard = drawing.parse("lawn 0,0 6,0 6,4 0,4\nbed 2,1.5 4,1.5 3,2.5\ngate 0,1")
-  edges = edging.find(yard, patches.sample(yard, 500), 500)
-  (edges.laps, Tracks(edges.laps, stripes.lay(edges, stripes.Rows(edges, each(0, 40), 500))))
+  place = Site(yard, 500)
+  laid = stripes.lay(place.edges, stripes.Rows(place.edges, each(0, 40), 500))
+  (place.edges.laps, Tracks(place, laid, []))
 }
 
 test "each link is numbered by its stop, and runs from that stop to another" {
@@ -31,9 +32,9 @@ test "a lap from any stop, either way, passes each of its corners and no more" {
 test "every stop can be reached and left without driving a stripe the wrong way" {
   (_, tracks) = garden()
   for stop in 0..tracks.stops.size {
-    there = tracks.way(tracks.entry(), stop)
-    expect tracks.nearest([tracks.entry()], [stop], 1)[0].get(0) == tracks.length_of(there)
-    expect tracks.length_of(there + tracks.way(stop, tracks.entry())) < 2500
+    there = tracks.way(tracks.entry, stop)
+    expect tracks.nearest([tracks.entry], [stop], 1)[0].get(0) == tracks.length_of(there)
+    expect tracks.length_of(there + tracks.way(stop, tracks.entry)) < 2500
   }
 }
 
