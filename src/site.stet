@@ -5,6 +5,7 @@ import ./lawn { Lawn, Width }
 import ./patches { Patches }
 import ./paving { Paving }
 import ./runs { Arc, Round }
+import ./shortcuts { Walls }
 import ./stripes { Stop }
 
 // There's a round for each lap.
@@ -13,6 +14,7 @@ pub data Site {
   width: Width,
   ground: Patches,
   paved: Paving,
+  walls: Walls,
   edges: Edging,
   rounds: List<Round>,
 }
@@ -25,7 +27,7 @@ pub fn Site.new(yard: Lawn, width: Width) -> Site {
     runs.of_lap(lap, edges.laps[lap], ground, paved, width)
   })
 
-  Site { gate: yard.gate, width, ground, paved, edges, rounds }
+  Site { gate: yard.gate, width, ground, paved, walls: Walls(yard, width), edges, rounds }
 }
 
 // Where the gateway meets the outer lap.
@@ -36,6 +38,24 @@ pub fn Site.arcs(self) -> List<Arc> {
 }
 
 pub fn Site.arc_ends(self) -> List<Stop> { @arcs().flat_map(arc => [arc.from, arc.to]) }
+
+// Corners of the laps where they aren't driven, about a width apart, and at both ends of each long
+// side. A short way over paving bends at such places, and a row may not pass by them.
+pub fn Site.paved_corners(self) -> List<Stop> {
+  var found = List<Stop>()
+  for lap, corners in @edges.laps {
+    var last = corners[0]
+    for corner, side in geometry.edges(corners) {
+      if corner > 0 and last.covers(side.to, 2 * @width) { continue }
+
+      last = side.from
+      stop = Stop { lap, corner, point: side.from }
+      if not @is_edged_at(stop) { found.push(stop) }
+    }
+  }
+
+  found
+}
 
 // Whether the stop is on a lap that's driven just ahead of it.
 pub fn Site.is_edged_at(self, stop: Stop) -> Bool {

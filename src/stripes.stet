@@ -37,9 +37,13 @@ pub fn Rows.new(edges: Edging, direction: Degrees, width: Width) -> Rows {
 }
 
 // This is a row's number for a point on it, and a fraction between rows.
-pub fn Rows.level(self, point: Point) -> F64 {
+fn Rows.level(self, point: Point) -> F64 {
   (point.vector().dot(@along.perpendicular()) - @edge) / @breadth * F64(@gaps) - 1
 }
+
+pub fn Rows.nearest(self, point: Point) -> Int { geometry.nearest_int(@level(point)) }
+
+pub fn Rows.distance_along(self, point: Point) -> F64 { point.vector().dot(@along) }
 
 // Rounding a point on the rounded stripe instead could move it far enough to open a gap.
 fn Rows.crossing(self, row: Int, along: F64) -> Crossing {

@@ -3,7 +3,8 @@
 import ./geometry { Point }
 import ./ordering { Distances, Place, Visit }
 import ./route { Route }
-import ./runs
+import ./runs { Layout }
+import ./shortcuts
 import ./site { Site }
 import ./stripes { Degrees, Piece, Rows }
 import ./tracks { Crossing, Tracks }
@@ -26,11 +27,11 @@ pub fn drive(place: Site, direction: Degrees) -> Tour {
   rows = Rows(place.edges, direction, place.width)
   layout = runs.of_stripes(stripes.lay(place.edges, rows), rows, place)
   pieces = stripes.divide(layout.kept, place.edges)
-  crossings = layout.skipped.map(part => Crossing { from: part.from, to: part.to })
-  network = Tracks(place, layout.kept, crossings)
 
   // Until paving breaks a lap or a stripe, the route is just what it would be on grass.
   is_broken = not layout.skipped.is_empty() or place.rounds.any(round => round is not :whole)
+  crossings = if is_broken { ways_over_paving(layout, rows, place) } else { [] }
+  network = Tracks(place, layout.kept, crossings)
   edges = if is_broken { edges_to_order(place, pieces, network) } else { [] }
   jobs = pieces.map(piece => Job.mow(piece)) + edges.map(edge => Job.edge(edge))
   stints = ordering.places(jobs.size).map(visit => stint(visit, jobs, network))
@@ -44,7 +45,17 @@ pub fn drive(place: Site, direction: Degrees) -> Tour {
     Point.nearest_to(path.from.vector().mix(path.to.vector(), 0.5))
   })
 
-  Tour { route: follow(place.gate, links, network), pieces: middles }
+  Tour { route: follow(place, links, network), pieces: middles }
+}
+
+// The skipped parts of the stripes keep the network joined, whatever shortcuts are found.
+fn ways_over_paving(layout: Layout, rows: Rows, place: Site) -> List<Crossing> {
+  stops = layout.skipped.flat_map(part => [part.from, part.to])
+    + place.arc_ends()
+    + place.paved_corners()
+    + [place.entry()]
+  layout.skipped.map(part => Crossing { from: part.from, to: part.to })
+    + shortcuts.between(stops, rows, place.walls, place.paved)
 }
 
 // A whole lap is usually driven in passing. That leaves the arcs, and the islands that no piece
@@ -161,14 +172,20 @@ fn with_laps(links: [Int], is_due: [Bool], network: Tracks) -> List<Int> {
   all
 }
 
-fn follow(gate: Point, links: [Int], network: Tracks) -> Route {
-  var route = Route(gate)
+fn follow(place: Site, links: [Int], network: Tracks) -> Route {
+  var route = Route(place.gate)
   route.drive_to(network.stops[network.entry].point, :gateway)
-  for number in links {
-    link = network.links[number]
-    for point in link.points { route.drive_to(point, link.track) }
+  for alike in links.chunks_by(link => network.links[link].track) {
+    track = network.links[alike[0]].track
+    var points = alike.flat_map(link => network.links[link].points)
+    points.dedup()
+    if track is :crossing {
+      points = shortcuts.straightened(points, place.walls, place.paved)
+    }
+
+    for point in points { route.drive_to(point, track) }
   }
 
-  route.drive_to(gate, :gateway)
+  route.drive_to(place.gate, :gateway)
   route
 }

@@ -1,3 +1,4 @@
+import random
 import vectors { vec2 }
 import ./coverage
 import ./drawing
@@ -240,4 +241,95 @@ test "stepping stones, or a narrow path square to the stripes, leave the route a
   )
   expect tour_of(drawing.parse("{plot}{paving}"), direction)
     == tour_of(drawing.parse(plot), direction)
+}
+
+fn length_east_of(x: Int, path: Segment) -> F64 {
+  (west, east) = (min(path.from.x, path.to.x), max(path.from.x, path.to.x))
+  if west > x {
+    path.length()
+  } else if east <= x {
+    0
+  } else {
+    path.length() * F64(east - x) / F64(east - west)
+  }
+}
+
+fn expect_yard_crossed_twice(direction: Degrees) {
+  paths = tour_of(drawing.parse(half_paved), direction).route.legs.map(leg => leg.path)
+  expect paths.count(path => (path.from.x > 11_500) != (path.to.x > 11_500)) == 2
+  expect paths.sum(path => length_east_of(11_500, path)) < 22_000
+}
+
+test "a yard is crossed just twice, coming and going, and not along its fence" (tenths: Tenths) {
+  expect_yard_crossed_twice(Degrees.units(tenths))
+}
+
+test "that holds with stripes along the yard's edge, or nearly so" {
+  expect_yard_crossed_twice(each(0, 0.1, 85, 88, 89.9, 90, 90.1, 92, 95))
+}
+
+// A model of the shortest way over a yard that's east of x = 10, which tries every straight line
+// between the laps' corners there.
+fn shortest_way(from: Point, to: Point, yard: Lawn) -> F64 {
+  walls = yard.obstacles().flat_map(obstacle => geometry.edges(obstacle))
+  places = [from, to] + Site(yard, 500).edges.laps.flat_map(lap => lap).filter(at => at.x > 10_250)
+  var lengths = List.filled(places.size, F64.infinity())
+  var waiting = List.filled_by(places.size, i => i)
+  lengths[0] = 0
+  while waiting.find_min_by(i => lengths[i]) is some(nearest) and waiting[nearest] != 1 {
+    here = waiting.swap_remove(nearest)
+    for next in waiting {
+      path = Segment { from: places[here], to: places[next] }
+      length = lengths[here] + path.length()
+      if length < lengths[next] and not walls.any(wall => path.hits(wall, 500)) {
+        lengths[next] = length
+      }
+    }
+  }
+
+  lengths[1]
+}
+
+fn cluttered_yard(seed: u64) -> Lawn {
+  var rng = random.new(seed)
+  var text =
+    "lawn 0,0 24,0 24,14 0,14\ngate 24,{1 + rng.below(12)}\npaving 10,-1 25,-1 25,15 10,15\n"
+  for _ in 0..rng.below(4) {
+    (x, y) = (11 + rng.below(8), rng.below(14) - 3)
+    (east, north) = (x + 1 + rng.below(4), y + 1 + rng.below(7))
+    text += "bed {x},{y} {east},{y} {east},{north} {x},{north}\n"
+  }
+
+  for _ in 0..rng.below(4) {
+    text += "tree {12 + rng.below(10)},{rng.below(14)} {0.1 + rng.float()}\n"
+  }
+
+  drawing.parse(text)
+}
+
+test "among beds and trees, each way over a yard is within a tenth of the shortest" (
+  seed: u64,
+  tenths: Tenths,
+) {
+  set_time_limit(120s)
+  yard = cluttered_yard(seed)
+  route = tour_of(yard, [0, 90, Degrees.units(tenths)][tenths % 3]).route
+  for legs in route.legs.chunks_by(leg => leg.track) {
+    if legs[0].track is not :crossing or legs.size == 1 { continue }
+
+    shortest = shortest_way(legs[0].path.from, legs[legs.size - 1].path.to, yard)
+    expect legs.sum(leg => leg.path.length()) <= 1.1 * shortest + 500
+  }
+}
+
+test "the way past a house bends at its corner, where no row passes" {
+  yard = drawing.parse("""
+    lawn 0,0 26,0 26,18 0,18
+    gate 21,0
+    bed 8,5 17,5 17,11 8,11
+    tree 22.5,9.5 0.5
+    paving 18.5,0 23.5,0 23.5,6 26,6 26,13 17,13 17,6 18.5,4.5
+    paving curve 8,10.5 8.5,14 12,15 15,13.8 17.5,12.5 16,10
+    """)
+  expect tour_of(yard, 0).route.legs.all(leg => leg.path.to.distance(yard.trees[0].center) > 1000)
 }

@@ -1,0 +1,97 @@
+// Finds straight ways over open paving, so that the mower needn't follow a yard's fence.
+import ./geometry { Bounds, Point, Segment }
+import ./lawn { Lawn, Width }
+import ./nearby { Boxes }
+import ./paving { Paving }
+import ./stripes { Rows, Stop }
+import ./tracks { Crossing }
+
+// The sides of the lawn, its beds and its trees.
+pub type Walls { sides: List<Segment>, boxes: Boxes, width: Width }
+
+pub fn Walls.new(yard: Lawn, width: Width) -> Walls {
+  sides = (yard.obstacles() + [yard.outline]).flat_map(outline => geometry.edges(outline))
+  boxes = sides.map(side => Bounds.around([side.from, side.to]).grown(width / 2 + 1))
+  Walls { sides, boxes: Boxes(Bounds.around(yard.outline), boxes), width }
+}
+
+// Whether the deck touches no wall, and keeps all but its rim off the grass. A narrower way would
+// score a line across finished stripes.
+fn is_open(from: Point, to: Point, walls: Walls, paved: Paving) -> Bool {
+  (path, width) = (Segment { from, to }, walls.width)
+  [0, -0.4, 0.4].all(aside => paved.unpaved(path, [aside * F64(width)], width / 10).is_empty())
+    and not walls.boxes.met_by(path).any(side => path.hits(walls.sides[side], width))
+}
+
+// Joining every pair of stops would take too long. So each is tried against the few that are most
+// nearly across from it, in rows that are further and further away, for as long as that finds any.
+// That gives ways that are nearly the shortest, and `straightened` improves them.
+pub fn between(stops: [Stop], rows: Rows, walls: Walls, paved: Paving) -> List<Crossing> {
+  by_row = List
+    .filled_by(stops.size, i => i)
+    .sorted_by(i => rows.distance_along(stops[i].point))
+    .group_by(i => rows.nearest(stops[i].point))
+
+  // Every row is tried up to this many away, and then fewer and fewer. In a garden that's all.
+  thorough = max(3, 10_000 / stops.size)
+  var crossings = List<Crossing>(), is_joined = Map<(Int, Int), Bool>()
+  for i, stop in stops {
+    (home, along) = (rows.nearest(stop.point), rows.distance_along(stop.point))
+    for sign in [1, -1] {
+      var apart = 0, last_joined = 0
+      while apart <= 2 * last_joined + 2 {
+        if by_row.get(home + sign * apart) is some(row) {
+          at = row.partition_point(other => rows.distance_along(stops[other].point) < along)
+          for other in row[max(at - 2, 0)..min(at + 2, row.size)] {
+            is_open_way = is_joined.get_or_insert_by((min(i, other), max(i, other)), () => {
+              way = join(stop, stops[other], apart <= 1, rows, walls, paved)
+              if way is some(crossing) { crossings.push(crossing) }
+              way is not none
+            })
+
+            if is_open_way { last_joined = apart }
+          }
+        }
+
+        apart += 1 + apart / thorough
+      }
+    }
+  }
+
+  crossings
+}
+
+// A U-turn that can't be straight keeps to one row until it's across from the other's end.
+fn join(
+  from: Stop,
+  to: Stop,
+  may_bend: Bool,
+  rows: Rows,
+  walls: Walls,
+  paved: Paving,
+) -> Crossing? {
+  if from == to { return none }
+  if is_open(from.point, to.point, walls, paved) { return Crossing { from, to } }
+  if not may_bend { return none }
+
+  ahead = rows.along * (rows.distance_along(to.point) - rows.distance_along(from.point))
+  for bend in [from.point.vector() + ahead, to.point.vector() - ahead].map(Point.nearest_to) {
+    if is_open(from.point, bend, walls, paved) and is_open(bend, to.point, walls, paved) {
+      return Crossing { from, bend, to }
+    }
+  }
+
+  none
+}
+
+// Cuts the corners of a way over paving, wherever that's open. It keeps both ends.
+pub fn straightened(way: [Point], walls: Walls, paved: Paving) -> List<Point> {
+  var points: List<Point> = [way[0]], from = 0
+  while from + 1 < way.size {
+    skipped = way[from + 2..].find_last_where(to => is_open(way[from], to, walls, paved))
+    from += if skipped is some(more) { 2 + more } else { 1 }
+    points.push(way[from])
+  }
+
+  points
+}
