@@ -17,6 +17,18 @@ pub data Patches { grid: Grid, surfaces: List<Surface> }
 
 pub fn Patches.count(self, wanted: Surface) -> Int { @surfaces.count(surface => surface == wanted) }
 
+// The surface of the patch whose square has this point. Beyond the grid is outside the outline.
+pub fn Patches.at(self, point: Point) -> Surface {
+  Grid { origin, step, columns, rows } = @grid
+  column = (point.x - origin.x + step / 2).floor_div(step)
+  row = (point.y - origin.y + step / 2).floor_div(step)
+  if 0 <= column < columns and 0 <= row < rows {
+    @surfaces[row * columns + column]
+  } else {
+    :off_limits
+  }
+}
+
 pub fn Grid.over(bounds: Bounds, step: Int) -> Grid {
   Grid {
     origin: Point { x: bounds.low.x + step / 2, y: bounds.low.y + step / 2 },

@@ -2,38 +2,43 @@
 import ./geometry { Bounds, Point, Segment }
 import ./lawn { Lawn, Width }
 import ./nearby { Boxes }
-import ./paving { Paving }
+import ./site { Site }
 import ./stripes { Rows, Stop }
 import ./tracks { Crossing }
 
 // The sides of the lawn, its beds and its trees.
-pub type Walls { sides: List<Segment>, boxes: Boxes, width: Width }
+pub type Walls { sides: List<Segment>, boxes: Boxes }
 
 pub fn Walls.new(yard: Lawn, width: Width) -> Walls {
   sides = (yard.obstacles() + [yard.outline]).flat_map(outline => geometry.edges(outline))
   boxes = sides.map(side => Bounds.around([side.from, side.to]).grown(width / 2 + 1))
-  Walls { sides, boxes: Boxes(Bounds.around(yard.outline), boxes), width }
+  Walls { sides, boxes: Boxes(Bounds.around(yard.outline), boxes) }
 }
 
 // Whether the deck touches no wall, and keeps all but its rim off the grass. A narrower way would
 // score a line across finished stripes.
-fn is_open(from: Point, to: Point, walls: Walls, paved: Paving) -> Bool {
-  (path, width) = (Segment { from, to }, walls.width)
-  [0, -0.4, 0.4].all(aside => paved.unpaved(path, [aside * F64(width)], width / 10).is_empty())
-    and not walls.boxes.met_by(path).any(side => path.hits(walls.sides[side], width))
+fn is_open(from: Point, to: Point, place: Site) -> Bool {
+  (path, width) = (Segment { from, to }, place.width)
+
+  // Many ways that are tried go over grass, which a few patches show far sooner than the shapes do.
+  spots = [0.5, 0.25, 0.75].map(share => path.point_at(share * path.length()))
+  aside = 0.4 * F64(width)
+  spots.all(spot => place.ground.at(spot) is :paving)
+    and not place.walls.boxes.met_by(path).any(side => path.hits(place.walls.sides[side], width))
+    and place.paved.unpaved(path, [-aside, 0, aside], width / 10).is_empty()
 }
 
 // Joining every pair of stops would take too long. So each is tried against the few that are most
 // nearly across from it, in rows that are further and further away, for as long as that finds any.
 // That gives ways that are nearly the shortest, and `straightened` improves them.
-pub fn between(stops: [Stop], rows: Rows, walls: Walls, paved: Paving) -> List<Crossing> {
+pub fn between(stops: [Stop], rows: Rows, place: Site) -> List<Crossing> {
   by_row = List
     .filled_by(stops.size, i => i)
     .sorted_by(i => rows.distance_along(stops[i].point))
     .group_by(i => rows.nearest(stops[i].point))
 
   // Every row is tried up to this many away, and then fewer and fewer. In a garden that's all.
-  thorough = max(3, 10_000 / stops.size)
+  thorough = max(2, 10_000 / stops.size)
   var crossings = List<Crossing>(), is_joined = Map<(Int, Int), Bool>()
   for i, stop in stops {
     (home, along) = (rows.nearest(stop.point), rows.distance_along(stop.point))
@@ -42,9 +47,10 @@ pub fn between(stops: [Stop], rows: Rows, walls: Walls, paved: Paving) -> List<C
       while apart <= 2 * last_joined + 2 {
         if by_row.get(home + sign * apart) is some(row) {
           at = row.partition_point(other => rows.distance_along(stops[other].point) < along)
-          for other in row[max(at - 2, 0)..min(at + 2, row.size)] {
+          each_side = if apart < thorough { 2 } else { 1 }
+          for other in row[max(at - each_side, 0)..min(at + each_side, row.size)] {
             is_open_way = is_joined.get_or_insert_by((min(i, other), max(i, other)), () => {
-              way = join(stop, stops[other], apart <= 1, rows, walls, paved)
+              way = join(stop, stops[other], apart <= 1, rows, place)
               if way is some(crossing) { crossings.push(crossing) }
               way is not none
             })
@@ -62,21 +68,14 @@ pub fn between(stops: [Stop], rows: Rows, walls: Walls, paved: Paving) -> List<C
 }
 
 // A U-turn that can't be straight keeps to one row until it's across from the other's end.
-fn join(
-  from: Stop,
-  to: Stop,
-  may_bend: Bool,
-  rows: Rows,
-  walls: Walls,
-  paved: Paving,
-) -> Crossing? {
+fn join(from: Stop, to: Stop, may_bend: Bool, rows: Rows, place: Site) -> Crossing? {
   if from == to { return none }
-  if is_open(from.point, to.point, walls, paved) { return Crossing { from, to } }
+  if is_open(from.point, to.point, place) { return Crossing { from, to } }
   if not may_bend { return none }
 
   ahead = rows.along * (rows.distance_along(to.point) - rows.distance_along(from.point))
   for bend in [from.point.vector() + ahead, to.point.vector() - ahead].map(Point.nearest_to) {
-    if is_open(from.point, bend, walls, paved) and is_open(bend, to.point, walls, paved) {
+    if is_open(from.point, bend, place) and is_open(bend, to.point, place) {
       return Crossing { from, bend, to }
     }
   }
@@ -85,10 +84,10 @@ fn join(
 }
 
 // Cuts the corners of a way over paving, wherever that's open. It keeps both ends.
-pub fn straightened(way: [Point], walls: Walls, paved: Paving) -> List<Point> {
+pub fn straightened(way: [Point], place: Site) -> List<Point> {
   var points: List<Point> = [way[0]], from = 0
   while from + 1 < way.size {
-    skipped = way[from + 2..].find_last_where(to => is_open(way[from], to, walls, paved))
+    skipped = way[from + 2..].find_last_where(to => is_open(way[from], to, place))
     from += if skipped is some(more) { 2 + more } else { 1 }
     points.push(way[from])
   }

@@ -55,7 +55,7 @@ fn ways_over_paving(layout: Layout, rows: Rows, place: Site) -> List<Crossing> {
     + place.paved_corners()
     + [place.entry()]
   layout.skipped.map(part => Crossing { from: part.from, to: part.to })
-    + shortcuts.between(stops, rows, place.walls, place.paved)
+    + shortcuts.between(stops, rows, place)
 }
 
 // A whole lap is usually driven in passing. That leaves the arcs, and the islands that no piece
@@ -179,9 +179,7 @@ fn follow(place: Site, links: [Int], network: Tracks) -> Route {
     track = network.links[alike[0]].track
     var points = alike.flat_map(link => network.links[link].points)
     points.dedup()
-    if track is :crossing {
-      points = shortcuts.straightened(points, place.walls, place.paved)
-    }
+    if track is :crossing { points = shortcuts.straightened(points, place) }
 
     for point in points { route.drive_to(point, track) }
   }

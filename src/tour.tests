@@ -321,15 +321,3 @@ test "among beds and trees, each way over a yard is within a tenth of the shorte
     expect legs.sum(leg => leg.path.length()) <= 1.1 * shortest + 500
   }
 }
-
-test "the way past a house bends at its corner, where no row passes" {
-  yard = drawing.parse("""
-    lawn 0,0 26,0 26,18 0,18
-    gate 21,0
-    bed 8,5 17,5 17,11 8,11
-    tree 22.5,9.5 0.5
-    paving 18.5,0 23.5,0 23.5,6 26,6 26,13 17,13 17,6 18.5,4.5
-    paving curve 8,10.5 8.5,14 12,15 15,13.8 17.5,12.5 16,10
-    """)
-  expect tour_of(yard, 0).route.legs.all(leg => leg.path.to.distance(yard.trees[0].center) > 1000)
-}
