@@ -7,6 +7,14 @@ import ./lawn { Width }
 // crossing goes over paving, and isn't meant to cut anything.
 pub type Track = gateway | edging | stripe_out | stripe_back | crossing
 
+pub fn Track.reversed(self) -> Track {
+  match self {
+    :stripe_out => :stripe_back
+    :stripe_back => :stripe_out
+    :gateway | :edging | :crossing => self
+  }
+}
+
 pub data Leg { path: Segment, track: Track }
 
 pub type Route { pub readonly start: Point, pub readonly end: Point, pub readonly legs: List<Leg> }

@@ -70,13 +70,19 @@ fn stop_at(distance: F64, lap: Int, sides: [Segment], starts: [F64]) -> Stop {
 pub fn of_stripes(laid: [Stripe], rows: Rows, place: Site) -> Layout {
   var layout = Layout { kept: [], skipped: [] }
   for stripe in laid {
-    breaks = breaks_in(stripe, place)
+    (low, high) = stripe.ends()
+    path = Segment { from: low.point, to: high.point }
+    whole = Span { start: 0, end: path.length() }
+
+    // The deck's edges find a sliver of grass beside paving, which the picture would show as scrap.
+    edge = F64(place.width) / 2 - 1
+    grass = grass_along(path, [-edge, 0, edge], place.ground, place.paved, place.width)
+    breaks = spans.gaps(grass, whole).filter_map(gap => break_for(gap, low, high, place))
     if breaks.is_empty() {
-      layout.kept.push(stripe)
+      layout.kept.push(Stripe { ..stripe, is_paved: grass.is_empty() })
       continue
     }
 
-    whole = Span { start: 0, end: stripe.path().length() }
     layout.kept += spans.gaps(breaks, whole).map(run => stripe.part(run, rows))
     layout.skipped += breaks.map(gap => stripe.part(gap, rows))
   }
@@ -84,30 +90,20 @@ pub fn of_stripes(laid: [Stripe], rows: Rows, place: Site) -> Layout {
   layout
 }
 
-// They're measured from the stripe's low end.
-fn breaks_in(stripe: Stripe, place: Site) -> List<Span> {
-  (low, high) = stripe.ends()
+// Returns the part of a gap in the grass that a stripe skips, or none if it carries on. Both are
+// measured from `low`.
+fn break_for(gap: Span, low: Stop, high: Stop, place: Site) -> Span? {
   path = Segment { from: low.point, to: high.point }
-  (width, length) = (place.width, path.length())
+  (is_first, is_last) = (gap.start == 0, gap.end == path.length())
 
-  // The deck's edges find a sliver of grass beside the paving, which the picture would show as
-  // scrap.
-  edge = F64(width) / 2 - 1
-  grass = grass_along(path, [-edge, 0, edge], place.ground, place.paved, width)
-
-  var breaks = List<Span>()
-  for gap in spans.gaps(grass, Span { start: 0, end: length }) {
-    (is_first, is_last) = (gap.start == 0, gap.end == length)
-    carries_on = gap.length() <= longest_gap(width)
-      and (not is_first or place.is_edged_at(low))
-      and (not is_last or place.is_edged_at(high))
-      and (not (is_first or is_last) or keeps_near_grass(path, gap, place))
-    start = if is_first { 0 } else { gap.start + overrun(width) }
-    end = if is_last { length } else { gap.end - overrun(width) }
-    if not carries_on and start < end { breaks.push(Span { start, end }) }
-  }
-
-  breaks
+  // At the stripe's end, the grass resumes along a lap that's driven there.
+  carries_on = gap.length() <= longest_gap(place.width)
+    and (not is_first or place.is_edged_at(low))
+    and (not is_last or place.is_edged_at(high))
+    and (not (is_first or is_last) or keeps_near_grass(path, gap, place))
+  start = if is_first { gap.start } else { gap.start + overrun(place.width) }
+  end = if is_last { gap.end } else { gap.end - overrun(place.width) }
+  if carries_on or start >= end { none } else { Span { start, end } }
 }
 
 // Whether a gap that has grass at one end keeps within three widths of some.

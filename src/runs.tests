@@ -78,3 +78,13 @@ test "a stripe is kept for a single patch, but not for a crack between slabs" {
   expect xs_in(9, layout_of("{slabs}paving 15.04,4 21,4 21,6 15.04,6").kept)
     == [(9250, 261), (15_275, 14_775)]
 }
+
+test "a short stripe that's all paving stays as a way across, and has no shade" {
+  neck = "bed -1,3 9,3 9,7 -1,7\nbed 11,3 21,3 21,7 11,7\npaving 8,4.5 12,4.5 12,5.5 8,5.5"
+  yard = drawing.parse("lawn 0,0 20,0 20,10 0,10\ngate 0,1\n{neck}")
+  place = Site(yard, 500)
+  rows = Rows(place.edges, 0, 500)
+  layout = of_stripes(stripes.lay(place.edges, rows), rows, place)
+  expect layout.skipped == []
+  expect layout.kept.filter(stripe => stripe.track() is :crossing).map(stripe => stripe.row) == [9]
+}

@@ -48,6 +48,26 @@ pub fn awkward_drawing(seed: u64, scale: F64 = 1, middle: Vec2<F64> = vec2(0.0, 
   text + "gate {gate_near(shape, placed(spot(edit rng) * 2, paper))}\n"
 }
 
+// Some patios and paths for that lawn, from slivers to ones that cover all of it.
+pub fn awkward_paving(seed: u64, scale: F64 = 1, middle: Vec2<F64> = vec2(0.0, 0.0)) -> Text {
+  var rng = random.new(~seed), text = ""
+  paper = Paper { snap: if rng.below(2) == 0 { 0.25 } else { 0.001 }, scale, middle }
+  for _ in 0..=rng.below(4) {
+    center = spot(edit rng)
+    if rng.below(2) == 0 {
+      text += "paving {blob(edit rng, center, 2 + 4 * rng.float(), paper)}\n"
+      continue
+    }
+
+    breadth = (0.02 + 4 * rng.float() * rng.float()) * scale
+    text += "path {breadth.to_fixed(3)} {written(center, paper)} {written(center + vec2(0.5, 0.0), paper)}"
+    for _ in 0..rng.below(4) { text += " {written(spot(edit rng) * 1.5, paper)}" }
+    text += "\n"
+  }
+
+  text
+}
+
 // If the place is over 0.99 m from the lawn's edge, this brings it straight in to that distance.
 fn gate_near(shape: Str, place: Vec2<F64>) -> Text {
   corner = shape.words().last() else panic("a blob has corners")

@@ -15,7 +15,8 @@ pub data Stop { lap: Int?, corner: Int, point: Point }
 
 // A stripe is driven from `from` to `to`. Even rows run out and odd rows run back, so the pattern
 // lines up on both sides of a bed. `span` is the part of its row that it takes up, low end first.
-pub data Stripe { row: Int, span: (F64, F64), from: Stop, to: Stop }
+// One that's all paving is only ever driven to get somewhere else.
+pub data Stripe { row: Int, span: (F64, F64), from: Stop, to: Stop, is_paved: Bool = false }
 
 // The numbers of some stripes in successive rows, which can be mowed back and forth.
 pub type Piece = List<Int>
@@ -41,7 +42,10 @@ fn Rows.level(self, point: Point) -> F64 {
   (point.vector().dot(@along.perpendicular()) - @edge) / @breadth * F64(@gaps) - 1
 }
 
-pub fn Rows.nearest(self, point: Point) -> Int { geometry.nearest_int(@level(point)) }
+// If the mower only just fits, the outer lap is one point, and has no breadth to divide.
+pub fn Rows.nearest(self, point: Point) -> Int {
+  if @gaps == 0 { 0 } else { geometry.nearest_int(@level(point)) }
+}
 
 pub fn Rows.distance_along(self, point: Point) -> F64 { point.vector().dot(@along) }
 
@@ -87,7 +91,7 @@ pub fn Stop.progress(self, corners: Lap) -> (Int, F64) {
 pub fn Stripe.path(self) -> Segment { Segment { from: @from.point, to: @to.point } }
 
 pub fn Stripe.track(self) -> Track {
-  if @row % 2 == 0 { :stripe_out } else { :stripe_back }
+  if @is_paved { :crossing } else if @row % 2 == 0 { :stripe_out } else { :stripe_back }
 }
 
 pub fn heading(direction: Degrees) -> Vec2<F64> {

@@ -321,3 +321,77 @@ test "among beds and trees, each way over a yard is within a tenth of the shorte
     expect legs.sum(leg => leg.path.length()) <= 1.1 * shortest + 500
   }
 }
+
+// A model of grass being near, as a patch or else as a sliver just off some side of the paving.
+fn has_grass_within(reach: F64, spot: Point, yard: Lawn, ground: Patches) -> Bool {
+  var has_patch = false
+  around = Segment { from: spot, to: spot }
+  ground.grid.each_near(around, geometry.nearest_int(reach) + 1, (patch, center) => {
+    if ground.surfaces[patch] is :grass and center.distance(spot) <= reach { has_patch = true }
+  })
+
+  has_patch or yard.paving.flat_map(shape => geometry.edges(shape)).any(side => {
+    left = side.vector().normalize_or_zero().perpendicular()
+    [1.0, -1.0]
+      .flat_map(aside => spots_on(side.moved(left * aside), ground.grid.step / 2))
+      .any(near => {
+        near.distance(spot) <= reach and not is_on_paving(near, yard)
+      })
+  })
+}
+
+fn is_on_paving(spot: Point, yard: Lawn) -> Bool {
+  yard.paving.any(shape => samples.is_surrounded(spot, shape))
+}
+
+fn spots_on(path: Segment, apart: Int) -> List<Point> {
+  steps = 1 + geometry.nearest_int(path.length()) / apart
+  List.filled_by(steps + 1, i => path.point_at(path.length() * F64(i) / F64(steps)))
+}
+
+fn expect_paving_spared(yard: Lawn, direction: Degrees, width: Width) {
+  (place, size) = (Site(yard, width), F64(width))
+  rows = Rows(place.edges, direction, width)
+  sides = yard.paving.flat_map(shape => geometry.edges(shape))
+  for leg in drive(place, direction).route.legs {
+    spots = spots_on(leg.path, width / 2)
+    match leg.track {
+      :gateway => {}
+
+      // It may cross a line of grass that's no wider than a patch.
+      :crossing =>
+        expect spots.all(spot => is_on_paving(spot, yard) or is_near(sides, spot, size / 10))
+
+      // Halfway over six widths of paving, the grass may have been at the deck's very front.
+      :edging => expect spots.all(spot => has_grass_within(3.6 * size, spot, yard, place.ground))
+      :stripe_out | :stripe_back => {
+        expect spots.all(spot => has_grass_within(3.6 * size, spot, yard, place.ground))
+        expect spots.any(spot => has_grass_within(0.7 * size, spot, yard, place.ground))
+        expect (rows.nearest(leg.path.from) % 2 == 0) == (leg.track is :stripe_out)
+      }
+    }
+  }
+}
+
+test "with paving, it still cuts all it can reach, and leaves the grass only to cross over" (
+  seed: u64,
+  tenths: Tenths,
+  width: Width,
+  usual: UsualWidth,
+  far: (FarPlace, FarPlace),
+) {
+  set_time_limit(120s)
+  (scale, middle) = (F64(width) / F64(usual), vec2(F64(far.0), F64(far.1)))
+  yard = drawing.parse(
+    samples.awkward_drawing(seed, scale, middle) + samples.awkward_paving(seed, scale, middle)
+  )
+  expect_good_route_or_no_room(yard, Degrees.units(tenths), width)
+  expect_paving_spared(yard, Degrees.units(tenths), width) catch edging.GateBlocked(_) {}
+}
+
+test "a paved spot that the mower only just fits in gets a route" {
+  scale = 100.0 / 420
+  yard = drawing.parse(samples.awkward_drawing(5115, scale) + samples.awkward_paving(5115, scale))
+  expect Site(yard, 100).edges.laps[0].size == 1
+  expect_good_route(yard, 0, 100)
+}

@@ -47,7 +47,7 @@ pub fn Tracks.new(place: Site, all_stripes: [Stripe], crossings: [Crossing]) -> 
   }
 
   forward = forward_links(place, stops)
-  backward = forward.map(link => link.reversed(link.track)).sorted_by(link => link.from)
+  backward = forward.map(link => link.reversed()).sorted_by(link => link.from)
 
   var links = List<Link>(), costs = List<u32>()
   for stop in 0..stops.size {
@@ -70,9 +70,7 @@ pub fn Tracks.new(place: Site, all_stripes: [Stripe], crossings: [Crossing]) -> 
     } else {
       // Driving a stripe the wrong way would change its shade, so that's a last resort.
       costs.push(u32.max_value())
-      links.push(
-        along.reversed(if along.track is :stripe_out { :stripe_back } else { :stripe_out })
-      )
+      links.push(along.reversed())
     }
   }
 
@@ -86,7 +84,7 @@ pub fn Tracks.new(place: Site, all_stripes: [Stripe], crossings: [Crossing]) -> 
     }
 
     costs.extend([over.centimeters(), over.centimeters()])
-    links += [over, over.reversed(:crossing)]
+    links += [over, over.reversed()]
   }
 
   network = Network.from_edges(stops.size, links.map(link => (link.from, link.to)))
@@ -99,8 +97,8 @@ fn standstill(number: Int, stop: Stop) -> Link {
   Link { from: number, to: number, points: [stop.point], track: :crossing }
 }
 
-fn Link.reversed(self, track: Track) -> Link {
-  Link { from: @to, to: @from, points: @points.reversed(), track }
+fn Link.reversed(self) -> Link {
+  Link { from: @to, to: @from, points: @points.reversed(), track: @track.reversed() }
 }
 
 fn Link.centimeters(self) -> u32 {
