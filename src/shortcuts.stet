@@ -11,7 +11,7 @@ pub type Walls { sides: List<Segment>, boxes: Boxes }
 
 pub fn Walls.new(yard: Lawn, width: Width) -> Walls {
   sides = (yard.obstacles() + [yard.outline]).flat_map(outline => geometry.edges(outline))
-  boxes = sides.map(side => Bounds.around([side.from, side.to]).grown(width / 2 + 1))
+  boxes = sides.map(side => Bounds.around([side.from, side.to]).grown(6 * width / 10))
   Walls { sides, boxes: Boxes(Bounds.around(yard.outline), boxes) }
 }
 
@@ -23,8 +23,9 @@ fn is_open(from: Point, to: Point, place: Site) -> Bool {
   // Many ways that are tried go over grass, which a few patches show far sooner than the shapes do.
   spots = [0.5, 0.25, 0.75].map(share => path.point_at(share * path.length()))
   aside = 0.4 * F64(width)
+  room = width + width / 100 + 2  // That's a little less than the laps have, so it can leave them.
   spots.all(spot => place.ground.at(spot) is :paving)
-    and not place.walls.boxes.met_by(path).any(side => path.hits(place.walls.sides[side], width))
+    and not place.walls.boxes.met_by(path).any(side => path.hits(place.walls.sides[side], room))
     and place.paved.unpaved(path, [-aside, 0, aside], width / 10).is_empty()
 }
 
@@ -83,8 +84,14 @@ fn join(from: Stop, to: Stop, may_bend: Bool, rows: Rows, place: Site) -> Crossi
   none
 }
 
-// Cuts the corners of a way over paving, wherever that's open. It keeps both ends.
+// Shortens a way over paving, and keeps both its ends. Every leg that this makes is open.
 pub fn straightened(way: [Point], place: Site) -> List<Point> {
+  var points = without_needless_bends(way, place)
+  for _ in 0..2 { points = slid_back(points, place).reversed() }
+  without_needless_bends(points, place)
+}
+
+fn without_needless_bends(way: [Point], place: Site) -> List<Point> {
   var points: List<Point> = [way[0]], from = 0
   while from + 1 < way.size {
     skipped = way[from + 2..].find_last_where(to => is_open(way[from], to, place))
@@ -93,4 +100,24 @@ pub fn straightened(way: [Point], place: Site) -> List<Point> {
   }
 
   points
+}
+
+// A corner of the grass may have no stop by it, so that a way bends far beyond it. This moves each
+// such bend back along the leg that leads to it, as far as is open.
+fn slid_back(take way: List<Point>, place: Site) -> List<Point> {
+  for i in 1..way.size - 1 {
+    (leg, next) = (Segment { from: way[i - 1], to: way[i] }, way[i + 1])
+    detour = leg.length() + leg.to.distance(next) - leg.from.distance(next)
+    if detour < F64(place.width) / 2 { continue }
+
+    for sixteenths in 1..16 {
+      bend = leg.point_at(leg.length() * F64(sixteenths) / 16)
+      if is_open(bend, next, place) and is_open(leg.from, bend, place) {
+        way[i] = bend
+        break
+      }
+    }
+  }
+
+  way
 }
