@@ -5,14 +5,13 @@
 // shapes that overlap, or leave too little room between them, need no special handling.
 import ./geometry { Point, Segment }
 import ./lawn { Lawn, Width }
-import ./patches { Grid, Patches }
+import ./patches { Grid, Patches, Surface }
 import ./safety
 
 // A closed loop, with the open lawn on its left.
 pub type Lap = List<Point>
 
-// The first lap is the outer one, and starts where the gateway meets it. Paving's clearance is kept
-// as 0, since it needs a stripe no more than the very edge does.
+// The first lap is the outer one, and starts where the gateway meets it.
 pub type Edging { pub readonly laps: List<Lap>, grid: Grid, clearances: List<u16>, width: Width }
 
 pub data GateBlocked {}
@@ -26,7 +25,7 @@ fn lap_clearance(width: Width) -> Int { width / 2 + width / 200 + tolerance(widt
 
 pub fn find(yard: Lawn, ground: Patches, width: Width) -> Edging {
   grid = ground.grid
-  var clearances = measure_clearances(yard, grid, width)
+  clearances = measure_clearances(yard, grid, width)
   level = lap_clearance(width)
   is_roomy = List.filled_by(grid.patch_count(), i => {
     ground.surfaces[i] is not :off_limits and clearances[i] >= level
@@ -46,26 +45,31 @@ pub fn find(yard: Lawn, ground: Patches, width: Width) -> Edging {
   entry = entry_on(outer, yard, width) else fail GateBlocked {}
   contours[0] = outer[entry..] + outer[..entry]
   laps = contours.map(contour => simplified(contour, F64(tolerance(width))))
-
-  for patch, surface in ground.surfaces {
-    if surface is :paving { clearances[patch] = 0 }
-  }
-
   Edging { laps, grid, clearances, width }
 }
 
-// Whether the laps cut all the grass that a pass along `path` would. They cut up to a width from
-// every edge, and the extra patch here allows for the ground between patches' centers.
-pub fn Edging.already_cuts(self, path: Segment) -> Bool {
+// Whether the laps leave any of this surface that a pass along `path` would go over, or come within
+// `margin` of. They cut up to a width from every edge, and the extra patch here allows for the
+// ground between patches' centers.
+pub fn Edging.leaves(
+  self,
+  surface: Surface,
+  path: Segment,
+  ground: Patches,
+  margin: Int = 0,
+) -> Bool {
   step = @grid.step
-  var is_cut = true
-  @grid.each_near(path, @width / 2 + step, (patch, center) => {
-    if is_cut and @clearances[patch] >= @width - step and path.sweeps(center, @width + 2 * step) {
-      is_cut = false
+  var is_left = false
+  @grid.each_near(path, @width / 2 + step + margin, (patch, center) => {
+    if not is_left
+        and @clearances[patch] >= @width - step
+        and ground.surfaces[patch] == surface
+        and path.sweeps(center, @width + 2 * (step + margin)) {
+      is_left = true
     }
   })
 
-  is_cut
+  is_left
 }
 
 // Rounds down, and only measures as far as one width.

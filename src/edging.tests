@@ -63,6 +63,8 @@ test "a gate that the mower can't get through is refused" {
 
 test "the laps already cut a narrow path, but not a wider one" {
   across = Segment { from: at(4000, 265), to: at(4000, 585) }
-  expect edging_of("lawn 0,0 8,0 8,0.85 0,0.85\ngate 0,0.4").already_cuts(across)
-  expect not edging_of("lawn 0,0 8,0 8,1.05 0,1.05\ngate 0,0.4").already_cuts(across)
+  (breadth, is_cut) = each((0.85, true), (1.05, false))
+  yard = drawing.parse("lawn 0,0 8,0 8,{breadth} 0,{breadth}\ngate 0,0.4")
+  ground = patches.sample(yard, 500)
+  expect find(yard, ground, 500).leaves(:grass, across, ground) == not is_cut
 }

@@ -4,6 +4,7 @@ import ./edging { Edging, Lap }
 import ./geometry { Point, Segment }
 import ./lawn { Width }
 import ./route { Track }
+import ./site { Site }
 import ./spans { Span }
 
 // The direction of the stripes, in degrees counterclockwise from east.
@@ -135,9 +136,8 @@ fn row_crossings(edges: Edging, rows: Rows) -> List<List<Crossing>> {
 
 // A piece goes on for as long as each stripe has just one neighbor in the next row, and shares it
 // with no other. Stripes that the laps make needless are in no piece.
-pub fn divide(stripes: [Stripe], edges: Edging) -> List<Piece> {
-  needed =
-    List.filled_by(stripes.size, i => i).filter(i => { not edges.already_cuts(stripes[i].path()) })
+pub fn divide(stripes: [Stripe], place: Site) -> List<Piece> {
+  needed = List.filled_by(stripes.size, i => i).filter(i => stripes[i].is_needed(place))
 
   var pieces = List<Piece>(), piece_of = Map<Int, Int>(), previous = List<Int>()
   for row in needed.chunks_by(i => stripes[i].row) {
@@ -157,6 +157,19 @@ pub fn divide(stripes: [Stripe], edges: Edging) -> List<Piece> {
   }
 
   pieces
+}
+
+fn Stripe.is_needed(self, place: Site) -> Bool {
+  (path, edges, ground) = (@path(), place.edges, place.ground)
+  if edges.leaves(:grass, path, ground) { return true }
+
+  // A stone or a path may cover the little that the laps leave it, which mustn't change the route.
+  // That doesn't go for a drive whose only grass is a verge.
+  is_whole = @from.lap is not none and @to.lap is not none
+  is_whole
+    and not @is_paved
+    and edges.leaves(:paving, path, ground)
+    and edges.leaves(:grass, path, ground, margin: 3 * place.width)
 }
 
 fn Stripe.borders(self, above: Stripe) -> Bool {

@@ -9,8 +9,8 @@ fn edging_of(text: Str) -> Edging {
 }
 
 fn piece_sizes(text: Str, direction: Degrees) -> List<Int> {
-  edges = edging_of(text)
-  divide(lay(edges, Rows(edges, direction, 500)), edges).map(piece => piece.size)
+  place = Site(drawing.parse(text), 500)
+  divide(lay(place.edges, Rows(place.edges, direction, 500)), place).map(piece => piece.size)
 }
 
 test "stripes follow the direction, alternate, and are just under a width apart" {
@@ -48,4 +48,13 @@ test "a U is three pieces across its arms, and one along them" {
 
 test "a path that the lap cuts gets no stripes" {
   expect piece_sizes("lawn 0,0 8,0 8,0.85 0,0.85\ngate 0,0.4", each(0, 45, 90)) == []
+}
+
+test "a drive gets no stripes for verges that the lap cuts" {
+  expect piece_sizes("{plot}paving 0.3,0.3 9.7,0.3 9.7,5.7 0.3,5.7", each(0, 45, 90)) == []
+}
+
+test "a stone takes no stripe away, even one that has only the stone to cover" {
+  stone = "paving 0.4,0.4 1.3,0.4 0.4,1.3"
+  expect piece_sizes("{plot}{stone}", 135) == piece_sizes(plot, 135)
 }

@@ -26,7 +26,7 @@ pub fn drive(place: Site, direction: Degrees) -> Tour {
 
   rows = Rows(place.edges, direction, place.width)
   layout = runs.of_stripes(stripes.lay(place.edges, rows), rows, place)
-  pieces = stripes.divide(layout.kept, place.edges)
+  pieces = stripes.divide(layout.kept, place)
 
   // Until paving breaks a lap or a stripe, the route is just what it would be on grass.
   is_broken = not layout.skipped.is_empty() or place.rounds.any(round => round is not :whole)
