@@ -58,12 +58,20 @@ None.
   across. Rows alternate across the whole lawn, so the pattern lines up on both sides of a bed. A
   stripe is left out if the laps cut its ground.
 - A stripe or a lap carries on over paving just if grass resumes within six widths, anywhere across
-  the deck. Otherwise it ends half a width past the last grass, so that the mower turns on paving.
+  the deck, or up to seven on a lap's bend. Otherwise it ends half a width past the last grass, so
+  that the mower turns on paving.
+- A narrow path does change the route where a lap would run along it for over six widths, or where
+  a whole lap or stripe would be on it, as beside a bed or a tree. Those would be for paving alone.
+- A stripe is left out if the laps cut all its grass, as with a drive's thin verges. But within three
+  widths of grass that needs stripes, an unbroken one stays if it would have been needed unpaved.
+- A stripe is driven for a sliver of grass beside paving, even one with no patch's center in it. A
+  crack between slabs that's no wider than a patch is mowed across only for the centers that it has.
 - A stripe also crosses up to six widths of paving to end on a lap that's driven there, if that keeps
   it within three widths of grass. So a stepping stone by the fence changes nothing.
 - Between pieces the mower follows laps and stripes, and takes a stripe against its direction only
   if there's no other way. In a direction where paving breaks or replaces a lap or a stripe, it also
-  cuts straight across paving that's about as wide as the deck, or wider.
+  cuts straight across paving that's at least 0.8 widths wide. There it may pass as near to an edge
+  as 0.5% of its width plus 1 mm.
 - It drives each whole lap as it leaves it for the last time. What paving leaves of a lap is driven
   after the stripes that end on it, and isn't counted as a piece. No lap follows the paving's edge.
 - The prices only choose among the directions, so `--paving-cost` changes no direction's route.

@@ -1,9 +1,9 @@
 # Mowing the Awkward Lawn
 
-Plans stripes around a lawn's beds and trees. For each of several directions, it divides the lawn
-into pieces that can be mowed back and forth, orders them, and connects them along the edging laps.
-It prints how the directions compare, and saves an animated SVG of the cheapest route, with light
-and dark stripes and with the scraps to trim by hand in orange.
+Plans stripes around a lawn's beds and trees, and across its paving. For each of several directions,
+it divides the lawn into pieces that can be mowed back and forth, orders them, and connects them
+along the edging laps. It prints how the directions compare, and saves an animated SVG of the
+cheapest route, with light and dark stripes and with the scraps to trim by hand in orange.
 
     stet build
     tmp/main examples/cottage.lawn --width 0.53 --out tmp/cottage.svg
@@ -38,28 +38,67 @@ Write one shape on each line, in meters, with x to the east and y to the north.
     bed curve 3,3 6,2.5 5,5 3,5   # a smooth outline through these points
     bed circle 9,3 1              # the center and the radius
     tree 2,6.5 0.3                # the same
+    paving 8,0 12,0 12,2 8,2      # any shape that a bed can be
+    path 1.2 0,2 4,1 8,1          # the width, and then points along its middle
 
-There's one lawn, which can be a `curve` or a `circle` too, and one gate. Beds and trees may overlap
-each other and the edge.
+There's one lawn, which can be a `curve` or a `circle` too, and one gate. Beds, trees and paving may
+overlap each other and the edge, and a path may cross itself.
 
 A drawing is refused unless it keeps to these limits:
-- **No lawn or bed may cross or touch itself.** Two of its sides may share only the corner where one
-  meets the next. That goes by the points as written, to the millimeter, for a `curve` too. You may
-  write a corner twice running, repeat the first at the end, or put one partway along a side.
+- **No lawn, bed or paving may cross or touch itself.** Two of its sides may share only the corner
+  where one meets the next. That goes by the points as written, to the millimeter, for a `curve`
+  too. You may write a corner twice running, repeat the first at the end, or put one partway along a
+  side.
+- **A path has a width of at least 0.001, and two different points.**
 - **The gate is at most 1 m from the lawn's edge,** inside or outside. For a curve or a circle,
   that's the edge as it's pictured.
 - **The upright rectangle around the lawn's edge is at most 4,000,000 times the square of the
-  cutting width.** With a 0.5 m mower, that's a square of 1 km. Beds and trees don't count.
+  cutting width.** With a 0.5 m mower, that's a square of 1 km. Beds, trees and paving don't count.
 
 A garden takes a moment to plan. With a 0.5 m mower, six hectares with 500 trees take about 3
-seconds, and an orchard of 2,000 trees takes 5. A lawn at the size limit takes 30 seconds to a minute
-on four cores, and 3 to 3.5 GB. Memory goes by the rectangle, so a thin diagonal verge needs as much
-as a square, and each further core takes about 0.4 GB more.
+seconds, or 4 to 8 with 40 paths, and an orchard of 2,000 trees takes 5. A lawn at the size limit
+takes 30 seconds to a minute on four cores, and 3 to 4 GB. Memory goes by the rectangle, so a thin
+diagonal verge needs as much as a square, and each further core takes about 0.4 GB more.
+
+## A garden with paving
+Draw the `lawn` around grass and paving together. Paving counts only inside it, and beds and trees
+win over paving. This is the main part of examples/courtyard.lawn:
+
+    lawn 0,0 26,0 26,18 0,18
+    gate 21,0
+    bed 8,5 17,5 17,11 8,11                                     # the house
+    paving 18.5,0 23.5,0 23.5,6 26,6 26,13 17,13 17,6 18.5,4.5  # the drive and the yard
+    paving curve 8,10.5 8.5,14 12,15 15,13.8 17.5,12.5 16,10    # the patio
+    path 1.2 12.5,5 12.5,3 15,2 19,2                            # to the front door
+    paving circle 6.9,8 0.25                                    # a stepping stone
+
+The mower cuts right up to paving, and turns on it. A stripe or a lap carries on over paving if grass
+resumes within six widths, and none is driven for paving alone. Otherwise the mower crosses paving by
+a short way, to get to other grass or the gate. The picture shows paving as stone, with a thin line
+where the mower went.
+
+    tmp/main examples/courtyard.lawn --width 0.5 --out tmp/courtyard.svg
+
+    direction  pieces  turns  twice m²  paved m   cost
+           0°      12     78      37.2    100.6  487.0  <- chosen
+          15°      12     98      53.5    104.9  603.9
+          …
+    Cost = 4 × turns + 2 × m² crossed twice + 1 × m on paving
+
+    Mow at 0°: 703 m from the gate and back, with 78 turns.
+    Lawn     254.43 m²  101,771 patches
+    Cut      254.11 m²  101,643 patches
+    To trim    0.32 m²      128 patches
+    Paving   139.24 m²   55,696 patches
+
+`paved m` is how far the mower's center travels on paving, and `--paving-cost` is the price of each
+meter. The other areas count only grass. If there's no grass that the mower can cut, the drawing is
+refused.
 
 ## How sure it is
 The proofs start from the points as they were read. Apart from the check on a curve's written points,
-a curve or a round bed is already a polygon. They end at the plan, which is proved to be the one
-that's handed to the report and the picture. They don't say that a plan is always found.
+a curve, a circle or a path is already made of polygons. They end at the plan, which is proved to be
+the one that's handed to the report and the picture. They don't say that a plan is always found.
 src/exact.stet defines "went over", "inside" and "meets itself".
 
 **Proved,** of the checks on a drawing:
@@ -71,14 +110,17 @@ src/exact.stet defines "went over", "inside" and "meets itself".
 
 **Proved,** for every plan that it returns:
 - The chosen route is unbroken, and starts and ends at the gate.
-- A patch is lawn just if its center is inside the outline, and inside no bed's or tree's polygon.
-- Each patch of lawn is counted once: as cut if the deck was over its center at some moment, and
-  otherwise as left for trimming. It's crossed twice if the deck came onto it more than once.
+- A patch counts just if its center is inside the outline, and inside no bed's or tree's polygon.
+  It's paving if its center is inside some paving's polygon too, and otherwise grass.
+- Each of those is counted once: paving as paving, and grass as cut if the deck was over its center
+  at some moment, and otherwise as left for trimming. Grass is crossed twice if the deck came onto
+  it more than once.
+- The chosen route cuts at least one patch of grass.
 - Every direction that the planner is given has a trial, and none costs less than the chosen one. A
   tie goes to the smallest angle.
-- Each cost follows from the stated prices, turns and area. The area is that of the patches which
-  that trial's route crosses twice, to the nearest 0.1 m². The turns are counted on that route too,
-  but how they're counted is only tested.
+- Each cost follows from the stated prices, turns, area and meters on paving. The area is that of
+  the grass which that trial's route crosses twice, to the nearest 0.1 m². The turns and the meters
+  are measured on that route too, but how they're measured is only tested.
 
 **Checked on every run, by a check that's proved:** at no moment of the chosen route is any part of
 the deck over a bed or a tree. All of it is on the lawn too, except on the first and last legs,
@@ -91,17 +133,24 @@ that crosses the outline away from the gate, and that part of it is only tested.
   check, its stripes run in the stated direction, and it cuts all that the mower can reach with a
   tenth of its width to spare on each side. A lawn is refused at the gate only if a model finds no
   straight way in with room to spare.
-- The count of turns, against a model.
+- The same with random paving, and also that the mower leaves the laps and stripes only on paving,
+  that no lap or stripe goes far from grass, and that the shades line up.
+- That a way over a yard is within a tenth, plus a width, of a model's shortest. By examples: the
+  rule of six widths, that stepping stones and a narrow path leave the route alone, which stretch at
+  the gate is mowed, and that a drawing without paving gets the output that it always did.
+- The count of turns, and where a route is on paving, against models.
 - Reading the drawing and the options. That includes giving each shape's corners and the gate to
   their checks, and which mistake and line are reported.
 - That the gate goes on the nearest part of the edge, that a curve keeps near its points without
-  looping between them, that a circle's polygon holds the circle, and which directions are tried by
-  default.
-- That lawns with thousands of trees, beds or bays are planned in seconds, and that one at the size
-  limit is planned at all. That last test is slow/square.sh, which is run by hand.
+  looping between them, that a circle's or a path's polygons hold it closely, and which directions
+  are tried by default.
+- That lawns with thousands of trees, beds or bays, or with 40 paths, are planned in seconds, and
+  that one at the size limit is planned at all. That last test is slow/square.sh, which is run by
+  hand.
 - That the report and the picture state the plan's figures and mark the chosen row, and that the
-  picture has the route, its shades, and the beds, trees and gate in their places. These tests read
-  the SVG's text, and no browser draws it.
+  picture has the route, its shades, and the beds, trees, paving and gate in their places. These
+  tests read the SVG's text, and no browser draws it.
 
 The order of the pieces is a good one, and may not be the best. Among hundreds of trees, another
-order can change a direction's cost by several percent.
+order can change a direction's cost by several percent. Among a few, it now and then crosses a drive
+four times where twice would do.
