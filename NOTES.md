@@ -24,7 +24,8 @@ None.
   arithmetic exact. The width is from 0.1 to 20 m, in whole millimeters.
 - A line of the drawing, and its comment, ends at LF, CR, CR LF or any other Unicode line break.
 - Between two of its points, a curve never doubles back, and it strays from the straight line by at
-  most an eighth of their distance. If the points make a shape with no dents, the curve holds it all.
+  most an eighth of their distance. If the points make a shape with no dents, the curve holds it
+  all.
 - A circle is measured as a polygon that's at most 7 mm outside it, and so is a path, whose ends
   and bends are round.
 - The size limit goes by that polygon, and by a curve as it's smoothed. So a 0.5 m mower gets a
@@ -62,12 +63,13 @@ None.
   that the mower turns on paving.
 - A narrow path does change the route where a lap would run along it for over six widths, or where
   a whole lap or stripe would be on it, as beside a bed or a tree. Those would be for paving alone.
-- A stripe is left out if the laps cut all its grass, as with a drive's thin verges. But within three
-  widths of grass that needs stripes, an unbroken one stays if it would have been needed unpaved.
+- A stripe is left out if the laps cut all its grass, as with a drive's thin verges. But within
+  three widths of grass that needs stripes, an unbroken one stays if it would have been needed
+  unpaved.
 - A stripe is driven for a sliver of grass beside paving, even one with no patch's center in it. A
   crack between slabs that's no wider than a patch is mowed across only for the centers that it has.
-- A stripe also crosses up to six widths of paving to end on a lap that's driven there, if that keeps
-  it within three widths of grass. So a stepping stone by the fence changes nothing.
+- A stripe also crosses up to six widths of paving to end on a lap that's driven there, if that
+  keeps it within three widths of grass. So a stepping stone by the fence changes nothing.
 - Between pieces the mower follows laps and stripes, and takes a stripe against its direction only
   if there's no other way. In a direction where paving breaks or replaces a lap or a stripe, it also
   cuts straight across paving that's at least 0.8 widths wide. There it may pass as near to an edge

@@ -72,10 +72,10 @@ win over paving. This is the main part of examples/courtyard.lawn:
     path 1.2 12.5,5 12.5,3 15,2 19,2                            # to the front door
     paving circle 6.9,8 0.25                                    # a stepping stone
 
-The mower cuts right up to paving, and turns on it. A stripe or a lap carries on over paving if grass
-resumes within six widths, and none is driven for paving alone. Otherwise the mower crosses paving by
-a short way, to get to other grass or the gate. The picture shows paving as stone, with a thin line
-where the mower went.
+The mower cuts right up to paving, and turns on it. A stripe or a lap carries on over paving if
+grass resumes within six widths, and none is driven for paving alone. Otherwise the mower crosses
+paving by a short way, to get to other grass or the gate. The picture shows paving as stone, with a
+thin line where the mower went.
 
     tmp/main examples/courtyard.lawn --width 0.5 --out tmp/courtyard.svg
 
@@ -96,10 +96,10 @@ meter. The other areas count only grass. If there's no grass that the mower can 
 refused.
 
 ## How sure it is
-The proofs start from the points as they were read. Apart from the check on a curve's written points,
-a curve, a circle or a path is already made of polygons. They end at the plan, which is proved to be
-the one that's handed to the report and the picture. They don't say that a plan is always found.
-src/exact.stet defines "went over", "inside" and "meets itself".
+The proofs start from the points as they were read. Apart from the check on a curve's written
+points, a curve, a circle or a path is already made of polygons. They end at the plan, which is
+proved to be the one that's handed to the report and the picture. They don't say that a plan is
+always found. src/exact.stet defines "went over", "inside" and "meets itself".
 
 **Proved,** of the checks on a drawing:
 - A shape's corners count as crossing or touching just if two sides share a point, other than the
