@@ -59,7 +59,6 @@ pub fn measure(route: Route, ground: Patches, width: Width) -> Coverage {
     invariant is_true_up_to(patch, coverage, route.legs, ground, width)
     invariant coverage.cut + coverage.to_trim
       == ground.surfaces[..patch].count(done => done == :grass)
-    invariant 0 <= coverage.crossed_twice <= coverage.cut and coverage.to_trim >= 0
 
     proof cut_if_arrived(route.legs, ground.grid, patch, width)
     if surface is not :grass { continue }

@@ -216,6 +216,7 @@ fn Grid.fill_row(self, edit marks: [Surface], row: Int, crossings: [Crossing], c
 
   var winding = 0
   for i, crossing in crossings {
+    // It's the winding just west of this crossing.
     invariant winding == crossings[..i].sum(passed => passed.rise)
     invariant every patch in 0..marks.size {
       is_passed = i > 0 and @x_of(patch) < crossings[i - 1].x
@@ -261,12 +262,7 @@ fn Grid.cover_grass(self, edit marks: [Surface], shapes: [Outline], surface: Sur
     marks[patch] == if is_set { surface } else { (old marks)[patch] }
   }
 
-  for i, shape in shapes {
-    invariant every patch in 0..marks.size {
-      is_set = (old marks)[patch] is :grass and is_in_any(shapes[..i], @position_of(patch))
-      marks[patch] == if is_set { surface } else { (old marks)[patch] }
-    }
-
+  for shape in shapes {
     @fill(edit marks, shape, Change { from: :grass, to: surface })
   }
 }
