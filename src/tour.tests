@@ -269,10 +269,11 @@ test "that holds with stripes along the yard's edge, or nearly so" {
 }
 
 // A model of the shortest way over a yard that's east of x = 10, which tries every straight line
-// between the laps' corners there.
+// between the laps' corners there. A gap of under 1.2 widths may be too narrow, so those are a
+// wider mower's laps. Only the first and last half meter may be nearer to a wall.
 fn shortest_way(from: Point, to: Point, yard: Lawn) -> F64 {
   walls = yard.obstacles().flat_map(obstacle => geometry.edges(obstacle))
-  places = [from, to] + Site(yard, 500).edges.laps.flat_map(lap => lap).filter(at => at.x > 10_250)
+  places = [from, to] + Site(yard, 620).edges.laps.flat_map(lap => lap).filter(at => at.x > 10_250)
   var lengths = List.filled(places.size, F64.infinity())
   var waiting = List.filled_by(places.size, i => i)
   lengths[0] = 0
@@ -281,7 +282,13 @@ fn shortest_way(from: Point, to: Point, yard: Lawn) -> F64 {
     for next in waiting {
       path = Segment { from: places[here], to: places[next] }
       length = lengths[here] + path.length()
-      if length < lengths[next] and not walls.any(wall => path.hits(wall, 500)) {
+      roomy = Segment {
+        from: if here == 0 { path.point_at(min(500.0, path.length())) } else { path.from },
+        to: if next == 1 { path.point_at(max(0.0, path.length() - 500)) } else { path.to },
+      }
+
+      if length < lengths[next]
+          and not walls.any(wall => path.hits(wall, 500) or roomy.hits(wall, 600)) {
         lengths[next] = length
       }
     }
@@ -312,8 +319,15 @@ test "among beds and trees, each way over a yard is within a tenth of the shorte
   tenths: Tenths,
 ) {
   set_time_limit(120s)
-  yard = cluttered_yard(seed)
-  route = tour_of(yard, [0, 90, Degrees.units(tenths)][tenths % 3]).route
+  expect_short_ways(cluttered_yard(seed), [0, 90, Degrees.units(tenths)][tenths % 3])
+}
+
+test "a way may go around a gap that's barely wider than the mower" {
+  expect_short_ways(cluttered_yard(11_341), 90)
+}
+
+fn expect_short_ways(yard: Lawn, direction: Degrees) {
+  route = tour_of(yard, direction).route
   for legs in route.legs.chunks_by(leg => leg.track) {
     if legs[0].track is not :crossing or legs.size == 1 { continue }
 
