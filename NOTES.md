@@ -1,23 +1,32 @@
 # Notes
 
 ## Open questions
-None.
+- **Which gate is of use if they open onto stretches of lawn that aren't joined?** By cost alone, a
+  gate into a walled-off corner would win, and leave the whole lawn to trim, against rule 4. So a
+  gate is passed over as no use if another reaches more grass, even by one patch. With a front and a
+  back lawn that aren't joined, the larger is mowed whatever it costs, and the other is left for
+  trimming. Should cost decide between two that are nearly the same size?
 
 ## Rules that must always hold
-1. The mower follows one unbroken route, from the gate and back to it.
+1. The mower follows one unbroken route, from a gate and back to it. If there are several, that's
+   the one that the report names.
 2. No part of the mower goes over a bed or a tree, and it stays on the lawn except in the gateway.
 3. Every sampled patch inside the outline, and in no bed or tree, is counted once: as paving if it's
    paved, or else as cut if the mower went over it, and otherwise as left for trimming.
 4. I'm not left to trim by hand what the mower could have reached with room to spare, whatever is
-   paved.
+   paved. No gate is picked if the mower could have reached more grass from another.
 5. The chosen direction has the lowest stated cost among those tried, and each cost follows from the
    turns, the ground and the meters on paving that are stated beside it.
 6. The picture shows the chosen route, with stripes that are light one way and dark the other.
 7. No lawn, bed or paving whose written sides cross or touch is ever planned.
-8. The route starts and ends within 1 m of where I wrote the gate, apart from rounding to a
+8. The route starts and ends within 1 m of where I wrote that gate, apart from rounding to a
    millimeter.
 9. Paving is driven over only for the sake of grass.
 10. A drawing without paving gets the same report and picture as before paving could be drawn.
+11. The route and the figures are just those that the drawing would get with the picked gate alone.
+12. A drawing with one gate gets the same report and picture as before there could be several.
+13. Of the gates that are of use, none costs less than the picked one. A tie goes to the first
+    written.
 
 ## Other rules
 - Measurements are rounded to a millimeter, and go up to 100 km either way, which keeps the
@@ -31,7 +40,14 @@ None.
 - The size limit goes by that polygon, and by a curve as it's smoothed. So a 0.5 m mower gets a
   square that's 1 km across, but not quite a circle.
 - Mistakes on a line are reported first, then a missing lawn or gate, a far gate, a lawn that's too
-  large, a blocked gate, and last that the mower can't reach any grass.
+  large, a blocked gate, and last that the mower can't reach any grass. Of several far
+  gates, the first written is reported.
+- A ninth `gate` line is refused as one too many before its point is read, unless it has no point or
+  several. Two gates may be in the same place, and each counts toward the eight.
+- A gate is of no use if it's blocked, if its route cuts no grass, or if another that has neither
+  fault reaches more grass. That goes by the patches in the deck's reach on the stretch that each
+  would mow, and not by the `Cut` figure, which can differ a little between gates on one stretch. If
+  no gate is of use, the first one's failure is reported.
 - A path's width is judged before its points. A first word that isn't a number counts as no width.
   A point that can't be read, or a width over 100 km, is the same mistake as on any other line.
 - Corners that are all on one line are refused as such, and not as an outline that touches itself.
