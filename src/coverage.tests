@@ -1,8 +1,7 @@
-import ./drawing
-import ./samples { route_through }
+import ./samples { lawn_of, route_through }
 
 fn square() -> Patches {
-  patches.sample(drawing.parse("lawn 0,0 2,0 2,2 0,2\ngate 0,0"), 500)
+  patches.sample(lawn_of("lawn 0,0 2,0 2,2 0,2\ngate 0,0"), 500)
 }
 
 test "two stripes side by side cut half the lawn, and nothing twice" {
@@ -19,7 +18,7 @@ test "a stripe in several legs is one pass, and driving it again crosses it twic
 }
 
 test "paving is neither cut, nor left to trim, nor crossed twice" {
-  yard = drawing.parse("lawn 0,0 2,0 2,2 0,2\ngate 0,0\npaving 0,0 0.5,0 0.5,2 0,2")
+  yard = lawn_of("lawn 0,0 2,0 2,2 0,2\ngate 0,0\npaving 0,0 0.5,0 0.5,2 0,2")
   route = route_through([(-500, 250), (2500, 250), (-500, 250)])
   expect measure(route, patches.sample(yard, 500), 500)
     == Coverage { cut: 300, to_trim: 900, crossed_twice: 300 }

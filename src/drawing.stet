@@ -38,6 +38,23 @@ pub fn Mistake.message(self) -> Text {
   "{place}{@problem.message}"
 }
 
+// A gate's place is on the outline.
+pub data Gate { place: Point, line_number: Int }
+
+// The gates are in the order that they were written.
+pub data Drawing {
+  outline: Outline,
+  beds: List<Outline>,
+  trees: List<Tree>,
+  paving: List<Outline>,
+  gates: List<Gate>,
+} where gates.size > 0
+
+// The lawn as it would be with this gate alone, which is all that the planner sees.
+pub fn Drawing.lawn_from(self, gate: Gate) -> Lawn {
+  Lawn { outline: @outline, beds: @beds, trees: @trees, paving: @paving, gate: gate.place }
+}
+
 // What the lines so far have drawn.
 type Sketch {
   outline: Outline? = none,
@@ -50,7 +67,7 @@ type Sketch {
 // A gate can't be judged until the lawn is known, which may be on a later line.
 data WrittenGate { place: Point, line_number: Int }
 
-pub fn parse(text: Str) -> Lawn {
+pub fn parse(text: Str) -> Drawing {
   var sketch = Sketch {}
   for index, line in with_plain_line_ends(text).lines() {
     (content, _) = line.cut('#')
@@ -62,15 +79,16 @@ pub fn parse(text: Str) -> Lawn {
 
   outline = sketch.outline else fail Mistake { line_number: none, problem: :no_lawn }
   written = sketch.gate else fail Mistake { line_number: none, problem: :no_gate }
-  gate = gate_on(outline, written.place)
+  place = gate_on(outline, written.place)
     else fail Mistake { line_number: written.line_number, problem: :far_gate }
-  Lawn { outline, beds: sketch.beds, trees: sketch.trees, paving: sketch.paving, gate }
+  gates: List<Gate> = [Gate { place, line_number: written.line_number }]
+  Drawing { outline, beds: sketch.beds, trees: sketch.trees, paving: sketch.paving, gates }
 }
 
-pub fn check_size(yard: Lawn, width: Width) {
-  claim fails == exact.spans_more_than(yard.outline, 4_000_000 * width * width)
+pub fn check_size(drawn: Drawing, width: Width) {
+  claim fails == exact.spans_more_than(drawn.outline, 4_000_000 * width * width)
 
-  if Bounds.around(yard.outline).area() > max_squares * width * width {
+  if Bounds.around(drawn.outline).area() > max_squares * width * width {
     fail Mistake { line_number: none, problem: :too_large }
   }
 }

@@ -1,11 +1,11 @@
 import vectors { vec2 }
 import ./geometry { Segment }
-import ./samples { at }
+import ./samples { at, lawn_of }
 
 const square = "lawn 0,0 4,0 4,4 0,4\n"
 
 test "a drawing has a lawn, beds, trees and a gate, in any order" {
-  yard = parse("""
+  yard = lawn_of("""
     # The gate goes on the nearest part of the edge.
     gate -0.3,1.5
     tree 3,3 0.25  # an apple
@@ -88,7 +88,7 @@ test "each mistake is named, with its line" {
 
 test "paving takes a shape as a bed does" {
   shape = each("1,1 2,1 1.5,2", "circle 1,3 0.5", "curve 2,1 3,1 3,2")
-  yard = parse("{square}gate 0,1\nbed {shape}\npaving {shape}\npaving {shape}")
+  yard = lawn_of("{square}gate 0,1\nbed {shape}\npaving {shape}\npaving {shape}")
   expect yard.paving == yard.beds + yard.beds
   expect yard.obstacles().size == 1
 }
@@ -215,21 +215,21 @@ test "a gate moves to the nearest part of the edge if that's within 1 m, and is 
   if distance > 1000.000001 { expect_far_gate(moved, 2) }
   if distance < 999.999999 {
     // Rounding to a millimeter moves it by up to 0.71.
-    gate = parse(moved).gate
+    gate = lawn_of(moved).gate
     expect gate.distance(written) < distance + 0.71
     expect sides.any(edge => edge.distance(gate) < 0.71)
   }
 }
 
 test "a gate may be exactly 1 m from a side or a corner, and no more" {
-  expect parse("{square}gate 1,2").gate == at(0, 2000)
+  expect lawn_of("{square}gate 1,2").gate == at(0, 2000)
   expect_far_gate("{square}gate 1.001,2", 2)
-  expect parse("{square}gate 4.6,4.8").gate == at(4000, 4000)
+  expect lawn_of("{square}gate 4.6,4.8").gate == at(4000, 4000)
   expect_far_gate("{square}gate 5,4.001", 2)
 
   // The gate is 1 m from the slope, and the millimeter that it moves to is 0.08 mm further.
   slope = "lawn 0,0 12,5 0,5\n"
-  expect parse("{slope}gate 5,1").gate == at(4615, 1923)
+  expect lawn_of("{slope}gate 5,1").gate == at(4615, 1923)
 
   // This one is itself 0.08 mm too far from the slope.
   expect_far_gate("{slope}gate 4.993,0.997", 2)
@@ -237,9 +237,9 @@ test "a gate may be exactly 1 m from a side or a corner, and no more" {
 
 test "a curve's edge is the smooth one, and a circle's is its polygon" {
   bulging = "lawn curve 0,0 16,0 16,16 0,16\n"
-  expect parse("{bulging}gate 8,-3").gate == at(8000, -2000)
+  expect lawn_of("{bulging}gate 8,-3").gate == at(8000, -2000)
   expect_far_gate("{bulging}gate 8,0", 2)
-  expect parse("lawn circle 0,0 5\ngate 6.006,0").gate == at(5006, 0)
+  expect lawn_of("lawn circle 0,0 5\ngate 6.006,0").gate == at(5006, 0)
   expect_far_gate("lawn circle 0,0 5\ngate 6.007,0", 2)
 }
 

@@ -1,10 +1,9 @@
-import ./drawing
-import ./samples { at }
+import ./samples { at, lawn_of }
 
 const plot = "lawn 0,0 8,0 8,6 0,6\ngate 0,1\n"
 
 fn edging_of(text: Str) -> Edging {
-  yard = drawing.parse(text)
+  yard = lawn_of(text)
   find(yard, patches.sample(yard, 500), 500)
 }
 
@@ -12,7 +11,7 @@ fn lap_count(shapes: Str) -> Int { edging_of("{plot}{shapes}").laps.size }
 
 test "a lap runs just over half a width from the nearest edge, and starts by the gate" {
   text = "{plot}bed curve 2,2 4,2 3,4\ntree 6,3 0.1\nbed 7,5 9,5 9,7 7,7"
-  yard = drawing.parse(text)
+  yard = lawn_of(text)
   walls = (yard.obstacles() + [yard.outline]).flat_map(outline => geometry.edges(outline))
   laps = edging_of(text).laps
   expect laps.size == 3
@@ -64,7 +63,7 @@ test "a gate that the mower can't get through is refused" {
 test "the laps already cut a narrow path, but not a wider one" {
   across = Segment { from: at(4000, 265), to: at(4000, 585) }
   (breadth, is_cut) = each((0.85, true), (1.05, false))
-  yard = drawing.parse("lawn 0,0 8,0 8,{breadth} 0,{breadth}\ngate 0,0.4")
+  yard = lawn_of("lawn 0,0 8,0 8,{breadth} 0,{breadth}\ngate 0,0.4")
   ground = patches.sample(yard, 500)
   expect find(yard, ground, 500).leaves(:grass, across, ground) == not is_cut
 }

@@ -37,7 +37,10 @@ type WouldOverwrite {}
 
 // What's drawn and printed is just what `plan.make` returned, for the lawn that was read. So that
 // function's claims hold of it.
-claim before plan.make(yard, _, _, _) { drawing.parse returned yard }
+claim before plan.make(yard, _, _, _) {
+  any drawing.parse returned drawn { yard == drawn.lawn_from(drawn.gates[0]) }
+}
+
 claim before picture.svg(yard, found, _) { plan.make(yard) returned found }
 claim before report.text(found) { plan.make returned found }
 claim before io.save_or_print(_, _) { plan.make returned _ }
@@ -51,8 +54,9 @@ fn run(options: Options) {
   if io.is_same_file(options.lawn.path(), options.out.path()) { fail WouldOverwrite {} }
 
   width = Width(options.width.units)
-  yard = drawing.parse(io.read_text(options.lawn.path()))
-  drawing.check_size(yard, width)
+  drawn = drawing.parse(io.read_text(options.lawn.path()))
+  drawing.check_size(drawn, width)
+  yard = drawn.lawn_from(drawn.gates[0])
 
   directions = if options.angles.is_empty() {
     plan.usual_directions(yard, options.directions)

@@ -1,12 +1,11 @@
-import ./drawing
-import ./samples { at, is_surrounded }
+import ./samples { at, is_surrounded, lawn_of }
 
 fn surface_of(is_lawn: Bool, is_paved: Bool) -> Surface {
   if not is_lawn { :off_limits } else if is_paved { :paving } else { :grass }
 }
 
 test "a patch is lawn if its center is inside the outline, and in no bed or tree" {
-  yard = drawing.parse("""
+  yard = lawn_of("""
     lawn -1,0 4,0.3 3.025,2.025 1.025,2.025 0,4
     bed 2,-1 3,1 1,1
     bed circle 2,1 0.4
@@ -46,7 +45,7 @@ test "a patch is lawn if the outline goes around it and no bed does" (
 }
 
 test "the patches of a rectangle add up to its area" {
-  ground = sample(drawing.parse("lawn 0,0 4,0 4,3 0,3\nbed 1,1 2,1 2,2 1,2\ngate 0,0"), 500)
+  ground = sample(lawn_of("lawn 0,0 4,0 4,3 0,3\nbed 1,1 2,1 2,2 1,2\ngate 0,0"), 500)
   expect ground.count(:grass) == 11 * 400
 }
 

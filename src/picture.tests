@@ -1,12 +1,12 @@
-import ./drawing
 import ./geometry { Point }
 import ./plan { Prices }
+import ./samples { lawn_of }
 import ./stripes { Degrees }
 
 const plot = "lawn 0,0 4,0 4,9 0,9\nbed 1.5,3 2.5,3 2,5\ntree 2,7 0.2\ngate 0,1"
 
 fn planned() -> (Plan, Text) {
-  yard = drawing.parse(plot)
+  yard = lawn_of(plot)
   found = plan.make(yard, 500, [0, 45, 90], Prices { turn: 4, twice: 2 })
   (found, svg(yard, found, 45))
 }
@@ -51,7 +51,7 @@ test "the picture states each direction's figures" {
 }
 
 test "the table has a row for each direction, and marks only the chosen one" {
-  yard = drawing.parse(plot)
+  yard = lawn_of(plot)
   (directions, chosen): (List<Degrees>, Int) =
     each(([90, 135, 170], 0), ([45, 90, 135], 1), ([0, 45, 90], 2))
   found = plan.make(yard, 500, directions, Prices { turn: 4, twice: 2 })
@@ -65,7 +65,7 @@ test "the table has a row for each direction, and marks only the chosen one" {
 }
 
 test "with paving, the table has its column, and each bar has its share" {
-  yard = drawing.parse("{plot}\npath 1 -1,6 5,6")
+  yard = lawn_of("{plot}\npath 1 -1,6 5,6")
   found = plan.make(yard, 500, [90], Prices { turn: 4, twice: 2, paving: 3 })
   (page, trial) = (svg(yard, found, 45), found.best())
   expect words_in(line_with(page, "direction")) == "direction pieces turns twice m² paved m cost"
@@ -94,7 +94,7 @@ test "the picture's heading states the chosen route's figures" {
 }
 
 test "the beds, trees and gate are where they were drawn, with north at the top" {
-  yard = drawing.parse("""
+  yard = lawn_of("""
     lawn 0,0 8,0 8,4 0,5
     bed 1,3 2.5,3 2,4
     bed 5,1 6,1 6,1.5 5,1.5
@@ -122,7 +122,7 @@ test "the beds, trees and gate are where they were drawn, with north at the top"
 }
 
 test "paving lies over the stripes and scraps and under the beds, with a thin line on it" {
-  yard = drawing.parse("{plot}\npaving -1,5 5,5 5,6 -1,6")
+  yard = lawn_of("{plot}\npaving -1,5 5,5 5,6 -1,6")
   page = svg(yard, plan.make(yard, 500, [90], Prices { turn: 4, twice: 2 }), 45)
   stones = line_with(page, "<g fill=\"{garden.stone}\">")
   expect values(stones, "path ", "d") == ["M-1000 5000 5000 5000 5000 6000 -1000 6000Z"]
@@ -140,7 +140,7 @@ test "paving lies over the stripes and scraps and under the beds, with a thin li
 
 test "a lawn that's 100 km away has the same picture" {
   (x, y) = each((99_990, 99_990), (-100_000, 50_000))
-  yard = drawing.parse("""
+  yard = lawn_of("""
     lawn {x},{y} {x + 4},{y} {x + 4},{y + 9} {x},{y + 9}
     bed {F64(x) + 1.5},{y + 3} {F64(x) + 2.5},{y + 3} {x + 2},{y + 5}
     tree {x + 2},{y + 7} 0.2
@@ -195,7 +195,7 @@ test "played in order of time, the strokes trace the route at the mower's steady
 }
 
 test "the pieces' numbers shrink with the stripes, so that they don't bury a large lawn" {
-  yard = drawing.parse("lawn 0,0 200,0 200,3 0,3\ngate 0,1")
+  yard = lawn_of("lawn 0,0 200,0 200,3 0,3\ngate 0,1")
   page = svg(yard, plan.make(yard, 500, [0], Prices { turn: 4, twice: 2 }), 45)
   expect values(page, "paint-order", "font-size") == ["1.60"]
   expect values(planned().1, "paint-order", "font-size") == ["11.00"]

@@ -1,11 +1,10 @@
-import ./drawing
 import ./edging
-import ./samples
+import ./samples { lawn_of }
 
 const prices = Prices { turn: 4, twice: 2 }
 
 fn plan_of(text: Str, priced: Prices = prices) -> Plan {
-  yard = drawing.parse(text)
+  yard = lawn_of(text)
   make(yard, 500, usual_directions(yard, 4), priced)
 }
 
@@ -20,7 +19,7 @@ test "a tie goes to the smallest angle" {
 }
 
 test "a tie between mirror images goes to the smaller angle, in whatever order they're given" {
-  yard = drawing.parse("lawn 0,0 10,0 10,6 0,6\ngate 0,0.8")
+  yard = lawn_of("lawn 0,0 10,0 10,6 0,6\ngate 0,0.8")
   found = make(yard, 500, each([45, 135], [135, 45]), prices)
   expect found.trials[0].cost == found.trials[1].cost
   expect found.best().direction == 45
@@ -43,7 +42,7 @@ test "a bed that goes around its ground twice is still a bed" {
 }
 
 fn plan_with_bed_twice(corners: Str) -> Plan {
-  once = drawing.parse("lawn 0,0 8,0 8,6 0,6\ngate 0,1\nbed {corners}")
+  once = lawn_of("lawn 0,0 8,0 8,6 0,6\ngate 0,1\nbed {corners}")
   yard = Lawn { ..once, beds: [once.beds[0] + once.beds[0]] }
   make(yard, 500, usual_directions(yard, 4), prices)
 }
@@ -60,7 +59,7 @@ test "the uncut fringe counts as left for trimming only where it has a patch's c
 
 test "the stated figures are those of each route" (seed: u64, turn: u16, twice: u16) {
   set_time_limit(120s)
-  yard = drawing.parse(samples.awkward_drawing(seed))
+  yard = lawn_of(samples.awkward_drawing(seed))
   found = make(yard, 800, [0, 50, 100], Prices { turn, twice }) catch edging.GateBlocked(_) {
     return
   }

@@ -1,8 +1,8 @@
-import ./drawing
+import ./samples { lawn_of }
 
 const plot = "lawn 0,0 20,0 20,10 0,10\ngate 0,5\n"
 
-fn site_of(shapes: Str) -> Site { Site(drawing.parse("{plot}{shapes}"), 500) }
+fn site_of(shapes: Str) -> Site { Site(lawn_of("{plot}{shapes}"), 500) }
 
 fn rounds_of(shapes: Str) -> List<Round> { site_of(shapes).rounds }
 
@@ -81,7 +81,7 @@ test "a stripe is kept for a single patch, but not for a crack between slabs" {
 
 test "a short stripe that's all paving stays as a way across, and has no shade" {
   neck = "bed -1,3 9,3 9,7 -1,7\nbed 11,3 21,3 21,7 11,7\npaving 8,4.5 12,4.5 12,5.5 8,5.5"
-  yard = drawing.parse("lawn 0,0 20,0 20,10 0,10\ngate 0,1\n{neck}")
+  yard = lawn_of("lawn 0,0 20,0 20,10 0,10\ngate 0,1\n{neck}")
   place = Site(yard, 500)
   rows = Rows(place.edges, 0, 500)
   layout = of_stripes(stripes.lay(place.edges, rows), rows, place)

@@ -1,12 +1,11 @@
-import ./drawing
-import ./samples { at, route_through }
+import ./samples { at, lawn_of, route_through }
 
 const garden = "lawn 0,0 8,0 8,6 0,6\nbed 2,2 4,2 4,4 2,4\ntree 6,3 0.1\ngate 0,1"
 
 // Goes in at the gate, through `places`, and back the same way.
 fn is_safe_via(places: [(Int, Int)], text: Str = garden) -> Bool {
   there = [(0, 1000), (300, 1000)] + places
-  is_safe(route_through(there + there.reversed()), drawing.parse(text), 500)
+  is_safe(route_through(there + there.reversed()), lawn_of(text), 500)
 }
 
 test "the deck may touch a bed or the edge, but not go a millimeter over" {
@@ -31,18 +30,18 @@ test "a tree's own circle is checked, to the millimeter" {
 test "a route that's wholly inside a bed, or outside the lawn, is refused" {
   expect not is_safe_via([(900, 1000)], "{garden}\nbed -9,-9 9,-9 9,9 -9,9")
   outside = route_through([(0, 1000), (-300, 1000), (-900, 1000), (-300, 1000), (0, 1000)])
-  expect not is_safe(outside, drawing.parse(garden), 500)
+  expect not is_safe(outside, lawn_of(garden), 500)
 }
 
 test "the gateway is short, and keeps out of beds too" {
-  yard = drawing.parse(garden)
+  yard = lawn_of(garden)
   expect not is_safe(route_through([(0, 1000), (900, 1000), (300, 1000), (0, 1000)]), yard, 500)
   expect not is_safe(route_through([(0, 1000), (300, 1000), (900, 1000), (0, 1000)]), yard, 500)
   expect not is_safe_via([(900, 1000)], "{garden}\ntree -0.2,1 0.1")
 }
 
 test "the gateway can't cut across a narrow inlet" {
-  yard = drawing.parse("lawn 0,0 4,0 4,3 2.1,3 2.1,1 2,1 2,3 0,3\ngate 2,2")
+  yard = lawn_of("lawn 0,0 4,0 4,3 2.1,3 2.1,1 2,1 2,3 0,3\ngate 2,2")
   expect can_enter_at(at(1600, 2000), yard, 500)
   expect not can_enter_at(at(2400, 2000), yard, 500)
 }

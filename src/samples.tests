@@ -4,9 +4,17 @@ import random
 import vectors { Vec2, vec2 }
 import ./drawing
 import ./geometry { Point }
+import ./lawn { Lawn }
 import ./route { Route }
 
 pub fn at(x: Int, y: Int) -> Point { Point { x, y } }
+
+// Reads a drawing that has one gate.
+pub fn lawn_of(text: Str) -> Lawn {
+  drawn = drawing.parse(text)
+  [gate] = drawn.gates else panic("expected one gate")
+  drawn.lawn_from(gate)
+}
 
 pub fn route_through(places: [(Int, Int)]) -> Route {
   var route = Route(at(places[0].0, places[0].1))

@@ -1,8 +1,7 @@
-import ./drawing
-import ./samples { at }
+import ./samples { at, lawn_of }
 
 fn site_of(shapes: Str) -> Site {
-  Site(drawing.parse("lawn 0,0 20,0 20,10 0,10\ngate 0,5\n{shapes}"), 500)
+  Site(lawn_of("lawn 0,0 20,0 20,10 0,10\ngate 0,5\n{shapes}"), 500)
 }
 
 test "a way is open on paving as wide as the deck, and clear of beds and trees" {

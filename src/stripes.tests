@@ -1,15 +1,15 @@
-import ./drawing
 import ./patches
+import ./samples { lawn_of }
 
 const plot = "lawn 0,0 10,0 10,6 0,6\ngate 0,1\n"
 
 fn edging_of(text: Str) -> Edging {
-  yard = drawing.parse(text)
+  yard = lawn_of(text)
   edging.find(yard, patches.sample(yard, 500), 500)
 }
 
 fn piece_sizes(text: Str, direction: Degrees) -> List<Int> {
-  place = Site(drawing.parse(text), 500)
+  place = Site(lawn_of(text), 500)
   divide(lay(place.edges, Rows(place.edges, direction, 500)), place).map(piece => piece.size)
 }
 

@@ -1,20 +1,19 @@
 import random
 import vectors { vec2 }
 import ./coverage
-import ./drawing
 import ./edging
 import ./geometry { Segment }
 import ./lawn { Lawn, Width }
 import ./patches { Patches, Surface }
 import ./safety
-import ./samples
+import ./samples { lawn_of }
 
 fn tour_of(yard: Lawn, direction: Degrees, width: Width = 500) -> Tour {
   drive(Site(yard, width), direction)
 }
 
 test "a plain lawn gets each stripe once, and then a lap" {
-  found = tour_of(drawing.parse("lawn 0,0 10,0 10,6 0,6\ngate 0,0.8"), 0)
+  found = tour_of(lawn_of("lawn 0,0 10,0 10,6 0,6\ngate 0,0.8"), 0)
   legs = found.route.legs
   expect found.pieces.size == 1
   expect legs.count(leg => leg.track is :stripe_out) == 5
@@ -129,7 +128,7 @@ test "on awkward lawns, the route is safe and cuts all that it can reach" (
   width: UsualWidth,
 ) {
   set_time_limit(120s)
-  yard = drawing.parse(samples.awkward_drawing(seed))
+  yard = lawn_of(samples.awkward_drawing(seed))
   expect_good_route_or_no_room(yard, Degrees.units(tenths), width)
 }
 
@@ -147,14 +146,14 @@ test "the same holds for every width, anywhere within 100 km" (
 ) {
   set_time_limit(120s)
   text = samples.awkward_drawing(seed, F64(width) / F64(usual), vec2(F64(x), F64(y)))
-  yard = drawing.parse(text)
+  yard = lawn_of(text)
   expect_good_route_or_no_room(yard, Degrees.units(tenths), width)
 }
 
 test "the narrowest and widest mowers get good routes in the furthest corners" {
   width: Width = each(100, 109, 199, 19_999, 20_000)
   middle = each(vec2(99_600.0, -99_600.0), vec2(-99_600.0, 99_600.0))
-  yard = drawing.parse(samples.awkward_drawing(each(2, 3), F64(width) / 700, middle))
+  yard = lawn_of(samples.awkward_drawing(each(2, 3), F64(width) / 700, middle))
   expect has_room_at_gate(yard, width)
   expect_good_route(yard, 37.3, width)
 }
@@ -162,7 +161,7 @@ test "the narrowest and widest mowers get good routes in the furthest corners" {
 test "all of those lawns can be drawn, and most can be entered" {
   var roomy = 0, planned = 0
   for seed in 0..50 {
-    yard = drawing.parse(samples.awkward_drawing(u64(seed)))
+    yard = lawn_of(samples.awkward_drawing(u64(seed)))
     if has_room_at_gate(yard, 500) { roomy += 1 }
     _ = tour_of(yard, 0) catch _ { continue }
     planned += 1
@@ -173,20 +172,20 @@ test "all of those lawns can be drawn, and most can be entered" {
 }
 
 test "a ring too narrow for stripes still gets both its laps" {
-  yard = drawing.parse("lawn circle 0,0 3\nbed circle 0,0 2.2\ngate 3,0")
+  yard = lawn_of("lawn circle 0,0 3\nbed circle 0,0 2.2\ngate 3,0")
   expect tour_of(yard, 0).pieces == []
   expect_good_route(yard, each(0, 45), 500)
 }
 
 test "a lawn barely wider than the mower gets a route" {
   size = each("0.56", "0.6", "0.7", "1.1")
-  expect_good_route(drawing.parse("lawn 0,0 {size},0 {size},{size} 0,{size}\ngate 0,0.3"), 0, 500)
+  expect_good_route(lawn_of("lawn 0,0 {size},0 {size},{size} 0,{size}\ngate 0,0.3"), 0, 500)
 }
 
 test "if the gate opens onto two stretches of lawn, the larger is mowed" {
   east = each(1, -1)
   (near, far) = (-2 * east, 4 * east)
-  yard = drawing.parse("lawn 0,0 {near},-2 {near},2 0,0.001 {far},4 {far},-4\ngate 0,0")
+  yard = lawn_of("lawn 0,0 {near},-2 {near},2 0,0.001 {far},4 {far},-4\ngate 0,0")
   expect tour_of(yard, 0).route.legs.all(leg => leg.path.to.x * east >= 0)
   expect_good_route(yard, 0, 500)
 }
@@ -198,7 +197,7 @@ test "a grove with too many pieces to measure every way between them is all cut"
     text += "tree {1.3 * F64(1 + i % 5)},{1.3 * F64(1 + i / 5)} 0.03\n"
   }
 
-  yard = drawing.parse(text)
+  yard = lawn_of(text)
   expect 2 * tour_of(yard, 30).pieces.size > ordering.most_nearby
   expect_good_route(yard, 30, 500)
 }
@@ -206,7 +205,7 @@ test "a grove with too many pieces to measure every way between them is all cut"
 const half_paved = "lawn 0,0 20,0 20,10 0,10\ngate 20,5\npaving 10,-1 21,-1 21,11 10,11\n"
 
 test "no stripe or lap is driven in a yard, even around a tree" {
-  yard = drawing.parse("{half_paved}tree 15,7 0.3")
+  yard = lawn_of("{half_paved}tree 15,7 0.3")
   direction: Degrees = each(0, 30, 90)
   expect_good_route(yard, direction, 500)
   for leg in tour_of(yard, direction).route.legs {
@@ -215,7 +214,7 @@ test "no stripe or lap is driven in a yard, even around a tree" {
 }
 
 test "what's left of a lap is driven after the stripes that end on it" {
-  legs = tour_of(drawing.parse(half_paved), each(0, 30, 90)).route.legs
+  legs = tour_of(lawn_of(half_paved), each(0, 30, 90)).route.legs
   last_stripe = legs.find_last_where(leg => leg.track is :stripe_out | :stripe_back) else 0
   expect legs[last_stripe..].filter(leg => leg.track is :edging).sum(leg => leg.path.length())
     > 29_000
@@ -224,7 +223,7 @@ test "what's left of a lap is driven after the stripes that end on it" {
 test "a tree that has only a collar of grass gets its lap" {
   collar = "paving 10,-1 21,-1 21,4.5 10,4.5\npaving 10,5.5 21,5.5 21,11 10,11\n"
     + "path 3 12,5 13,5\npath 3 17,5 20,5\ntree 15,5 0.2"
-  yard = drawing.parse("lawn 0,0 20,0 20,10 0,10\ngate 20,5\n{collar}")
+  yard = lawn_of("lawn 0,0 20,0 20,10 0,10\ngate 20,5\n{collar}")
   expect_good_route(yard, each(0, 30), 500)
 }
 
@@ -239,8 +238,7 @@ test "stepping stones, or a narrow path square to the stripes, leave the route a
     ("path 2.5 10.25,4.5 10.25,11", 0),
     ("path 1 6,-1 2,11", 18.4),
   )
-  expect tour_of(drawing.parse("{plot}{paving}"), direction)
-    == tour_of(drawing.parse(plot), direction)
+  expect tour_of(lawn_of("{plot}{paving}"), direction) == tour_of(lawn_of(plot), direction)
 }
 
 fn length_east_of(x: Int, path: Segment) -> F64 {
@@ -255,7 +253,7 @@ fn length_east_of(x: Int, path: Segment) -> F64 {
 }
 
 fn expect_yard_crossed_twice(direction: Degrees) {
-  paths = tour_of(drawing.parse(half_paved), direction).route.legs.map(leg => leg.path)
+  paths = tour_of(lawn_of(half_paved), direction).route.legs.map(leg => leg.path)
   expect paths.count(path => (path.from.x > 11_500) != (path.to.x > 11_500)) == 2
   expect paths.sum(path => length_east_of(11_500, path)) < 22_000
 }
@@ -311,7 +309,7 @@ fn cluttered_yard(seed: u64) -> Lawn {
     text += "tree {12 + rng.below(10)},{rng.below(14)} {0.1 + rng.float()}\n"
   }
 
-  drawing.parse(text)
+  lawn_of(text)
 }
 
 test "among beds and trees, each way over a yard is within a tenth of the shortest" (
@@ -396,7 +394,7 @@ test "with paving, it still cuts all it can reach, and leaves the grass only to 
 ) {
   set_time_limit(120s)
   (scale, middle) = (F64(width) / F64(usual), vec2(F64(far.0), F64(far.1)))
-  yard = drawing.parse(
+  yard = lawn_of(
     samples.awkward_drawing(seed, scale, middle) + samples.awkward_paving(seed, scale, middle)
   )
   expect_good_route_or_no_room(yard, Degrees.units(tenths), width)
@@ -405,7 +403,7 @@ test "with paving, it still cuts all it can reach, and leaves the grass only to 
 
 test "a paved spot that the mower only just fits in gets a route" {
   scale = 100.0 / 420
-  yard = drawing.parse(samples.awkward_drawing(5115, scale) + samples.awkward_paving(5115, scale))
+  yard = lawn_of(samples.awkward_drawing(5115, scale) + samples.awkward_paving(5115, scale))
   expect Site(yard, 100).edges.laps[0].size == 1
   expect_good_route(yard, 0, 100)
 }

@@ -1,8 +1,8 @@
-import ./drawing
 import ./edging { Lap }
+import ./samples { lawn_of }
 
 fn garden() -> (List<Lap>, Tracks) {
-  yard = drawing.parse("lawn 0,0 6,0 6,4 0,4\nbed 2,1.5 4,1.5 3,2.5\ngate 0,1")
+  yard = lawn_of("lawn 0,0 6,0 6,4 0,4\nbed 2,1.5 4,1.5 3,2.5\ngate 0,1")
   place = Site(yard, 500)
   laid = stripes.lay(place.edges, stripes.Rows(place.edges, each(0, 40), 500))
   (place.edges.laps, Tracks(place, laid, []))
