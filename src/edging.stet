@@ -12,7 +12,13 @@ import ./safety
 pub type Lap = List<Point>
 
 // The first lap is the outer one, and starts where the gateway meets it.
-pub type Edging { pub readonly laps: List<Lap>, grid: Grid, clearances: List<u16>, width: Width }
+pub type Edging {
+  pub readonly laps: List<Lap>,
+  pub readonly reachable_grass: Int,  // In patches. It's the same from every gate on a stretch.
+  grid: Grid,
+  clearances: List<u16>,
+  width: Width,
+}
 
 pub data GateBlocked {}
 
@@ -31,7 +37,7 @@ pub fn find(yard: Lawn, ground: Patches, width: Width) -> Edging {
     ground.surfaces[i] is not :off_limits and clearances[i] >= level
   })
 
-  stretches = stretches_at_gate(is_roomy, grid, yard, width)
+  var stretches = stretches_at_gate(is_roomy, grid, yard, width)
   best = stretches.find_max_by(stretch => {
     if stretches.size == 1 or yard.paving.is_empty() {
       stretch.count(is_reached => is_reached)
@@ -40,12 +46,14 @@ pub fn find(yard: Lawn, ground: Patches, width: Width) -> Edging {
     }
   }) else fail GateBlocked {}
 
-  var contours = trace_contours(stretches[best], grid, clearances, level)
+  mowed = stretches.swap_remove(best)
+  var contours = trace_contours(mowed, grid, clearances, level)
+  reachable_grass = grass_in_reach(mowed, contours, ground, width)
   outer = contours[0]
   entry = entry_on(outer, yard, width) else fail GateBlocked {}
   contours[0] = outer[entry..] + outer[..entry]
   laps = contours.map(contour => simplified(contour, F64(tolerance(width))))
-  Edging { laps, grid, clearances, width }
+  Edging { laps, reachable_grass, grid, clearances, width }
 }
 
 // Whether the laps leave any of this surface that a pass along `path` would go over, or come within
@@ -113,7 +121,7 @@ fn grass_in_reach(
 ) -> Int {
   for side in contours.flat_map(contour => geometry.edges(contour)) {
     ground.grid.each_near(side, width / 2 + 1, (patch, center) => {
-      if side.sweeps(center, width) { is_in_reach[patch] = true }
+      if not is_in_reach[patch] and side.sweeps(center, width) { is_in_reach[patch] = true }
     })
   }
 

@@ -53,6 +53,16 @@ test "of two stretches at the gate, the one with more grass gets the laps" {
   expect laps[0].all(corner => corner.x * east > 0)
 }
 
+test "the grass in reach is that of the gate's stretch, wherever on it the gate is" {
+  (gate, square_meters) = each(("0,1", 21), ("2.37,6", 21), ("0,0", 21), ("8,3", 15), ("6.1,0", 15))
+  shapes =
+    "bed 4,-1 5,-1 5,7 4,7\npath 0.5 -1,3.25 4.5,3.25\npaving 1,4 2,4 2,5 1,5\nbed 6,1 7,1 7,4 6,4"
+
+  // The deck misses 8 patches in each corner.
+  expect edging_of("lawn 0,0 8,0 8,6 0,6\n{shapes}\ngate {gate}").reachable_grass
+    == 400 * square_meters - 4 * 8
+}
+
 test "a gate that the mower can't get through is refused" {
   expect edging_of("{plot}tree 0.3,1 0.1") fails GateBlocked {}
   expect edging_of("{plot}bed -1,-1 9,-1 9,7 -1,7") fails GateBlocked {}

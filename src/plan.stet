@@ -33,7 +33,8 @@ pub data Plan {
   patch_side: Int,
   lawn_patches: Int,
   paving_patches: Int,
-  has_paving: Bool,  // It was drawn, even if none of it counts.
+  reachable_patches: Int,  // The grass on the stretch of lawn that's mowed.
+  has_paving: Bool,        // It was drawn, even if none of it counts.
   trials: List<Trial>,
   chosen: Size,
 } where chosen < trials.size
@@ -175,6 +176,7 @@ pub fn make(yard: Lawn, width: Width, directions: [Degrees], prices: Prices) -> 
     patch_side: place.ground.grid.step,
     lawn_patches: place.ground.count(:grass),
     paving_patches: place.ground.count(:paving),
+    reachable_patches: place.edges.reachable_grass,
     has_paving: not yard.paving.is_empty(),
     trials,
     chosen,
