@@ -9,6 +9,8 @@ const max_meters = 100_000.0
 // How far from the lawn's edge a gate may be written, in millimeters.
 const gate_reach = 1000
 
+const max_gates = 8
+
 // The largest rectangle around a lawn, in squares as wide as the mower.
 const max_squares = 4_000_000
 
@@ -23,7 +25,7 @@ pub table Problem | message: Str {
   flat            | "the corners are all on one line"
   tangled         | "the outline crosses or touches itself, so check the order of its corners"
   second_lawn     | "there's already a lawn"
-  second_gate     | "there's already a gate"
+  ninth_gate      | "there are already eight gates"
   no_lawn         | "there's no lawn"
   no_gate         | "there's no gate"
   far_gate        | "the gate is more than 1 m from the lawn's edge"
@@ -61,7 +63,7 @@ type Sketch {
   beds: List<Outline> = [],
   trees: List<Tree> = [],
   paving: List<Outline> = [],
-  gate: WrittenGate? = none,
+  gates: List<WrittenGate> = [],
 }
 
 // A gate can't be judged until the lawn is known, which may be on a later line.
@@ -78,10 +80,14 @@ pub fn parse(text: Str) -> Drawing {
   }
 
   outline = sketch.outline else fail Mistake { line_number: none, problem: :no_lawn }
-  written = sketch.gate else fail Mistake { line_number: none, problem: :no_gate }
-  place = gate_on(outline, written.place)
-    else fail Mistake { line_number: written.line_number, problem: :far_gate }
-  gates: List<Gate> = [Gate { place, line_number: written.line_number }]
+  if sketch.gates.is_empty() { fail Mistake { line_number: none, problem: :no_gate } }
+
+  gates = sketch.gates.map(written => {
+    place = gate_on(outline, written.place)
+      else fail Mistake { line_number: written.line_number, problem: :far_gate }
+    Gate { place, line_number: written.line_number }
+  })
+
   Drawing { outline, beds: sketch.beds, trees: sketch.trees, paving: sketch.paving, gates }
 }
 
@@ -139,8 +145,8 @@ fn Sketch.add(edit self, words: [Str], line_number: Int) {
     ["paving", ..] => @paving.push(parse_shape(words[1..]))
     ["path", ..] => @paving.append(parse_path(words[1..]))
     ["gate", place] => {
-      if @gate is not none { fail Problem.second_gate }
-      @gate = WrittenGate { place: parse_point(place), line_number }
+      if @gates.size == max_gates { fail Problem.ninth_gate }
+      @gates.push(WrittenGate { place: parse_point(place), line_number })
     }
     ["gate", ..] => fail Problem.bad_point
     else => fail Problem.unknown_word

@@ -81,7 +81,7 @@ test "each mistake is named, with its line" {
   expect problem_in("bed 1,1 2,2 3,3") == :flat
   expect problem_in("bed 1,1 2,2 2,1 1,2") == :tangled
   expect problem_in(square) == :second_lawn
-  expect problem_in("gate 0,2") == :second_gate
+  expect problem_in("gate 0,2") is none
   expect parse("") fails Mistake { line_number: none, problem: :no_lawn }
   expect parse(square) fails Mistake { line_number: none, problem: :no_gate }
 }
@@ -245,6 +245,25 @@ test "a curve's edge is the smooth one, and a circle's is its polygon" {
 
 test "a bed's edge is no place for a gate, and the gate's own line is named" {
   expect_far_gate("# The plot\n\ngate 2,2\n{square}bed 2,2 3,2 3,3", 3)
+}
+
+test "each gate is placed on the edge, and keeps its line" {
+  expect parse("gate 4.5,1\n\n# The plot\n{square}gate 2,0.3\r\ngate 4,1").gates == [
+    Gate { place: at(4000, 1000), line_number: 1 },
+    Gate { place: at(2000, 0), line_number: 5 },
+    Gate { place: at(4000, 1000), line_number: 6 },
+  ]
+}
+
+test "the first gate that's too far is reported, whatever the others are like" {
+  expect_far_gate("{square}gate 0,1\ngate 2,2\ngate 9,9\ngate 4,1", 3)
+}
+
+test "a ninth gate is its line's mistake, which comes before a far gate or a missing lawn" {
+  expect parse(square + "gate 0,1\n".repeat(8)).gates.size == 8
+  text =
+    each(square, "\n") + "gate {each("0,1", "2,2")}\n".repeat(8) + "gate {each("0,2", "x")}\npond"
+  expect mistake_in(text)?.message() == "line 10: there are already eight gates"
 }
 
 fn is_too_large(shapes: Str, width: Width = 500) -> Bool {

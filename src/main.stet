@@ -6,6 +6,7 @@ import ./animation { Seconds }
 import ./drawing
 import ./edging
 import ./exact
+import ./gates
 import ./lawn { Width }
 import ./picture
 import ./plan { DirectionCount, Prices }
@@ -35,15 +36,18 @@ const gate_blocked = "the mower can't get in at the gate: there's no room for it
 
 type WouldOverwrite {}
 
-// What's drawn and printed is just what `plan.make` returned, for the lawn that was read. So that
-// function's claims hold of it.
-claim before plan.make(yard, _, _, _) {
-  any drawing.parse returned drawn { yard == drawn.lawn_from(drawn.gates[0]) }
+// What's drawn and printed is just what `gates.pick` returned, for the drawing that was read. So
+// that function's claims hold of it.
+claim before gates.pick(drawn, _, _, _) { drawing.parse returned drawn }
+
+claim before picture.svg(yard, found, _) {
+  any gates.pick(drawn) returned picked {
+    yard == drawn.lawn_from(picked.gate) and found == picked.plan
+  }
 }
 
-claim before picture.svg(yard, found, _) { plan.make(yard) returned found }
-claim before report.text(found) { plan.make returned found }
-claim before io.save_or_print(_, _) { plan.make returned _ }
+claim before report.text(drawn, picked) { gates.pick(drawn) returned picked }
+claim before io.save_or_print(_, _) { gates.pick returned _ }
 
 // Planning takes memory for every patch of the rectangle around the lawn, so that's limited.
 claim before plan.make(yard, width, _, _) {
@@ -56,10 +60,9 @@ fn run(options: Options) {
   width = Width(options.width.units)
   drawn = drawing.parse(io.read_text(options.lawn.path()))
   drawing.check_size(drawn, width)
-  yard = drawn.lawn_from(drawn.gates[0])
 
   directions = if options.angles.is_empty() {
-    plan.usual_directions(yard, options.directions)
+    plan.usual_directions(drawn.outline, options.directions)
   } else {
     plan.distinct_directions(options.angles)
   }
@@ -70,12 +73,13 @@ fn run(options: Options) {
     paving: options.paving_cost,
   }
 
-  found = plan.make(yard, width, directions, prices)
+  picked = gates.pick(drawn, width, directions, prices)
+  yard = drawn.lawn_from(picked.gate)
 
   // Saving replaces the file, so this has to be asked first.
   prints_picture = io.is_same_file(options.out.path(), "/dev/stdout")
-  io.save_or_print(options.out.path(), add => add(picture.svg(yard, found, options.seconds)))
-  summary = report.text(found)
+  io.save_or_print(options.out.path(), add => add(picture.svg(yard, picked.plan, options.seconds)))
+  summary = report.text(drawn, picked)
   if prints_picture { io.print_error(summary.trim_suffix("\n")) } else { io.write_stdout(summary) }
 }
 

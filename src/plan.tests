@@ -5,7 +5,7 @@ const prices = Prices { turn: 4, twice: 2 }
 
 fn plan_of(text: Str, priced: Prices = prices) -> Plan {
   yard = lawn_of(text)
-  make(yard, 500, usual_directions(yard, 4), priced)
+  make(yard, 500, usual_directions(yard.outline, 4), priced)
 }
 
 test "a long lawn is mowed lengthwise, however it lies" {
@@ -44,7 +44,7 @@ test "a bed that goes around its ground twice is still a bed" {
 fn plan_with_bed_twice(corners: Str) -> Plan {
   once = lawn_of("lawn 0,0 8,0 8,6 0,6\ngate 0,1\nbed {corners}")
   yard = Lawn { ..once, beds: [once.beds[0] + once.beds[0]] }
-  make(yard, 500, usual_directions(yard, 4), prices)
+  make(yard, 500, usual_directions(yard.outline, 4), prices)
 }
 
 test "the uncut fringe counts as left for trimming only where it has a patch's center" {

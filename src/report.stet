@@ -1,5 +1,7 @@
 // Puts a plan into words and a table.
 import unicode
+import ./drawing { Drawing }
+import ./gates { Pick }
 import ./geometry
 import ./plan { Plan, Trial }
 import ./stripes { Degrees }
@@ -31,6 +33,12 @@ pub fn formula(found: Plan) -> Text {
   "Cost = {found.prices.turn} × turns + {found.prices.twice} × m² crossed twice{on_paving}"
 }
 
+// With one gate, there's nothing to say.
+pub fn gate_advice(drawn: Drawing, picked: Pick) -> Text? {
+  if drawn.gates.size == 1 { return none }
+  "Use the gate on line {picked.gate.line_number}."
+}
+
 pub fn route_summary(found: Plan) -> Text {
   best = found.best()
   meters = geometry.nearest_int(best.tour.route.length() / 1000)
@@ -55,7 +63,8 @@ pub fn areas(found: Plan) -> Areas {
   Areas { lawn, cut: lawn - to_trim, to_trim, paving }
 }
 
-pub fn text(found: Plan) -> Text {
+pub fn text(drawn: Drawing, picked: Pick) -> Text {
+  found = picked.plan
   var rows: List<List<Text>> = [headings(found)]
   for i, trial in found.trials {
     var row = cells(trial, found)
@@ -75,10 +84,11 @@ pub fn text(found: Plan) -> Text {
     totals.push(total("Paving", area.paving, found.paving_patches))
   }
 
+  advice = if gate_advice(drawn, picked) is some(sentence) { "{sentence}\n" } else { "" }
   """
     {unicode.format_table(rows, rows[0].map(_ => :right))}{formula(found)}
 
-    Mow at {degrees(found.best().direction)}: {route_summary(found)}.
+    {advice}Mow at {degrees(found.best().direction)}: {route_summary(found)}.
     {unicode.format_table(totals, [:left, :right, :right])}
     """
 }

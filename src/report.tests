@@ -12,10 +12,10 @@ test "the stated areas add up, and each is within a hundredth of its patches" {
 }
 
 test "the report marks the chosen row, and gives the totals of that row's route" {
-  yard = lawn_of("lawn 0,0 4,0 4,9 0,9\nbed 1.5,3 2.5,3 2,5\ngate 0,1")
-  found = plan.make(yard, 500, [45, 90, 135], Prices { turn: 4, twice: 2 })
-  lines = text(found).lines().map(line => line.words().list().join(" "))
-  best = found.trials[1]
+  drawn = drawing.parse("lawn 0,0 4,0 4,9 0,9\nbed 1.5,3 2.5,3 2,5\ngate 0,1")
+  picked = gates.pick(drawn, 500, [45, 90, 135], Prices { turn: 4, twice: 2 })
+  lines = text(drawn, picked).lines().map(line => line.words().list().join(" "))
+  best = picked.plan.trials[1]
   expect lines.filter(line => line.contains("chosen"))
     == ["90° {best.tour.pieces.size} {best.turns} {best.area_twice} {best.cost} <- chosen"]
   expect lines[6].starts_with("Mow at 90°: ") and lines[6].ends_with(" {best.turns} turns.")
@@ -24,9 +24,9 @@ test "the report marks the chosen row, and gives the totals of that row's route"
 }
 
 test "paving has the last row, and is no part of the lawn's area" {
-  yard = lawn_of("lawn 0,0 4,0 4,9 0,9\npath 1 -1,3 5,3\nbed 1,2 2,2 2,4 1,4\ngate 0,1")
-  found = plan.make(yard, 500, [90], Prices { turn: 4, twice: 2 })
-  lines = text(found).lines().map(line => line.words().list().join(" "))
+  drawn = drawing.parse("lawn 0,0 4,0 4,9 0,9\npath 1 -1,3 5,3\nbed 1,2 2,2 2,4 1,4\ngate 0,1")
+  picked = gates.pick(drawn, 500, [90], Prices { turn: 4, twice: 2 })
+  lines = text(drawn, picked).lines().map(line => line.words().list().join(" "))
   expect lines[5] == "Lawn 31.00 m² 12,400 patches"
   expect lines[8..] == ["Paving 3.00 m² 1,200 patches"]
 }

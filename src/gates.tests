@@ -1,0 +1,63 @@
+import ./edging { GateBlocked }
+import ./plan { NoGrassInReach }
+import ./samples { lawn_of }
+
+const prices = Prices { turn: 4, twice: 2 }
+
+// The gates come first, so that each one's line is its place in the list.
+fn pick_among(places: [Text], shapes: Str, priced: Prices = prices) -> Pick {
+  text = places.map(place => "gate {place}\n").join("") + shapes
+  pick(drawing.parse(text), 500, [0, 90], priced)
+}
+
+fn plan_from(place: Str, shapes: Str) -> Plan {
+  plan.make(lawn_of("gate {place}\n{shapes}"), 500, [0, 90], prices)
+}
+
+const plot = "lawn 0,0 10,0 10,6 0,6\n"
+
+test "the cheapest gate is picked wherever it's written, and gets the plan that it would alone" {
+  (places, line_number): (List<Text>, Int) =
+    each((["0,0.8", "5,0", "4,6"], 1), (["5,0", "0,0.8", "4,6"], 2), (["5,0", "4,6", "0,0.8"], 3))
+  picked = pick_among(places, plot)
+  expect picked.gate.line_number == line_number
+  expect picked.plan == plan_from("0,0.8", plot)
+  expect picked.plan.best().cost < plan_from(each("5,0", "4,6"), plot).best().cost
+}
+
+test "a tie goes to the first gate that's of use" {
+  free = Prices { turn: 0, twice: 0 }
+  expect pick_among(["0,2", "0,2"], plot).gate.line_number == 1
+  expect pick_among(["10,3", "5,0", "0,0.8", "4,6"], "{plot}tree 10,3 1", free).gate.line_number
+    == 2
+}
+
+// The east gate is blocked, and the west one leads only to paving. The grass is between them.
+const divided = "{plot}tree 10,3 1\nbed 2,-1 3,-1 3,7 2,7\npaving -1,-1 2.5,-1 2.5,7 -1,7"
+
+test "a gate that's blocked or leads to no grass is passed over" {
+  expect pick_among(["5,0", "10,3", "0,3"], divided).gate.line_number == 1
+  expect pick_among(["10,3", "0,3", "5,0"], divided).gate.line_number == 3
+}
+
+test "if no gate is of use, the failure is the first one's" {
+  expect pick_among(["10,3", "0,3"], divided) fails GateBlocked {}
+  expect pick_among(["0,3", "10,3"], divided) fails NoGrassInReach {}
+}
+
+test "a gate into a walled-off corner is passed over, though it costs less" {
+  // In the second, the corner's side has more room for the mower, but nearly all of it is paved.
+  shapes = plot + each("bed 8,-1 9,-1 9,7 8,7", "bed 3,-1 4,-1 4,7 3,7\npaving 4,0 9,0 9,6 4,6")
+  unpriced = Prices { ..prices, paving: 0 }
+  expect pick_among(["10,3"], shapes, unpriced).plan.best().cost
+    < pick_among(["0,3"], shapes, unpriced).plan.best().cost
+  expect pick_among(["10,3", "0,3"], shapes, unpriced).gate.line_number == 2
+  expect pick_among(["0,3", "10,3"], shapes, unpriced).gate.line_number == 1
+}
+
+test "cost decides between two halves with as much grass" {
+  shapes = "{plot}bed 4.5,-1 5.5,-1 5.5,7 4.5,7"
+  (cheap, dear) = each(("0.8,0", "10,3"), ("9.2,0", "0,3"))
+  expect plan_from(cheap, shapes).best().cost < plan_from(dear, shapes).best().cost
+  expect pick_among([dear, cheap], shapes).gate.line_number == 2
+}
