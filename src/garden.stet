@@ -44,7 +44,14 @@ table color(track: Track) -> Str {
   :edging or :gateway or :crossing => edged
 }
 
-pub fn draw(yard: Lawn, found: Tour, width: Width, frame: Frame, seconds: Seconds) -> Html {
+pub fn draw(
+  yard: Lawn,
+  unused_gates: [Point],
+  found: Tour,
+  width: Width,
+  frame: Frame,
+  seconds: Seconds,
+) -> Html {
   timeline = Timeline { mowing_seconds: seconds, route_length: found.route.length() }
   origin = frame.bounds.low
   scale = frame.pixels_per_mm
@@ -53,7 +60,7 @@ pub fn draw(yard: Lawn, found: Tour, width: Width, frame: Frame, seconds: Second
     <g transform="matrix({scale} 0 0 {-scale} {frame.x(origin)} {frame.y(origin)})" fill="none" stroke-linecap="round" stroke-linejoin="round">
     <clipPath id="lawn"><path d="{outline}"/></clipPath>
     <path d="{outline}" stroke="#6b5b45" stroke-width="{frame.mm(8)}"/>
-    {gate(frame.local(yard.gate), width, frame)}
+    {faint_gates(unused_gates, width, frame)}{gate(frame.local(yard.gate), width, frame)}
     <g clip-path="url(#lawn)">
     {grass(outline, found.route, width, frame, timeline)}{paving(yard, found.route, width, frame, timeline)}
     {beds(yard, frame)}
@@ -139,6 +146,11 @@ fn gate(place: Point, width: Width, frame: Frame) -> Html {
   """
     <circle cx="{place.x}" cy="{place.y}" r="{radius}" fill="#e3d5b8" stroke="#6b5b45" stroke-width="{frame.mm(1.5)}"/>
     """
+}
+
+fn faint_gates(places: [Point], width: Width, frame: Frame) -> Html {
+  if places.is_empty() { return "" }
+  "<g opacity='0.35'>{places.map(place => gate(frame.local(place), width, frame))}</g>\n"
 }
 
 // A number is no taller than its stripe, so on a large lawn it takes zooming in to read them.

@@ -40,12 +40,7 @@ type WouldOverwrite {}
 // that function's claims hold of it.
 claim before gates.pick(drawn, _, _, _) { drawing.parse returned drawn }
 
-claim before picture.svg(yard, found, _) {
-  any gates.pick(drawn) returned picked {
-    yard == drawn.lawn_from(picked.gate) and found == picked.plan
-  }
-}
-
+claim before picture.svg(drawn, picked, _) { gates.pick(drawn) returned picked }
 claim before report.text(drawn, picked) { gates.pick(drawn) returned picked }
 claim before io.save_or_print(_, _) { gates.pick returned _ }
 
@@ -74,11 +69,10 @@ fn run(options: Options) {
   }
 
   picked = gates.pick(drawn, width, directions, prices)
-  yard = drawn.lawn_from(picked.gate)
 
   // Saving replaces the file, so this has to be asked first.
   prints_picture = io.is_same_file(options.out.path(), "/dev/stdout")
-  io.save_or_print(options.out.path(), add => add(picture.svg(yard, picked.plan, options.seconds)))
+  io.save_or_print(options.out.path(), add => add(picture.svg(drawn, picked, options.seconds)))
   summary = report.text(drawn, picked)
   if prints_picture { io.print_error(summary.trim_suffix("\n")) } else { io.write_stdout(summary) }
 }

@@ -1,9 +1,10 @@
 // Lays out the page: the garden, with a key below it and the comparison of directions beside it.
 import markup
 import ./animation { Seconds }
+import ./drawing { Drawing }
 import ./garden { Frame }
+import ./gates { Pick }
 import ./geometry
-import ./lawn { Lawn }
 import ./plan { Plan, Trial }
 import ./report
 
@@ -24,7 +25,10 @@ fn paved_column(found: Plan) -> Int {
 
 fn panel_width(found: Plan) -> Int { 400 + paved_column(found) }
 
-pub fn svg(yard: Lawn, found: Plan, seconds: Seconds) -> Text {
+pub fn svg(drawn: Drawing, picked: Pick, seconds: Seconds) -> Text {
+  yard = drawn.lawn_from(picked.gate)
+  unused_gates = drawn.gates.filter(gate => gate != picked.gate).map(gate => gate.place)
+  found = picked.plan
   best = found.best()
   frame = Frame.fit(yard, F64(margin), F64(top), F64(map_width), F64(map_height))
   key_top = geometry.nearest_int(frame.y(frame.bounds.low)) + 44
@@ -33,13 +37,19 @@ pub fn svg(yard: Lawn, found: Plan, seconds: Seconds) -> Text {
   page_height = max(key_top + 30, top + row_height * (found.trials.size + 4)) + 36
   area = report.areas(found)
   title = "Mow at {report.degrees(best.direction)}"
+  advice: Html = if report.gate_advice(drawn, picked) is some(sentence) {
+    "<tspan dx='20' font-size='16'>{sentence}</tspan>"
+  } else {
+    ""
+  }
+
   page: Html = """
     <svg xmlns="http://www.w3.org/2000/svg" viewBox="0 0 {page_width} {page_height}" width="{page_width}" height="{page_height}" font-family="sans-serif" font-size="13" fill="#33302a">
     <title>{title}</title>
     <rect width="100%" height="100%" fill="#f7f3e8"/>
-    <text x="{margin}" y="48" font-size="26" font-weight="bold">{title}</text>
+    <text x="{margin}" y="48" font-size="26" font-weight="bold">{title}{advice}</text>
     <text x="{margin}" y="72" font-size="14">{report.route_summary(found)}. Of {area.lawn} m², it cuts {area.cut} m² and leaves {area.to_trim} m² to trim.</text>
-    {garden.draw(yard, best.tour, found.width, frame, seconds)}
+    {garden.draw(yard, unused_gates, best.tour, found.width, frame, seconds)}
     <g transform="translate({margin} {key_top})">{key(frame, found)}</g>
     <g transform="translate({panel_left} {top})">{comparison(found)}</g>
     </svg>

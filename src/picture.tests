@@ -1,15 +1,20 @@
+import ./drawing
+import ./gates
 import ./geometry { Point }
 import ./plan { Prices }
-import ./samples { lawn_of }
 import ./stripes { Degrees }
 
 const plot = "lawn 0,0 4,0 4,9 0,9\nbed 1.5,3 2.5,3 2,5\ntree 2,7 0.2\ngate 0,1"
 
-fn planned() -> (Plan, Text) {
-  yard = lawn_of(plot)
-  found = plan.make(yard, 500, [0, 45, 90], Prices { turn: 4, twice: 2 })
-  (found, svg(yard, found, 45))
+const prices = Prices { turn: 4, twice: 2 }
+
+fn pictured(text: Str, directions: [Degrees], priced: Prices = prices) -> (Plan, Text) {
+  drawn = drawing.parse(text)
+  picked = gates.pick(drawn, 500, directions, priced)
+  (picked.plan, svg(drawn, picked, 45))
 }
+
+fn planned() -> (Plan, Text) { pictured(plot, [0, 45, 90]) }
 
 // Returns the value of this attribute in each tag that contains `marker`.
 fn values(page: Str, marker: Str, name: Str) -> List<Text> {
@@ -51,11 +56,10 @@ test "the picture states each direction's figures" {
 }
 
 test "the table has a row for each direction, and marks only the chosen one" {
-  yard = lawn_of(plot)
   (directions, chosen): (List<Degrees>, Int) =
     each(([90, 135, 170], 0), ([45, 90, 135], 1), ([0, 45, 90], 2))
-  found = plan.make(yard, 500, directions, Prices { turn: 4, twice: 2 })
-  rows = svg(yard, found, 45).lines().filter(line => line.starts_with(`<g transform="translate(0 `))
+  (found, page) = pictured(plot, directions)
+  rows = page.lines().filter(line => line.starts_with(`<g transform="translate(0 `))
   expect found.chosen == chosen and rows.size == 3
   for i, trial in found.trials {
     figures = "{trial.tour.pieces.size} {trial.turns} {trial.area_twice} {trial.cost}"
@@ -65,9 +69,8 @@ test "the table has a row for each direction, and marks only the chosen one" {
 }
 
 test "with paving, the table has its column, and each bar has its share" {
-  yard = lawn_of("{plot}\npath 1 -1,6 5,6")
-  found = plan.make(yard, 500, [90], Prices { turn: 4, twice: 2, paving: 3 })
-  (page, trial) = (svg(yard, found, 45), found.best())
+  (found, page) = pictured("{plot}\npath 1 -1,6 5,6", [90], Prices { ..prices, paving: 3 })
+  trial = found.best()
   expect words_in(line_with(page, "direction")) == "direction pieces turns twice m² paved m cost"
   row = line_with(page, chosen_color)
   expect words_in(row).ends_with(" {trial.area_twice} {trial.paved_meters} {trial.cost}")
@@ -94,15 +97,15 @@ test "the picture's heading states the chosen route's figures" {
 }
 
 test "the beds, trees and gate are where they were drawn, with north at the top" {
-  yard = lawn_of("""
+  text = """
     lawn 0,0 8,0 8,4 0,5
     bed 1,3 2.5,3 2,4
     bed 5,1 6,1 6,1.5 5,1.5
     tree 7,3 0.2
     tree 3,1 0.35
     gate 4.5,-0.3
-    """)
-  page = svg(yard, plan.make(yard, 500, [0], Prices { turn: 4, twice: 2 }), 45)
+    """
+  (_, page) = pictured(text, [0])
 
   // The lawn's 8 by 5 meters take 800 by 500 pixels, from 48,112 at the top left.
   expect values(page, "matrix", "transform") == ["matrix(0.1 0 0 -0.1 48 612)"]
@@ -121,9 +124,24 @@ test "the beds, trees and gate are where they were drawn, with north at the top"
   expect after_grass.contains("url(#flowers)") and after_grass.contains(trees)
 }
 
+test "the picture adds the unused gates, faintly, and says which to use" {
+  // The first gate is blocked, and the last ties with the one that's picked.
+  shapes = "lawn 1,1 5,1 5,10 1,10\ntree 5,5 0.5\n"
+  (_, page) = pictured("{shapes}gate 5.2,5\ngate 1,2\ngate 1,2", [90])
+  (before, some(rest)) = page.cut_text("<g opacity='0.35'>") else panic("no gate is faint")
+  (faint, some(after)) = rest.cut_text("</g>\n") else panic("the group doesn't end")
+  expect values(faint, "circle", "cx") == ["4000", "0"]
+  expect values(faint, "circle", "cy") == ["4000", "1000"]
+  expect after.starts_with(`<circle cx="0" cy="1000" `)
+
+  // All the rest is as it would be with that gate alone.
+  sentence = "<tspan dx='20' font-size='16'>Use the gate on line 4.</tspan>"
+  expect before.contains(sentence)
+  expect before.replace(sentence, "") + after == pictured("{shapes}gate 1,2", [90]).1
+}
+
 test "paving lies over the stripes and scraps and under the beds, with a thin line on it" {
-  yard = lawn_of("{plot}\npaving -1,5 5,5 5,6 -1,6")
-  page = svg(yard, plan.make(yard, 500, [90], Prices { turn: 4, twice: 2 }), 45)
+  (_, page) = pictured("{plot}\npaving -1,5 5,5 5,6 -1,6", [90])
   stones = line_with(page, "<g fill=\"{garden.stone}\">")
   expect values(stones, "path ", "d") == ["M-1000 5000 5000 5000 5000 6000 -1000 6000Z"]
   (under, some(over)) = page.cut_text(stones) else panic("that's one of its lines")
@@ -140,14 +158,13 @@ test "paving lies over the stripes and scraps and under the beds, with a thin li
 
 test "a lawn that's 100 km away has the same picture" {
   (x, y) = each((99_990, 99_990), (-100_000, 50_000))
-  yard = lawn_of("""
+  text = """
     lawn {x},{y} {x + 4},{y} {x + 4},{y + 9} {x},{y + 9}
     bed {F64(x) + 1.5},{y + 3} {F64(x) + 2.5},{y + 3} {x + 2},{y + 5}
     tree {x + 2},{y + 7} 0.2
     gate {x},{y + 1}
-    """)
-  found = plan.make(yard, 500, [0, 45, 90], Prices { turn: 4, twice: 2 })
-  page = svg(yard, found, 45)
+    """
+  (found, page) = pictured(text, [0, 45, 90])
   near = planned().1
   for marker in ["matrix", "<clipPath", "url(#flowers)", `<circle r="100"`, `<circle cx="0"`] {
     expect line_with(page, marker) == line_with(near, marker)
@@ -195,8 +212,7 @@ test "played in order of time, the strokes trace the route at the mower's steady
 }
 
 test "the pieces' numbers shrink with the stripes, so that they don't bury a large lawn" {
-  yard = lawn_of("lawn 0,0 200,0 200,3 0,3\ngate 0,1")
-  page = svg(yard, plan.make(yard, 500, [0], Prices { turn: 4, twice: 2 }), 45)
+  (_, page) = pictured("lawn 0,0 200,0 200,3 0,3\ngate 0,1", [0])
   expect values(page, "paint-order", "font-size") == ["1.60"]
   expect values(planned().1, "paint-order", "font-size") == ["11.00"]
 }
