@@ -1,6 +1,8 @@
 import ./edging { GateBlocked }
+import ./geometry
 import ./plan { NoGrassInReach }
 import ./samples { lawn_of }
+import ./site { Site }
 
 const prices = Prices { turn: 4, twice: 2 }
 
@@ -60,4 +62,49 @@ test "cost decides between two halves with as much grass" {
   (cheap, dear) = each(("0.8,0", "10,3"), ("9.2,0", "0,3"))
   expect plan_from(cheap, shapes).best().cost < plan_from(dear, shapes).best().cost
   expect pick_among([dear, cheap], shapes).gate.line_number == 2
+}
+
+// This goes by what each gate's route cuts and where it enters, and not by the grass in reach.
+test "on awkward lawns, no gate cuts much more, and none on the same stretch costs less" (
+  seed: u64,
+  sides: [u8; 3],
+  has_wall: Bool,
+  has_paving: Bool,
+) {
+  set_time_limit(120s)
+  var text = samples.awkward_drawing(seed)
+  if has_wall { text += "bed 0,-9 0.3,-9 0.3,9 0,9\n" }
+  if has_paving { text += samples.awkward_paving(seed) }
+  edges = geometry.edges(lawn_of(text).outline)
+  for side in sides {
+    edge = edges[Int(side) % edges.size]
+    middle = edge.from.vector().mix(edge.to.vector(), 0.5) / 1000
+    text += "gate {middle.x.to_fixed(3)},{middle.y.to_fixed(3)}\n"
+  }
+
+  drawn = drawing.parse(text)
+  alone = drawn.gates.filter_map(gate => {
+    found = plan.make(drawn.lawn_from(gate), 700, [30], prices) catch _ { return none }
+    Pick { gate, plan: found }
+  })
+
+  picked = pick(drawn, 700, [30], prices) catch _ {
+    expect alone.is_empty()
+    return
+  }
+
+  expect alone.has(picked)
+  outer_lap = geometry.edges(Site(drawn.lawn_from(picked.gate), 700).edges.laps[0])
+  ours = picked.plan.best()
+  for other in alone {
+    // A gateway can cut a little that the laps don't, within a square as wide as the deck.
+    theirs = other.plan.best()
+    expect theirs.coverage.cut <= ours.coverage.cut + 100
+
+    // A lap is within a hundredth of a width of any other gate's entry to it.
+    if outer_lap.any(side => side.distance(theirs.tour.route.legs[0].path.to) <= 7) {
+      expect (ours.cost.units, picked.gate.line_number)
+        <= (theirs.cost.units, other.gate.line_number)
+    }
+  }
 }
