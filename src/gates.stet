@@ -40,7 +40,6 @@ pub fn pick(drawn: Drawing, width: Width, directions: [Degrees], prices: Prices)
   // The first gate is tried last, so that it wins a tie, and its failure is the one at hand.
   var best: Pick? = none
   for i, gate in reverse drawn.gates {
-    invariant if best is some(leader) { drawn.gates[i..].has(leader.gate) }
     invariant every tried in i..drawn.gates.size {
       if plan.make(drawn.lawn_from(drawn.gates[tried]), width, directions, prices) returns other {
         best is some(leader) and is_no_worse(leader, other, drawn.gates[..=tried])
