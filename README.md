@@ -41,8 +41,8 @@ Write one shape on each line, in meters, with x to the east and y to the north.
     paving 8,0 12,0 12,2 8,2      # any shape that a bed can be
     path 1.2 0,2 4,1 8,1          # the width, and then points along its middle
 
-There's one lawn, which can be a `curve` or a `circle` too, and one gate. Beds, trees and paving may
-overlap each other and the edge, and a path may cross itself.
+There's one lawn, which can be a `curve` or a `circle` too, and from one to eight gates. Beds, trees
+and paving may overlap each other and the edge, and a path may cross itself.
 
 A drawing is refused unless it keeps to these limits:
 - **No lawn, bed or paving may cross or touch itself.** Two of its sides may share only the corner
@@ -50,7 +50,7 @@ A drawing is refused unless it keeps to these limits:
   too. You may write a corner twice running, repeat the first at the end, or put one partway along a
   side.
 - **A path has a width of at least 0.001, and two different points.**
-- **The gate is at most 1 m from the lawn's edge,** inside or outside. For a curve or a circle,
+- **Each gate is at most 1 m from the lawn's edge,** inside or outside. For a curve or a circle,
   that's the edge as it's pictured.
 - **The upright rectangle around the lawn's edge is at most 4,000,000 times the square of the
   cutting width.** With a 0.5 m mower, that's a square of 1 km. Beds, trees and paving don't count.
@@ -95,6 +95,41 @@ thin line where the mower went.
 meter. The other areas count only grass. If there's no grass that the mower can cut, the drawing is
 refused.
 
+## A garden with two gates
+Write a `gate` line for each place that you can bring the mower to. This is examples/two-gates.lawn:
+
+    # Front and back, joined by the drive. The mower can be brought to either gate.
+    lawn 0,0 16,0 16,36 0,36
+    gate 14,0  # on the drive
+    gate 0,30  # at the back
+
+    bed -1,10 12,10 12,20 -1,20                  # the house
+    paving 12,-1 17,-1 17,24 -1,24 -1,20 12,20   # the drive and the patio
+    path 1.2 7,-1 7,10
+    tree 3,4 0.3
+    tree 12,30 0.4
+
+The lawn is planned from each gate, with the same directions and prices, so it takes as long as one
+run for each. The report names the gate to use, and its table and figures are those that the drawing
+would get with that gate alone. The picture names it too, and shows the others faintly.
+
+    tmp/main examples/two-gates.lawn --width 0.5 --out tmp/two-gates.svg
+
+    direction  pieces  turns  twice m²  paved m   cost
+           0°       8     61      26.9     95.9  393.7  <- chosen
+          15°       8     74      35.8     95.0  462.6
+          …
+    Cost = 4 × turns + 2 × m² crossed twice + 1 × m on paving
+
+    Use the gate on line 4.
+    Mow at 0°: 783 m from the gate and back, with 61 turns.
+    …
+
+A gate is passed over if the mower can't get in there or cut any grass, or if it reaches more grass
+from another gate. So a gate into a walled-off corner doesn't win by leaving the lawn unmowed. Of the
+rest, the cheapest is picked, and a tie goes to the one written first. If none is of use, the
+command fails as it would with just the first.
+
 ## How sure it is
 The proofs start from the points as they were read. Apart from the check on a curve's written
 points, a curve, a circle or a path is already made of polygons. They end at the plan, which is
@@ -108,8 +143,14 @@ always found. src/exact.stet defines "went over", "inside" and "meets itself".
   moves by less than 1.001 m is checked on every run.
 - A lawn counts as too large just if it's over the size limit, and no such lawn reaches the planner.
 
+**Proved,** of the pick among the gates as they were read:
+- The plan is just the one that the planner makes with the picked gate alone.
+- No gate that has a plan was counted as reaching more grass. None with the same count costs less,
+  and a tie goes to the first. Counting the grass in reach is only tested.
+- The pick fails only if no gate has a plan, and then for the same reason as the first gate.
+
 **Proved,** for every plan that it returns:
-- The chosen route is unbroken, and starts and ends at the gate.
+- The chosen route is unbroken, and starts and ends at the picked gate.
 - A patch counts just if its center is inside the outline, and inside no bed's or tree's polygon.
   It's paving if its center is inside some paving's polygon too, and otherwise grass.
 - Each of those is counted once: paving as paving, and grass as cut if the deck was over its center
@@ -138,18 +179,22 @@ that crosses the outline away from the gate, and that part of it is only tested.
 - That a way over a yard is within a tenth, plus a width, of a model's shortest. By examples: the
   rule of six widths, that stepping stones and a narrow path leave the route alone, which stretch at
   the gate is mowed, and that a drawing without paving gets the output that it always did.
+- On random lawns with four gates, some of them walled in two: no other gate's route cuts over 100
+  patches more than the picked one's, and none on the same stretch of lawn costs less. By examples:
+  that a drawing with one gate gets the output that it always did.
 - The count of turns, and where a route is on paving, against models.
-- Reading the drawing and the options. That includes giving each shape's corners and the gate to
-  their checks, and which mistake and line are reported.
+- Reading the drawing and the options. That includes giving each shape's corners and each gate to
+  their checks, the gates' order and lines, the limit of eight, and which mistake and line are
+  reported.
 - That the gate goes on the nearest part of the edge, that a curve keeps near its points without
   looping between them, that a circle's or a path's polygons hold it closely, and which directions
   are tried by default.
 - That lawns with thousands of trees, beds or bays, or with 40 paths, are planned in seconds, and
   that one at the size limit is planned at all. That last test is slow/square.sh, which is run by
   hand.
-- That the report and the picture state the plan's figures and mark the chosen row, and that the
-  picture has the route, its shades, and the beds, trees, paving and gate in their places. These
-  tests read the SVG's text, and no browser draws it.
+- That the report and the picture state the plan's figures, name the picked gate and mark the chosen
+  row, and that the picture has the route, its shades, and the beds, trees, paving and gates in
+  their places. These tests read the SVG's text, and no browser draws it.
 
 The order of the pieces is a good one, and may not be the best. Among hundreds of trees, another
 order can change a direction's cost by several percent. Among a few, it now and then crosses a drive
