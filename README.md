@@ -131,22 +131,27 @@ rest, the cheapest is picked, and a tie goes to the one written first. If none i
 command fails as it would with just the first.
 
 ## How sure it is
-The proofs start from the points as they were read. Apart from the check on a curve's written
-points, a curve, a circle or a path is already made of polygons. They end at the plan, which is
-proved to be the one that's handed to the report and the picture. They don't say that a plan is
-always found. src/exact.stet defines "went over", "inside" and "meets itself".
+The proofs about a plan, and the check on its route, go by the shapes that the planner is given. By
+then a curve, a circle or a path is made of polygons. **That it's given every bed, tree and paving
+that you drew is only tested.** The plan is proved to be the one that's handed to the report and the
+picture, but what those show is only tested.
+
+The proofs don't say that a plan is always found, or that it mows all that it could. src/exact.stet
+defines "went over", "inside" and "meets itself".
 
 **Proved,** of the checks on a drawing:
 - A shape's corners count as crossing or touching just if two sides share a point, other than the
-  corner where one meets the next. The reader of a shape's corners returns no such list.
+  corner where one meets the next. Such corners are never accepted. For a curve, that goes by the
+  written points, so it can still overlap itself once it's smoothed.
 - A gate counts as too far just if no point of the lawn's edge is within 1 m of it. That it then
   moves by less than 1.001 m is checked on every run.
 - A lawn counts as too large just if it's over the size limit, and no such lawn reaches the planner.
 
 **Proved,** of the pick among the gates as they were read:
 - The plan is just the one that the planner makes with the picked gate alone.
-- No gate that has a plan was counted as reaching more grass. None with the same count costs less,
-  and a tie goes to the first. Counting the grass in reach is only tested.
+- Of the gates that have a plan, the picked one has the highest count of grass in reach. Of those
+  with that count, it's the cheapest, and a tie goes to the first. That the count is right is only
+  tested.
 - The pick fails only if no gate has a plan, and then for the same reason as the first gate.
 
 **Proved,** for every plan that it returns:
@@ -179,9 +184,10 @@ that crosses the outline away from the gate, and that part of it is only tested.
 - That a way over a yard is within a tenth, plus a width, of a model's shortest. By examples: the
   rule of six widths, that stepping stones and a narrow path leave the route alone, which stretch at
   the gate is mowed, and that a drawing without paving gets the output that it always did.
-- On random lawns with four gates, some of them walled in two: no other gate's route cuts over 100
-  patches more than the picked one's, and none on the same stretch of lawn costs less. By examples:
-  that a drawing with one gate gets the output that it always did.
+- On random lawns with four gates, some of them walled in two: no other gate on the same stretch of
+  lawn costs less than the picked one. The test also asks that none cuts over 100 patches more, but
+  that isn't always so (see REVIEWS.md). By examples: that a drawing with one gate gets the output
+  that it always did.
 - The count of turns, and where a route is on paving, against models.
 - Reading the drawing and the options. That includes giving each shape's corners and each gate to
   their checks, the gates' order and lines, the limit of eight, and which mistake and line are
