@@ -74,3 +74,57 @@ README.md or NOTES.md names each of these gaps. "The plot" is `lawn 0,0 20,0 20,
   `stet prove` still passed. So neither the proofs nor the check on each run would notice that the
   planner wasn't given a bed. The code is right today.
 - The claims allow a route that cuts just one patch, and any count of the grass in reach.
+
+## 2027-01-09, a second look, at 36ba52d
+Two more bugs, of which the second is small. The mower is 0.5 m wide unless a width is given.
+
+### Bugs
+**1. A corner partway along the longest side stops that side's direction from being tried.**
+
+    lawn 0,0 8,1 16,2 16,12 8,11 0,10
+    gate 0,5
+
+- The right answer: README.md says that the direction of the lawn's longest side is tried, and that
+  you may put a corner "partway along a side". Here 8,1 and 8,11 are exactly on the two long sides,
+  which run at 7.1°. Without them it's the same lawn, and gets `Mow at 7.1°`, for a cost of 104.2.
+- What it did: the table has no row for 7.1°. It says `Mow at 0°`, for 145.8, with no warning.
+- One such corner can be enough. `lawn 0,0 60,8 60,12 30,12 0,4` with `gate 0,2` costs 134.0, and
+  185.8 with 30,4 added. `lawn 0,0 40,5 40,10 0,5` costs 56.2 from that gate, and 163.8 if its long
+  sides have a corner every 4 m, as at fence posts.
+
+**2. In a large yard with many trees, a way over the paving can be a third longer than it need be.**
+Add `tree X,Y 0.5` for each X in 5, 10, … 45 and each Y in 5, 10, … 85, which makes 153 trees.
+
+    lawn 0,0 60,0 60,90 0,90
+    gate 0,50
+    paving 0,0 50,0 50,90 0,90
+
+- The right answer: README.md says that the mower crosses paving "by a short way", and lists as
+  tested that it's within a tenth, plus a width, of the shortest. From 49.75,0.261 to the gate
+  there's a way of 70.3 m between the trees, with a tenth of a width to spare. So 77.8 m is the most.
+- What it did: the chosen route, at 90°, comes home around two sides of the trees, by 3.514,3.371.
+  That's 93.1 m, and it's all in the stated cost. With `--angle 90`, 39 of 500 such yards had a way
+  that was over 13% longer than the straight line. The smallest of those had 135 trees.
+
+### For the owner to decide
+README.md or NOTES.md names each of these gaps, and the first review doesn't list them.
+- **The order can nearly double a small garden's cost.** README.md speaks of several percent, or of
+  crossing a drive again. With `--width 1`, `lawn 0,0 19,0 19,16 0,16`, `gate 3,0` and
+  `paving 0,0 2,0 2,6 10,6 10,2 19,2 19,16 0,16` take 86 m and cost 56.8. With every x negated,
+  they take 113 m and cost 108.0. Of 1,500 paved gardens, about one in 15 differed from its mirror
+  image by over a tenth.
+- **A gate in a sharp corner is refused, and the message doesn't say to move it.** On
+  `lawn 0,0 10,0 5,8`, `gate 0,0` gets "there's no room for it", and `gate 0.5,0` is planned.
+
+### Tried, with nothing found
+- 8,000 paved gardens, mostly in round numbers. None panicked, each stripe's shade matched its
+  heading, and no row's grass was driven both ways. Shuffling the lines, reversing the corners and
+  writing each bed, tree and paving twice moved no cost by as much as 1%.
+- A stepping stone left the route alone on 6,000 lawns. Ways over 1,200 yards with up to 50 trees
+  were short enough. Of 20,000 gates in corners, none was refused at 80° or wider.
+- Traced outlines with thousands of points, a running track, a spiral path, 5,000 slabs and a 20 km
+  verge. The slowest was six hectares with 500 trees and a `paving curve` of 1,000 points, at 46 s.
+- Options in other orders and spellings, decimal commas, pipes for both files, and `--out` as a hard
+  link to the drawing or as the file behind `/dev/stdin`. The drawing was never lost.
+- Finished pictures of up to 60 hectares, in Chromium. Where two pavings meet edge to edge, a faint
+  orange hairline can show, though there's nothing to trim there.
