@@ -472,3 +472,70 @@ test "a far gate is a mistake beside a good one, and so is a ninth gate" with sc
     expect_mistake("lawn 0,0 20,0 20,10 0,10\n{nine}", "line 10: there are already eight gates")
   })
 }
+
+test "a lawn whose curve overlaps itself is refused, ahead of a later line's mistake"
+    with scenarios {
+  message =
+    "the curve crosses or touches itself once it's smoothed, so add more points or leave out curve"
+  with_tool(() => {
+    expect_mistake(
+      "lawn curve 0,0 30,0 30,20 15.25,20 15.25,5 14.75,5 14.75,20 0,20\ngate 0,0\n",
+      "line 1: {message}",
+    )
+    expect_mistake(
+      "gate 15,14\nlawn curve 0,0 30,0 30,20 15.5,20 15.5,5 14.5,5 14.5,20 0,20\ntree 3,3 0\n",
+      "line 2: {message}",
+    )
+  })
+}
+
+test "with more points, a curved lawn keeps its notch" with scenarios {
+  with_tool(() => {
+    write_file(
+      "a.lawn",
+      """
+        lawn curve 0,0 30,0 30,20 16.25,20 15.25,19 15.25,5 14.75,5 14.75,19 13.75,20 0,20
+        gate 0,0
+        """,
+    )
+    expect run_command("a.lawn -w 0.5 -o a.svg --angle 90") == CommandResult {
+      stdout: """
+        direction  pieces  turns  twice m²   cost
+              90°       5     76      65.3  434.6  <- chosen
+        Cost = 4 × turns + 2 × m² crossed twice
+
+        Mow at 90°: 1,646 m from the gate and back, with 76 turns.
+        Lawn     728.74 m²  291,495 patches
+        Cut      727.26 m²  290,903 patches
+        To trim    1.48 m²      592 patches
+
+        """,
+    }
+  })
+}
+
+test "a curved bed may overlap itself" with scenarios {
+  with_tool(() => {
+    write_file(
+      "a.lawn",
+      """
+        lawn 0,0 14,0 14,10 0,10
+        gate 0,5
+        bed curve 3,3 11,3 11,8 7.1,8 7.1,4 6.9,4 6.9,8 3,8
+        """,
+    )
+    expect run_command("a.lawn -w 0.5 -o a.svg --angle 0") == CommandResult {
+      stdout: """
+        direction  pieces  turns  twice m²   cost
+               0°       5     44      26.2  228.4  <- chosen
+        Cost = 4 × turns + 2 × m² crossed twice
+
+        Mow at 0°: 257 m from the gate and back, with 44 turns.
+        Lawn     89.62 m²  35,850 patches
+        Cut      89.18 m²  35,674 patches
+        To trim   0.44 m²     176 patches
+
+        """,
+    }
+  })
+}
