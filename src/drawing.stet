@@ -70,6 +70,8 @@ type Sketch {
 data WrittenGate { place: Point, line_number: Int }
 
 pub fn parse(text: Str) -> Drawing {
+  claim if succeeds { not exact.meets_itself(result.outline) }
+
   var sketch = Sketch {}
   for index, line in with_plain_line_ends(text).lines() {
     (content, _) = line.cut('#')

@@ -160,6 +160,43 @@ test "a lawn, a bed or paving is refused just if its written sides meet" (places
     == problem_with(written).map(problem => Mistake { line_number: 2, problem })
 }
 
+// Rounding can put several of a curve's points on one millimeter, which draws nothing.
+fn is_tangled_once_smoothed(written: [Point]) -> Bool {
+  corners = Outline(without_standstills(written))
+  geometry.is_tangled(Outline(without_standstills(lawn.curve(corners))))
+}
+
+fn without_standstills(points: [Point]) -> List<Point> {
+  geometry.edges(points).filter(side => side.from != side.to).map(side => side.from)
+}
+
+type Reach = Int where 1 <= it <= 9000
+
+test "a curved lawn is refused just if its pictured edge meets itself" (
+  mouth: Reach,
+  bottom: Reach,
+  depth: Reach,
+  bevel: u8,
+) {
+  // The notch goes into the lawn, or out of it as a tongue. One corner may be cut off.
+  (east, end) = (15_000 + mouth / 4, 20_000 + each(-2, 2) * depth)
+  written = [
+    at(0, 0),
+    at(30_000 - Int(bevel), 0),
+    at(30_000, bevel),
+    at(30_000, 20_000),
+    at(east + 1, 20_000),
+    at(15_001 + bottom / 4, end),
+    at(15_000, end),
+    at(15_000, 20_000),
+    at(0, 20_000),
+  ]
+  words = written.map(point => "{meters(point.x)},{meters(point.y)}")
+  expect (mistake_in("gate 0,0\nlawn curve {words.join(" ")}")?.line_number == 2)
+    == is_tangled_once_smoothed(written)
+  expect problem_in("{each("bed", "paving")} curve {words.join(" ")}") is none
+}
+
 fn meters(millimeters: Int) -> Text { (F64(millimeters) / 1000).to_fixed(3) }
 
 test "an outline may come within a millimeter of itself, but not touch" {

@@ -49,6 +49,9 @@ claim before plan.make(yard, width, _, _) {
   not exact.spans_more_than(yard.outline, 4_000_000 * width * width)
 }
 
+// An edge that crosses or touches itself doesn't say which ground is lawn.
+claim before plan.make(yard, _, _, _) { not exact.meets_itself(yard.outline) }
+
 fn run(options: Options) {
   if io.is_same_file(options.lawn.path(), options.out.path()) { fail WouldOverwrite {} }
 
