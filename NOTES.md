@@ -18,7 +18,8 @@
 5. The chosen direction has the lowest stated cost among those tried, and each cost follows from the
    turns, the ground and the meters on paving that are stated beside it.
 6. The picture shows the chosen route, with stripes that are light one way and dark the other.
-7. No lawn, bed or paving whose written sides cross or touch is ever planned.
+7. No lawn, bed or paving whose written sides cross or touch is ever planned, and nor is a lawn
+   whose pictured edge crosses or touches itself.
 8. The route starts and ends within 1 m of where I wrote that gate, apart from rounding to a
    millimeter.
 9. Paving is driven over only for the sake of grass.
@@ -51,8 +52,10 @@
 - A path's width is judged before its points. A first word that isn't a number counts as no width.
   A point that can't be read, or a width over 100 km, is the same mistake as on any other line.
 - Corners that are all on one line are refused as such, and not as an outline that touches itself.
-- A narrow curve can overlap itself once it's smoothed, and isn't refused for that. It holds the
-  ground that it goes around, unless it does so as often one way as the other.
+- A narrow curved bed or paving can overlap itself once it's smoothed, and isn't refused for that.
+  It holds the ground that it goes around, unless it does so as often one way as the other.
+- A lawn's curve is judged as it's pictured, with its points rounded to a millimeter. Successive
+  ones that fall on the same millimeter count as one, and not as touching.
 - The mower's deck is a disc as wide as the cut, and all of it keeps out of beds and trees.
 - The mower can turn on the spot. It keeps about 1.5% of its width plus 4 mm from every edge. The
   picture shows that fringe as a scrap, but the report counts only the patches whose centers are in

@@ -24,6 +24,7 @@ pub table Problem | message: Str {
   too_few_corners | "a shape needs at least three corners"
   flat            | "the corners are all on one line"
   tangled         | "the outline crosses or touches itself, so check the order of its corners"
+  tangled_curve   | "the curve crosses or touches itself once it's smoothed, so add more points or leave out curve"
   second_lawn     | "there's already a lawn"
   ninth_gate      | "there are already eight gates"
   no_lawn         | "there's no lawn"
@@ -65,6 +66,7 @@ type Sketch {
   paving: List<Outline> = [],
   gates: List<WrittenGate> = [],
 }
+  claim if @outline is some(outline) { not exact.meets_itself(outline) }
 
 // A gate can't be judged until the lawn is known, which may be on a later line.
 data WrittenGate { place: Point, line_number: Int }
@@ -137,7 +139,7 @@ fn Sketch.add(edit self, words: [Str], line_number: Int) {
     [] => {}
     ["lawn", ..] => {
       if @outline is not none { fail Problem.second_lawn }
-      @outline = parse_shape(words[1..])
+      @outline = parse_lawn(words[1..])
     }
     ["bed", ..] => @beds.push(parse_shape(words[1..]))
     ["tree", ..] => {
@@ -155,6 +157,16 @@ fn Sketch.add(edit self, words: [Str], line_number: Int) {
   }
 }
 
+// Only a curve can fail here. Rounding can put several of its points on one millimeter, which isn't
+// touching.
+fn parse_lawn(words: [Str]) -> Outline {
+  claim if succeeds { not exact.meets_itself(result) }
+
+  outline = without_repeats(parse_shape(words))
+  if geometry.is_tangled(outline) { fail Problem.tangled_curve }
+  outline
+}
+
 fn parse_shape(words: [Str]) -> Outline {
   match words {
     ["circle", ..] => {
@@ -169,15 +181,17 @@ fn parse_shape(words: [Str]) -> Outline {
 fn parse_corners(words: [Str]) -> Outline {
   claim if succeeds { not exact.meets_itself(result) }
 
-  var points = words.map(word => parse_point(word))
-  points.dedup()
-  if points.size > 1 and points.first() == points.last() { points.truncate(points.size - 1) }
-  corners = Outline.of(points) else fail Problem.too_few_corners
-
+  corners = without_repeats(words.map(word => parse_point(word)))
   sides = geometry.edges(corners)
   if corners.all(corner => sides[0].leftward(corner) == 0) { fail Problem.flat }
   if geometry.is_tangled(corners) { fail Problem.tangled }
   corners
+}
+
+fn without_repeats(take points: List<Point>) -> Outline {
+  points.dedup()
+  if points.size > 1 and points.first() == points.last() { points.truncate(points.size - 1) }
+  Outline.of(points) else fail Problem.too_few_corners
 }
 
 fn parse_path(words: [Str]) -> List<Outline> {

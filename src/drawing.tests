@@ -146,18 +146,27 @@ fn problem_with(written: [Point]) -> Problem? {
 type Place = Int where 0 <= it <= 3
 type Places = List<(Place, Place)> where 3 <= it.size <= 7
 
-test "a lawn, a bed or paving is refused just if its written sides meet" (places: Places) {
+test "a shape is refused just if its written sides meet, or a lawn's curve does" (places: Places) {
   written = places.map(((x, y)) => Point { x, y })
   (scale, start) = each((1, 0), (66_666_666, -100_000_000))
   words = written.map(point => {
     "{meters(start + scale * point.x)},{meters(start + scale * point.y)}"
   })
 
-  shape = "{each("", "curve")} {words.join(" ")}"
+  kind = each("", "curve")
+  shape = "{kind} {words.join(" ")}"
   expect problem_in("bed {shape}") == problem_with(written)
   expect problem_in("paving {shape}") == problem_with(written)
+
+  // A lawn's curve is judged too, once its points have passed.
+  var expected = problem_with(written)
+  placed = written.map(point => at(start + scale * point.x, start + scale * point.y))
+  if expected is none and kind == "curve" and is_tangled_once_smoothed(placed) {
+    expected = :tangled_curve
+  }
+
   expect mistake_in("gate {words[0]}\nlawn {shape}")
-    == problem_with(written).map(problem => Mistake { line_number: 2, problem })
+    == expected.map(problem => Mistake { line_number: 2, problem })
 }
 
 // Rounding can put several of a curve's points on one millimeter, which draws nothing.
@@ -195,6 +204,19 @@ test "a curved lawn is refused just if its pictured edge meets itself" (
   expect (mistake_in("gate 0,0\nlawn curve {words.join(" ")}")?.line_number == 2)
     == is_tangled_once_smoothed(written)
   expect problem_in("{each("bed", "paving")} curve {words.join(" ")}") is none
+}
+
+test "a curve whose points are a millimeter apart doesn't touch itself for that" {
+  corners = each("0,0 9,0 9.001,0.001 9,9 0,9", "0.001,0 9,0 9,9 0,9 0,0.001")
+  expect mistake_in("lawn curve {corners}\ngate 0,0") is none
+}
+
+type Radius = Int where 1 <= it <= 100_000_000
+
+test "a round lawn never touches itself" (radius: Radius) {
+  for size in [radius, radius % 50 + 1].map(meters) {
+    expect mistake_in("lawn circle 0,0 {size}\ngate {size},0") is none
+  }
 }
 
 fn meters(millimeters: Int) -> Text { (F64(millimeters) / 1000).to_fixed(3) }

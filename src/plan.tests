@@ -35,7 +35,7 @@ test "lawn that's walled off is left for trimming" {
   expect 8 <= square_meters<Tenths>(found.best().coverage.to_trim, found.patch_side) <= 8.1
 }
 
-// Written sides can't overlap, but a narrow curve's can once it's smoothed.
+// Written sides can't overlap, but a narrow curved bed's can once it's smoothed.
 test "a bed that goes around its ground twice is still a bed" {
   expect plan_with_bed_twice("-1,-1 4,-1 4,4 -1,4") fails edging.GateBlocked {}
   expect plan_with_bed_twice("2,2 4,2 4,4 2,4").lawn_patches == 44 * 400
