@@ -49,8 +49,8 @@ A drawing is refused unless it keeps to these limits:
   where one meets the next. That goes by the points as written, to the millimeter, for a `curve`
   too. You may write a corner twice running, repeat the first at the end, or put one partway along a
   side.
-- **A `lawn curve` may not cross or touch itself once it's smoothed,** as the sides of a narrow notch
-  can. Add more points there, or leave out `curve`. A curved bed or paving may.
+- **A `lawn curve` may not cross or touch itself once it's smoothed,** as the sides of a narrow
+  notch can. Add more points there, or leave out `curve`. A curved bed or paving may.
 - **A path has a width of at least 0.001, and two different points.**
 - **Each gate is at most 1 m from the lawn's edge,** inside or outside. For a curve or a circle,
   that's the edge as it's pictured.
@@ -145,8 +145,8 @@ defines "went over", "inside" and "meets itself".
 - A shape's corners count as crossing or touching just if two sides share a point, other than the
   corner where one meets the next. Such corners are never accepted. For a curved bed or paving, that
   goes by the written points, so it can still overlap itself once it's smoothed.
-- No lawn whose pictured edge crosses or touches itself reaches the planner. That no other is refused
-  for that is only tested.
+- No lawn whose pictured edge crosses or touches itself reaches the planner. That no other is
+  refused for that is only tested.
 - A gate counts as too far just if no point of the lawn's edge is within 1 m of it. That it then
   moves by less than 1.001 m is checked on every run.
 - A lawn counts as too large just if it's over the size limit, and no such lawn reaches the planner.

@@ -201,9 +201,48 @@ pub fn edges(outline: [Point]) -> List<Segment> {
 pub fn is_tangled(outline: Outline) -> Bool {
   claim result == exact.meets_itself(outline)
 
+  // A smoothed outline can have tens of thousands of sides, so far ones are passed over in runs.
   sides = edges(outline)
-  for later, side in sides {
-    for earlier, other in sides[..later] {
+  var start = 0
+  while start < sides.size {
+    invariant every later in 0..outline.size {
+      every earlier in 0..min(start, later) { not exact.sides_meet(outline, earlier, later) }
+    }
+
+    end = min(start + sides_per_run, sides.size)
+    if is_run_met(outline, sides, start, end) { return true }
+    start = end
+  }
+
+  false
+}
+
+const sides_per_run = 128
+
+// Whether a side in `start..end` meets any later one.
+fn is_run_met(outline: Outline, sides: [Segment], start: Int, end: Int) -> Bool {
+  proved require 0 <= start < end <= outline.size and sides.size == outline.size
+  proved require every corner, side in sides { side == side_of(outline, corner) }
+
+  claim result == any later in 0..outline.size {
+    any earlier in start..min(end, later) { exact.sides_meet(outline, earlier, later) }
+  }
+
+  run = Bounds.around(outline[start..end] + [sides[end - 1].to])
+  for later in start + 1..sides.size {
+    side = sides[later]
+    if not run.overlaps(Bounds.around([side.from, side.to])) {
+      prove every earlier in start..min(end, later) {
+        not exact.sides_meet(outline, earlier, later)
+      } by {
+        meeting_in_bounds(sides[earlier], side)
+      }
+
+      continue
+    }
+
+    for earlier in start..min(end, later) {
+      other = sides[earlier]
       is_met = if later == earlier + 1 {
         other.is_retraced_by(side)
       } else if earlier == 0 and later == sides.size - 1 {
