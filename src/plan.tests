@@ -1,5 +1,7 @@
+import random
 import ./edging
-import ./samples { lawn_of }
+import ./geometry { Point, Segment }
+import ./samples { at, lawn_of }
 
 const prices = Prices { turn: 4, twice: 2 }
 
@@ -12,6 +14,70 @@ test "a long lawn is mowed lengthwise, however it lies" {
   expect plan_of("lawn 0,0 12,0 12,3 0,3\ngate 0,1").best().direction == 0
   expect plan_of("lawn 0,0 3,0 3,12 0,12\ngate 0,1").best().direction == 90
   expect plan_of("lawn 0,0 12,5 11,7.4 -1,2.4\ngate 0,1").best().direction == 22.6
+}
+
+// A model of the longest side, which walks on from each corner for as long as it goes straight.
+fn longest_straights(outline: Outline) -> List<Segment> {
+  straights = List.filled_by(outline.size, first => {
+    onward = outline[first..] + outline[..first]
+    side = Segment { from: onward[0], to: onward[1] }
+    bend = onward.find_where(corner => side.leftward(corner) != 0) else panic("it isn't flat")
+    Segment { from: onward[0], to: onward[bend - 1] }
+  })
+
+  straights.filter(side => straights.all(other => other.length() <= side.length()))
+}
+
+fn expect_longest_side_tried(outline: Outline) {
+  tried = usual_directions(outline, 1)
+  expect tried.size <= 2 and tried[0] == 0
+  heading = stripes.heading(tried[tried.size - 1])
+
+  // Directions are rounded by up to a twentieth of a degree.
+  expect longest_straights(outline).any(side => {
+    side.vector().cross(heading).abs() < side.length() * 0.000873
+  })
+}
+
+// Half of these are rhombuses, whose sides tie. Every side can be divided into twelfths.
+fn straight_lawn(edit rng: random.Rng) -> List<Point> {
+  (x, y) = (1 + rng.below(4000), 1 + rng.below(4000))
+  corners: List<Point> = if rng.below(2) == 0 {
+    [at(x, 0), at(0, y), at(-x, 0), at(0, -y)]
+  } else {
+    shape = samples.awkward_drawing(u64(x * y)).lines()[0].replace("curve", "")
+    lawn_of("{shape}\ngate {shape.words().last() else panic("it has corners")}").outline
+  }
+
+  corners.map(corner => at(12 * corner.x, 12 * corner.y))
+}
+
+test "corners in line with their neighbors never change the directions" (seed: u64) {
+  var rng = random.new(seed), posted = List<Point>()
+  plain = Outline(straight_lawn(edit rng))
+  for side in geometry.edges(plain) {
+    (east, north) = ((side.to.x - side.from.x) / 12, (side.to.y - side.from.y) / 12)
+    for twelfths in 0..12 {
+      if twelfths == 0 or rng.below(8) == 0 {
+        posted.push(at(side.from.x + east * twelfths, side.from.y + north * twelfths))
+      }
+    }
+  }
+
+  // The posts on the last side may be written first.
+  last = posted.find(plain[plain.size - 1]) else panic("every corner was kept")
+  first = last + 1 + rng.below(posted.size - last)
+  outline = Outline(posted[first..] + posted[..first])
+  expect usual_directions(outline, 12) == usual_directions(plain, 12)
+  expect_longest_side_tried(outline)
+}
+
+test "the longest straight of the pictured edge is tried, on a curve too" (seed: u64, rise: u8) {
+  expect_longest_side_tried(lawn_of(samples.awkward_drawing(seed)).outline)
+
+  // Between the middle two points of the slope, the curve is straight.
+  slope = List.filled_by(4, i => "{8 * i},{F64(i * rise) / 125}").join(" ")
+  expect_longest_side_tried(lawn_of("lawn curve {slope} 24,22 0,22\ngate 0,0").outline)
 }
 
 test "a tie goes to the smallest angle" {
