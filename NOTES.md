@@ -28,6 +28,8 @@
 12. A drawing with one gate gets the same report and picture as before there could be several.
 13. Of the gates that are of use, none costs less than the picked one. A tie goes to the first
     written.
+14. A corner that's exactly in line with its neighbors never changes which directions are tried for
+    a lawn with straight sides.
 
 ## Other rules
 - Measurements are rounded to a millimeter, and go up to 100 km either way, which keeps the
@@ -99,6 +101,7 @@
 - Laps have a third, middle shade, whichever way they're driven.
 - Directions are in tenths of a degree, and 200° is the same as 20°. A tie goes to the smallest
   angle. With `--angle`, `--directions` has no effect.
+- Of several longest sides, the first counts, going on from the first corner where the edge turns.
 - The command exits with 1 if the drawing is wrong, the gate is blocked or no grass can be reached,
   and with 2 for a wrong option or a file that can't be read or saved. It won't save the picture
   over the drawing. If memory runs out, it exits with 102, unless the system kills it first.

@@ -29,6 +29,10 @@ roughly seconds of walking, and `--turn-cost` and `--twice-cost` change them. It
 spaced directions (`--directions`) and that of the lawn's longest side, or else just those given by
 `--angle`, in degrees counterclockwise from east. `--seconds` sets the animation's length.
 
+A corner that's exactly in line with its neighbors, such as a fence post, doesn't end a side. That
+goes by the pictured edge, to the millimeter, so a corner that's even a millimeter off the line
+makes two sides. If that hides the direction that you want, give it with `--angle`.
+
 ## Drawing a lawn
 Write one shape on each line, in meters, with x to the east and y to the north.
 
@@ -198,7 +202,7 @@ that crosses the outline away from the gate, and that part of it is only tested.
   reported.
 - That the gate goes on the nearest part of the edge, that a curve keeps near its points without
   looping between them, that a circle's or a path's polygons hold it closely, and which directions
-  are tried by default.
+  are tried by default, whatever corners are in line with their neighbors.
 - That lawns with thousands of trees, beds or bays, or with 40 paths, are planned in seconds, and
   that one at the size limit is planned at all. That last test is slow/square.sh, which is run by
   hand.

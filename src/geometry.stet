@@ -197,6 +197,15 @@ pub fn edges(outline: [Point]) -> List<Segment> {
   })
 }
 
+// Leaves out the corners that are exactly in line with their neighbors. The outline mustn't meet
+// itself, or repeat a corner.
+pub fn turning_corners(outline: Outline) -> List<Point> {
+  sides = edges(outline)
+  List
+    .filled_by(sides.size, i => (sides[(i + sides.size - 1) % sides.size], sides[i]))
+    .filter_map(((before, after)) => if before.leftward(after.to) == 0 { none } else { after.from })
+}
+
 // Whether two sides share a point, other than the corner where one meets the next.
 pub fn is_tangled(outline: Outline) -> Bool {
   claim result == exact.meets_itself(outline)

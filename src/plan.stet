@@ -60,7 +60,7 @@ fn meters_on(paved: Paving, route: Route) -> Tenths {
 
 // Evenly spaced directions, and that of the lawn's longest side, which is often the best.
 pub fn usual_directions(outline: Outline, count: DirectionCount) -> List<Degrees> {
-  sides = geometry.edges(outline)
+  sides = geometry.edges(geometry.turning_corners(outline))
   longest = (sides.max_by(side => side.length()) else panic("an outline has sides")).vector()
   along_it = Degrees.units(geometry.nearest_int(longest.y.atan2(longest.x).to_degrees() * 10))
   distinct_directions(List.filled_by(count, i => Degrees.units(1800 * i / count)) + [along_it])
