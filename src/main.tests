@@ -629,3 +629,15 @@ test "a corner that's a millimeter off the line makes two sides" with scenarios 
     }
   })
 }
+
+const gate_advice = ", so move the gate away from any sharp corner, bed or tree"
+
+test "a gate in a sharp corner is refused with what to do about it" with scenarios {
+  message = "the mower can't get in at the gate: there's no room for it within one width"
+  with_tool(() => {
+    write_file("a.lawn", "lawn 0,0 10,0 5,8\ngate 0,0\n")
+    expect run_command("a.lawn -w 0.5 -o a.svg") == refusal(1, message + gate_advice)
+    write_file("a.lawn", "lawn 0,0 10,0 5,8\ngate 0.5,0\n")
+    expect run_command("a.lawn -w 0.5 -o a.svg").exit_code == 0
+  })
+}
