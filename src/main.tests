@@ -10,6 +10,9 @@ fn refusal(exit_code: u8, message: Str) -> CommandResult {
   CommandResult { exit_code, stderr: "mow: {message}\n" }
 }
 
+const no_room = "the mower can't get in at the gate: there's no room for it within one width"
+  + ", so move the gate away from any sharp corner, bed or tree"
+
 test "it prints how the directions compare" with scenarios {
   with_tool(() => {
     expect run_command("plot -o plan.svg -w 0.5 --directions 4") == CommandResult {
@@ -48,7 +51,7 @@ test "a lawn that can't be mowed exits with 1, and a wrong command with 2" with 
     write_file("typo", "lawn 0,0 4,0 4,4\ntree 3;1 0.2\n")
     expect run_command("typo -o plan.svg -w 0.5")
       == refusal(1, "typo: line 2: expected a point, such as 3,4.5")
-    expect run_command("plot -o plan.svg -w 7") == refusal(1, gate_blocked)
+    expect run_command("plot -o plan.svg -w 7") == refusal(1, no_room)
     expect run_command("x -o plan.svg -w 0.5") == refusal(2, "\"x\": no such file or folder")
     expect run_command("plot -o plan.svg -w {each("53", "0.099")}")
       == refusal(2, "--width: must be from 0.1 to 20 meters (see --help)")
@@ -176,7 +179,7 @@ test "if paving leaves no grass to cut, it says so, unless the gate is blocked" 
     write_file("a.lawn", "{long_plot}{paving}\n")
     expect run_command("a.lawn -w 0.5 -o a.svg") == refusal(1, "the mower can't reach any grass")
     write_file("a.lawn", "{long_plot}{paving}\ntree 0,5 1\n")
-    expect run_command("a.lawn -w 0.5 -o a.svg") == refusal(1, gate_blocked)
+    expect run_command("a.lawn -w 0.5 -o a.svg") == refusal(1, no_room)
     expect read_file("a.svg") is none
   })
 }
@@ -457,7 +460,7 @@ test "eight gates are all tried at the same prices" with scenarios {
 test "if every gate is blocked, it says so" with scenarios {
   with_tool(() => {
     write_file("a.lawn", "{long_plot}gate 20,5\nbed 18,3 21,3 21,7 18,7\nbed -1,3 2,3 2,7 -1,7\n")
-    expect run_command("a.lawn -w 0.5 -o a.svg") == refusal(1, gate_blocked)
+    expect run_command("a.lawn -w 0.5 -o a.svg") == refusal(1, no_room)
     expect read_file("a.svg") is none
   })
 }
@@ -630,14 +633,39 @@ test "a corner that's a millimeter off the line makes two sides" with scenarios 
   })
 }
 
-const gate_advice = ", so move the gate away from any sharp corner, bed or tree"
-
 test "a gate in a sharp corner is refused with what to do about it" with scenarios {
-  message = "the mower can't get in at the gate: there's no room for it within one width"
   with_tool(() => {
     write_file("a.lawn", "lawn 0,0 10,0 5,8\ngate 0,0\n")
-    expect run_command("a.lawn -w 0.5 -o a.svg") == refusal(1, message + gate_advice)
+    expect run_command("a.lawn -w 0.5 -o a.svg") == refusal(1, no_room)
     write_file("a.lawn", "lawn 0,0 10,0 5,8\ngate 0.5,0\n")
     expect run_command("a.lawn -w 0.5 -o a.svg").exit_code == 0
   })
+}
+
+type Angle = Int where 30 <= it <= 120
+
+test "whatever blocks a gate, the refusal's advice works" (
+  corner: Angle,
+  heading: u16,
+  is_narrow: Bool,
+) with scenarios {
+  width = if is_narrow { 0.1 } else { 0.53 }
+  (start, end) = (F64(heading), F64(Int(heading) + corner))
+  (obstacle, is_in_the_way) =
+    each(("", false), ("tree 0,0 {width}", true), ("bed circle 0,0 {width}", true))
+  shapes = "lawn 0,0 {toward(start, 12 * width)} {toward(end, 12 * width)}\n{obstacle}"
+  with_tool(() => {
+    write_file("a.lawn", "{shapes}\ngate 0,0")
+    ran = run_command("a.lawn -w {width} -o a.svg --angle 0")
+    if is_in_the_way or corner <= 60 or ran.exit_code != 0 { expect ran == refusal(1, no_room) }
+    if not is_in_the_way and corner >= 85 { expect ran.exit_code == 0 }
+
+    write_file("a.lawn", "{shapes}\ngate {toward(start, 6 * width)}")
+    expect run_command("a.lawn -w {width} -o a.svg --angle 0").exit_code == 0
+  })
+}
+
+fn toward(degrees: F64, meters: F64) -> Text {
+  angle = degrees.to_radians()
+  "{(meters * angle.cos()).to_fixed(3)},{(meters * angle.sin()).to_fixed(3)}"
 }
