@@ -70,9 +70,9 @@
 - The gate has no width. In the gateway the deck may overhang the edge, even in a passage that's
   4 cm wide.
 - The gateway is a straight leg, shorter than one width, from the gate to the outer lap. If there's
-  none, as in a corner sharper than about 75°, the lawn is refused. If the gate opens onto two
-  stretches of lawn that aren't joined, the one with more grass in the deck's reach is mowed. In a
-  drawing without paving, it's the one with more room for the mower's center.
+  none, the gate is blocked. If it opens onto two stretches of lawn that aren't joined, the one with
+  more grass in the deck's reach is mowed. In a drawing without paving, it's the one with more room
+  for the mower's center.
 - A patch is a square a tenth as wide as the mower, and goes by its center. It's crossed twice if
   the deck leaves it and comes back, and a third crossing adds nothing. The picture draws the
   scraps' true shapes, and not their patches.

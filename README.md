@@ -58,6 +58,9 @@ A drawing is refused unless it keeps to these limits:
 - **A path has a width of at least 0.001, and two different points.**
 - **Each gate is at most 1 m from the lawn's edge,** inside or outside. For a curve or a circle,
   that's the edge as it's pictured.
+- **The mower needs room within one width of the gate.** A corner of 60° or less is too sharp for a
+  gate, and one of up to about 80° may be, however narrow the mower is. Move the gate a little way
+  along a side. It also has to be at least half a width from any bed or tree.
 - **The upright rectangle around the lawn's edge is at most 4,000,000 times the square of the
   cutting width.** With a 0.5 m mower, that's a square of 1 km. Beds, trees and paving don't count.
 
@@ -186,7 +189,8 @@ that crosses the outline away from the gate, and that part of it is only tested.
 - On random lawns, with widths from 0.1 to 20 m and up to 100 km from 0,0: the route passes the
   check, its stripes run in the stated direction, and it cuts all that the mower can reach with a
   tenth of its width to spare on each side. A lawn is refused at the gate only if a model finds no
-  straight way in with room to spare.
+  straight way in with room to spare. A corner of 60° or less is refused, and one of 85° or more
+  isn't.
 - The same with random paving, and also that the mower leaves the laps and stripes only on paving,
   that no lap or stripe goes far from grass, and that the shades line up.
 - That a way over a yard is within a tenth, plus a width, of a model's shortest. By examples: the

@@ -33,6 +33,7 @@ Options is cli.Cli {
 }
 
 const gate_blocked = "the mower can't get in at the gate: there's no room for it within one width"
+  + ", so move the gate away from any sharp corner, bed or tree"
 
 type WouldOverwrite {}
 
