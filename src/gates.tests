@@ -64,14 +64,7 @@ test "cost decides between two halves with as much grass" {
   expect pick_among([dear, cheap], shapes).gate.line_number == 2
 }
 
-// This goes by what each gate's route cuts and where it enters, and not by the grass in reach.
-test "on awkward lawns, no gate cuts much more, and none on the same stretch costs less" (
-  seed: u64,
-  sides: [u8; 3],
-  has_wall: Bool,
-  has_paving: Bool,
-) {
-  set_time_limit(120s)
+fn awkward_gates(seed: u64, sides: [u8; 3], has_wall: Bool, has_paving: Bool) -> Drawing {
   var text = samples.awkward_drawing(seed)
   if has_wall { text += "bed 0,-9 0.3,-9 0.3,9 0,9\n" }
   if has_paving { text += samples.awkward_paving(seed) }
@@ -82,19 +75,23 @@ test "on awkward lawns, no gate cuts much more, and none on the same stretch cos
     text += "gate {middle.x.to_fixed(3)},{middle.y.to_fixed(3)}\n"
   }
 
-  drawn = drawing.parse(text)
+  drawing.parse(text)
+}
+
+// This goes by what each gate's route cuts and where it enters, and not by the grass in reach.
+fn expect_best_gate(drawn: Drawing, width: Width, directions: [Degrees]) {
   alone = drawn.gates.filter_map(gate => {
-    found = plan.make(drawn.lawn_from(gate), 700, [30], prices) catch _ { return none }
+    found = plan.make(drawn.lawn_from(gate), width, directions, prices) catch _ { return none }
     Pick { gate, plan: found }
   })
 
-  picked = pick(drawn, 700, [30], prices) catch _ {
+  picked = pick(drawn, width, directions, prices) catch _ {
     expect alone.is_empty()
     return
   }
 
   expect alone.has(picked)
-  outer_lap = geometry.edges(Site(drawn.lawn_from(picked.gate), 700).edges.laps[0])
+  outer_lap = geometry.edges(Site(drawn.lawn_from(picked.gate), width).edges.laps[0])
   ours = picked.plan.best()
   for other in alone {
     // A gateway can cut a little that the laps don't, within a square as wide as the deck.
@@ -102,9 +99,33 @@ test "on awkward lawns, no gate cuts much more, and none on the same stretch cos
     expect theirs.coverage.cut <= ours.coverage.cut + 100
 
     // A lap is within a hundredth of a width of any other gate's entry to it.
-    if outer_lap.any(side => side.distance(theirs.tour.route.legs[0].path.to) <= 7) {
+    if outer_lap.any(side => side.distance(theirs.tour.route.legs[0].path.to) <= F64(width / 100)) {
       expect (ours.cost.units, picked.gate.line_number)
         <= (theirs.cost.units, other.gate.line_number)
     }
   }
+}
+
+test "on awkward lawns, no gate cuts much more, and none on the same stretch costs less" (
+  seed: u64,
+  sides: [u8; 3],
+  has_wall: Bool,
+  has_paving: Bool,
+) {
+  set_time_limit(120s)
+  expect_best_gate(awkward_gates(seed, sides, has_wall, has_paving), 700, [30])
+}
+
+test "of two gates on one stretch, the cheaper is picked though the other's route cuts more" {
+  drawn = drawing.parse("lawn 0,0 22,0 22,17 0,17\ngate 17.6,17\ngate 22,17")
+  directions = plan.usual_directions(drawn.outline, 12)
+  picked = pick(drawn, 530, directions, prices)
+  other = plan.make(drawn.lawn_from(drawn.gates[0]), 530, directions, prices)
+  expect picked.gate.line_number == 3
+  expect other.best().coverage.cut == picked.plan.best().coverage.cut + 393
+  expect_best_gate(drawn, 530, directions)
+}
+
+test "that can happen on an awkward lawn too" {
+  expect_best_gate(awkward_gates(222_916_941_048_938_353, [0, 0, 26], true, false), 700, [30])
 }
