@@ -1,11 +1,7 @@
 # Notes
 
 ## Open questions
-- **Which gate is of use if they open onto stretches of lawn that aren't joined?** By cost alone, a
-  gate into a walled-off corner would win, and leave the whole lawn to trim, against rule 4. So a
-  gate is passed over as no use if another reaches more grass, even by one patch. With a front and a
-  back lawn that aren't joined, the larger is mowed whatever it costs, and the other is left for
-  trimming. Should cost decide between two that are nearly the same size?
+None.
 
 ## Rules that must always hold
 1. The mower follows one unbroken route, from a gate and back to it. If there are several, that's
@@ -48,9 +44,10 @@
 - A ninth `gate` line is refused as one too many before its point is read, unless it has no point or
   several. Two gates may be in the same place, and each counts toward the eight.
 - A gate is of no use if it's blocked, if its route cuts no grass, or if another that has neither
-  fault reaches more grass. That goes by the patches in the deck's reach on the stretch that each
-  would mow, and not by the `Cut` figure, which can differ a little between gates on one stretch. If
-  no gate is of use, the first one's failure is reported.
+  fault reaches more grass, even by one patch and whatever it costs. That goes by the patches in the
+  deck's reach on the stretch that each would mow, and not by the `Cut` figure, which can differ by
+  hundreds of patches between gates on one stretch. If no gate is of use, the first one's failure is
+  reported.
 - A path's width is judged before its points. A first word that isn't a number counts as no width.
   A point that can't be read, or a width over 100 km, is the same mistake as on any other line.
 - Corners that are all on one line are refused as such, and not as an outline that touches itself.

@@ -135,9 +135,10 @@ would get with that gate alone. The picture names it too, and shows the others f
     …
 
 A gate is passed over if the mower can't get in there or cut any grass, or if it reaches more grass
-from another gate. So a gate into a walled-off corner doesn't win by leaving the lawn unmowed. Of the
-rest, the cheapest is picked, and a tie goes to the one written first. If none is of use, the
-command fails as it would with just the first.
+from another gate, even by one patch. So a gate into a walled-off corner doesn't win by leaving the
+lawn unmowed. Of the rest, the cheapest is picked, though another's route may leave fewer scraps,
+and a tie goes to the one written first. If none is of use, the command fails as it would with just
+the first.
 
 ## How sure it is
 The proofs about a plan, and the check on its route, go by the shapes that the planner is given. By
@@ -196,10 +197,10 @@ that crosses the outline away from the gate, and that part of it is only tested.
 - That a way over a yard is within a tenth, plus a width, of a model's shortest. By examples: the
   rule of six widths, that stepping stones and a narrow path leave the route alone, which stretch at
   the gate is mowed, and that a drawing without paving gets the output that it always did.
-- On random lawns with four gates, some of them walled in two: no other gate on the same stretch of
-  lawn costs less than the picked one. The test also asks that none cuts over 100 patches more, but
-  that isn't always so (see REVIEWS.md). By examples: that a drawing with one gate gets the output
-  that it always did.
+- On random lawns with four gates, some of them walled in two: each gate's count of grass in reach is
+  that of a model, give or take a strip a hundredth of a width wide, and no other gate on the same
+  stretch of lawn costs less than the picked one. By examples: that one patch more wins, and that a
+  drawing with one gate gets the output that it always did.
 - The count of turns, and where a route is on paving, against models.
 - Reading the drawing and the options. That includes giving each shape's corners and each gate to
   their checks, the gates' order and lines, the limit of eight, and which mistake and line are

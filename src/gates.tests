@@ -64,6 +64,14 @@ test "cost decides between two halves with as much grass" {
   expect pick_among([dear, cheap], shapes).gate.line_number == 2
 }
 
+test "one patch more of grass wins, whatever it costs" {
+  shapes = "{plot}bed 4.5,-1 5.5,-1 5.5,7 4.5,7\npaving circle 2.025,3.025 0.01"
+  (cheap, dear) = (plan_from("0.8,0", shapes), plan_from("10,3", shapes))
+  expect cheap.best().cost < dear.best().cost
+  expect cheap.reachable_patches + 1 == dear.reachable_patches
+  expect pick_among(each(["0.8,0", "10,3"], ["10,3", "0.8,0"]), shapes).plan == dear
+}
+
 fn awkward_gates(seed: u64, sides: [u8; 3], has_wall: Bool, has_paving: Bool) -> Drawing {
   var text = samples.awkward_drawing(seed)
   if has_wall { text += "bed 0,-9 0.3,-9 0.3,9 0,9\n" }
@@ -78,7 +86,34 @@ fn awkward_gates(seed: u64, sides: [u8; 3], has_wall: Bool, has_paving: Bool) ->
   drawing.parse(text)
 }
 
-// This goes by what each gate's route cuts and where it enters, and not by the grass in reach.
+// A model of the grass in reach, which is that within the laps or under the deck as it drives them.
+// The laps stray by up to a hundredth of a width, so it returns the least and the most it can be.
+fn grass_in_reach(place: Site) -> (Int, Int) {
+  (grid, half, stray) = (place.ground.grid, F64(place.width) / 2, F64(place.width) / 100 + 0.001)
+  sides = place.edges.laps.flat_map(lap => geometry.edges(lap))
+  var gaps = List.filled(grid.patch_count(), F64.infinity())
+  for side in sides {
+    grid.each_near(side, place.width, (patch, center) => {
+      gaps[patch] = min(gaps[patch], side.distance(center))
+    })
+  }
+
+  var least = 0, most = 0
+  for row in 0..grid.rows {
+    crossings = sides.filter_map(side => side.crossing_at(grid.center(row * grid.columns).y))
+    for patch in row * grid.columns..(row + 1) * grid.columns {
+      if place.ground.surfaces[patch] is not :grass { continue }
+
+      is_within = crossings.count(x => x <= grid.center(patch).x) % 2 == 1
+      if is_within or gaps[patch] < half - stray { least += 1 }
+      if is_within or gaps[patch] < half + stray { most += 1 }
+    }
+  }
+
+  (least, most)
+}
+
+// What a route cuts is no guide, since two routes on one stretch can leave different scraps.
 fn expect_best_gate(drawn: Drawing, width: Width, directions: [Degrees]) {
   alone = drawn.gates.filter_map(gate => {
     found = plan.make(drawn.lawn_from(gate), width, directions, prices) catch _ { return none }
@@ -94,19 +129,24 @@ fn expect_best_gate(drawn: Drawing, width: Width, directions: [Degrees]) {
   outer_lap = geometry.edges(Site(drawn.lawn_from(picked.gate), width).edges.laps[0])
   ours = picked.plan.best()
   for other in alone {
-    // A gateway can cut a little that the laps don't, within a square as wide as the deck.
-    theirs = other.plan.best()
-    expect theirs.coverage.cut <= ours.coverage.cut + 100
+    place = Site(drawn.lawn_from(other.gate), width)
+    (least, most) = grass_in_reach(place)
+    expect least <= other.plan.reachable_patches <= most
+    expect other.plan.reachable_patches <= picked.plan.reachable_patches
 
-    // A lap is within a hundredth of a width of any other gate's entry to it.
-    if outer_lap.any(side => side.distance(theirs.tour.route.legs[0].path.to) <= F64(width / 100)) {
+    // On one stretch, each gate's outer lap is within a hundredth of a width of any other's
+    // corners.
+    if place.edges.laps[0].all(corner => {
+      outer_lap.any(side => side.distance(corner) <= F64(width / 100))
+    }) {
+      expect other.plan.reachable_patches == picked.plan.reachable_patches
       expect (ours.cost.units, picked.gate.line_number)
-        <= (theirs.cost.units, other.gate.line_number)
+        <= (other.plan.best().cost.units, other.gate.line_number)
     }
   }
 }
 
-test "on awkward lawns, no gate cuts much more, and none on the same stretch costs less" (
+test "on awkward lawns, no gate reaches more grass, and none on the same stretch costs less" (
   seed: u64,
   sides: [u8; 3],
   has_wall: Bool,
