@@ -324,6 +324,28 @@ test "a way may go around a gap that's barely wider than the mower" {
   expect_short_ways(cluttered_yard(11_341), 90)
 }
 
+// Returns the legs of each way over paving.
+fn ways_over(yard: Lawn, direction: Degrees, width: Width = 500) -> List<List<Segment>> {
+  var ways = List<List<Segment>>()
+  for legs in tour_of(yard, direction, width).route.legs.chunks_by(leg => leg.track) {
+    if legs[0].track is :crossing { ways.push(legs.map(leg => leg.path)) }
+  }
+
+  ways
+}
+
+test "the mower goes through a car park with 153 trees, and not around it" {
+  set_time_limit(120s)
+  var text = "lawn 0,0 60,0 60,90 0,90\ngate 0,50\npaving 0,0 50,0 50,90 0,90\n"
+  for x in 5..=45 by 5 {
+    for y in 5..=85 by 5 { text += "tree {x},{y} 0.5\n" }
+  }
+
+  lengths = ways_over(lawn_of(text), 90).map(way => way.sum(path => path.length()))
+  expect lengths[0] <= 1.1 * 63_500 + 500
+  expect lengths[lengths.size - 1] <= 1.1 * 70_300 + 500
+}
+
 fn expect_short_ways(yard: Lawn, direction: Degrees) {
   route = tour_of(yard, direction).route
   for legs in route.legs.chunks_by(leg => leg.track) {
