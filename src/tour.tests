@@ -1,10 +1,11 @@
+import graph { Search, Step }
 import random
 import vectors { vec2 }
 import ./coverage
 import ./edging
 import ./geometry { Segment }
 import ./lawn { Lawn, Width }
-import ./patches { Patches, Surface }
+import ./patches { Grid, Patches, Surface }
 import ./safety
 import ./samples { lawn_of }
 
@@ -344,6 +345,106 @@ test "the mower goes through a car park with 153 trees, and not around it" {
   lengths = ways_over(lawn_of(text), 90).map(way => way.sum(path => path.length()))
   expect lengths[0] <= 1.1 * 63_500 + 500
   expect lengths[lengths.size - 1] <= 1.1 * 70_300 + 500
+}
+
+// A model of where there's a tenth of a width to spare, for yards too crowded for `shortest_way`.
+// It allows for the ground between the patches' centers, so a way that it finds is a real one.
+fn roomy_paving(yard: Lawn, ground: Patches, width: Width) -> List<Bool> {
+  var is_roomy = ground.surfaces.map(surface => surface is :paving)
+  walls = (yard.obstacles() + [yard.outline]).flat_map(outline => geometry.edges(outline))
+  var limits = walls.map(wall => (wall, 0.62))
+  for patch, surface in ground.surfaces {
+    beside = [1, -1, ground.grid.columns, -ground.grid.columns]
+    if surface is :grass and beside.any(offset => is_roomy.get(patch + offset) == true) {
+      limits.push(
+        (Segment { from: ground.grid.center(patch), to: ground.grid.center(patch) }, 0.75)
+      )
+    }
+  }
+
+  for (limit, widths) in limits {
+    ground.grid.each_near(limit, width, (patch, center) => {
+      if limit.distance(center) < widths * F64(width) { is_roomy[patch] = false }
+    })
+  }
+
+  is_roomy
+}
+
+// Whether steps in 16 directions, from patch to roomy patch, join the ends in under `limit`.
+fn has_way_under(limit: F64, ends: Segment, grid: Grid, is_roomy: [Bool]) -> Bool {
+  slack = 3 * grid.step  // An end may be on a lap, which has less room.
+  var search = Search(is_roomy.size), starts = List<Step>()
+  grid.each_near(Segment { from: ends.from, to: ends.from }, slack, (patch, center) => {
+    if is_roomy[patch] and center.distance(ends.from) <= F64(slack) {
+      starts.push(Step { to: patch, cost: u32(geometry.nearest_int(center.distance(ends.from))) })
+    }
+  })
+
+  steps = [(1, 0), (2, 1), (1, 1), (1, 2)]
+    .flat_map(((x, y)) => [(x, y), (-y, x), (-x, -y), (y, -x)])
+    .map(((x, y)) => (y * grid.columns + x, vec2(F64(x), F64(y)).length() * F64(grid.step)))
+    .map(((offset, length)) => (offset, u32(geometry.nearest_int(length.ceil()))))
+  search.start(starts)
+  while search.next() is some((patch, length)) {
+    left = grid.center(patch).distance(ends.to)
+    if F64(length) + left >= limit { continue }
+    if left <= F64(slack) { return true }
+    for (offset, cost) in steps {
+      if is_roomy[patch + offset] { _ = search.relax(Step { to: patch + offset, cost }) }
+    }
+  }
+
+  false
+}
+
+// A car park with up to 150 trees, and the lawn to its east. The trees are in rows or scattered,
+// and may stand in squares of grass. There may be hedges, with gaps that are just wide enough.
+fn crowded_yard(seed: u64) -> Lawn {
+  var rng = random.new(seed), text = "lawn 0,0 32,0 32,48 0,48\ngate 0,{1 + rng.below(46)}\n"
+  (apart, radius) = (3 + rng.below(2), 0.1 + 0.4 * rng.float())
+  (has_squares, scatter) = (rng.below(2) == 0, F64(rng.below(2)))
+  if has_squares {
+    for x in 0..30 by apart { text += "path {apart - 1} {x},0 {x},48\n" }
+    for y in 0..=48 by apart { text += "path {apart - 1} 0,{y} 29,{y}\n" }
+  } else {
+    text += "paving 0,0 30,0 30,48 0,48\n"
+  }
+
+  for x in 0..28 by apart {
+    for y in 0..48 by apart {
+      jolt = vec2(rng.float() - 0.5, rng.float() - 0.5) * scatter
+      place = vec2(F64(x), F64(y)) + (vec2(0.5, 0.5) + jolt) * F64(apart)
+      if place.x > 1 { text += "tree {place.x},{place.y} {radius}\n" }
+    }
+  }
+
+  for _ in 0..rng.below(3) {
+    (x, y) = (4 + rng.below(22), F64(5 + rng.below(40)))
+    for (start, end) in [(y - 1 - 25 * rng.float(), y), (y + 0.65 + rng.float(), y + 15)] {
+      text += "bed {x},{start} {x + 1},{start} {x + 1},{end} {x},{end}\n"
+    }
+  }
+
+  lawn_of(text)
+}
+
+fn expect_no_long_way(yard: Lawn, direction: Degrees, width: Width) {
+  ground = patches.sample(yard, width)
+  is_roomy = roomy_paving(yard, ground, width)
+  for way in ways_over(yard, direction, width) {
+    ends = Segment { from: way[0].from, to: way[way.size - 1].to }
+    limit = (way.sum(path => path.length()) - F64(width)) / 1.1
+    expect limit <= ends.length() or not has_way_under(limit, ends, ground.grid, is_roomy)
+  }
+}
+
+test "however crowded a yard is, each way over it is within a tenth of the shortest" (
+  seed: u64,
+  tenths: Tenths,
+) {
+  set_time_limit(120s)
+  expect_no_long_way(crowded_yard(seed), [90, 0, Degrees.units(tenths)][tenths % 3], 500)
 }
 
 fn expect_short_ways(yard: Lawn, direction: Degrees) {
