@@ -6,7 +6,8 @@ None.
 ## Rules that must always hold
 1. The mower follows one unbroken route, from a gate and back to it. If there are several, that's
    the one that the report names.
-2. No part of the mower goes over a bed or a tree, and it stays on the lawn except in the gateway.
+2. No part of the mower goes over a bed or a tree, however short its way, and it stays on the lawn
+   except in the gateway.
 3. Every sampled patch inside the outline, and in no bed or tree, is counted once: as paving if it's
    paved, or else as cut if the mower went over it, and otherwise as left for trimming.
 4. I'm not left to trim by hand what the mower could have reached with room to spare, whatever is
@@ -91,7 +92,9 @@ None.
 - Between pieces the mower follows laps and stripes, and takes a stripe against its direction only
   if there's no other way. In a direction where paving breaks or replaces a lap or a stripe, it also
   cuts straight across paving that's at least 0.8 widths wide. There it may pass as near to an edge
-  as 0.5% of its width plus 1 mm.
+  as 0.5% of its width plus 1 mm, or nearer still in a step of under two widths at either end.
+- A way over paving is replaced only if it may be over a tenth, plus a width, longer than need be,
+  and another is at least a twentieth shorter. The pieces are put in order before that.
 - It drives each whole lap as it leaves it for the last time. What paving leaves of a lap is driven
   after the stripes that end on it, and isn't counted as a piece. No lap follows the paving's edge.
 - The prices only choose among the directions, so `--paving-cost` changes no direction's route.

@@ -80,6 +80,47 @@ pub fn Edging.leaves(
   is_left
 }
 
+// Returns loops around all the paving on which the mower keeps clear of the grass as well as the
+// edges. They're a little further out than the laps, which lets them have fewer corners, and still
+// pass through any gap of 1.2 widths.
+pub fn Edging.paved_borders(self, ground: Patches) -> List<Lap> {
+  level = max(lap_clearance(@width), 55 * @width / 100)
+  room = room_on_paving(@clearances, ground, level / @grid.step + 2)
+  max_error = F64(tolerance(@width) + level - lap_clearance(@width))
+  trace_contours(room.map(clearance => clearance >= level), @grid, room, level)
+    .map(contour => simplified(contour, max_error))
+}
+
+// Lowers the clearances to the distance from any grass within `count` patches, and off paving to 0.
+fn room_on_paving(take room: List<u16>, ground: Patches, count: Int) -> List<u16> {
+  Grid { step, columns, rows, .. } = ground.grid
+  for patch, surface in ground.surfaces {
+    if surface is not :paving { room[patch] = 0 }
+    if surface is not :grass { continue }
+
+    // A side of this patch that has more grass is left to that, which is nearer.
+    (west, east) = (spread(patch - 1, ground, count), spread(patch + 1, ground, count))
+    (south, north) =
+      (spread(patch - columns, ground, count), spread(patch + columns, ground, count))
+    if west + east + south + north == 0 { continue }
+
+    (row, column) = (patch / columns, patch % columns)
+    for up in -min(south, row)..=min(north, rows - 1 - row) {
+      for right in -min(west, column)..=min(east, columns - 1 - column) {
+        edit near = room[patch + up * columns + right]
+        squared = step * step * (up * up + right * right)
+        if squared < Int(near) * near { near = u16(squared.isqrt()) }
+      }
+    }
+  }
+
+  room
+}
+
+fn spread(toward: Int, ground: Patches, count: Int) -> Int {
+  if ground.surfaces.get(toward) == :grass { 0 } else { count }
+}
+
 // Rounds down, and only measures as far as one width.
 fn measure_clearances(yard: Lawn, grid: Grid, width: Width) -> List<u16> {
   var clearances = List.filled(grid.patch_count(), u16(width))

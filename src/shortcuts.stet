@@ -1,4 +1,5 @@
 // Finds straight ways over open paving, so that the mower needn't follow a yard's fence.
+import ./detours
 import ./geometry { Bounds, Point, Segment }
 import ./lawn { Lawn, Width }
 import ./nearby { Boxes }
@@ -17,13 +18,15 @@ pub fn Walls.new(yard: Lawn, width: Width) -> Walls {
 
 // Whether the deck touches no wall, and keeps all but its rim off the grass. A narrower way would
 // score a line across finished stripes.
-fn is_open(from: Point, to: Point, place: Site) -> Bool {
+pub fn is_open(from: Point, to: Point, place: Site, may_be_tight: Bool = false) -> Bool {
   (path, width) = (Segment { from, to }, place.width)
 
   // Many ways that are tried go over grass, which a few patches show far sooner than the shapes do.
   spots = [0.5, 0.25, 0.75].map(share => path.point_at(share * path.length()))
   aside = 0.4 * F64(width)
-  room = width + width / 100 + 2  // That's a little less than the laps have, so it can leave them.
+
+  // That's a little less than the laps nearly always have, so it can leave them.
+  room = if may_be_tight { width } else { width + width / 100 + 2 }
   spots.all(spot => place.ground.at(spot) is :paving)
     and not place.walls.boxes.met_by(path).any(side => path.hits(place.walls.sides[side], room))
     and place.paved.unpaved(path, [-aside, 0, aside], width / 10).is_empty()
@@ -31,7 +34,7 @@ fn is_open(from: Point, to: Point, place: Site) -> Bool {
 
 // Joining every pair of stops would take too long. So each is tried against the few that are most
 // nearly across from it, in rows that are further and further away, for as long as that finds any.
-// That gives ways that are nearly the shortest, and `straightened` improves them.
+// That gives ways that are usually nearly the shortest, and `shortened` improves them.
 pub fn between(stops: [Stop], rows: Rows, place: Site) -> List<Crossing> {
   by_row = List
     .filled_by(stops.size, i => i)
@@ -84,8 +87,15 @@ fn join(from: Stop, to: Stop, may_bend: Bool, rows: Rows, place: Site) -> Crossi
   none
 }
 
-// Shortens a way over paving, and keeps both its ends. Every leg that this makes is open.
-pub fn straightened(way: [Point], place: Site) -> List<Point> {
+// Returns a way with the same ends that's within a tenth, plus a width, of the shortest. Every leg
+// that this makes is open.
+pub fn shortened(way: [Point], place: Site) -> List<Point> {
+  points = straightened(way, place)
+  if detours.shorter_than(points, place) is some(hops) { straightened(hops, place) } else { points }
+}
+
+// Cuts the way's corners, and keeps both its ends.
+fn straightened(way: [Point], place: Site) -> List<Point> {
   var points = without_needless_bends(way, place)
   for _ in 0..2 { points = slid_back(points, place).reversed() }
   without_needless_bends(points, place)

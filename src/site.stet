@@ -7,6 +7,7 @@ import ./paving { Paving }
 import ./runs { Arc, Round }
 import ./shortcuts { Walls }
 import ./stripes { Stop }
+import ./waypoints { Waypoints }
 
 // There's a round for each lap.
 pub data Site {
@@ -15,6 +16,7 @@ pub data Site {
   ground: Patches,
   paved: Paving,
   walls: Walls,
+  waypoints: Waypoints,
   edges: Edging,
   rounds: List<Round>,
 }
@@ -27,7 +29,8 @@ pub fn Site.new(yard: Lawn, width: Width) -> Site {
     runs.of_lap(lap, edges.laps[lap], ground, paved, width)
   })
 
-  Site { gate: yard.gate, width, ground, paved, walls: Walls(yard, width), edges, rounds }
+  (walls, waypoints) = (Walls(yard, width), Waypoints(yard, ground, edges, width))
+  Site { gate: yard.gate, width, ground, paved, walls, waypoints, edges, rounds }
 }
 
 // Where the gateway meets the outer lap.

@@ -179,7 +179,7 @@ fn follow(place: Site, links: [Int], network: Tracks) -> Route {
     track = network.links[alike[0]].track
     var points = alike.flat_map(link => network.links[link].points)
     points.dedup()
-    if track is :crossing { points = shortcuts.straightened(points, place) }
+    if track is :crossing { points = shortcuts.shortened(points, place) }
 
     for point in points { route.drive_to(point, track) }
   }

@@ -1,0 +1,74 @@
+// The places at which a short way over paving may turn. They line the edges of the paving that has
+// room for the mower, and dot the open parts, so that a way needs only short hops between them.
+import vectors { Vec2, vec2 }
+import ./edging { Edging }
+import ./geometry { Bounds, Point, Segment }
+import ./lawn { Lawn, Width }
+import ./patches { Grid, Patches }
+
+// `along` is the heading of the edge that it's on, or zero in the open.
+pub data Waypoint { point: Point, along: Vec2<F64> = vec2(0.0, 0.0) }
+
+// Each cell of a coarse grid lists the waypoints in it.
+pub type Waypoints { grid: Grid, cells: List<List<Waypoint>>, width: Width }
+
+// In widths. With hops of up to four spacings, a way in the open is at most 1.3% over the straight.
+const spacing = 4
+const longest_hop = 16
+
+pub fn Waypoints.new(yard: Lawn, ground: Patches, edges: Edging, width: Width) -> Waypoints {
+  area = Bounds.around(yard.outline)
+  grid = Grid.over(area, spacing * width)
+  var cells = List.filled(grid.patch_count(), List<Waypoint>())
+  for cell in 0..cells.size {
+    if ground.at(grid.center(cell)) is :paving {
+      cells[cell].push(Waypoint { point: grid.center(cell) })
+    }
+  }
+
+  borders = if yard.paving.is_empty() { [] } else { edges.paved_borders(ground) }
+  for waypoint in borders.flat_map(border => lining(border, grid.step)) {
+    (east, north) = (waypoint.point.x - area.low.x, waypoint.point.y - area.low.y)
+    cells[north / grid.step * grid.columns + east / grid.step].push(waypoint)
+  }
+
+  Waypoints { grid, cells, width }
+}
+
+pub fn Waypoints.reach(self) -> Int { longest_hop * @width }
+
+// There's one at each corner, and more on any side that's longer than `apart`.
+fn lining(border: [Point], apart: Int) -> List<Waypoint> {
+  sides = geometry.edges(border)
+  var found = List<Waypoint>(), before = sides[sides.size - 1].vector().normalize_or_zero()
+  for side in sides {
+    along = side.vector().normalize_or_zero()
+    found.push(Waypoint { point: side.from, along: (before + along).normalize_or_zero() })
+    for distance in apart..geometry.nearest_int(side.length()) by apart {
+      found.push(Waypoint { point: side.point_at(F64(distance)), along })
+    }
+
+    before = along
+  }
+
+  found
+}
+
+// Visits the waypoints that are worth a hop from this one, which may or may not be open. A short
+// way only ever grazes an edge, once it has taken a small step to get onto it.
+pub fn Waypoints.each_hop(self, from: Waypoint, visit: fn(Waypoint)) {
+  here = Segment { from: from.point, to: from.point }
+  @grid.each_near(here, @reach() + @grid.step / 2 + 1, (cell, _) => {
+    for to in @cells[cell] {
+      hop = to.point.vector() - from.point.vector()
+      longest = if from.is_grazed_by(hop) and to.is_grazed_by(hop) { @reach() } else { @width }
+      if hop.length() <= F64(longest) { visit(to) }
+    }
+  })
+}
+
+// Whether the hop is within 30° of its edge.
+fn Waypoint.is_grazed_by(self, hop: Vec2<F64>) -> Bool {
+  aside = hop.cross(@along)
+  4 * aside * aside <= hop.length_squared()
+}
