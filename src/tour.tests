@@ -347,6 +347,22 @@ test "the mower goes through a car park with 153 trees, and not around it" {
   expect lengths[lengths.size - 1] <= 1.1 * 70_300 + 500
 }
 
+test "it goes through one whose trees stand in squares of grass too" {
+  set_time_limit(120s)
+  var text = "lawn 0,0 39,0 39,87 0,87\ngate 0,1\npaving 32,0 35,0 35,87 32,87\n"
+  for x in 0..32 by 4 { text += "paving {x},0 {x + 3},0 {x + 3},87 {x},87\n" }
+  for y in 0..87 by 4 {
+    text += "paving 0,{y} 35,{y} 35,{y + 3} 0,{y + 3}\n"
+    for x in 0..32 by 4 { text += "tree {x + 3}.5,{y + 3}.5 0.3\n" }
+  }
+
+  // The lawn is mowed last, and the way home starts where its lap ends.
+  paths = tour_of(lawn_of(text), 90).route.legs.map(leg => leg.path)
+  home = paths[(paths.find_last_where(path => path.from.x > 35_000) else panic("it's mowed")) + 1..]
+  expect home[0].from.distance(samples.at(34_750, 86_739)) < 100
+  expect home.sum(path => path.length()) <= 1.1 * 93_000 + 500
+}
+
 // A model of where there's a tenth of a width to spare, for yards too crowded for `shortest_way`.
 // It allows for the ground between the patches' centers, so a way that it finds is a real one.
 fn roomy_paving(yard: Lawn, ground: Patches, width: Width) -> List<Bool> {
