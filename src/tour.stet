@@ -137,7 +137,7 @@ fn through(visits: [Visit], stints: [Stint], is_due: [Bool], network: Tracks) ->
   var links = List<Int>(), at = network.entry
   for visit in visits {
     next = stints[ordering.slot_of(visit)]
-    links += network.way(at, next.start) + next.links
+    links += travel(at, next.start, network) + next.links
     at = next.end
   }
 
@@ -147,13 +147,16 @@ fn through(visits: [Visit], stints: [Stint], is_due: [Bool], network: Tracks) ->
   for number, stop in network.stops {
     lap = stop.lap else continue
     if touched.has(lap) or not is_due[lap] { continue }
-    links += network.way(at, number)
+    links += travel(at, number, network)
     at = number
     touched.add(lap)
   }
 
-  links + network.way(at, network.entry)
+  links + travel(at, network.entry, network)
 }
+
+// Returns the links from one job to the next.
+fn travel(from: Int, to: Int, network: Tracks) -> List<Int> { network.way(from, to) }
 
 // Drives each lap that's due as the mower leaves it for the last time, which tidies away the marks
 // of the U-turns. So the outer lap comes last of all.

@@ -326,9 +326,9 @@ test "a way may go around a gap that's barely wider than the mower" {
 }
 
 // Returns the legs of each way over paving.
-fn ways_over(yard: Lawn, direction: Degrees, width: Width = 500) -> List<List<Segment>> {
+fn ways_over(place: Site, direction: Degrees) -> List<List<Segment>> {
   var ways = List<List<Segment>>()
-  for legs in tour_of(yard, direction, width).route.legs.chunks_by(leg => leg.track) {
+  for legs in drive(place, direction).route.legs.chunks_by(leg => leg.track) {
     if legs[0].track is :crossing { ways.push(legs.map(leg => leg.path)) }
   }
 
@@ -342,7 +342,7 @@ test "the mower goes through a car park with 153 trees, and not around it" {
     for y in 5..=85 by 5 { text += "tree {x},{y} 0.5\n" }
   }
 
-  lengths = ways_over(lawn_of(text), 90).map(way => way.sum(path => path.length()))
+  lengths = ways_over(Site(lawn_of(text), 500), 90).map(way => way.sum(path => path.length()))
   expect lengths[0] <= 1.1 * 63_500 + 500
   expect lengths[lengths.size - 1] <= 1.1 * 70_300 + 500
 }
@@ -445,14 +445,10 @@ fn crowded_yard(seed: u64) -> Lawn {
   lawn_of(text)
 }
 
-fn expect_no_long_way(yard: Lawn, direction: Degrees, width: Width) {
-  ground = patches.sample(yard, width)
-  is_roomy = roomy_paving(yard, ground, width)
-  for way in ways_over(yard, direction, width) {
-    ends = Segment { from: way[0].from, to: way[way.size - 1].to }
-    limit = (way.sum(path => path.length()) - F64(width)) / 1.1
-    expect limit <= ends.length() or not has_way_under(limit, ends, ground.grid, is_roomy)
-  }
+fn expect_no_detour(way: [Segment], place: Site, is_roomy: [Bool]) {
+  ends = Segment { from: way[0].from, to: way[way.size - 1].to }
+  limit = (way.sum(path => path.length()) - F64(place.width)) / 1.1
+  expect limit <= ends.length() or not has_way_under(limit, ends, place.ground.grid, is_roomy)
 }
 
 test "however crowded a yard is, each way over it is within a tenth of the shortest" (
@@ -460,7 +456,23 @@ test "however crowded a yard is, each way over it is within a tenth of the short
   tenths: Tenths,
 ) {
   set_time_limit(120s)
-  expect_no_long_way(crowded_yard(seed), [90, 0, Degrees.units(tenths)][tenths % 3], 500)
+  (yard, direction) = (crowded_yard(seed), [90, 0, Degrees.units(tenths)][tenths % 3])
+  place = Site(yard, 500)
+  is_roomy = roomy_paving(yard, place.ground, 500)
+  for way in ways_over(place, direction) { expect_no_detour(way, place, is_roomy) }
+
+  // So is a journey from the gate to any stop, from its first crossing to its last.
+  rows = Rows(place.edges, direction, 500)
+  layout = runs.of_stripes(stripes.lay(place.edges, rows), rows, place)
+  network = Tracks(place, layout.kept, ways_over_paving(layout, rows, place))
+  var rng = random.new(seed)
+  for _ in 0..4 {
+    links = travel(network.entry, rng.below(network.stops.size), network)
+    legs = follow(place, links, network).legs
+    first = legs.find_where(leg => leg.track is :crossing) else continue
+    last = legs.find_last_where(leg => leg.track is :crossing) else continue
+    expect_no_detour(legs[first..=last].map(leg => leg.path), place, is_roomy)
+  }
 }
 
 fn expect_short_ways(yard: Lawn, direction: Degrees) {
