@@ -1,5 +1,6 @@
 // Builds the route for one stripe direction: in at the gate, back and forth over each piece, once
 // around each lap or what paving leaves of it, and out again.
+import ./detours
 import ./geometry { Point }
 import ./ordering { Distances, Place, Visit }
 import ./route { Route }
@@ -31,7 +32,7 @@ pub fn drive(place: Site, direction: Degrees) -> Tour {
   // Until paving breaks a lap or a stripe, the route is just what it would be on grass.
   is_broken = not layout.skipped.is_empty() or place.rounds.any(round => round is not :whole)
   crossings = if is_broken { ways_over_paving(layout, rows, place) } else { [] }
-  network = Tracks(place, layout.kept, crossings)
+  var network = Tracks(place, layout.kept, crossings)
   edges = if is_broken { edges_to_order(place, pieces, network) } else { [] }
   jobs = pieces.map(piece => Job.mow(piece)) + edges.map(edge => Job.edge(edge))
   stints = ordering.places(jobs.size).map(visit => stint(visit, jobs, network))
@@ -39,7 +40,8 @@ pub fn drive(place: Site, direction: Degrees) -> Tour {
 
   var is_due = place.rounds.map(round => round is :whole)
   for edge in edges { is_due[edge.lap] = false }
-  links = with_laps(through(visits, stints, is_due, network), is_due, network)
+  journey = through(visits, stints, is_due, edit network, place)
+  links = with_laps(journey, is_due, network)
   middles = visits.filter_map(visit => pieces.get(visit.piece)).map(piece => {
     path = layout.kept[piece[piece.size / 2]].path()
     Point.nearest_to(path.from.vector().mix(path.to.vector(), 0.5))
@@ -133,30 +135,50 @@ fn order(stints: [Stint], network: Tracks) -> List<Visit> {
 }
 
 // Returns links from the entry and back, which do every job and touch every lap that's due.
-fn through(visits: [Visit], stints: [Stint], is_due: [Bool], network: Tracks) -> List<Int> {
+fn through(
+  visits: [Visit],
+  stints: [Stint],
+  is_due: [Bool],
+  edit network: Tracks,
+  place: Site,
+) -> List<Int> {
   var links = List<Int>(), at = network.entry
   for visit in visits {
     next = stints[ordering.slot_of(visit)]
-    links += travel(at, next.start, network) + next.links
+    links += travel(at, next.start, edit network, place) + next.links
     at = next.end
   }
 
   // An island has no piece beside it if the laps cut all the ground there.
   var touched = Set.of(links.filter_map(link => network.lap_at_end(link)))
   touched.add(0)
-  for number, stop in network.stops {
-    lap = stop.lap else continue
+  for number in 0..network.stops.size {
+    lap = network.stops[number].lap else continue
     if touched.has(lap) or not is_due[lap] { continue }
-    links += travel(at, number, network)
+    links += travel(at, number, edit network, place)
     at = number
     touched.add(lap)
   }
 
-  links + travel(at, network.entry, network)
+  links + travel(at, network.entry, edit network, place)
 }
 
-// Returns the links from one job to the next.
-fn travel(from: Int, to: Int, network: Tracks) -> List<Int> { network.way(from, to) }
+// Returns the links from one job to the next. A lap that's brushed on the way can split a detour
+// into crossings that are each short enough, so they're judged together too.
+fn travel(from: Int, to: Int, edit network: Tracks, place: Site) -> List<Int> {
+  links = network.way(from, to)
+  is_crossing = links.map(link => network.links[link].track is :crossing)
+  (some(first), some(last)) =
+    (is_crossing.find(true), is_crossing.find_last_where(is_over => is_over)) else return links
+  if not (network.has_crossings() and is_crossing[first..last].has(false)) { return links }
+
+  (start, end) = (network.links[links[first]].from, network.links[links[last]].to)
+  var over = Route(network.stops[start].point)
+  drive_along(edit over, links[first..=last], network, place)
+  points =
+    detours.shorter_than([over.start] + over.legs.map(leg => leg.path.to), place) else return links
+  links[..first] + [network.add_crossing(start, end, points)] + links[last + 1..]
+}
 
 // Drives each lap that's due as the mower leaves it for the last time, which tidies away the marks
 // of the U-turns. So the outer lap comes last of all.
@@ -178,6 +200,12 @@ fn with_laps(links: [Int], is_due: [Bool], network: Tracks) -> List<Int> {
 fn follow(place: Site, links: [Int], network: Tracks) -> Route {
   var route = Route(place.gate)
   route.drive_to(network.stops[network.entry].point, :gateway)
+  drive_along(edit route, links, network, place)
+  route.drive_to(place.gate, :gateway)
+  route
+}
+
+fn drive_along(edit route: Route, links: [Int], network: Tracks, place: Site) {
   for alike in links.chunks_by(link => network.links[link].track) {
     track = network.links[alike[0]].track
     var points = alike.flat_map(link => network.links[link].points)
@@ -186,7 +214,4 @@ fn follow(place: Site, links: [Int], network: Tracks) -> Route {
 
     for point in points { route.drive_to(point, track) }
   }
-
-  route.drive_to(place.gate, :gateway)
-  route
 }

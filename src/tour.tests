@@ -464,10 +464,10 @@ test "however crowded a yard is, each way over it is within a tenth of the short
   // So is a journey from the gate to any stop, from its first crossing to its last.
   rows = Rows(place.edges, direction, 500)
   layout = runs.of_stripes(stripes.lay(place.edges, rows), rows, place)
-  network = Tracks(place, layout.kept, ways_over_paving(layout, rows, place))
+  var network = Tracks(place, layout.kept, ways_over_paving(layout, rows, place))
   var rng = random.new(seed)
   for _ in 0..4 {
-    links = travel(network.entry, rng.below(network.stops.size), network)
+    links = travel(network.entry, rng.below(network.stops.size), edit network, place)
     legs = follow(place, links, network).legs
     first = legs.find_where(leg => leg.track is :crossing) else continue
     last = legs.find_last_where(leg => leg.track is :crossing) else continue

@@ -92,6 +92,14 @@ pub fn Tracks.new(place: Site, all_stripes: [Stripe], crossings: [Crossing]) -> 
   Tracks { stops, links, entry, numbers, network, costs }
 }
 
+pub fn Tracks.has_crossings(self) -> Bool { @links.size > 3 * @stops.size }
+
+// Returns the number of a new link over paving. It's for one journey, and no search uses it.
+pub fn Tracks.add_crossing(edit self, from: Int, to: Int, take points: List<Point>) -> Int {
+  @links.push(Link { from, to, points, track: :crossing })
+  @links.size - 1
+}
+
 // Takes the place of a link that a stop lacks, which keeps the numbering.
 fn standstill(number: Int, stop: Stop) -> Link {
   Link { from: number, to: number, points: [stop.point], track: :crossing }
