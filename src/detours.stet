@@ -60,9 +60,15 @@ fn each_hop(from: Waypoint, legs: [Segment], place: Site, visit: fn(Waypoint)) {
   }
 }
 
-// A way may end where a lap cuts a bend so finely that only a short step, with nothing to spare,
-// leads to it.
 fn Hop.is_open(self, ends: Segment, place: Site) -> Bool {
+  // Most hops that aren't open clip some grass or a bed, which the patches show soonest.
+  for sixteenths in 1..16 {
+    spot = Point.nearest_to(@from.vector().mix(@to.point.vector(), F64(sixteenths) / 16))
+    if place.ground.at(spot) is not :paving { return false }
+  }
+
+  // A way may end where a lap cuts a bend so finely that only a short step, with nothing to spare,
+  // leads to it.
   is_at_an_end = @from == ends.from or @to.point == ends.to
   is_short = @from.covers(@to.point, 4 * place.width)
   shortcuts.is_open(@from, @to.point, place, may_be_tight: is_at_an_end and is_short)

@@ -163,21 +163,40 @@ fn through(
   links + travel(at, network.entry, edit network, place)
 }
 
-// Returns the links from one job to the next. A lap that's brushed on the way can split a detour
-// into crossings that are each short enough, so they're judged together too.
-fn travel(from: Int, to: Int, edit network: Tracks, place: Site) -> List<Int> {
-  links = network.way(from, to)
-  is_crossing = links.map(link => network.links[link].track is :crossing)
-  (some(first), some(last)) =
-    (is_crossing.find(true), is_crossing.find_last_where(is_over => is_over)) else return links
-  if not (network.has_crossings() and is_crossing[first..last].has(false)) { return links }
+// In widths. A way over paving that follows laps or stripes for longer than this is two ways.
+const longest_brush = 12
 
-  (start, end) = (network.links[links[first]].from, network.links[links[last]].to)
-  var over = Route(network.stops[start].point)
-  drive_along(edit over, links[first..=last], network, place)
+// Returns the links from one job to the next. The laps of trees that stand in grass can split a
+// detour into crossings that are each short enough, so those are judged together too.
+fn travel(from: Int, to: Int, edit network: Tracks, place: Site) -> List<Int> {
+  way = network.way(from, to)
+  if not network.has_crossings() { return way }
+
+  parts = way.chunks_by(link => network.is_crossing(link))
+  var links = List<Int>(), over = List<Int>()
+  for i, part in parts {
+    is_brush =
+      0 < i < parts.size - 1 and 10 * network.length_of(part) <= longest_brush * place.width
+    if is_brush or network.is_crossing(part[0]) {
+      over += part
+    } else {
+      links += without_detour(replace(edit over, []), edit network, place) + part
+    }
+  }
+
+  links + without_detour(over, edit network, place)
+}
+
+// A single crossing is left for `drive_along` to shorten.
+fn without_detour(links: [Int], edit network: Tracks, place: Site) -> List<Int> {
+  if links.all(link => network.is_crossing(link)) { return links }
+
+  (from, to) = (network.links[links[0]].from, network.links[links[links.size - 1]].to)
+  var over = Route(network.stops[from].point)
+  drive_along(edit over, links, network, place)
   points =
     detours.shorter_than([over.start] + over.legs.map(leg => leg.path.to), place) else return links
-  links[..first] + [network.add_crossing(start, end, points)] + links[last + 1..]
+  [network.add_crossing(from, to, points)]
 }
 
 // Drives each lap that's due as the mower leaves it for the last time, which tidies away the marks

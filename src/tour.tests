@@ -461,7 +461,8 @@ test "however crowded a yard is, each way over it is within a tenth of the short
   is_roomy = roomy_paving(yard, place.ground, 500)
   for way in ways_over(place, direction) { expect_no_detour(way, place, is_roomy) }
 
-  // So is a journey from the gate to any stop, from its first crossing to its last.
+  // So is a journey from the gate to any stop, from its first crossing to its last, if it
+  // never follows the laps and stripes for 12 widths in between.
   rows = Rows(place.edges, direction, 500)
   layout = runs.of_stripes(stripes.lay(place.edges, rows), rows, place)
   var network = Tracks(place, layout.kept, ways_over_paving(layout, rows, place))
@@ -471,7 +472,11 @@ test "however crowded a yard is, each way over it is within a tenth of the short
     legs = follow(place, links, network).legs
     first = legs.find_where(leg => leg.track is :crossing) else continue
     last = legs.find_last_where(leg => leg.track is :crossing) else continue
-    expect_no_detour(legs[first..=last].map(leg => leg.path), place, is_roomy)
+    way = legs[first..=last]
+    brushes = way.split_where(leg => leg.track is :crossing)
+    if brushes.all(brush => brush.sum(leg => leg.path.length()) < 5900) {
+      expect_no_detour(way.map(leg => leg.path), place, is_roomy)
+    }
   }
 }
 

@@ -92,6 +92,8 @@ pub fn Tracks.new(place: Site, all_stripes: [Stripe], crossings: [Crossing]) -> 
   Tracks { stops, links, entry, numbers, network, costs }
 }
 
+pub fn Tracks.is_crossing(self, link: Int) -> Bool { @links[link].track is :crossing }
+
 pub fn Tracks.has_crossings(self) -> Bool { @links.size > 3 * @stops.size }
 
 // Returns the number of a new link over paving. It's for one journey, and no search uses it.

@@ -12,9 +12,10 @@ pub data Waypoint { point: Point, along: Vec2<F64> = vec2(0.0, 0.0) }
 // Each cell of a coarse grid lists the waypoints in it.
 pub type Waypoints { grid: Grid, cells: List<List<Waypoint>>, width: Width }
 
-// In widths. With hops of up to four spacings, a way in the open is at most 1.3% over the straight.
-const spacing = 4
-const longest_hop = 16
+// In widths. A hop can go three spacings ahead and one aside, so a way in the open is at most 1.3%
+// longer than a straight line.
+const spacing = 3
+const longest_hop = 10
 
 pub fn Waypoints.new(yard: Lawn, ground: Patches, edges: Edging, width: Width) -> Waypoints {
   area = Bounds.around(yard.outline)
@@ -37,13 +38,19 @@ pub fn Waypoints.new(yard: Lawn, ground: Patches, edges: Edging, width: Width) -
 
 pub fn Waypoints.reach(self) -> Int { longest_hop * @width }
 
-// There's one at each corner, and more on any side that's longer than `apart`.
+// There's one at each corner that juts into the paving, and enough others to leave no long gap.
 fn lining(border: [Point], apart: Int) -> List<Waypoint> {
   sides = geometry.edges(border)
   var found = List<Waypoint>(), before = sides[sides.size - 1].vector().normalize_or_zero()
   for side in sides {
     along = side.vector().normalize_or_zero()
-    found.push(Waypoint { point: side.from, along: (before + along).normalize_or_zero() })
+    is_needless = before.cross(along) > 0
+      and found.last() is some(last)
+      and last.point.distance(side.to) < F64(apart)
+    if not is_needless {
+      found.push(Waypoint { point: side.from, along: (before + along).normalize_or_zero() })
+    }
+
     for distance in apart..geometry.nearest_int(side.length()) by apart {
       found.push(Waypoint { point: side.point_at(F64(distance)), along })
     }
@@ -62,7 +69,7 @@ pub fn Waypoints.each_hop(self, from: Waypoint, visit: fn(Waypoint)) {
     for to in @cells[cell] {
       hop = to.point.vector() - from.point.vector()
       longest = if from.is_grazed_by(hop) and to.is_grazed_by(hop) { @reach() } else { @width }
-      if hop.length() <= F64(longest) { visit(to) }
+      if hop.length_squared() <= F64(longest * longest) { visit(to) }
     }
   })
 }
