@@ -94,9 +94,7 @@ None.
   cuts straight across paving that's at least 0.8 widths wide. There it may pass as near to an edge
   as 0.5% of its width plus 1 mm, or nearer still in a step of under two widths at either end.
 - A way over paving is replaced only if it may be over a tenth, plus a width, longer than need be,
-  and another is at least a twentieth shorter. The pieces are put in order before that. A way
-  may brush laps and stripes, as around trees that stand in grass, but if it follows them for over
-  12 widths at a time, it's judged as two.
+  and another is at least a twentieth shorter. The pieces are put in order before that.
 - It drives each whole lap as it leaves it for the last time. What paving leaves of a lap is driven
   after the stripes that end on it, and isn't counted as a piece. No lap follows the paving's edge.
 - The prices only choose among the directions, so `--paving-cost` changes no direction's route.

@@ -85,7 +85,8 @@ The mower cuts right up to paving, and turns on it. A stripe or a lap carries on
 grass resumes within six widths, and none is driven for paving alone. Otherwise the mower crosses
 paving by a short way, to get to other grass or the gate. However many trees there are, that's
 within a tenth, plus a width, of the shortest way over paving that has a tenth of a width to spare
-on each side. The picture shows paving as stone, with a thin line where the mower went.
+on each side. If it follows laps or stripes for over 12 widths partway, the parts before and after
+count as two ways. The picture shows paving as stone, with a thin line where the mower went.
 
     tmp/main examples/courtyard.lawn --width 0.5 --out tmp/courtyard.svg
 
@@ -196,9 +197,9 @@ that crosses the outline away from the gate, and that part of it is only tested.
 - The same with random paving, and also that the mower leaves the laps and stripes only on paving,
   that no lap or stripe goes far from grass, and that the shades line up.
 - That a way over a yard is within a tenth, plus a width, of a model's shortest, on random yards
-  with up to 150 trees, hedges and squares of grass. By examples: the rule of six widths, that
-  stepping stones and a narrow path leave the route alone, which stretch at the gate is mowed, and
-  that a drawing without paving gets the output that it always did.
+  with up to 150 trees, hedges and squares of grass. By examples: the same among 4,661 trees, the
+  rule of six widths, that stepping stones and a narrow path leave the route alone, which stretch at
+  the gate is mowed, and that a drawing without paving gets the output that it always did.
 - On random lawns with four gates, some of them walled in two: each gate's count of grass in reach is
   that of a model, give or take a strip a hundredth of a width wide, and no other gate on the same
   stretch of lawn costs less than the picked one. By examples: that one patch more wins, and that a

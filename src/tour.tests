@@ -326,9 +326,9 @@ test "a way may go around a gap that's barely wider than the mower" {
 }
 
 // Returns the legs of each way over paving.
-fn ways_over(place: Site, direction: Degrees) -> List<List<Segment>> {
+fn ways_over(route: Route) -> List<List<Segment>> {
   var ways = List<List<Segment>>()
-  for legs in drive(place, direction).route.legs.chunks_by(leg => leg.track) {
+  for legs in route.legs.chunks_by(leg => leg.track) {
     if legs[0].track is :crossing { ways.push(legs.map(leg => leg.path)) }
   }
 
@@ -342,7 +342,7 @@ test "the mower goes through a car park with 153 trees, and not around it" {
     for y in 5..=85 by 5 { text += "tree {x},{y} 0.5\n" }
   }
 
-  lengths = ways_over(Site(lawn_of(text), 500), 90).map(way => way.sum(path => path.length()))
+  lengths = ways_over(tour_of(lawn_of(text), 90).route).map(way => way.sum(path => path.length()))
   expect lengths[0] <= 1.1 * 63_500 + 500
   expect lengths[lengths.size - 1] <= 1.1 * 70_300 + 500
 }
@@ -451,7 +451,7 @@ fn expect_no_detour(way: [Segment], place: Site, is_roomy: [Bool]) {
   expect limit <= ends.length() or not has_way_under(limit, ends, place.ground.grid, is_roomy)
 }
 
-test "however crowded a yard is, each way over it is within a tenth of the shortest" (
+test "however crowded a yard is, each way over it is safe, and within a tenth of the shortest" (
   seed: u64,
   tenths: Tenths,
 ) {
@@ -459,7 +459,9 @@ test "however crowded a yard is, each way over it is within a tenth of the short
   (yard, direction) = (crowded_yard(seed), [90, 0, Degrees.units(tenths)][tenths % 3])
   place = Site(yard, 500)
   is_roomy = roomy_paving(yard, place.ground, 500)
-  for way in ways_over(place, direction) { expect_no_detour(way, place, is_roomy) }
+  route = drive(place, direction).route
+  expect safety.is_safe(route, yard, 500)
+  for way in ways_over(route) { expect_no_detour(way, place, is_roomy) }
 
   // So is a journey from the gate to any stop, from its first crossing to its last, if it
   // never follows the laps and stripes for 12 widths in between.
