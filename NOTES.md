@@ -20,9 +20,11 @@ None.
 8. The route starts and ends within 1 m of where I wrote that gate, apart from rounding to a
    millimeter.
 9. Paving is driven over only for the sake of grass.
-10. A drawing without paving gets the same report and picture as before paving could be drawn.
+10. A drawing without paving gets the same report and picture as before paving could be drawn,
+    except where rule 7 or 14 changes that.
 11. The route and the figures are just those that the drawing would get with the picked gate alone.
-12. A drawing with one gate gets the same report and picture as before there could be several.
+12. A drawing with one gate gets the same report and picture as before there could be several,
+    except where rule 7 or 14 changes that, or a way over paving was too long.
 13. Of the gates that are of use, none costs less than the picked one. A tie goes to the first
     written.
 14. A corner that's exactly in line with its neighbors never changes which directions are tried for
@@ -94,7 +96,8 @@ None.
   cuts straight across paving that's at least 0.8 widths wide. There it may pass as near to an edge
   as 0.5% of its width plus 1 mm, or nearer still in a step of under two widths at either end.
 - A way over paving is replaced only if it may be over a tenth, plus a width, longer than need be,
-  and another is at least a twentieth shorter. The pieces are put in order before that.
+  and another is at least a twentieth shorter. The pieces are put in order before that. In a
+  U-turn between two stripes of a piece, each crossing is judged by itself.
 - It drives each whole lap as it leaves it for the last time. What paving leaves of a lap is driven
   after the stripes that end on it, and isn't counted as a piece. No lap follows the paving's edge.
 - The prices only choose among the directions, so `--paving-cost` changes no direction's route.

@@ -200,10 +200,10 @@ that crosses the outline away from the gate, and that part of it is only tested.
   with up to 150 trees, hedges and squares of grass. By examples: the same among 4,661 trees, the
   rule of six widths, that stepping stones and a narrow path leave the route alone, which stretch at
   the gate is mowed, and that a drawing without paving gets the output that it always did.
-- On random lawns with four gates, some of them walled in two: each gate's count of grass in reach is
-  that of a model, give or take a strip a hundredth of a width wide, and no other gate on the same
-  stretch of lawn costs less than the picked one. By examples: that one patch more wins, and that a
-  drawing with one gate gets the output that it always did.
+- On random lawns with four gates, some of them walled in two: each gate's count of grass in reach
+  is that of a model, give or take a strip a hundredth of a width wide, and no other gate on the
+  same stretch of lawn costs less than the picked one. By examples: that one patch more wins, and
+  that a drawing with one gate gets the output that it always did.
 - The count of turns, and where a route is on paving, against models.
 - Reading the drawing and the options. That includes giving each shape's corners and each gate to
   their checks, the gates' order and lines, the limit of eight, and which mistake and line are
