@@ -2,9 +2,10 @@
 // files. The other main_*.tests files use these helpers to try it on drawings.
 import server/scenarios { CommandResult, read_file, run_command, write_file }
 
+const plot = "lawn 0,0 10,0 10,6 0,6\ngate 0,0.8\n"
+
 fn with_tool(scene: fn()) {
-  files = [("plot", "lawn 0,0 10,0 10,6 0,6\ngate 0,0.8\n")]
-  scenarios.run(main, autostart: false, files: files.map(x => (x.0, x.1.bytes)), scene)
+  scenarios.run(main, autostart: false, files: [("plot", plot.bytes)], scene)
 }
 
 pub fn refusal(exit_code: u8, message: Str) -> CommandResult {
@@ -90,6 +91,6 @@ test "it saves the picture, but never over the drawing" with scenarios {
     expect run_command("plot -o plan.svg -w 0.5").exit_code == 0
     expect read_file("plan.svg") is some(page) and page.contains("<title>Mow at 0°</title>")
     expect run_command("plot -o ./plot -w 0.5") == refusal(2, "--out would overwrite the drawing")
-    expect read_file("plot") is some(text) and text.starts_with("lawn")
+    expect read_file("plot") == plot
   })
 }

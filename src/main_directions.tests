@@ -70,3 +70,27 @@ test "a corner that's a millimeter off the line makes two sides" with scenarios 
       """,
   )
 }
+
+test "angles that are half a turn apart are tried once, as a direction under 180°" with scenarios {
+  expect_report(
+    """
+      lawn circle 0,0 6
+      gate 6,0
+      bed circle -2,1 1.5
+      tree 3,-2 0.25
+      """,
+    "-w 0.53 --angle 200 --angle=-90 --angle 20",
+    """
+      direction  pieces  turns  twice m²   cost
+            20°       7     39      24.8  205.6  <- chosen
+            90°       7     40      24.8  209.6
+      Cost = 4 × turns + 2 × m² crossed twice
+
+      Mow at 20°: 265 m from the gate and back, with 39 turns.
+      Lawn     105.93 m²  37,710 patches
+      Cut      105.33 m²  37,495 patches
+      To trim    0.60 m²     215 patches
+
+      """,
+  )
+}

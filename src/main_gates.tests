@@ -201,3 +201,28 @@ test "a gate's line is counted with the comments and blank lines" with scenarios
       """,
   )
 }
+
+test "the gate that reaches more grass is named, and the rest is left to trim" with scenarios {
+  expect_report(
+    """
+      lawn 0,0 20,0 20,10 0,10
+      bed 16,-1 17,-1 17,11 16,11
+      gate 20,5
+      gate 0,5
+      """,
+    "-w 0.5 --angle 0 --angle 90",
+    """
+      direction  pieces  turns  twice m²   cost
+             0°       1     23      22.3  136.6  <- chosen
+            90°       1     35      24.0  188.0
+      Cost = 4 × turns + 2 × m² crossed twice
+
+      Use the gate on line 4.
+      Mow at 0°: 377 m from the gate and back, with 23 turns.
+      Lawn     190.00 m²  76,000 patches
+      Cut      159.92 m²  63,968 patches
+      To trim   30.08 m²  12,032 patches
+
+      """,
+  )
+}

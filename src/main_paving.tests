@@ -109,3 +109,26 @@ test "if paving leaves no grass to cut, it says so, unless the gate is blocked" 
   expect run_on("{long_plot}{paving}\n") == refusal(1, "the mower can't reach any grass")
   expect run_on("{long_plot}{paving}\ntree 0,5 1\n") == refusal(1, no_room)
 }
+
+test "if the gate opens onto two stretches, the one with more grass is mowed" with scenarios {
+  expect_report(
+    """
+      lawn 0,0 -2,-2 -2,2 0,0.001 4,4 4,-4
+      gate 0,0
+      paving 0,-5 3.5,-5 3.5,5 0,5
+      """,
+    "-w 0.5 --angle 90",
+    """
+      direction  pieces  turns  twice m²  paved m  cost
+            90°       1      5       1.6      0.0  23.2  <- chosen
+      Cost = 4 × turns + 2 × m² crossed twice + 1 × m on paving
+
+      Mow at 90°: 13 m from the gate and back, with 5 turns.
+      Lawn      7.78 m²  3,110 patches
+      Cut       3.74 m²  1,495 patches
+      To trim   4.04 m²  1,615 patches
+      Paving   12.42 m²  4,970 patches
+
+      """,
+  )
+}

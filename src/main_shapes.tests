@@ -109,3 +109,32 @@ test "a lawn's size is judged after every other mistake, and before a blocked ga
     "the lawn is too large for this width, so check that it's drawn in meters",
   )
 }
+
+test "all the lawn behind a gap that the mower only just fits is left to trim" with scenarios {
+  expect_report(
+    """
+      lawn 0,0 20,0 20,10 0,10
+      gate 0,5
+      bed 4,0.53 6,0.53 6,11 4,11
+      """,
+    "-w 0.5 --angle 90",
+    """
+      direction  pieces  turns  twice m²  cost
+            90°       1     12      12.2  72.4  <- chosen
+      Cost = 4 × turns + 2 × m² crossed twice
+
+      Mow at 90°: 109 m from the gate and back, with 12 turns.
+      Lawn     181.10 m²  72,440 patches
+      Cut       40.01 m²  16,005 patches
+      To trim  141.09 m²  56,435 patches
+
+      """,
+  )
+}
+
+test "a mistake after a comment that ends in a bare carriage return is reported" with scenarios {
+  expect_mistake(
+    "# The plot\r\nlawn 0,0 10,0 10,6 0,6\r\ngate 0,1  # by the shed\rpond 3,3 1\r\n",
+    "line 4: expected lawn, bed, tree, paving, path or gate",
+  )
+}
