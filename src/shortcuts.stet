@@ -1,97 +1,14 @@
-// Finds straight ways over open paving, so that the mower needn't follow a yard's fence.
-import ./detours
-import ./geometry { Bounds, Point, Segment }
-import ./lawn { Lawn, Width }
-import ./nearby { Boxes }
+// Shortens the ways over paving that the network of tracks gives.
+import ./crossings { is_open }
+import ./geometry { Point, Segment }
 import ./site { Site }
-import ./stripes { Rows, Stop }
-import ./tracks { Crossing }
-
-// The sides of the lawn, its beds and its trees.
-pub type Walls { sides: List<Segment>, boxes: Boxes }
-
-pub fn Walls.new(yard: Lawn, width: Width) -> Walls {
-  sides = (yard.obstacles() + [yard.outline]).flat_map(outline => geometry.edges(outline))
-  boxes = sides.map(side => Bounds.around([side.from, side.to]).grown(6 * width / 10))
-  Walls { sides, boxes: Boxes(Bounds.around(yard.outline), boxes) }
-}
-
-// Whether the deck touches no wall, and keeps all but its rim off the grass. A narrower way would
-// score a line across finished stripes.
-pub fn is_open(from: Point, to: Point, place: Site, may_be_tight: Bool = false) -> Bool {
-  (path, width) = (Segment { from, to }, place.width)
-
-  // Many ways that are tried go over grass, which a few patches show far sooner than the shapes do.
-  spots = [0.5, 0.25, 0.75].map(share => path.point_at(share * path.length()))
-  aside = 0.4 * F64(width)
-
-  // That's a little less than the laps nearly always have, so it can leave them.
-  room = if may_be_tight { width } else { width + width / 100 + 2 }
-  spots.all(spot => place.ground.at(spot) is :paving)
-    and not place.walls.boxes.met_by(path).any(side => path.hits(place.walls.sides[side], room))
-    and place.paved.unpaved(path, [-aside, 0, aside], width / 10).is_empty()
-}
-
-// Joining every pair of stops would take too long. So each is tried against the few that are most
-// nearly across from it, in rows that are further and further away, for as long as that finds any.
-// That gives ways that are usually nearly the shortest, and `shortened` improves them.
-pub fn between(stops: [Stop], rows: Rows, place: Site) -> List<Crossing> {
-  by_row = List
-    .filled_by(stops.size, i => i)
-    .sorted_by(i => rows.distance_along(stops[i].point))
-    .group_by(i => rows.nearest(stops[i].point))
-
-  // Every row is tried up to this many away, and then fewer and fewer. In a garden that's all.
-  thorough = max(2, 10_000 / stops.size)
-  var crossings = List<Crossing>(), is_joined = Map<(Int, Int), Bool>()
-  for i, stop in stops {
-    (home, along) = (rows.nearest(stop.point), rows.distance_along(stop.point))
-    for sign in [1, -1] {
-      var apart = 0, last_joined = 0
-      while apart <= 2 * last_joined + 2 {
-        if by_row.get(home + sign * apart) is some(row) {
-          at = row.partition_point(other => rows.distance_along(stops[other].point) < along)
-          each_side = if apart < thorough { 2 } else { 1 }
-          for other in row[max(at - each_side, 0)..min(at + each_side, row.size)] {
-            is_open_way = is_joined.get_or_insert_by((min(i, other), max(i, other)), () => {
-              way = join(stop, stops[other], apart <= 1, rows, place)
-              if way is some(crossing) { crossings.push(crossing) }
-              way is not none
-            })
-
-            if is_open_way { last_joined = apart }
-          }
-        }
-
-        apart += 1 + apart / thorough
-      }
-    }
-  }
-
-  crossings
-}
-
-// A U-turn that can't be straight keeps to one row until it's across from the other's end.
-fn join(from: Stop, to: Stop, may_bend: Bool, rows: Rows, place: Site) -> Crossing? {
-  if from == to { return none }
-  if is_open(from.point, to.point, place) { return Crossing { from, to } }
-  if not may_bend { return none }
-
-  ahead = rows.along * (rows.distance_along(to.point) - rows.distance_along(from.point))
-  for bend in [from.point.vector() + ahead, to.point.vector() - ahead].map(Point.nearest_to) {
-    if is_open(from.point, bend, place) and is_open(bend, to.point, place) {
-      return Crossing { from, bend, to }
-    }
-  }
-
-  none
-}
+import ./waypoints { Waypoint }
 
 // Returns a way with the same ends that's within a tenth, plus a width, of the shortest. Every leg
 // that this makes is open.
 pub fn shortened(way: [Point], place: Site) -> List<Point> {
   points = straightened(way, place)
-  if detours.shorter_than(points, place) is some(hops) { straightened(hops, place) } else { points }
+  if shorter_than(points, place) is some(hops) { straightened(hops, place) } else { points }
 }
 
 // Cuts the way's corners, and keeps both its ends.
@@ -130,4 +47,74 @@ fn slid_back(take way: List<Point>, place: Site) -> List<Point> {
   }
 
   way
+}
+
+// Returns a way with the same ends, or none if this one is near enough to the shortest.
+pub fn shorter_than(way: [Point], place: Site) -> List<Point>? {
+  (legs, width) = (geometry.edges(way)[..way.size - 1], F64(place.width))
+  length = legs.sum(leg => leg.length())
+  ends = Segment { from: way[0], to: way[way.size - 1] }
+  if length <= 1.1 * ends.length() + width { return none }
+
+  // Going by the waypoints adds a little, so half of the allowance is left for that.
+  way_under((length - width / 2) / 1.05, ends, legs, place)
+}
+
+// `length` is that of the whole way so far, and `at_least` adds the straight line to the goal.
+data Hop { from: Point, to: Waypoint, length: F64, at_least: F64 }
+
+fn Hop.is_before(self, other: Hop) -> Bool { @at_least < other.at_least }
+
+// An A* search, which puts off testing a hop until it's the best one left. Most never are.
+fn way_under(limit: F64, ends: Segment, legs: [Segment], place: Site) -> List<Point>? {
+  var came_from = Map.of_pairs([(ends.from, ends.from)]), waiting = Heap<Hop>()
+  var here = Waypoint { point: ends.from }, driven = 0.0
+  while here.point != ends.to {
+    each_hop(here, legs, place, to => {
+      length = driven + here.point.distance(to.point)
+      at_least = length + to.point.distance(ends.to)
+      if at_least < limit and not came_from.has(to.point) {
+        waiting.push(Hop { from: here.point, to, length, at_least }, Hop.is_before)
+      }
+    })
+
+    var hop = try waiting.pop(Hop.is_before)
+    while came_from.has(hop.to.point) or not hop.can_be_taken(ends, place) {
+      hop = try waiting.pop(Hop.is_before)
+    }
+
+    came_from[hop.to.point] = hop.from
+    (here, driven) = (hop.to, hop.length)
+  }
+
+  var way: List<Point> = [ends.to]
+  while way.last() is some(last) and last != ends.from {
+    way.push(came_from.get(last) else panic("each hop left a point that had been reached"))
+  }
+
+  way.reversed()
+}
+
+// The old way's legs lead to the goal, and through any gap that's too narrow for the waypoints.
+fn each_hop(from: Waypoint, legs: [Segment], place: Site, visit: fn(Waypoint)) {
+  place.waypoints.each_hop(from, visit)
+  for leg in legs {
+    if from.point == leg.from or from.point.covers(leg.to, 2 * place.waypoints.reach()) {
+      visit(Waypoint { point: leg.to })
+    }
+  }
+}
+
+fn Hop.can_be_taken(self, ends: Segment, place: Site) -> Bool {
+  // Most hops that aren't open clip some grass or a bed, which the patches show soonest.
+  for sixteenths in 1..16 {
+    spot = Point.nearest_to(@from.vector().mix(@to.point.vector(), F64(sixteenths) / 16))
+    if place.ground.at(spot) is not :paving { return false }
+  }
+
+  // A way may end where a lap cuts a bend so finely that only a short step, with nothing to spare,
+  // leads to it.
+  is_at_an_end = @from == ends.from or @to.point == ends.to
+  is_short = @from.covers(@to.point, 4 * place.width)
+  is_open(@from, @to.point, place, may_be_tight: is_at_an_end and is_short)
 }

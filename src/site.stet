@@ -5,8 +5,8 @@ import ./lawn { Lawn, Width }
 import ./patches { Patches }
 import ./paving { Paving }
 import ./runs { Arc, Round }
-import ./shortcuts { Walls }
 import ./stripes { Stop }
+import ./walls { Walls }
 import ./waypoints { Waypoints }
 
 // There's a round for each lap.

@@ -1,14 +1,14 @@
 // Builds the route for one stripe direction: in at the gate, back and forth over each piece, once
 // around each lap or what paving leaves of it, and out again.
-import ./detours
+import ./crossings
 import ./geometry { Point }
 import ./ordering { Distances, Place, Visit }
 import ./route { Route }
-import ./runs { Layout }
+import ./runs
 import ./shortcuts
 import ./site { Site }
 import ./stripes { Degrees, Piece, Rows }
-import ./tracks { Crossing, Tracks }
+import ./tracks { Tracks }
 
 // `pieces` has a point in the middle of each piece, in the order that they're mowed.
 pub data Tour { route: Route, pieces: List<Point> }
@@ -31,8 +31,8 @@ pub fn drive(place: Site, direction: Degrees) -> Tour {
 
   // Until paving breaks a lap or a stripe, the route is just what it would be on grass.
   is_broken = not layout.skipped.is_empty() or place.rounds.any(round => round is not :whole)
-  crossings = if is_broken { ways_over_paving(layout, rows, place) } else { [] }
-  var network = Tracks(place, layout.kept, crossings)
+  over_paving = if is_broken { crossings.find(layout, rows, place) } else { [] }
+  var network = Tracks(place, layout.kept, over_paving)
   edges = if is_broken { edges_to_order(place, pieces, network) } else { [] }
   jobs = pieces.map(piece => Job.mow(piece)) + edges.map(edge => Job.edge(edge))
   stints = ordering.places(jobs.size).map(visit => stint(visit, jobs, network))
@@ -48,16 +48,6 @@ pub fn drive(place: Site, direction: Degrees) -> Tour {
   })
 
   Tour { route: follow(place, links, network), pieces: middles }
-}
-
-// The skipped parts of the stripes keep the network joined, whatever shortcuts are found.
-fn ways_over_paving(layout: Layout, rows: Rows, place: Site) -> List<Crossing> {
-  stops = layout.skipped.flat_map(part => [part.from, part.to])
-    + place.arc_ends()
-    + place.paved_corners()
-    + [place.entry()]
-  layout.skipped.map(part => Crossing { from: part.from, to: part.to })
-    + shortcuts.between(stops, rows, place)
 }
 
 // A whole lap is usually driven in passing. That leaves the arcs, and the islands that no piece
@@ -194,8 +184,8 @@ fn without_detour(links: [Int], edit network: Tracks, place: Site) -> List<Int> 
   (from, to) = (network.links[links[0]].from, network.links[links[links.size - 1]].to)
   var over = Route(network.stops[from].point)
   drive_along(edit over, links, network, place)
-  points =
-    detours.shorter_than([over.start] + over.legs.map(leg => leg.path.to), place) else return links
+  points = shortcuts.shorter_than([over.start] + over.legs.map(leg => leg.path.to), place)
+    else return links
   [network.add_crossing(from, to, points)]
 }
 

@@ -467,7 +467,7 @@ test "however crowded a yard is, each way over it is safe, and within a tenth of
   // never follows the laps and stripes for 12 widths in between.
   rows = Rows(place.edges, direction, 500)
   layout = runs.of_stripes(stripes.lay(place.edges, rows), rows, place)
-  var network = Tracks(place, layout.kept, ways_over_paving(layout, rows, place))
+  var network = Tracks(place, layout.kept, crossings.find(layout, rows, place))
   var rng = random.new(seed)
   for _ in 0..4 {
     links = travel(network.entry, rng.below(network.stops.size), edit network, place)

@@ -5,6 +5,7 @@
 // that only paving calls for. Stop s is left by link 3s forward along its lap, 3s + 1 backward
 // along it, and 3s + 2 along its stripe. The links over paving come after all of those.
 import graph { Network, Search, Step }
+import ./crossings { Crossing }
 import ./geometry { Point }
 import ./route { Track }
 import ./site { Site }
@@ -12,9 +13,6 @@ import ./stripes { Stop, Stripe }
 
 // `points` includes both ends.
 pub data Link { from: Int, to: Int, points: List<Point>, track: Track }
-
-// A way over paving, which can be driven in either direction. It's straight, apart from any bend.
-pub data Crossing { from: Stop, bend: Point? = none, to: Stop }
 
 pub type Tracks {
   pub readonly stops: List<Stop>,
