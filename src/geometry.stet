@@ -8,6 +8,8 @@ import ./exact {
   side_of, position_of, stays_clear,
 }
 
+pub const millimeters_per_centimeter = 10
+
 pub data Point { x: Int, y: Int }
 pub data Segment { from: Point, to: Point }
 

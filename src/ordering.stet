@@ -1,6 +1,6 @@
 // Chooses the order of the pieces, and the end at which to begin each, so that the mower travels
 // little between them. The answer is a good one, and may not be the best.
-import ./geometry { Point }
+import ./geometry { Point, millimeters_per_centimeter }
 
 // A piece is mowed from its first stripe to its last, unless the visit is reversed.
 pub data Visit { piece: Int, is_reversed: Bool }
@@ -49,9 +49,12 @@ pub fn Distances.new(take measured: List<Place>) -> Distances { Distances { plac
 fn Distances.between(self, from: Visit?, to: Visit?) -> Int {
   here = @places[slot_of(from)]
   next = @places[slot_of(to)]
-  way = here.nearby.get(slot_of(to))
-    else max(here.horizon, geometry.nearest_int(here.end.distance(next.start) / 10))
+  way = here.nearby.get(slot_of(to)) else max(here.horizon, centimeters(here.end, next.start))
   way + next.length
+}
+
+fn centimeters(from: Point, to: Point) -> Int {
+  geometry.nearest_int(from.distance(to) / F64(millimeters_per_centimeter))
 }
 
 fn Distances.near(self, from: Visit?) -> List<Visit?> {

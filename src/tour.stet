@@ -8,7 +8,7 @@ import ./runs
 import ./shortcuts
 import ./site { Site }
 import ./stripes { Degrees, Piece, Rows }
-import ./tracks { Tracks }
+import ./tracks { Link, Tracks }
 
 // `pieces` has a point in the middle of each piece, in the order that they're mowed.
 pub data Tour { route: Route, pieces: List<Point> }
@@ -20,7 +20,7 @@ type Job = mow(Piece) | edge(Edge)
 data Edge { lap: Int, from: Int, to: Int, after: List<Int> }
 
 // A way through one job, or none at all for the gate.
-data Stint { start: Int, end: Int, links: List<Int>, after: List<Int> = [] }
+data Stint { start: Int, end: Int, links: List<Link>, after: List<Int> = [] }
 
 pub fn drive(place: Site, direction: Degrees) -> Tour {
   claim result.route.start == place.gate and result.route.end == place.gate
@@ -32,7 +32,7 @@ pub fn drive(place: Site, direction: Degrees) -> Tour {
   // Until paving breaks a lap or a stripe, the route is just what it would be on grass.
   is_broken = not layout.skipped.is_empty() or place.rounds.any(round => round is not :whole)
   over_paving = if is_broken { crossings.find(layout, rows, place) } else { [] }
-  var network = Tracks(place, layout.kept, over_paving)
+  network = Tracks(place, layout.kept, over_paving)
   edges = if is_broken { edges_to_order(place, pieces, network) } else { [] }
   jobs = pieces.map(piece => Job.mow(piece)) + edges.map(edge => Job.edge(edge))
   stints = ordering.places(jobs.size).map(visit => stint(visit, jobs, network))
@@ -40,14 +40,14 @@ pub fn drive(place: Site, direction: Degrees) -> Tour {
 
   var is_due = place.rounds.map(round => round is :whole)
   for edge in edges { is_due[edge.lap] = false }
-  journey = through(visits, stints, is_due, edit network, place)
+  journey = through(visits, stints, is_due, network, place)
   links = with_laps(journey, is_due, network)
   middles = visits.filter_map(visit => pieces.get(visit.piece)).map(piece => {
     path = layout.kept[piece[piece.size / 2]].path()
     Point.nearest_to(path.from.vector().mix(path.to.vector(), 0.5))
   })
 
-  Tour { route: follow(place, links, network), pieces: middles }
+  Tour { route: follow(place, links), pieces: middles }
 }
 
 // A whole lap is usually driven in passing. That leaves the arcs, and the islands that no piece
@@ -63,8 +63,7 @@ fn edges_to_order(place: Site, pieces: [Piece], network: Tracks) -> List<Edge> {
 
   var edges = place.arcs().map(arc => {
     (from, to) = (network.number_of(arc.from), network.number_of(arc.to))
-    passed =
-      network.around(from, to, false).filter_map(link => piece_at.get(network.links[link].to))
+    passed = network.around(from, to, false).filter_map(link => piece_at.get(link.to))
     Edge { lap: arc.lap, from, to, after: Set.of(passed).keys() }
   })
 
@@ -94,13 +93,13 @@ fn stint(place: Visit?, jobs: [Job], network: Tracks) -> Stint {
 }
 
 fn mow(piece: Piece, network: Tracks) -> Stint {
-  var links = List<Int>()
+  var links = List<Link>()
   for i, stripe in piece {
     if i > 0 {
       links += network.way(tracks.end_of(piece[i - 1]), tracks.start_of(stripe))
     }
 
-    links.push(tracks.link_along(stripe))
+    links.push(network.link_along(stripe))
   }
 
   Stint { start: tracks.start_of(piece[0]), end: tracks.end_of(piece[piece.size - 1]), links }
@@ -114,7 +113,7 @@ fn order(stints: [Stint], network: Tracks) -> List<Visit> {
     places.push(Place {
       start: network.stops[starts[i]].point,
       end: network.stops[ends[i]].point,
-      length: network.length_of(stints[i].links),
+      length: tracks.length_of(stints[i].links),
       horizon: nearby.values().max() else panic("the gate is a place"),
       nearby,
       after: stints[i].after,
@@ -129,13 +128,13 @@ fn through(
   visits: [Visit],
   stints: [Stint],
   is_due: [Bool],
-  edit network: Tracks,
+  network: Tracks,
   place: Site,
-) -> List<Int> {
-  var links = List<Int>(), at = network.entry
+) -> List<Link> {
+  var links = List<Link>(), at = network.entry
   for visit in visits {
     next = stints[ordering.slot_of(visit)]
-    links += travel(at, next.start, edit network, place) + next.links
+    links += travel(at, next.start, network, place) + next.links
     at = next.end
   }
 
@@ -145,12 +144,12 @@ fn through(
   for number in 0..network.stops.size {
     lap = network.stops[number].lap else continue
     if touched.has(lap) or not is_due[lap] { continue }
-    links += travel(at, number, edit network, place)
+    links += travel(at, number, network, place)
     at = number
     touched.add(lap)
   }
 
-  links + travel(at, network.entry, edit network, place)
+  links + travel(at, network.entry, network, place)
 }
 
 // In widths. A way over paving that follows laps or stripes for longer than this is two ways.
@@ -158,43 +157,42 @@ const longest_brush = 12
 
 // Returns the links from one job to the next. The laps of trees that stand in grass can split a
 // detour into crossings that are each short enough, so those are judged together too.
-fn travel(from: Int, to: Int, edit network: Tracks, place: Site) -> List<Int> {
+fn travel(from: Int, to: Int, network: Tracks, place: Site) -> List<Link> {
   way = network.way(from, to)
-  if not network.has_crossings() { return way }
+  if not network.has_crossings { return way }
 
-  parts = way.chunks_by(link => network.is_crossing(link))
-  var links = List<Int>(), over = List<Int>()
+  parts = way.chunks_by(link => link.track is :crossing)
+  var links = List<Link>(), over = List<Link>()
   for i, part in parts {
-    is_brush =
-      0 < i < parts.size - 1 and 10 * network.length_of(part) <= longest_brush * place.width
-    if is_brush or network.is_crossing(part[0]) {
+    is_brush = 0 < i < parts.size - 1 and 10 * tracks.length_of(part) <= longest_brush * place.width
+    if is_brush or part[0].track is :crossing {
       over += part
     } else {
-      links += without_detour(replace(edit over, []), edit network, place) + part
+      links += without_detour(replace(edit over, []), network, place) + part
     }
   }
 
-  links + without_detour(over, edit network, place)
+  links + without_detour(over, network, place)
 }
 
 // A single crossing is left for `drive_along` to shorten.
-fn without_detour(links: [Int], edit network: Tracks, place: Site) -> List<Int> {
-  if links.all(link => network.is_crossing(link)) { return links }
+fn without_detour(links: [Link], network: Tracks, place: Site) -> List<Link> {
+  if links.all(link => link.track is :crossing) { return links }
 
-  (from, to) = (network.links[links[0]].from, network.links[links[links.size - 1]].to)
+  (from, to) = (links[0].from, links[links.size - 1].to)
   var over = Route(network.stops[from].point)
-  drive_along(edit over, links, network, place)
+  drive_along(edit over, links, place)
   points = shortcuts.shorter_than([over.start] + over.legs.map(leg => leg.path.to), place)
     else return links
-  [network.add_crossing(from, to, points)]
+  [Link.over_paving(from, to, points)]
 }
 
 // Drives each lap that's due as the mower leaves it for the last time, which tidies away the marks
 // of the U-turns. So the outer lap comes last of all.
-fn with_laps(links: [Int], is_due: [Bool], network: Tracks) -> List<Int> {
-  if links.is_empty() and is_due[0] { return network.lap_after(none) }
+fn with_laps(links: [Link], is_due: [Bool], network: Tracks) -> List<Link> {
+  if links.is_empty() and is_due[0] { return network.around(network.entry, network.entry, false) }
 
-  var last_touch = Map<Int?, Int>(), all = List<Int>()
+  var last_touch = Map<Int?, Int>(), all = List<Link>()
   for i, link in links { last_touch[network.lap_at_end(link)] = i }
   for i, link in links {
     all.push(link)
@@ -206,18 +204,18 @@ fn with_laps(links: [Int], is_due: [Bool], network: Tracks) -> List<Int> {
   all
 }
 
-fn follow(place: Site, links: [Int], network: Tracks) -> Route {
+fn follow(place: Site, links: [Link]) -> Route {
   var route = Route(place.gate)
-  route.drive_to(network.stops[network.entry].point, :gateway)
-  drive_along(edit route, links, network, place)
+  route.drive_to(place.entry().point, :gateway)
+  drive_along(edit route, links, place)
   route.drive_to(place.gate, :gateway)
   route
 }
 
-fn drive_along(edit route: Route, links: [Int], network: Tracks, place: Site) {
-  for alike in links.chunks_by(link => network.links[link].track) {
-    track = network.links[alike[0]].track
-    var points = alike.flat_map(link => network.links[link].points)
+fn drive_along(edit route: Route, links: [Link], place: Site) {
+  for alike in links.chunks_by(link => link.track) {
+    track = alike[0].track
+    var points = alike.flat_map(link => link.points)
     points.dedup()
     if track is :crossing { points = shortcuts.shortened(points, place) }
 

@@ -467,11 +467,11 @@ test "however crowded a yard is, each way over it is safe, and within a tenth of
   // never follows the laps and stripes for 12 widths in between.
   rows = Rows(place.edges, direction, 500)
   layout = runs.of_stripes(stripes.lay(place.edges, rows), rows, place)
-  var network = Tracks(place, layout.kept, crossings.find(layout, rows, place))
+  network = Tracks(place, layout.kept, crossings.find(layout, rows, place))
   var rng = random.new(seed)
   for _ in 0..4 {
-    links = travel(network.entry, rng.below(network.stops.size), edit network, place)
-    legs = follow(place, links, network).legs
+    links = travel(network.entry, rng.below(network.stops.size), network, place)
+    legs = follow(place, links).legs
     first = legs.find_where(leg => leg.track is :crossing) else continue
     last = legs.find_last_where(leg => leg.track is :crossing) else continue
     way = legs[first..=last]
