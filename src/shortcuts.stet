@@ -1,63 +1,96 @@
-// Shortens the ways over paving that the network of tracks gives.
+// Shortens the ways over paving. The network joins only some pairs of stops, so its way over a
+// crowded yard can go around trees that the mower could have gone between.
+//
+// A way has its corners cut first. If it may still be longer than is allowed, `shorter_than`
+// searches among the site's waypoints for another. That happens at two stages:
+// - As each `journey` between jobs is found, for a way that brushes laps or stripes. It can't wait,
+//   since each lap is driven where the journeys last touch it.
+// - When the whole route is `shortened`, for each unbroken crossing.
 import ./crossings { is_open }
-import ./geometry { Point, Segment }
+import ./geometry { Point, Segment, millimeters_per_centimeter }
 import ./site { Site }
+import ./tracks { Link, Tracks }
 import ./waypoints { Waypoint }
 
-// Returns a way with the same ends that's within a tenth, plus a width, of the shortest. Every leg
-// that this makes is open.
-pub fn shortened(way: [Point], place: Site) -> List<Point> {
-  points = straightened(way, place)
-  if shorter_than(points, place) is some(hops) { straightened(hops, place) } else { points }
-}
+// How much longer than the shortest a way may be: a ratio, and then some widths on top.
+data Allowance { ratio: F64, widths: F64 }
 
-// Cuts the way's corners, and keeps both its ends.
-fn straightened(way: [Point], place: Site) -> List<Point> {
-  var points = without_needless_bends(way, place)
-  for _ in 0..2 { points = slid_back(points, place).reversed() }
-  without_needless_bends(points, place)
-}
+// What README.md promises.
+const allowed = Allowance { ratio: 1.1, widths: 1 }
 
-fn without_needless_bends(way: [Point], place: Site) -> List<Point> {
-  var points: List<Point> = [way[0]], from = 0
-  while from + 1 < way.size {
-    skipped = way[from + 2..].find_last_where(to => is_open(way[from], to, place))
-    from += if skipped is some(more) { 2 + more } else { 1 }
-    points.push(way[from])
-  }
+// What a search has to gain. The other half of the allowance is for the little that's added by
+// going through the waypoints.
+const worth_gaining = Allowance { ratio: 1.05, widths: 0.5 }
 
-  points
-}
+// In widths. A way over paving that follows laps or stripes for longer than this is two ways.
+const longest_brush = 12
 
-// A corner of the grass may have no stop by it, so that a way bends far beyond it. This moves each
-// such bend back along the leg that leads to it, as far as is open.
-fn slid_back(take way: List<Point>, place: Site) -> List<Point> {
-  for i in 1..way.size - 1 {
-    (leg, next) = (Segment { from: way[i - 1], to: way[i] }, way[i + 1])
-    detour = leg.length() + leg.to.distance(next) - leg.from.distance(next)
-    if detour < F64(place.width) / 2 { continue }
+// In widths. A step that's shorter than this, at either end of a way, needs no room to spare.
+const longest_tight_step = 2
 
-    for sixteenths in 1..16 {
-      bend = leg.point_at(leg.length() * F64(sixteenths) / 16)
-      if is_open(bend, next, place) and is_open(leg.from, bend, place) {
-        way[i] = bend
-        break
-      }
+// Returns the links from one stop to another. The laps of trees that stand in grass can split a
+// detour into crossings that are each short enough, so those are judged together here.
+pub fn journey(from: Int, to: Int, network: Tracks, place: Site) -> List<Link> {
+  found = network.way(from, to)
+  if not network.has_crossings { return found }
+
+  parts = found.chunks_by(link => link.track is :crossing)
+  var links = List<Link>(), way = List<Link>()
+  for i, part in parts {
+    if part[0].track is :crossing or (0 < i < parts.size - 1 and is_brush(part, place)) {
+      way.extend(part)
+    } else {
+      links.append(without_detour(replace(edit way, []), place))
+      links.extend(part)
     }
   }
 
-  way
+  links + without_detour(way, place)
 }
 
-// Returns a way with the same ends, or none if this one is near enough to the shortest.
-pub fn shorter_than(way: [Point], place: Site) -> List<Point>? {
+fn is_brush(links: [Link], place: Site) -> Bool {
+  tracks.length_of(links) * millimeters_per_centimeter <= longest_brush * place.width
+}
+
+// An unbroken crossing is left for the second stage, when it may have joined the next journey's.
+fn without_detour(take way: List<Link>, place: Site) -> List<Link> {
+  if way.all(link => link.track is :crossing) { return way }
+
+  points = shorter_than(points_of(shortened(way, place)), place) else return way
+  [in_place_of(way, points)]
+}
+
+// Makes each unbroken crossing one link, which is within the allowance. Every leg that this makes
+// is open.
+pub fn shortened(links: [Link], place: Site) -> List<Link> {
+  links.chunks_by(link => link.track is :crossing).flat_map(part => {
+    if part[0].track is not :crossing { return copy part }
+
+    var points = straightened(points_of(part), place)
+    if shorter_than(points, place) is some(hops) { points = straightened(hops, place) }
+    [in_place_of(part, points)]
+  })
+}
+
+fn points_of(links: [Link]) -> List<Point> {
+  var points = links.flat_map(link => link.points)
+  points.dedup()
+  points
+}
+
+fn in_place_of(links: [Link], take points: List<Point>) -> Link {
+  Link.over_paving(links[0].from, links[links.size - 1].to, points)
+}
+
+// Returns a way with the same ends, or none if this one is near enough to the shortest. No way is
+// shorter than the straight line, so most need no search.
+fn shorter_than(way: [Point], place: Site) -> List<Point>? {
   (legs, width) = (geometry.edges(way)[..way.size - 1], F64(place.width))
   length = legs.sum(leg => leg.length())
   ends = Segment { from: way[0], to: way[way.size - 1] }
-  if length <= 1.1 * ends.length() + width { return none }
+  if length <= allowed.ratio * ends.length() + allowed.widths * width { return none }
 
-  // Going by the waypoints adds a little, so half of the allowance is left for that.
-  way_under((length - width / 2) / 1.05, ends, legs, place)
+  way_under((length - worth_gaining.widths * width) / worth_gaining.ratio, ends, legs, place)
 }
 
 // `length` is that of the whole way so far, and `at_least` adds the straight line to the goal.
@@ -115,6 +148,44 @@ fn Hop.can_be_taken(self, ends: Segment, place: Site) -> Bool {
   // A way may end where a lap cuts a bend so finely that only a short step, with nothing to spare,
   // leads to it.
   is_at_an_end = @from == ends.from or @to.point == ends.to
-  is_short = @from.covers(@to.point, 4 * place.width)
+  is_short = @from.covers(@to.point, 2 * longest_tight_step * place.width)
   is_open(@from, @to.point, place, may_be_tight: is_at_an_end and is_short)
+}
+
+// Cuts the way's corners, and keeps both its ends.
+fn straightened(way: [Point], place: Site) -> List<Point> {
+  var points = without_needless_bends(way, place)
+  for _ in 0..2 { points = slid_back(points, place).reversed() }
+  without_needless_bends(points, place)
+}
+
+fn without_needless_bends(way: [Point], place: Site) -> List<Point> {
+  var points: List<Point> = [way[0]], from = 0
+  while from + 1 < way.size {
+    skipped = way[from + 2..].find_last_where(to => is_open(way[from], to, place))
+    from += if skipped is some(more) { 2 + more } else { 1 }
+    points.push(way[from])
+  }
+
+  points
+}
+
+// A corner of the grass may have no stop by it, so that a way bends far beyond it. This moves each
+// such bend back along the leg that leads to it, as far as is open.
+fn slid_back(take way: List<Point>, place: Site) -> List<Point> {
+  for i in 1..way.size - 1 {
+    (leg, next) = (Segment { from: way[i - 1], to: way[i] }, way[i + 1])
+    detour = leg.length() + leg.to.distance(next) - leg.from.distance(next)
+    if detour < F64(place.width) / 2 { continue }
+
+    for sixteenths in 1..16 {
+      bend = leg.point_at(leg.length() * F64(sixteenths) / 16)
+      if is_open(bend, next, place) and is_open(leg.from, bend, place) {
+        way[i] = bend
+        break
+      }
+    }
+  }
+
+  way
 }

@@ -134,7 +134,7 @@ fn through(
   var links = List<Link>(), at = network.entry
   for visit in visits {
     next = stints[ordering.slot_of(visit)]
-    links += travel(at, next.start, network, place) + next.links
+    links += shortcuts.journey(at, next.start, network, place) + next.links
     at = next.end
   }
 
@@ -144,47 +144,12 @@ fn through(
   for number in 0..network.stops.size {
     lap = network.stops[number].lap else continue
     if touched.has(lap) or not is_due[lap] { continue }
-    links += travel(at, number, network, place)
+    links += shortcuts.journey(at, number, network, place)
     at = number
     touched.add(lap)
   }
 
-  links + travel(at, network.entry, network, place)
-}
-
-// In widths. A way over paving that follows laps or stripes for longer than this is two ways.
-const longest_brush = 12
-
-// Returns the links from one job to the next. The laps of trees that stand in grass can split a
-// detour into crossings that are each short enough, so those are judged together too.
-fn travel(from: Int, to: Int, network: Tracks, place: Site) -> List<Link> {
-  way = network.way(from, to)
-  if not network.has_crossings { return way }
-
-  parts = way.chunks_by(link => link.track is :crossing)
-  var links = List<Link>(), over = List<Link>()
-  for i, part in parts {
-    is_brush = 0 < i < parts.size - 1 and 10 * tracks.length_of(part) <= longest_brush * place.width
-    if is_brush or part[0].track is :crossing {
-      over += part
-    } else {
-      links += without_detour(replace(edit over, []), network, place) + part
-    }
-  }
-
-  links + without_detour(over, network, place)
-}
-
-// A single crossing is left for `drive_along` to shorten.
-fn without_detour(links: [Link], network: Tracks, place: Site) -> List<Link> {
-  if links.all(link => link.track is :crossing) { return links }
-
-  (from, to) = (links[0].from, links[links.size - 1].to)
-  var over = Route(network.stops[from].point)
-  drive_along(edit over, links, place)
-  points = shortcuts.shorter_than([over.start] + over.legs.map(leg => leg.path.to), place)
-    else return links
-  [Link.over_paving(from, to, points)]
+  links + shortcuts.journey(at, network.entry, network, place)
 }
 
 // Drives each lap that's due as the mower leaves it for the last time, which tidies away the marks
@@ -207,18 +172,10 @@ fn with_laps(links: [Link], is_due: [Bool], network: Tracks) -> List<Link> {
 fn follow(place: Site, links: [Link]) -> Route {
   var route = Route(place.gate)
   route.drive_to(place.entry().point, :gateway)
-  drive_along(edit route, links, place)
+  for link in shortcuts.shortened(links, place) {
+    for point in link.points { route.drive_to(point, link.track) }
+  }
+
   route.drive_to(place.gate, :gateway)
   route
-}
-
-fn drive_along(edit route: Route, links: [Link], place: Site) {
-  for alike in links.chunks_by(link => link.track) {
-    track = alike[0].track
-    var points = alike.flat_map(link => link.points)
-    points.dedup()
-    if track is :crossing { points = shortcuts.shortened(points, place) }
-
-    for point in points { route.drive_to(point, track) }
-  }
 }

@@ -470,7 +470,7 @@ test "however crowded a yard is, each way over it is safe, and within a tenth of
   network = Tracks(place, layout.kept, crossings.find(layout, rows, place))
   var rng = random.new(seed)
   for _ in 0..4 {
-    links = travel(network.entry, rng.below(network.stops.size), network, place)
+    links = shortcuts.journey(network.entry, rng.below(network.stops.size), network, place)
     legs = follow(place, links).legs
     first = legs.find_where(leg => leg.track is :crossing) else continue
     last = legs.find_last_where(leg => leg.track is :crossing) else continue
