@@ -29,7 +29,7 @@ pub fn Site.new(yard: Lawn, width: Width) -> Site {
     runs.of_lap(lap, edges.laps[lap], ground, paved, width)
   })
 
-  (walls, waypoints) = (Walls(yard, width), Waypoints(yard, ground, edges, width))
+  (walls, waypoints) = (Walls(yard, width), Waypoints(yard, ground, edges.clearances, width))
   Site { gate: yard.gate, width, ground, paved, walls, waypoints, edges, rounds }
 }
 
