@@ -19,6 +19,6 @@ test "a U-turn around a corner of the grass bends, in either direction" {
   place = site_of(corner)
   ends = [at(2000, 5250), at(10_250, 4750)].map(point => Stop { lap: none, corner: 0, point })
   (from, to) = each((ends[0], ends[1]), (ends[1], ends[0]))
-  expect join(from, to, true, Rows(place.edges, 0, 500), place)
+  expect join(from, to, true, Rows(place.laps, 0, 500), place)
     == Crossing { from, bend: at(10_250, 5250), to }
 }

@@ -1,8 +1,8 @@
 // Plans the lawn from each of its gates, and picks one.
 import ./drawing { Drawing, Gate }
-import ./edging { GateBlocked }
 import ./lawn { Width }
 import ./plan { Plan, Prices }
+import ./site { GateBlocked }
 import ./stripes { Degrees }
 
 pub data Pick { gate: Gate, plan: Plan }

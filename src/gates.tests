@@ -1,8 +1,7 @@
-import ./edging { GateBlocked }
 import ./geometry
 import ./plan { NoGrassInReach }
 import ./samples { lawn_of }
-import ./site { Site }
+import ./site { GateBlocked, Site }
 
 const prices = Prices { turn: 4, twice: 2 }
 
@@ -90,7 +89,7 @@ fn awkward_gates(seed: u64, sides: [u8; 3], has_wall: Bool, has_paving: Bool) ->
 // The laps stray by up to a hundredth of a width, so it returns the least and the most it can be.
 fn grass_in_reach(place: Site) -> (Int, Int) {
   (grid, half, stray) = (place.ground.grid, F64(place.width) / 2, F64(place.width) / 100 + 0.001)
-  sides = place.edges.laps.flat_map(lap => geometry.edges(lap))
+  sides = place.laps.flat_map(lap => geometry.edges(lap))
   var gaps = List.filled(grid.patch_count(), F64.infinity())
   for side in sides {
     grid.each_near(side, place.width, (patch, center) => {
@@ -126,7 +125,7 @@ fn expect_best_gate(drawn: Drawing, width: Width, directions: [Degrees]) {
   }
 
   expect alone.has(picked)
-  outer_lap = geometry.edges(Site(drawn.lawn_from(picked.gate), width).edges.laps[0])
+  outer_lap = geometry.edges(Site(drawn.lawn_from(picked.gate), width).laps[0])
   ours = picked.plan.best()
   for other in alone {
     place = Site(drawn.lawn_from(other.gate), width)
@@ -136,7 +135,7 @@ fn expect_best_gate(drawn: Drawing, width: Width, directions: [Degrees]) {
 
     // On one stretch, each gate's outer lap is within a hundredth of a width of any other's
     // corners.
-    if place.edges.laps[0].all(corner => {
+    if place.laps[0].all(corner => {
       outer_lap.any(side => side.distance(corner) <= F64(width / 100))
     }) {
       expect other.plan.reachable_patches == picked.plan.reachable_patches

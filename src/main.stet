@@ -4,13 +4,13 @@ import io
 import system
 import ./animation { Seconds }
 import ./drawing
-import ./edging
 import ./exact
 import ./gates
 import ./lawn { Width }
 import ./picture
 import ./plan { DirectionCount, Prices }
 import ./report
+import ./site
 import ./stripes { Degrees }
 
 type Meters = Decimal(3) where 0.1 <= it <= 20, "must be from 0.1 to 20 meters"
@@ -86,7 +86,7 @@ fn main() -> u8 {
   run(options) catch e {
     return match e {
       drawing.Mistake(mistake) => stop(1, "{options.lawn.text()}: {mistake.message()}")
-      edging.GateBlocked(_) => stop(1, gate_blocked)
+      site.GateBlocked(_) => stop(1, gate_blocked)
       plan.NoGrassInReach(_) => stop(1, "the mower can't reach any grass")
       WouldOverwrite(_) => stop(2, "--out would overwrite the drawing")
       io.Error(reason) => stop(2, "{reason}")

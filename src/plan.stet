@@ -176,7 +176,7 @@ pub fn make(yard: Lawn, width: Width, directions: [Degrees], prices: Prices) -> 
     patch_side: place.ground.grid.step,
     lawn_patches: place.ground.count(:grass),
     paving_patches: place.ground.count(:paving),
-    reachable_patches: place.edges.reachable_grass,
+    reachable_patches: place.reachable_patches,
     has_paving: not yard.paving.is_empty(),
     trials,
     chosen,

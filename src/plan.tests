@@ -1,5 +1,4 @@
 import random
-import ./edging
 import ./geometry { Point, Segment }
 import ./samples { at, lawn_of }
 
@@ -103,7 +102,7 @@ test "lawn that's walled off is left for trimming" {
 
 // Written sides can't overlap, but a narrow curved bed's can once it's smoothed.
 test "a bed that goes around its ground twice is still a bed" {
-  expect plan_with_bed_twice("-1,-1 4,-1 4,4 -1,4") fails edging.GateBlocked {}
+  expect plan_with_bed_twice("-1,-1 4,-1 4,4 -1,4") fails site.GateBlocked {}
   expect plan_with_bed_twice("2,2 4,2 4,4 2,4").lawn_patches == 44 * 400
 }
 
@@ -126,9 +125,7 @@ test "the uncut fringe counts as left for trimming only where it has a patch's c
 test "the stated figures are those of each route" (seed: u64, turn: u16, twice: u16) {
   set_time_limit(120s)
   yard = lawn_of(samples.awkward_drawing(seed))
-  found = make(yard, 800, [0, 50, 100], Prices { turn, twice }) catch edging.GateBlocked(_) {
-    return
-  }
+  found = make(yard, 800, [0, 50, 100], Prices { turn, twice }) catch site.GateBlocked(_) { return }
 
   for trial in found.trials {
     expect trial.turns == trial.tour.route.turns(800)

@@ -4,8 +4,9 @@ import random
 import vectors { Vec2, vec2 }
 import ./drawing
 import ./geometry { Point }
-import ./lawn { Lawn }
+import ./lawn { Lawn, Width }
 import ./route { Route }
+import ./site { Site }
 
 pub fn at(x: Int, y: Int) -> Point { Point { x, y } }
 
@@ -15,6 +16,8 @@ pub fn lawn_of(text: Str) -> Lawn {
   [gate] = drawn.gates else panic("expected one gate")
   drawn.lawn_from(gate)
 }
+
+pub fn site_of(text: Str, width: Width = 500) -> Site { Site(lawn_of(text), width) }
 
 pub fn route_through(places: [(Int, Int)]) -> Route {
   var route = Route(at(places[0].0, places[0].1))

@@ -1,6 +1,6 @@
 // Lays parallel stripes between the edging laps, and groups them into pieces.
 import vectors { Vec2, vec2 }
-import ./edging { Edging, Lap }
+import ./edging { Lap }
 import ./geometry { Point, Segment }
 import ./lawn { Width }
 import ./route { Track }
@@ -28,9 +28,9 @@ data Crossing { along: F64, stop: Stop }
 pub type Rows { pub readonly along: Vec2<F64>, edge: F64, breadth: F64, gaps: Int }
 
 // No row is needed at either extreme, where the lap itself cuts.
-pub fn Rows.new(edges: Edging, direction: Degrees, width: Width) -> Rows {
+pub fn Rows.new(laps: [Lap], direction: Degrees, width: Width) -> Rows {
   along = heading(direction)
-  offsets = edges.laps[0].map(corner => corner.vector().dot(along.perpendicular())).sorted()
+  offsets = laps[0].map(corner => corner.vector().dot(along.perpendicular())).sorted()
   breadth = offsets[offsets.size - 1] - offsets[0]
 
   // Rounding a stripe's ends can move it by nearly a millimeter, which mustn't open a gap.
@@ -101,9 +101,9 @@ pub fn heading(direction: Degrees) -> Vec2<F64> {
 }
 
 // Returns the stripes in order of their rows, and in each row in order of their spans.
-pub fn lay(edges: Edging, rows: Rows) -> List<Stripe> {
+pub fn lay(laps: [Lap], rows: Rows) -> List<Stripe> {
   var stripes = List<Stripe>()
-  for row, crossings in row_crossings(edges, rows) {
+  for row, crossings in row_crossings(laps, rows) {
     for ends in crossings.sorted_by(crossing => crossing.along).chunks(2) {
       stripes.push(Stripe.between(row, ends[0], ends[1]))
     }
@@ -113,11 +113,11 @@ pub fn lay(edges: Edging, rows: Rows) -> List<Stripe> {
 }
 
 // Finds where the laps cross each row.
-fn row_crossings(edges: Edging, rows: Rows) -> List<List<Crossing>> {
+fn row_crossings(laps: [Lap], rows: Rows) -> List<List<Crossing>> {
   if rows.gaps < 2 { return [] }
 
   var crossings = List.filled(rows.gaps - 1, List<Crossing>())
-  for lap, corners in edges.laps {
+  for lap, corners in laps {
     // Each corner's level is worked out once, so a lap crosses each row an even number of times.
     levels = corners.map(at => rows.level(at))
     for corner, side in geometry.edges(corners) {
@@ -160,16 +160,16 @@ pub fn divide(stripes: [Stripe], place: Site) -> List<Piece> {
 }
 
 fn Stripe.is_needed(self, place: Site) -> Bool {
-  (path, edges, ground) = (@path(), place.edges, place.ground)
-  if edges.leaves(:grass, path, ground) { return true }
+  path = @path()
+  if place.laps_miss(:grass, path) { return true }
 
   // A stone or a path may cover the little that the laps leave it, which mustn't change the route.
   // That doesn't go for a drive whose only grass is a verge.
   is_whole = @from.lap is not none and @to.lap is not none
   is_whole
     and not @is_paved
-    and edges.leaves(:paving, path, ground)
-    and edges.leaves(:grass, path, ground, margin: 3 * place.width)
+    and place.laps_miss(:paving, path)
+    and place.laps_miss(:grass, path, margin: 3 * place.width)
 }
 
 fn Stripe.borders(self, above: Stripe) -> Bool {

@@ -1,22 +1,16 @@
-import ./patches
-import ./samples { lawn_of }
+import ./samples { site_of }
 
 const plot = "lawn 0,0 10,0 10,6 0,6\ngate 0,1\n"
 
-fn edging_of(text: Str) -> Edging {
-  yard = lawn_of(text)
-  edging.find(yard, patches.sample(yard, 500), 500)
-}
-
 fn piece_sizes(text: Str, direction: Degrees) -> List<Int> {
-  place = Site(lawn_of(text), 500)
-  divide(lay(place.edges, Rows(place.edges, direction, 500)), place).map(piece => piece.size)
+  place = site_of(text)
+  divide(lay(place.laps, Rows(place.laps, direction, 500)), place).map(piece => piece.size)
 }
 
 test "stripes follow the direction, alternate, and are just under a width apart" {
   direction: Degrees = each(0, 30, 90, 112.5)
-  edges = edging_of(plot)
-  stripes = lay(edges, Rows(edges, direction, 500))
+  laps = site_of(plot).laps
+  stripes = lay(laps, Rows(laps, direction, 500))
   for i, stripe in stripes {
     travel = stripe.path().vector()
     expect travel.cross(heading(direction)).abs() < 2

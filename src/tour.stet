@@ -25,8 +25,8 @@ data Stint { start: Int, end: Int, links: List<Link>, after: List<Int> = [] }
 pub fn drive(place: Site, direction: Degrees) -> Tour {
   claim result.route.start == place.gate and result.route.end == place.gate
 
-  rows = Rows(place.edges, direction, place.width)
-  layout = runs.of_stripes(stripes.lay(place.edges, rows), rows, place)
+  rows = Rows(place.laps, direction, place.width)
+  layout = runs.of_stripes(stripes.lay(place.laps, rows), rows, place)
   pieces = stripes.divide(layout.kept, place)
 
   // Until paving breaks a lap or a stripe, the route is just what it would be on grass.

@@ -2,7 +2,6 @@ import graph { Search, Step }
 import random
 import vectors { vec2 }
 import ./coverage
-import ./edging
 import ./geometry { Segment }
 import ./lawn { Lawn, Width }
 import ./patches { Grid, Patches, Surface }
@@ -115,7 +114,7 @@ fn is_near(walls: [Segment], spot: Point, distance: F64) -> Bool {
 }
 
 fn expect_good_route_or_no_room(yard: Lawn, direction: Degrees, width: Width) {
-  expect_good_route(yard, direction, width) catch edging.GateBlocked(_) {
+  expect_good_route(yard, direction, width) catch site.GateBlocked(_) {
     expect not has_room_at_gate(yard, width)
   }
 }
@@ -272,7 +271,7 @@ test "that holds with stripes along the yard's edge, or nearly so" {
 // wider mower's laps. Only the first and last half meter may be nearer to a wall.
 fn shortest_way(from: Point, to: Point, yard: Lawn) -> F64 {
   walls = yard.obstacles().flat_map(obstacle => geometry.edges(obstacle))
-  places = [from, to] + Site(yard, 620).edges.laps.flat_map(lap => lap).filter(at => at.x > 10_250)
+  places = [from, to] + Site(yard, 620).laps.flat_map(lap => lap).filter(at => at.x > 10_250)
   var lengths = List.filled(places.size, F64.infinity())
   var waiting = List.filled_by(places.size, i => i)
   lengths[0] = 0
@@ -465,8 +464,8 @@ test "however crowded a yard is, each way over it is safe, and within a tenth of
 
   // So is a journey from the gate to any stop, from its first crossing to its last, if it
   // never follows the laps and stripes for 12 widths in between.
-  rows = Rows(place.edges, direction, 500)
-  layout = runs.of_stripes(stripes.lay(place.edges, rows), rows, place)
+  rows = Rows(place.laps, direction, 500)
+  layout = runs.of_stripes(stripes.lay(place.laps, rows), rows, place)
   network = Tracks(place, layout.kept, crossings.find(layout, rows, place))
   var rng = random.new(seed)
   for _ in 0..4 {
@@ -521,7 +520,7 @@ fn spots_on(path: Segment, apart: Int) -> List<Point> {
 
 fn expect_paving_spared(yard: Lawn, direction: Degrees, width: Width) {
   (place, size) = (Site(yard, width), F64(width))
-  rows = Rows(place.edges, direction, width)
+  rows = Rows(place.laps, direction, width)
   sides = yard.paving.flat_map(shape => geometry.edges(shape))
   for leg in drive(place, direction).route.legs {
     spots = spots_on(leg.path, width / 2)
@@ -556,12 +555,12 @@ test "with paving, it still cuts all it can reach, and leaves the grass only to 
     samples.awkward_drawing(seed, scale, middle) + samples.awkward_paving(seed, scale, middle)
   )
   expect_good_route_or_no_room(yard, Degrees.units(tenths), width)
-  expect_paving_spared(yard, Degrees.units(tenths), width) catch edging.GateBlocked(_) {}
+  expect_paving_spared(yard, Degrees.units(tenths), width) catch site.GateBlocked(_) {}
 }
 
 test "a paved spot that the mower only just fits in gets a route" {
   scale = 100.0 / 420
   yard = lawn_of(samples.awkward_drawing(5115, scale) + samples.awkward_paving(5115, scale))
-  expect Site(yard, 100).edges.laps[0].size == 1
+  expect Site(yard, 100).laps[0].size == 1
   expect_good_route(yard, 0, 100)
 }

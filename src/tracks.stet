@@ -97,7 +97,7 @@ pub fn Tracks.new(place: Site, all_stripes: [Stripe], all_crossings: [Crossing])
 
 // Returns the link from each stop on a lap to the next one around it.
 fn forward_links(place: Site, stops: [Stop]) -> List<Link> {
-  laps = place.edges.laps
+  laps = place.laps
   var links = List<Link>(), rings = List.filled(laps.size, List<Int>())
   for i, stop in stops {
     if stop.lap is some(lap) { rings[lap].push(i) }
