@@ -24,8 +24,8 @@ test "paving is neither cut, nor left to trim, nor crossed twice" {
     == Coverage { cut: 300, to_trim: 900, crossed_twice: 300 }
 }
 
-type Place = Int where -3 <= it <= 23
-type Places = List<(Place, Place)> where 2 <= it.size <= 6
+type Coordinate = Int where -3 <= it <= 23
+type Places = List<(Coordinate, Coordinate)> where 2 <= it.size <= 6
 
 // The model follows each patch through the whole route, and counts the deck's arrivals over it.
 test "matches a model that watches one patch at a time" (places: Places) {

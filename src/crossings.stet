@@ -10,19 +10,18 @@ pub data Crossing { from: Stop, bend: Point? = none, to: Stop }
 
 // The skipped parts of the stripes are crossings too. They keep the network joined, whatever others
 // are found.
-pub fn find(layout: Layout, rows: Rows, place: Site) -> List<Crossing> {
+pub fn find(layout: Layout, rows: Rows, site: Site) -> List<Crossing> {
   stops = layout.skipped.flat_map(part => [part.from, part.to])
-    + place.arc_ends()
-    + place.paved_corners()
-    + [place.entry()]
-  layout.skipped.map(part => Crossing { from: part.from, to: part.to })
-    + between(stops, rows, place)
+    + site.arc_ends()
+    + site.paved_corners()
+    + [site.entry()]
+  layout.skipped.map(part => Crossing { from: part.from, to: part.to }) + between(stops, rows, site)
 }
 
 // Joining every pair of stops would take too long. So each is tried against the few that are most
 // nearly across from it, in rows that are further and further away, for as long as that finds any.
 // That gives ways that are usually nearly the shortest, and shortcuts.stet improves them.
-fn between(stops: [Stop], rows: Rows, place: Site) -> List<Crossing> {
+fn between(stops: [Stop], rows: Rows, site: Site) -> List<Crossing> {
   by_row = List
     .filled_by(stops.size, i => i)
     .sorted_by(i => rows.distance_along(stops[i].point))
@@ -41,7 +40,7 @@ fn between(stops: [Stop], rows: Rows, place: Site) -> List<Crossing> {
           each_side = if apart < thorough { 2 } else { 1 }
           for other in row[max(at - each_side, 0)..min(at + each_side, row.size)] {
             is_open_way = is_joined.get_or_insert_by((min(i, other), max(i, other)), () => {
-              way = join(stop, stops[other], apart <= 1, rows, place)
+              way = join(stop, stops[other], apart <= 1, rows, site)
               if way is some(crossing) { crossings.push(crossing) }
               way is not none
             })
@@ -59,14 +58,14 @@ fn between(stops: [Stop], rows: Rows, place: Site) -> List<Crossing> {
 }
 
 // A U-turn that can't be straight keeps to one row until it's across from the other's end.
-fn join(from: Stop, to: Stop, may_bend: Bool, rows: Rows, place: Site) -> Crossing? {
+fn join(from: Stop, to: Stop, may_bend: Bool, rows: Rows, site: Site) -> Crossing? {
   if from == to { return none }
-  if is_open(from.point, to.point, place) { return Crossing { from, to } }
+  if is_open(from.point, to.point, site) { return Crossing { from, to } }
   if not may_bend { return none }
 
   ahead = rows.along * (rows.distance_along(to.point) - rows.distance_along(from.point))
   for bend in [from.point.vector() + ahead, to.point.vector() - ahead].map(Point.nearest_to) {
-    if is_open(from.point, bend, place) and is_open(bend, to.point, place) {
+    if is_open(from.point, bend, site) and is_open(bend, to.point, site) {
       return Crossing { from, bend, to }
     }
   }
@@ -76,8 +75,8 @@ fn join(from: Stop, to: Stop, may_bend: Bool, rows: Rows, place: Site) -> Crossi
 
 // Whether the deck touches no wall, and keeps all but its rim off the grass. A narrower way would
 // score a line across finished stripes.
-pub fn is_open(from: Point, to: Point, place: Site, may_be_tight: Bool = false) -> Bool {
-  (path, width) = (Segment { from, to }, place.width)
+pub fn is_open(from: Point, to: Point, site: Site, may_be_tight: Bool = false) -> Bool {
+  (path, width) = (Segment { from, to }, site.width)
 
   // Many ways that are tried go over grass, which a few patches show far sooner than the shapes do.
   spots = [0.5, 0.25, 0.75].map(share => path.point_at(share * path.length()))
@@ -85,7 +84,7 @@ pub fn is_open(from: Point, to: Point, place: Site, may_be_tight: Bool = false) 
 
   // That's a little less than the laps nearly always have, so it can leave them.
   room = if may_be_tight { width } else { width + width / 100 + 2 }
-  spots.all(spot => place.ground.at(spot) is :paving)
-    and not place.walls.are_hit_by(path, room)
-    and place.paved.unpaved(path, [-aside, 0, aside], width / 10).is_empty()
+  spots.all(spot => site.ground.at(spot) is :paving)
+    and not site.walls.are_hit_by(path, room)
+    and site.paved.unpaved(path, [-aside, 0, aside], width / 10).is_empty()
 }

@@ -16,9 +16,9 @@ test "a way is open on paving as wide as the deck, and clear of beds and trees" 
 const corner = "paving 10,-1 21,-1 21,11 -1,11 -1,5 10,5"
 
 test "a U-turn around a corner of the grass bends, in either direction" {
-  place = site_of(corner)
+  site = site_of(corner)
   ends = [at(2000, 5250), at(10_250, 4750)].map(point => Stop { lap: none, corner: 0, point })
   (from, to) = each((ends[0], ends[1]), (ends[1], ends[0]))
-  expect join(from, to, true, Rows(place.laps, 0, 500), place)
+  expect join(from, to, true, Rows(site.laps, 0, 500), site)
     == Crossing { from, bend: at(10_250, 5250), to }
 }

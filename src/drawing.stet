@@ -37,8 +37,8 @@ pub table Problem | message: Str {
 pub data Mistake { line_number: Int?, problem: Problem }
 
 pub fn Mistake.message(self) -> Text {
-  place = if @line_number is some(number) { "line {number}: " } else { "" }
-  "{place}{@problem.message}"
+  prefix = if @line_number is some(number) { "line {number}: " } else { "" }
+  "{prefix}{@problem.message}"
 }
 
 // A gate's place is on the outline.
@@ -148,9 +148,9 @@ fn Sketch.add(edit self, words: [Str], line_number: Int) {
     }
     ["paving", ..] => @paving.push(parse_shape(words[1..]))
     ["path", ..] => @paving.append(parse_path(words[1..]))
-    ["gate", place] => {
+    ["gate", word] => {
       if @gates.size == max_gates { fail Problem.ninth_gate }
-      @gates.push(WrittenGate { place: parse_point(place), line_number })
+      @gates.push(WrittenGate { place: parse_point(word), line_number })
     }
     ["gate", ..] => fail Problem.bad_point
     else => fail Problem.unknown_word

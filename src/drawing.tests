@@ -143,8 +143,8 @@ fn problem_with(written: [Point]) -> Problem? {
   none
 }
 
-type Place = Int where 0 <= it <= 3
-type Places = List<(Place, Place)> where 3 <= it.size <= 7
+type Coordinate = Int where 0 <= it <= 3
+type Places = List<(Coordinate, Coordinate)> where 3 <= it.size <= 7
 
 test "a shape is refused just if its written sides meet, or a lawn's curve does" (places: Places) {
   written = places.map(((x, y)) => Point { x, y })

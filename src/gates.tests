@@ -87,12 +87,12 @@ fn awkward_gates(seed: u64, sides: [u8; 3], has_wall: Bool, has_paving: Bool) ->
 
 // A model of the grass in reach, which is that within the laps or under the deck as it drives them.
 // The laps stray by up to a hundredth of a width, so it returns the least and the most it can be.
-fn grass_in_reach(place: Site) -> (Int, Int) {
-  (grid, half, stray) = (place.ground.grid, F64(place.width) / 2, F64(place.width) / 100 + 0.001)
-  sides = place.laps.flat_map(lap => geometry.edges(lap))
+fn grass_in_reach(site: Site) -> (Int, Int) {
+  (grid, half, stray) = (site.ground.grid, F64(site.width) / 2, F64(site.width) / 100 + 0.001)
+  sides = site.laps.flat_map(lap => geometry.edges(lap))
   var gaps = List.filled(grid.patch_count(), F64.infinity())
   for side in sides {
-    grid.each_near(side, place.width, (patch, center) => {
+    grid.each_near(side, site.width, (patch, center) => {
       gaps[patch] = min(gaps[patch], side.distance(center))
     })
   }
@@ -101,7 +101,7 @@ fn grass_in_reach(place: Site) -> (Int, Int) {
   for row in 0..grid.rows {
     crossings = sides.filter_map(side => side.crossing_at(grid.center(row * grid.columns).y))
     for patch in row * grid.columns..(row + 1) * grid.columns {
-      if place.ground.surfaces[patch] is not :grass { continue }
+      if site.ground.surfaces[patch] is not :grass { continue }
 
       is_within = crossings.count(x => x <= grid.center(patch).x) % 2 == 1
       if is_within or gaps[patch] < half - stray { least += 1 }
@@ -128,14 +128,14 @@ fn expect_best_gate(drawn: Drawing, width: Width, directions: [Degrees]) {
   outer_lap = geometry.edges(Site(drawn.lawn_from(picked.gate), width).laps[0])
   ours = picked.plan.best()
   for other in alone {
-    place = Site(drawn.lawn_from(other.gate), width)
-    (least, most) = grass_in_reach(place)
+    site = Site(drawn.lawn_from(other.gate), width)
+    (least, most) = grass_in_reach(site)
     expect least <= other.plan.reachable_patches <= most
     expect other.plan.reachable_patches <= picked.plan.reachable_patches
 
     // On one stretch, each gate's outer lap is within a hundredth of a width of any other's
     // corners.
-    if place.laps[0].all(corner => {
+    if site.laps[0].all(corner => {
       outer_lap.any(side => side.distance(corner) <= F64(width / 100))
     }) {
       expect other.plan.reachable_patches == picked.plan.reachable_patches

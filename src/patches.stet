@@ -144,7 +144,7 @@ fn x_on(segment: Segment, y: Int) -> Int {
 }
 
 // Where an edge crosses a row, and 1 if it's going north or -1 if it's going south.
-data Crossing { x: Int, rise: Int }
+data Intercept { x: Int, rise: Int }
 
 // Changes one surface to another, and leaves the rest alone.
 data Change { from: Surface, to: Surface }
@@ -175,66 +175,66 @@ fn Grid.fill(self, edit marks: [Surface], outline: [Point], change: Change) {
       marks[patch] == if is_set { change.of((old marks)[patch]) } else { (old marks)[patch] }
     }
 
-    @fill_row(edit marks, row, crossings_at(outline, @origin.y + row * @step), change)
+    @fill_row(edit marks, row, intercepts_at(outline, @origin.y + row * @step), change)
   }
 }
 
 // Returns them from west to east.
-fn crossings_at(outline: [Point], y: Int) -> List<Crossing> {
-  claim is_west_to_east(result) and result.sum(crossing => crossing.rise) == 0
+fn intercepts_at(outline: [Point], y: Int) -> List<Intercept> {
+  claim is_west_to_east(result) and result.sum(intercept => intercept.rise) == 0
   claim every position: Position {
     if position.y == y and position.scale == 1 {
       winding_at(result, position.x) == exact.winding(outline, position)
     }
   }
 
-  var crossings = List<Crossing>()
+  var intercepts = List<Intercept>()
   for i, edge in geometry.edges(outline) {
-    invariant crossings.sum(crossing => crossing.rise)
+    invariant intercepts.sum(intercept => intercept.rise)
       == if 0 < i < outline.size { Int(outline[i].y > y) - Int(outline[0].y > y) } else { 0 }
     invariant every position: Position {
       if position.y == y and position.scale == 1 {
-        winding_at(crossings, position.x)
+        winding_at(intercepts, position.x)
           == range_list(0, i).sum(at => passing(side_of(outline, at), position))
       }
     }
 
-    if edge.crossing_at(y) is some(x) { crossings.push(Crossing { x, rise: edge.rise() }) }
+    if edge.crossing_at(y) is some(x) { intercepts.push(Intercept { x, rise: edge.rise() }) }
   }
 
-  crossings.sorted_by(crossing => crossing.x)
+  intercepts.sorted_by(intercept => intercept.x)
 }
 
-fn Grid.fill_row(self, edit marks: [Surface], row: Int, crossings: [Crossing], change: Change) {
+fn Grid.fill_row(self, edit marks: [Surface], row: Int, intercepts: [Intercept], change: Change) {
   proved require marks.size == @columns * @rows and 0 <= row < @rows
-  proved require is_west_to_east(crossings) and crossings.sum(crossing => crossing.rise) == 0
+  proved require is_west_to_east(intercepts) and intercepts.sum(intercept => intercept.rise) == 0
 
   claim every patch in 0..marks.size {
-    is_set = patch / @columns == row and winding_at(crossings, @x_of(patch)) != 0
+    is_set = patch / @columns == row and winding_at(intercepts, @x_of(patch)) != 0
     marks[patch] == if is_set { change.of((old marks)[patch]) } else { (old marks)[patch] }
   }
 
   var winding = 0
-  for i, crossing in crossings {
-    // It's the winding just west of this crossing.
-    invariant winding == crossings[..i].sum(passed => passed.rise)
+  for i, intercept in intercepts {
+    // It's the winding just west of this intercept.
+    invariant winding == intercepts[..i].sum(passed => passed.rise)
     invariant every patch in 0..marks.size {
-      is_passed = i > 0 and @x_of(patch) < crossings[i - 1].x
-      is_set = patch / @columns == row and is_passed and winding_at(crossings, @x_of(patch)) != 0
+      is_passed = i > 0 and @x_of(patch) < intercepts[i - 1].x
+      is_set = patch / @columns == row and is_passed and winding_at(intercepts, @x_of(patch)) != 0
       marks[patch] == if is_set { change.of((old marks)[patch]) } else { (old marks)[patch] }
     }
 
     prove every patch in 0..marks.size {
-      if is_between(crossings, i, @x_of(patch)) { winding_at(crossings, @x_of(patch)) == winding }
+      if is_between(intercepts, i, @x_of(patch)) { winding_at(intercepts, @x_of(patch)) == winding }
     } by {
-      winding_between(crossings, i, @x_of(patch))
+      winding_between(intercepts, i, @x_of(patch))
     }
 
     if winding != 0 {
-      @fill_span(edit marks, row, crossings[i - 1].x, crossing.x, change)
+      @fill_span(edit marks, row, intercepts[i - 1].x, intercept.x, change)
     }
 
-    winding += crossing.rise
+    winding += intercept.rise
   }
 }
 

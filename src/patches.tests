@@ -49,14 +49,14 @@ test "the patches of a rectangle add up to its area" {
   expect ground.count(:grass) == 11 * 400
 }
 
-type Place = Int where -60 <= it <= 160
+type Coordinate = Int where -60 <= it <= 160
 type Reach = Int where 1 <= it <= 40
 
 test "every patch near a segment is visited, and none twice" (
-  x: Place,
-  y: Place,
-  to_x: Place,
-  to_y: Place,
+  x: Coordinate,
+  y: Coordinate,
+  to_x: Coordinate,
+  to_y: Coordinate,
   reach: Reach,
 ) {
   grid = Grid.over(Bounds { low: at(0, 0), high: at(100, 80) }, 3)

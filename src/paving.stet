@@ -36,12 +36,12 @@ fn inside(shape: Outline, path: Segment) -> List<Span> {
   // A path right on an edge is inside if the shape is to its east or north, as a patch would be.
   least_left = if (path.to.y, path.from.x) > (path.from.y, path.to.x) { 0 } else { 1 }
   heading = path.vector().normalize_or_zero()
-  var crossings = List<(F64, Int)>(), from = shape[shape.size - 1]
+  var meetings = List<(F64, Int)>(), from = shape[shape.size - 1]
   for to in shape {
     (before, after) = (path.leftward(from), path.leftward(to))
     if (before >= least_left) != (after >= least_left) {
       place = from.vector().mix(to.vector(), F64(before) / F64(before - after))
-      crossings.push(
+      meetings.push(
         ((place - path.from.vector()).dot(heading), if after > before { 1 } else { -1 })
       )
     }
@@ -49,11 +49,11 @@ fn inside(shape: Outline, path: Segment) -> List<Span> {
     from = to
   }
 
-  crossings.sort_by(crossing => crossing.0)
+  meetings.sort_by(meeting => meeting.0)
   var parts = List<Span>(), winding = 0
-  for i, (distance, turn) in crossings {
+  for i, (distance, turn) in meetings {
     if winding != 0 {
-      parts.push(Span { start: max(crossings[i - 1].0, 0), end: min(distance, path.length()) })
+      parts.push(Span { start: max(meetings[i - 1].0, 0), end: min(distance, path.length()) })
     }
 
     winding += turn

@@ -23,13 +23,13 @@ test "the line between two slabs is paved, and a slab's edge counts the same eit
 
 type Corner = Int where 0 <= it <= 8
 type Corners = List<(Corner, Corner)> where 3 <= it.size <= 8
-type Place = Int where 0 <= it <= 8000
+type Coordinate = Int where 0 <= it <= 8000
 
 // The corners are in any order, so the shapes cross themselves and go around some ground twice.
 test "a path is paved where some shape goes around it" (
   corners: List<Corners>,
-  from: (Place, Place),
-  to: (Place, Place),
+  from: (Coordinate, Coordinate),
+  to: (Coordinate, Coordinate),
 ) {
   shapes: List<Outline> =
     corners.first_items(4).map(shape => shape.map(((x, y)) => at(1100 * x - 400, 1100 * y - 400)))

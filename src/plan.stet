@@ -160,8 +160,8 @@ pub fn make(yard: Lawn, width: Width, directions: [Degrees], prices: Prices) -> 
 
   claim if succeeds { safety.is_safe(result.best().tour.route, yard, width) }
 
-  place = Site(yard, width)
-  trials = parallel.map(directions, direction => attempt(place, direction, prices))
+  site = Site(yard, width)
+  trials = parallel.map(directions, direction => attempt(site, direction, prices))
 
   chosen = trials.find_min_by(trial => (trial.cost.units, trial.direction.units))
     else panic("there's a direction")
@@ -173,22 +173,22 @@ pub fn make(yard: Lawn, width: Width, directions: [Degrees], prices: Prices) -> 
   Plan {
     width,
     prices,
-    patch_side: place.ground.grid.step,
-    lawn_patches: place.ground.count(:grass),
-    paving_patches: place.ground.count(:paving),
-    reachable_patches: place.reachable_patches,
+    patch_side: site.ground.grid.step,
+    lawn_patches: site.ground.count(:grass),
+    paving_patches: site.ground.count(:paving),
+    reachable_patches: site.reachable_patches,
     has_paving: not yard.paving.is_empty(),
     trials,
     chosen,
   }
 }
 
-fn attempt(place: Site, direction: Degrees, prices: Prices) -> Trial {
-  found = tour.drive(place, direction)
-  covered = coverage.measure(found.route, place.ground, place.width)
-  turns = found.route.turns(place.width)
-  area_twice = square_meters<Tenths>(covered.crossed_twice, place.ground.grid.step)
-  paved_meters = meters_on(place.paved, found.route)
+fn attempt(site: Site, direction: Degrees, prices: Prices) -> Trial {
+  found = tour.drive(site, direction)
+  covered = coverage.measure(found.route, site.ground, site.width)
+  turns = found.route.turns(site.width)
+  area_twice = square_meters<Tenths>(covered.crossed_twice, site.ground.grid.step)
+  paved_meters = meters_on(site.paved, found.route)
   cost = Tenths(turns * prices.turn) + area_twice * prices.twice + paved_meters * prices.paving
   Trial { direction, tour: found, coverage: covered, turns, area_twice, paved_meters, cost }
 }

@@ -27,7 +27,7 @@ fn longest_gap(width: Width) -> F64 { F64(6 * width + 5) }
 fn overrun(width: Width) -> F64 { F64(width) / 2 }
 
 // Whether the lap is driven just ahead of this stop.
-pub fn Round.leaves(self, stop: Stop, corners: Lap) -> Bool {
+pub fn Round.is_driven_from(self, stop: Stop, corners: Lap) -> Bool {
   :arcs(arcs) = self else return true
   here = stop.progress(corners)
   arcs.any(arc => {
@@ -67,17 +67,17 @@ fn stop_at(distance: F64, lap: Int, sides: [Segment], starts: [F64]) -> Stop {
   Stop { lap, corner, point: sides[corner].point_at(distance - starts[corner]) }
 }
 
-pub fn of_stripes(laid: [Stripe], rows: Rows, place: Site) -> Layout {
+pub fn of_stripes(laid: [Stripe], rows: Rows, site: Site) -> Layout {
   var layout = Layout { kept: [], skipped: [] }
   for stripe in laid {
     (low, high) = stripe.ends()
     path = Segment { from: low.point, to: high.point }
     whole = Span { start: 0, end: path.length() }
 
-    // The deck's edges find a sliver of grass beside paving, which the picture would show as scrap.
-    edge = F64(place.width) / 2 - 1
-    grass = grass_along(path, [-edge, 0, edge], place.ground, place.paved, place.width)
-    breaks = spans.gaps(grass, whole).filter_map(gap => break_for(gap, low, high, place))
+    // The deck's rim finds a sliver of grass beside paving, which the picture would show as scrap.
+    rim = F64(site.width) / 2 - 1
+    grass = grass_along(path, [-rim, 0, rim], site.ground, site.paved, site.width)
+    breaks = spans.gaps(grass, whole).filter_map(gap => break_for(gap, low, high, site))
     if breaks.is_empty() {
       layout.kept.push(Stripe { ..stripe, is_paved: grass.is_empty() })
       continue
@@ -92,28 +92,28 @@ pub fn of_stripes(laid: [Stripe], rows: Rows, place: Site) -> Layout {
 
 // Returns the part of a gap in the grass that a stripe skips, or none if it carries on. Both are
 // measured from `low`.
-fn break_for(gap: Span, low: Stop, high: Stop, place: Site) -> Span? {
+fn break_for(gap: Span, low: Stop, high: Stop, site: Site) -> Span? {
   path = Segment { from: low.point, to: high.point }
   (is_first, is_last) = (gap.start == 0, gap.end == path.length())
 
   // At the stripe's end, the grass resumes along a lap that's driven there.
-  carries_on = gap.length() <= longest_gap(place.width)
-    and (not is_first or place.is_edged_at(low))
-    and (not is_last or place.is_edged_at(high))
-    and (not (is_first or is_last) or keeps_near_grass(path, gap, place))
-  start = if is_first { gap.start } else { gap.start + overrun(place.width) }
-  end = if is_last { gap.end } else { gap.end - overrun(place.width) }
+  carries_on = gap.length() <= longest_gap(site.width)
+    and (not is_first or site.is_edged_at(low))
+    and (not is_last or site.is_edged_at(high))
+    and (not (is_first or is_last) or keeps_near_grass(path, gap, site))
+  start = if is_first { gap.start } else { gap.start + overrun(site.width) }
+  end = if is_last { gap.end } else { gap.end - overrun(site.width) }
   if carries_on or start >= end { none } else { Span { start, end } }
 }
 
 // Whether a gap that has grass at one end keeps within three widths of some.
-fn keeps_near_grass(path: Segment, gap: Span, place: Site) -> Bool {
-  reach = 3 * place.width
+fn keeps_near_grass(path: Segment, gap: Span, site: Site) -> Bool {
+  reach = 3 * site.width
   gap.length() <= F64(reach) or List.filled_by(13, i => F64(i) / 12).all(share => {
     has_grass_within(
-      reach + place.ground.grid.step,
+      reach + site.ground.grid.step,
       path.point_at(gap.start + share * gap.length()),
-      place.ground,
+      site.ground,
     )
   })
 }

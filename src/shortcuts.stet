@@ -30,44 +30,44 @@ const longest_tight_step = 2
 
 // Returns the links from one stop to another. The laps of trees that stand in grass can split a
 // detour into crossings that are each short enough, so those are judged together here.
-pub fn journey(from: Int, to: Int, network: Tracks, place: Site) -> List<Link> {
+pub fn journey(from: Int, to: Int, network: Tracks, site: Site) -> List<Link> {
   found = network.way(from, to)
   if not network.has_crossings { return found }
 
   parts = found.chunks_by(link => link.track is :crossing)
   var links = List<Link>(), way = List<Link>()
   for i, part in parts {
-    if part[0].track is :crossing or (0 < i < parts.size - 1 and is_brush(part, place)) {
+    if part[0].track is :crossing or (0 < i < parts.size - 1 and is_brush(part, site)) {
       way.extend(part)
     } else {
-      links.append(without_detour(replace(edit way, []), place))
+      links.append(without_detour(replace(edit way, []), site))
       links.extend(part)
     }
   }
 
-  links + without_detour(way, place)
+  links + without_detour(way, site)
 }
 
-fn is_brush(links: [Link], place: Site) -> Bool {
-  tracks.length_of(links) * millimeters_per_centimeter <= longest_brush * place.width
+fn is_brush(links: [Link], site: Site) -> Bool {
+  tracks.length_of(links) * millimeters_per_centimeter <= longest_brush * site.width
 }
 
 // An unbroken crossing is left for the second stage, when it may have joined the next journey's.
-fn without_detour(take way: List<Link>, place: Site) -> List<Link> {
+fn without_detour(take way: List<Link>, site: Site) -> List<Link> {
   if way.all(link => link.track is :crossing) { return way }
 
-  points = shorter_than(points_of(shortened(way, place)), place) else return way
+  points = shorter_than(points_of(shortened(way, site)), site) else return way
   [in_place_of(way, points)]
 }
 
 // Makes each unbroken crossing one link, which is within the allowance. Every leg that this makes
 // is open.
-pub fn shortened(links: [Link], place: Site) -> List<Link> {
+pub fn shortened(links: [Link], site: Site) -> List<Link> {
   links.chunks_by(link => link.track is :crossing).flat_map(part => {
     if part[0].track is not :crossing { return copy part }
 
-    var points = straightened(points_of(part), place)
-    if shorter_than(points, place) is some(hops) { points = straightened(hops, place) }
+    var points = straightened(points_of(part), site)
+    if shorter_than(points, site) is some(hops) { points = straightened(hops, site) }
     [in_place_of(part, points)]
   })
 }
@@ -84,13 +84,13 @@ fn in_place_of(links: [Link], take points: List<Point>) -> Link {
 
 // Returns a way with the same ends, or none if this one is near enough to the shortest. No way is
 // shorter than the straight line, so most need no search.
-fn shorter_than(way: [Point], place: Site) -> List<Point>? {
-  (legs, width) = (geometry.edges(way)[..way.size - 1], F64(place.width))
+fn shorter_than(way: [Point], site: Site) -> List<Point>? {
+  (legs, width) = (geometry.edges(way)[..way.size - 1], F64(site.width))
   length = legs.sum(leg => leg.length())
   ends = Segment { from: way[0], to: way[way.size - 1] }
   if length <= allowed.ratio * ends.length() + allowed.widths * width { return none }
 
-  way_under((length - worth_gaining.widths * width) / worth_gaining.ratio, ends, legs, place)
+  way_under((length - worth_gaining.widths * width) / worth_gaining.ratio, ends, legs, site)
 }
 
 // `length` is that of the whole way so far, and `at_least` adds the straight line to the goal.
@@ -99,11 +99,11 @@ data Hop { from: Point, to: Waypoint, length: F64, at_least: F64 }
 fn Hop.is_before(self, other: Hop) -> Bool { @at_least < other.at_least }
 
 // An A* search, which puts off testing a hop until it's the best one left. Most never are.
-fn way_under(limit: F64, ends: Segment, legs: [Segment], place: Site) -> List<Point>? {
+fn way_under(limit: F64, ends: Segment, legs: [Segment], site: Site) -> List<Point>? {
   var came_from = Map.of_pairs([(ends.from, ends.from)]), waiting = Heap<Hop>()
   var here = Waypoint { point: ends.from }, driven = 0.0
   while here.point != ends.to {
-    each_hop(here, legs, place, to => {
+    each_hop(here, legs, site, to => {
       length = driven + here.point.distance(to.point)
       at_least = length + to.point.distance(ends.to)
       if at_least < limit and not came_from.has(to.point) {
@@ -112,7 +112,7 @@ fn way_under(limit: F64, ends: Segment, legs: [Segment], place: Site) -> List<Po
     })
 
     var hop = try waiting.pop(Hop.is_before)
-    while came_from.has(hop.to.point) or not hop.can_be_taken(ends, place) {
+    while came_from.has(hop.to.point) or not hop.can_be_taken(ends, site) {
       hop = try waiting.pop(Hop.is_before)
     }
 
@@ -129,40 +129,40 @@ fn way_under(limit: F64, ends: Segment, legs: [Segment], place: Site) -> List<Po
 }
 
 // The old way's legs lead to the goal, and through any gap that's too narrow for the waypoints.
-fn each_hop(from: Waypoint, legs: [Segment], place: Site, visit: fn(Waypoint)) {
-  place.waypoints.each_hop(from, visit)
+fn each_hop(from: Waypoint, legs: [Segment], site: Site, visit: fn(Waypoint)) {
+  site.waypoints.each_hop(from, visit)
   for leg in legs {
-    if from.point == leg.from or from.point.covers(leg.to, 2 * place.waypoints.reach()) {
+    if from.point == leg.from or from.point.covers(leg.to, 2 * site.waypoints.reach()) {
       visit(Waypoint { point: leg.to })
     }
   }
 }
 
-fn Hop.can_be_taken(self, ends: Segment, place: Site) -> Bool {
+fn Hop.can_be_taken(self, ends: Segment, site: Site) -> Bool {
   // Most hops that aren't open clip some grass or a bed, which the patches show soonest.
   for sixteenths in 1..16 {
     spot = Point.nearest_to(@from.vector().mix(@to.point.vector(), F64(sixteenths) / 16))
-    if place.ground.at(spot) is not :paving { return false }
+    if site.ground.at(spot) is not :paving { return false }
   }
 
   // A way may end where a lap cuts a bend so finely that only a short step, with nothing to spare,
   // leads to it.
   is_at_an_end = @from == ends.from or @to.point == ends.to
-  is_short = @from.covers(@to.point, 2 * longest_tight_step * place.width)
-  is_open(@from, @to.point, place, may_be_tight: is_at_an_end and is_short)
+  is_short = @from.covers(@to.point, 2 * longest_tight_step * site.width)
+  is_open(@from, @to.point, site, may_be_tight: is_at_an_end and is_short)
 }
 
 // Cuts the way's corners, and keeps both its ends.
-fn straightened(way: [Point], place: Site) -> List<Point> {
-  var points = without_needless_bends(way, place)
-  for _ in 0..2 { points = slid_back(points, place).reversed() }
-  without_needless_bends(points, place)
+fn straightened(way: [Point], site: Site) -> List<Point> {
+  var points = without_needless_bends(way, site)
+  for _ in 0..2 { points = slid_back(points, site).reversed() }
+  without_needless_bends(points, site)
 }
 
-fn without_needless_bends(way: [Point], place: Site) -> List<Point> {
+fn without_needless_bends(way: [Point], site: Site) -> List<Point> {
   var points: List<Point> = [way[0]], from = 0
   while from + 1 < way.size {
-    skipped = way[from + 2..].find_last_where(to => is_open(way[from], to, place))
+    skipped = way[from + 2..].find_last_where(to => is_open(way[from], to, site))
     from += if skipped is some(more) { 2 + more } else { 1 }
     points.push(way[from])
   }
@@ -172,15 +172,15 @@ fn without_needless_bends(way: [Point], place: Site) -> List<Point> {
 
 // A corner of the grass may have no stop by it, so that a way bends far beyond it. This moves each
 // such bend back along the leg that leads to it, as far as is open.
-fn slid_back(take way: List<Point>, place: Site) -> List<Point> {
+fn slid_back(take way: List<Point>, site: Site) -> List<Point> {
   for i in 1..way.size - 1 {
     (leg, next) = (Segment { from: way[i - 1], to: way[i] }, way[i + 1])
     detour = leg.length() + leg.to.distance(next) - leg.from.distance(next)
-    if detour < F64(place.width) / 2 { continue }
+    if detour < F64(site.width) / 2 { continue }
 
     for sixteenths in 1..16 {
       bend = leg.point_at(leg.length() * F64(sixteenths) / 16)
-      if is_open(bend, next, place) and is_open(leg.from, bend, place) {
+      if is_open(bend, next, site) and is_open(leg.from, bend, site) {
         way[i] = bend
         break
       }

@@ -77,7 +77,7 @@ pub fn Site.paved_corners(self) -> List<Stop> {
 
 // Whether the stop is on a lap that's driven just ahead of it.
 pub fn Site.is_edged_at(self, stop: Stop) -> Bool {
-  stop.lap is some(lap) and @rounds[lap].leaves(stop, @laps[lap])
+  stop.lap is some(lap) and @rounds[lap].is_driven_from(stop, @laps[lap])
 }
 
 // Whether the laps miss any of this surface that a pass along `path` would go over, or come within

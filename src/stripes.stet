@@ -22,10 +22,11 @@ pub data Stripe { row: Int, span: (F64, F64), from: Stop, to: Stop, is_paved: Bo
 // The numbers of some stripes in successive rows, which can be mowed back and forth.
 pub type Piece = List<Int>
 
-data Crossing { along: F64, stop: Stop }
+// `along` is how far the stop is along its row.
+data RowStop { along: F64, stop: Stop }
 
-// The outer lap is `breadth` across, from `edge`, and the rows divide that into equal `gaps`.
-pub type Rows { pub readonly along: Vec2<F64>, edge: F64, breadth: F64, gaps: Int }
+// The outer lap is `breadth` across, from `offset`, and the rows divide that into equal `gaps`.
+pub type Rows { pub readonly along: Vec2<F64>, offset: F64, breadth: F64, gaps: Int }
 
 // No row is needed at either extreme, where the lap itself cuts.
 pub fn Rows.new(laps: [Lap], direction: Degrees, width: Width) -> Rows {
@@ -35,12 +36,12 @@ pub fn Rows.new(laps: [Lap], direction: Degrees, width: Width) -> Rows {
 
   // Rounding a stripe's ends can move it by nearly a millimeter, which mustn't open a gap.
   gaps = geometry.nearest_int((breadth / F64(width - 2)).ceil())
-  Rows { along, edge: offsets[0], breadth, gaps }
+  Rows { along, offset: offsets[0], breadth, gaps }
 }
 
 // This is a row's number for a point on it, and a fraction between rows.
 fn Rows.level(self, point: Point) -> F64 {
-  (point.vector().dot(@along.perpendicular()) - @edge) / @breadth * F64(@gaps) - 1
+  (point.vector().dot(@along.perpendicular()) - @offset) / @breadth * F64(@gaps) - 1
 }
 
 // If the mower only just fits, the outer lap is one point, and has no breadth to divide.
@@ -51,13 +52,13 @@ pub fn Rows.nearest(self, point: Point) -> Int {
 pub fn Rows.distance_along(self, point: Point) -> F64 { point.vector().dot(@along) }
 
 // Rounding a point on the rounded stripe instead could move it far enough to open a gap.
-fn Rows.crossing(self, row: Int, along: F64) -> Crossing {
-  across = @edge + F64(row + 1) * @breadth / F64(@gaps)
+fn Rows.stop_at(self, row: Int, along: F64) -> RowStop {
+  across = @offset + F64(row + 1) * @breadth / F64(@gaps)
   point = Point.nearest_to(@along * along + @along.perpendicular() * across)
-  Crossing { along, stop: Stop { lap: none, corner: 0, point } }
+  RowStop { along, stop: Stop { lap: none, corner: 0, point } }
 }
 
-fn Stripe.between(row: Int, low: Crossing, high: Crossing) -> Stripe {
+fn Stripe.between(row: Int, low: RowStop, high: RowStop) -> Stripe {
   (from, to) = if row % 2 == 0 { (low, high) } else { (high, low) }
   Stripe { row, span: (low.along, high.along), from: from.stop, to: to.stop }
 }
@@ -70,15 +71,15 @@ pub fn Stripe.ends(self) -> (Stop, Stop) {
 // The span is measured from the stripe's low end.
 pub fn Stripe.part(self, span: Span, rows: Rows) -> Stripe {
   low = if span.start == 0 {
-    Crossing { along: @span.0, stop: @ends().0 }
+    RowStop { along: @span.0, stop: @ends().0 }
   } else {
-    rows.crossing(@row, @span.0 + span.start)
+    rows.stop_at(@row, @span.0 + span.start)
   }
 
   high = if span.end == @path().length() {
-    Crossing { along: @span.1, stop: @ends().1 }
+    RowStop { along: @span.1, stop: @ends().1 }
   } else {
-    rows.crossing(@row, @span.0 + span.end)
+    rows.stop_at(@row, @span.0 + span.end)
   }
 
   Stripe.between(@row, low, high)
@@ -103,8 +104,8 @@ pub fn heading(direction: Degrees) -> Vec2<F64> {
 // Returns the stripes in order of their rows, and in each row in order of their spans.
 pub fn lay(laps: [Lap], rows: Rows) -> List<Stripe> {
   var stripes = List<Stripe>()
-  for row, crossings in row_crossings(laps, rows) {
-    for ends in crossings.sorted_by(crossing => crossing.along).chunks(2) {
+  for row, stops in stops_on_rows(laps, rows) {
+    for ends in stops.sorted_by(end => end.along).chunks(2) {
       stripes.push(Stripe.between(row, ends[0], ends[1]))
     }
   }
@@ -113,31 +114,31 @@ pub fn lay(laps: [Lap], rows: Rows) -> List<Stripe> {
 }
 
 // Finds where the laps cross each row.
-fn row_crossings(laps: [Lap], rows: Rows) -> List<List<Crossing>> {
+fn stops_on_rows(laps: [Lap], rows: Rows) -> List<List<RowStop>> {
   if rows.gaps < 2 { return [] }
 
-  var crossings = List.filled(rows.gaps - 1, List<Crossing>())
+  var stops = List.filled(rows.gaps - 1, List<RowStop>())
   for lap, corners in laps {
     // Each corner's level is worked out once, so a lap crosses each row an even number of times.
     levels = corners.map(at => rows.level(at))
     for corner, side in geometry.edges(corners) {
       (start, end) = (levels[corner], levels[(corner + 1) % corners.size])
       first = max(geometry.nearest_int(min(start, end).ceil()), 0)
-      for row in first..min(geometry.nearest_int(max(start, end).ceil()), crossings.size) {
+      for row in first..min(geometry.nearest_int(max(start, end).ceil()), stops.size) {
         position = side.from.vector().mix(side.to.vector(), (F64(row) - start) / (end - start))
         stop = Stop { lap, corner, point: Point.nearest_to(position) }
-        crossings[row].push(Crossing { along: position.dot(rows.along), stop })
+        stops[row].push(RowStop { along: position.dot(rows.along), stop })
       }
     }
   }
 
-  crossings
+  stops
 }
 
 // A piece goes on for as long as each stripe has just one neighbor in the next row, and shares it
 // with no other. Stripes that the laps make needless are in no piece.
-pub fn divide(stripes: [Stripe], place: Site) -> List<Piece> {
-  needed = List.filled_by(stripes.size, i => i).filter(i => stripes[i].is_needed(place))
+pub fn divide(stripes: [Stripe], site: Site) -> List<Piece> {
+  needed = List.filled_by(stripes.size, i => i).filter(i => stripes[i].is_needed(site))
 
   var pieces = List<Piece>(), piece_of = Map<Int, Int>(), previous = List<Int>()
   for row in needed.chunks_by(i => stripes[i].row) {
@@ -159,17 +160,17 @@ pub fn divide(stripes: [Stripe], place: Site) -> List<Piece> {
   pieces
 }
 
-fn Stripe.is_needed(self, place: Site) -> Bool {
+fn Stripe.is_needed(self, site: Site) -> Bool {
   path = @path()
-  if place.laps_miss(:grass, path) { return true }
+  if site.laps_miss(:grass, path) { return true }
 
   // A stone or a path may cover the little that the laps leave it, which mustn't change the route.
   // That doesn't go for a drive whose only grass is a verge.
   is_whole = @from.lap is not none and @to.lap is not none
   is_whole
     and not @is_paved
-    and place.laps_miss(:paving, path)
-    and place.laps_miss(:grass, path, margin: 3 * place.width)
+    and site.laps_miss(:paving, path)
+    and site.laps_miss(:grass, path, margin: 3 * site.width)
 }
 
 fn Stripe.borders(self, above: Stripe) -> Bool {

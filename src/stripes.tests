@@ -3,8 +3,8 @@ import ./samples { site_of }
 const plot = "lawn 0,0 10,0 10,6 0,6\ngate 0,1\n"
 
 fn piece_sizes(text: Str, direction: Degrees) -> List<Int> {
-  place = site_of(text)
-  divide(lay(place.laps, Rows(place.laps, direction, 500)), place).map(piece => piece.size)
+  site = site_of(text)
+  divide(lay(site.laps, Rows(site.laps, direction, 500)), site).map(piece => piece.size)
 }
 
 test "stripes follow the direction, alternate, and are just under a width apart" {

@@ -22,37 +22,37 @@ data Edge { lap: Int, from: Int, to: Int, after: List<Int> }
 // A way through one job, or none at all for the gate.
 data Stint { start: Int, end: Int, links: List<Link>, after: List<Int> = [] }
 
-pub fn drive(place: Site, direction: Degrees) -> Tour {
-  claim result.route.start == place.gate and result.route.end == place.gate
+pub fn drive(site: Site, direction: Degrees) -> Tour {
+  claim result.route.start == site.gate and result.route.end == site.gate
 
-  rows = Rows(place.laps, direction, place.width)
-  layout = runs.of_stripes(stripes.lay(place.laps, rows), rows, place)
-  pieces = stripes.divide(layout.kept, place)
+  rows = Rows(site.laps, direction, site.width)
+  layout = runs.of_stripes(stripes.lay(site.laps, rows), rows, site)
+  pieces = stripes.divide(layout.kept, site)
 
   // Until paving breaks a lap or a stripe, the route is just what it would be on grass.
-  is_broken = not layout.skipped.is_empty() or place.rounds.any(round => round is not :whole)
-  over_paving = if is_broken { crossings.find(layout, rows, place) } else { [] }
-  network = Tracks(place, layout.kept, over_paving)
-  edges = if is_broken { edges_to_order(place, pieces, network) } else { [] }
+  is_broken = not layout.skipped.is_empty() or site.rounds.any(round => round is not :whole)
+  over_paving = if is_broken { crossings.find(layout, rows, site) } else { [] }
+  network = Tracks(site, layout.kept, over_paving)
+  edges = if is_broken { edges_to_order(site, pieces, network) } else { [] }
   jobs = pieces.map(piece => Job.mow(piece)) + edges.map(edge => Job.edge(edge))
   stints = ordering.places(jobs.size).map(visit => stint(visit, jobs, network))
   visits = order(stints, network)
 
-  var is_due = place.rounds.map(round => round is :whole)
+  var is_due = site.rounds.map(round => round is :whole)
   for edge in edges { is_due[edge.lap] = false }
-  journey = through(visits, stints, is_due, network, place)
+  journey = through(visits, stints, is_due, network, site)
   links = with_laps(journey, is_due, network)
   middles = visits.filter_map(visit => pieces.get(visit.piece)).map(piece => {
     path = layout.kept[piece[piece.size / 2]].path()
     Point.nearest_to(path.from.vector().mix(path.to.vector(), 0.5))
   })
 
-  Tour { route: follow(place, links), pieces: middles }
+  Tour { route: follow(site, links), pieces: middles }
 }
 
 // A whole lap is usually driven in passing. That leaves the arcs, and the islands that no piece
 // ends on, which paving can put far apart.
-fn edges_to_order(place: Site, pieces: [Piece], network: Tracks) -> List<Edge> {
+fn edges_to_order(site: Site, pieces: [Piece], network: Tracks) -> List<Edge> {
   var piece_at = Map<Int, Int>()
   for number, piece in pieces {
     for stripe in piece {
@@ -61,7 +61,7 @@ fn edges_to_order(place: Site, pieces: [Piece], network: Tracks) -> List<Edge> {
     }
   }
 
-  var edges = place.arcs().map(arc => {
+  var edges = site.arcs().map(arc => {
     (from, to) = (network.number_of(arc.from), network.number_of(arc.to))
     passed = network.around(from, to, false).filter_map(link => piece_at.get(link.to))
     Edge { lap: arc.lap, from, to, after: Set.of(passed).keys() }
@@ -70,9 +70,9 @@ fn edges_to_order(place: Site, pieces: [Piece], network: Tracks) -> List<Edge> {
   for lap, stops in List.filled_by(network.stops.size, i => i).group_by(i => network.stops[i].lap) {
     if lap is some(island)
         and island > 0
-        and place.rounds[island] is :whole
+        and site.rounds[island] is :whole
         and not stops.any(stop => piece_at.has(stop)) {
-      nearest = stops.min_by(stop => network.stops[stop].point.distance(place.gate))
+      nearest = stops.min_by(stop => network.stops[stop].point.distance(site.gate))
         else panic("a group isn't empty")
       edges.push(Edge { lap: island, from: nearest, to: nearest, after: [] })
     }
@@ -129,12 +129,12 @@ fn through(
   stints: [Stint],
   is_due: [Bool],
   network: Tracks,
-  place: Site,
+  site: Site,
 ) -> List<Link> {
   var links = List<Link>(), at = network.entry
   for visit in visits {
     next = stints[ordering.slot_of(visit)]
-    links += shortcuts.journey(at, next.start, network, place) + next.links
+    links += shortcuts.journey(at, next.start, network, site) + next.links
     at = next.end
   }
 
@@ -144,12 +144,12 @@ fn through(
   for number in 0..network.stops.size {
     lap = network.stops[number].lap else continue
     if touched.has(lap) or not is_due[lap] { continue }
-    links += shortcuts.journey(at, number, network, place)
+    links += shortcuts.journey(at, number, network, site)
     at = number
     touched.add(lap)
   }
 
-  links + shortcuts.journey(at, network.entry, network, place)
+  links + shortcuts.journey(at, network.entry, network, site)
 }
 
 // Drives each lap that's due as the mower leaves it for the last time, which tidies away the marks
@@ -169,13 +169,13 @@ fn with_laps(links: [Link], is_due: [Bool], network: Tracks) -> List<Link> {
   all
 }
 
-fn follow(place: Site, links: [Link]) -> Route {
-  var route = Route(place.gate)
-  route.drive_to(place.entry().point, :gateway)
-  for link in shortcuts.shortened(links, place) {
+fn follow(site: Site, links: [Link]) -> Route {
+  var route = Route(site.gate)
+  route.drive_to(site.entry().point, :gateway)
+  for link in shortcuts.shortened(links, site) {
     for point in link.points { route.drive_to(point, link.track) }
   }
 
-  route.drive_to(place.gate, :gateway)
+  route.drive_to(site.gate, :gateway)
   route
 }

@@ -133,7 +133,7 @@ test "on awkward lawns, the route is safe and cuts all that it can reach" (
 }
 
 // The largest of these lawns reach 340 m further.
-type FarPlace = Int where -99_600 <= it <= 99_600
+type FarCoordinate = Int where -99_600 <= it <= 99_600
 
 // The lawn is scaled to look to this mower as it would to one of the usual width.
 test "the same holds for every width, anywhere within 100 km" (
@@ -141,8 +141,8 @@ test "the same holds for every width, anywhere within 100 km" (
   tenths: Tenths,
   width: Width,
   usual: UsualWidth,
-  x: FarPlace,
-  y: FarPlace,
+  x: FarCoordinate,
+  y: FarCoordinate,
 ) {
   set_time_limit(120s)
   text = samples.awkward_drawing(seed, F64(width) / F64(usual), vec2(F64(x), F64(y)))
@@ -444,10 +444,10 @@ fn crowded_yard(seed: u64) -> Lawn {
   lawn_of(text)
 }
 
-fn expect_no_detour(way: [Segment], place: Site, is_roomy: [Bool]) {
+fn expect_no_detour(way: [Segment], site: Site, is_roomy: [Bool]) {
   ends = Segment { from: way[0].from, to: way[way.size - 1].to }
-  limit = (way.sum(path => path.length()) - F64(place.width)) / 1.1
-  expect limit <= ends.length() or not has_way_under(limit, ends, place.ground.grid, is_roomy)
+  limit = (way.sum(path => path.length()) - F64(site.width)) / 1.1
+  expect limit <= ends.length() or not has_way_under(limit, ends, site.ground.grid, is_roomy)
 }
 
 test "however crowded a yard is, each way over it is safe, and within a tenth of the shortest" (
@@ -456,27 +456,27 @@ test "however crowded a yard is, each way over it is safe, and within a tenth of
 ) {
   set_time_limit(120s)
   (yard, direction) = (crowded_yard(seed), [90, 0, Degrees.units(tenths)][tenths % 3])
-  place = Site(yard, 500)
-  is_roomy = roomy_paving(yard, place.ground, 500)
-  route = drive(place, direction).route
+  site = Site(yard, 500)
+  is_roomy = roomy_paving(yard, site.ground, 500)
+  route = drive(site, direction).route
   expect safety.is_safe(route, yard, 500)
-  for way in ways_over(route) { expect_no_detour(way, place, is_roomy) }
+  for way in ways_over(route) { expect_no_detour(way, site, is_roomy) }
 
   // So is a journey from the gate to any stop, from its first crossing to its last, if it
   // never follows the laps and stripes for 12 widths in between.
-  rows = Rows(place.laps, direction, 500)
-  layout = runs.of_stripes(stripes.lay(place.laps, rows), rows, place)
-  network = Tracks(place, layout.kept, crossings.find(layout, rows, place))
+  rows = Rows(site.laps, direction, 500)
+  layout = runs.of_stripes(stripes.lay(site.laps, rows), rows, site)
+  network = Tracks(site, layout.kept, crossings.find(layout, rows, site))
   var rng = random.new(seed)
   for _ in 0..4 {
-    links = shortcuts.journey(network.entry, rng.below(network.stops.size), network, place)
-    legs = follow(place, links).legs
+    links = shortcuts.journey(network.entry, rng.below(network.stops.size), network, site)
+    legs = follow(site, links).legs
     first = legs.find_where(leg => leg.track is :crossing) else continue
     last = legs.find_last_where(leg => leg.track is :crossing) else continue
     way = legs[first..=last]
     brushes = way.split_where(leg => leg.track is :crossing)
     if brushes.all(brush => brush.sum(leg => leg.path.length()) < 5900) {
-      expect_no_detour(way.map(leg => leg.path), place, is_roomy)
+      expect_no_detour(way.map(leg => leg.path), site, is_roomy)
     }
   }
 }
@@ -519,10 +519,10 @@ fn spots_on(path: Segment, apart: Int) -> List<Point> {
 }
 
 fn expect_paving_spared(yard: Lawn, direction: Degrees, width: Width) {
-  (place, size) = (Site(yard, width), F64(width))
-  rows = Rows(place.laps, direction, width)
+  (site, size) = (Site(yard, width), F64(width))
+  rows = Rows(site.laps, direction, width)
   sides = yard.paving.flat_map(shape => geometry.edges(shape))
-  for leg in drive(place, direction).route.legs {
+  for leg in drive(site, direction).route.legs {
     spots = spots_on(leg.path, width / 2)
     match leg.track {
       :gateway => {}
@@ -532,10 +532,10 @@ fn expect_paving_spared(yard: Lawn, direction: Degrees, width: Width) {
         expect spots.all(spot => is_on_paving(spot, yard) or is_near(sides, spot, size / 10))
 
       // Halfway over six widths of paving, the grass may have been at the deck's very front.
-      :edging => expect spots.all(spot => has_grass_within(3.6 * size, spot, yard, place.ground))
+      :edging => expect spots.all(spot => has_grass_within(3.6 * size, spot, yard, site.ground))
       :stripe_out | :stripe_back => {
-        expect spots.all(spot => has_grass_within(3.6 * size, spot, yard, place.ground))
-        expect spots.any(spot => has_grass_within(0.7 * size, spot, yard, place.ground))
+        expect spots.all(spot => has_grass_within(3.6 * size, spot, yard, site.ground))
+        expect spots.any(spot => has_grass_within(0.7 * size, spot, yard, site.ground))
         expect (rows.nearest(leg.path.from) % 2 == 0) == (leg.track is :stripe_out)
       }
     }
@@ -547,7 +547,7 @@ test "with paving, it still cuts all it can reach, and leaves the grass only to 
   tenths: Tenths,
   width: Width,
   usual: UsualWidth,
-  far: (FarPlace, FarPlace),
+  far: (FarCoordinate, FarCoordinate),
 ) {
   set_time_limit(120s)
   (scale, middle) = (F64(width) / F64(usual), vec2(F64(far.0), F64(far.1)))

@@ -53,17 +53,17 @@ pub fn start_of(stripe: Int) -> Int { 2 * stripe }
 
 pub fn end_of(stripe: Int) -> Int { 2 * stripe + 1 }
 
-pub fn Tracks.new(place: Site, all_stripes: [Stripe], all_crossings: [Crossing]) -> Tracks {
-  var stops = all_stripes.flat_map(stripe => [stripe.from, stripe.to]) + [place.entry()]
+pub fn Tracks.new(site: Site, all_stripes: [Stripe], all_crossings: [Crossing]) -> Tracks {
+  var stops = all_stripes.flat_map(stripe => [stripe.from, stripe.to]) + [site.entry()]
   entry = stops.size - 1
   var numbers = Map<Stop, Int>()
   for number, stop in stops { numbers[stop] = number }
-  for stop in place.arc_ends() + all_crossings.flat_map(crossing => [crossing.from, crossing.to]) {
+  for stop in site.arc_ends() + all_crossings.flat_map(crossing => [crossing.from, crossing.to]) {
     if numbers.get_or_insert(stop, stops.size) == stops.size { stops.push(stop) }
   }
 
   // The order of the links that leave a stop decides between ways that are equally short.
-  var links = forward_links(place, stops)
+  var links = forward_links(site, stops)
   links.append(links.map(link => link.reversed(:lap_backward)))
   for i, stripe in all_stripes {
     along = Link {
@@ -96,8 +96,8 @@ pub fn Tracks.new(place: Site, all_stripes: [Stripe], all_crossings: [Crossing])
 }
 
 // Returns the link from each stop on a lap to the next one around it.
-fn forward_links(place: Site, stops: [Stop]) -> List<Link> {
-  laps = place.laps
+fn forward_links(site: Site, stops: [Stop]) -> List<Link> {
+  laps = site.laps
   var links = List<Link>(), rings = List.filled(laps.size, List<Int>())
   for i, stop in stops {
     if stop.lap is some(lap) { rings[lap].push(i) }
@@ -114,7 +114,7 @@ fn forward_links(place: Site, stops: [Stop]) -> List<Link> {
       }
 
       points.push(stops[to].point)
-      track: Track = if place.is_edged_at(stops[from]) { :edging } else { :crossing }
+      track: Track = if site.is_edged_at(stops[from]) { :edging } else { :crossing }
       links.push(Link { from, to, points, course: :lap_forward, track })
     }
   }

@@ -3,9 +3,9 @@ import ./samples { at, lawn_of }
 
 fn garden() -> (List<Lap>, Tracks) {
   yard = lawn_of("lawn 0,0 6,0 6,4 0,4\nbed 2,1.5 4,1.5 3,2.5\ngate 0,1")
-  place = Site(yard, 500)
-  laid = stripes.lay(place.laps, stripes.Rows(place.laps, each(0, 40), 500))
-  (place.laps, Tracks(place, laid, []))
+  site = Site(yard, 500)
+  laid = stripes.lay(site.laps, stripes.Rows(site.laps, each(0, 40), 500))
+  (site.laps, Tracks(site, laid, []))
 }
 
 test "without paving, each stop is left both ways along its lap, and once along its stripe" {

@@ -1,14 +1,14 @@
-// Why filling between a row's crossings marks just the patches that are inside an outline.
+// Why filling between a row's intercepts marks just the patches that are inside an outline.
 part of patches
 
-spec fn is_west_to_east(crossings: [Crossing]) -> Bool {
-  every j in 0..crossings.size {
-    every i in 0..j { crossings[i].x <= crossings[j].x }
+spec fn is_west_to_east(intercepts: [Intercept]) -> Bool {
+  every j in 0..intercepts.size {
+    every i in 0..j { intercepts[i].x <= intercepts[j].x }
   }
 }
 
-spec fn winding_at(crossings: [Crossing], x: Int) -> Int {
-  crossings.sum(crossing => if crossing.x <= x { crossing.rise } else { 0 })
+spec fn winding_at(intercepts: [Intercept], x: Int) -> Int {
+  intercepts.sum(intercept => if intercept.x <= x { intercept.rise } else { 0 })
 }
 
 proof fn outside_above_and_below(outline: [Point], bounds: Bounds, position: Position) {
@@ -18,18 +18,18 @@ proof fn outside_above_and_below(outline: [Point], bounds: Bounds, position: Pos
   claim if is_inside(outline, position) { bounds.low.y <= position.y < bounds.high.y }
 }
 
-// Whether x is past the first `count` crossings, and not the next one.
-spec fn is_between(crossings: [Crossing], count: Int, x: Int) -> Bool {
-  require 0 <= count <= crossings.size
+// Whether x is past the first `count` intercepts, and not the next one.
+spec fn is_between(intercepts: [Intercept], count: Int, x: Int) -> Bool {
+  require 0 <= count <= intercepts.size
 
-  (count == 0 or crossings[count - 1].x <= x)
-    and (count == crossings.size or x < crossings[count].x)
+  (count == 0 or intercepts[count - 1].x <= x)
+    and (count == intercepts.size or x < intercepts[count].x)
 }
 
-proof fn winding_between(crossings: [Crossing], count: Int, x: Int) {
-  require 0 <= count <= crossings.size
-    and is_west_to_east(crossings)
-    and is_between(crossings, count, x)
+proof fn winding_between(intercepts: [Intercept], count: Int, x: Int) {
+  require 0 <= count <= intercepts.size
+    and is_west_to_east(intercepts)
+    and is_between(intercepts, count, x)
 
-  claim winding_at(crossings, x) == crossings[..count].sum(crossing => crossing.rise)
+  claim winding_at(intercepts, x) == intercepts[..count].sum(intercept => intercept.rise)
 }
