@@ -2,22 +2,23 @@
 // around each lap or what paving leaves of it, and out again.
 import ./crossings
 import ./geometry { Point }
-import ./ordering { Distances, Place, Visit }
+import ./ordering { Distances, Measures, Visit }
 import ./route { Route }
 import ./runs
 import ./shortcuts
 import ./site { Site }
-import ./stripes { Degrees, Piece, Rows }
+import ./stripes { Degrees, Piece, Rows, Stripe }
 import ./tracks { Link, Tracks }
 
 // `pieces` has a point in the middle of each piece, in the order that they're mowed.
 pub data Tour { route: Route, pieces: List<Point> }
 
-// What's put in order. Some edging runs forward between two stops, and follows the pieces that end
-// on it, to tidy away the marks of their U-turns.
-type Job = mow(Piece) | edge(Edge)
+// What's put in order. The pieces come first, so a piece's number is also that of its job.
+type Job = mow(Piece) | lap(LapPart)
 
-data Edge { lap: Int, from: Int, to: Int, after: List<Int> }
+// It runs forward between two stops, and is all of the lap if they're the same. It's driven after
+// the pieces that end on it, to tidy away the marks of their U-turns.
+data LapPart { lap: Int, from: Int, to: Int, after: List<Int> }
 
 // A way through one job, or none at all for the gate.
 data Stint { start: Int, end: Int, links: List<Link>, after: List<Int> = [] }
@@ -33,26 +34,31 @@ pub fn drive(site: Site, direction: Degrees) -> Tour {
   is_broken = not layout.skipped.is_empty() or site.rounds.any(round => round is not :whole)
   over_paving = if is_broken { crossings.find(layout, rows, site) } else { [] }
   network = Tracks(site, layout.kept, over_paving)
-  edges = if is_broken { edges_to_order(site, pieces, network) } else { [] }
-  jobs = pieces.map(piece => Job.mow(piece)) + edges.map(edge => Job.edge(edge))
-  stints = ordering.places(jobs.size).map(visit => stint(visit, jobs, network))
+  lap_parts = if is_broken { lap_parts_to_order(site, pieces, network) } else { [] }
+  jobs = pieces.map(piece => Job.mow(piece)) + lap_parts.map(part => Job.lap(part))
+  stints = ordering.all_visits(jobs.size).map(visit => stint(visit, jobs, network))
   visits = order(stints, network)
 
   var is_due = site.rounds.map(round => round is :whole)
-  for edge in edges { is_due[edge.lap] = false }
+  for part in lap_parts { is_due[part.lap] = false }
   journey = through(visits, stints, is_due, network, site)
   links = with_laps(journey, is_due, network)
-  middles = visits.filter_map(visit => pieces.get(visit.piece)).map(piece => {
-    path = layout.kept[piece[piece.size / 2]].path()
-    Point.nearest_to(path.from.vector().mix(path.to.vector(), 0.5))
+  middles = visits.filter_map(visit => match jobs[visit.job] {
+    :mow(piece) => middle_of(piece, layout.kept)
+    :lap(_) => none
   })
 
   Tour { route: follow(site, links), pieces: middles }
 }
 
+fn middle_of(piece: Piece, all_stripes: [Stripe]) -> Point {
+  path = all_stripes[piece[piece.size / 2]].path()
+  Point.nearest_to(path.from.vector().mix(path.to.vector(), 0.5))
+}
+
 // A whole lap is usually driven in passing. That leaves the arcs, and the islands that no piece
 // ends on, which paving can put far apart.
-fn edges_to_order(site: Site, pieces: [Piece], network: Tracks) -> List<Edge> {
+fn lap_parts_to_order(site: Site, pieces: [Piece], network: Tracks) -> List<LapPart> {
   var piece_at = Map<Int, Int>()
   for number, piece in pieces {
     for stripe in piece {
@@ -61,10 +67,10 @@ fn edges_to_order(site: Site, pieces: [Piece], network: Tracks) -> List<Edge> {
     }
   }
 
-  var edges = site.arcs().map(arc => {
+  var parts = site.arcs().map(arc => {
     (from, to) = (network.number_of(arc.from), network.number_of(arc.to))
     passed = network.around(from, to, false).filter_map(link => piece_at.get(link.to))
-    Edge { lap: arc.lap, from, to, after: Set.of(passed).keys() }
+    LapPart { lap: arc.lap, from, to, after: Set.of(passed).keys() }
   })
 
   for lap, stops in List.filled_by(network.stops.size, i => i).group_by(i => network.stops[i].lap) {
@@ -74,20 +80,21 @@ fn edges_to_order(site: Site, pieces: [Piece], network: Tracks) -> List<Edge> {
         and not stops.any(stop => piece_at.has(stop)) {
       nearest = stops.min_by(stop => network.stops[stop].point.distance(site.gate))
         else panic("a group isn't empty")
-      edges.push(Edge { lap: island, from: nearest, to: nearest, after: [] })
+      parts.push(LapPart { lap: island, from: nearest, to: nearest, after: [] })
     }
   }
 
-  edges
+  parts
 }
 
-fn stint(place: Visit?, jobs: [Job], network: Tracks) -> Stint {
-  visit = place else return Stint { start: network.entry, end: network.entry, links: [] }
-  match jobs[visit.piece] {
-    :mow(piece) => mow(if visit.is_reversed { piece.reversed() } else { piece }, network)
-    :edge(edge) => {
-      (start, end) = if visit.is_reversed { (edge.to, edge.from) } else { (edge.from, edge.to) }
-      Stint { start, end, links: network.around(start, end, visit.is_reversed), after: edge.after }
+fn stint(visit: Visit?, jobs: [Job], network: Tracks) -> Stint {
+  Visit { job, is_reversed } = visit
+    else return Stint { start: network.entry, end: network.entry, links: [] }
+  match jobs[job] {
+    :mow(piece) => mow(if is_reversed { piece.reversed() } else { piece }, network)
+    :lap(part) => {
+      (start, end) = if is_reversed { (part.to, part.from) } else { (part.from, part.to) }
+      Stint { start, end, links: network.around(start, end, is_reversed), after: part.after }
     }
   }
 }
@@ -108,19 +115,19 @@ fn mow(piece: Piece, network: Tracks) -> Stint {
 // A piece's own length counts too, since reversing it moves each U-turn to the stripes' other end.
 fn order(stints: [Stint], network: Tracks) -> List<Visit> {
   (starts, ends) = (stints.map(next => next.start), stints.map(done => done.end))
-  var places = List<Place>()
+  var measured = List<Measures>()
   for i, nearby in take network.nearest(ends, starts, ordering.most_nearby) {
-    places.push(Place {
+    measured.push(Measures {
       start: network.stops[starts[i]].point,
       end: network.stops[ends[i]].point,
       length: tracks.length_of(stints[i].links),
-      horizon: nearby.values().max() else panic("the gate is a place"),
+      horizon: nearby.values().max() else panic("the gate is a goal"),
       nearby,
       after: stints[i].after,
     })
   }
 
-  ordering.short_tour(Distances(places))
+  ordering.short_tour(Distances(measured))
 }
 
 // Returns links from the entry and back, which do every job and touch every lap that's due.
