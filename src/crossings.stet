@@ -10,12 +10,15 @@ pub data Crossing { from: Stop, bend: Point? = none, to: Stop }
 
 // The skipped parts of the stripes are crossings too. They keep the network joined, whatever others
 // are found.
-pub fn find(layout: Layout, rows: Rows, site: Site) -> List<Crossing> {
+pub fn find(layout: Layout, site: Site) -> List<Crossing> {
+  if not layout.is_broken { return [] }
+
   stops = layout.skipped.flat_map(part => [part.from, part.to])
     + site.arc_ends()
     + site.paved_corners()
     + [site.entry()]
-  layout.skipped.map(part => Crossing { from: part.from, to: part.to }) + between(stops, rows, site)
+  layout.skipped.map(part => Crossing { from: part.from, to: part.to })
+    + between(stops, layout.rows, site)
 }
 
 // Joining every pair of stops would take too long. So each is tried against the few that are most

@@ -8,7 +8,7 @@ import ./patches { Patches }
 import ./paving { Paving }
 import ./site { Site }
 import ./spans { Span }
-import ./stripes { Rows, Stop, Stripe }
+import ./stripes { Degrees, Rows, Stop, Stripe }
 
 // The part of a lap that runs forward from one stop to another.
 pub data Arc { lap: Int, from: Stop, to: Stop }
@@ -17,8 +17,9 @@ pub data Arc { lap: Int, from: Stop, to: Stop }
 pub type Round = whole | arcs(List<Arc>)
 
 // The parts of stripes that are left, and those that are only paving. Both are in the order that
-// the stripes were laid.
-pub data Layout { kept: List<Stripe>, skipped: List<Stripe> }
+// the stripes were laid. Until paving breaks a lap or a stripe, the route is just what it would be
+// on grass.
+pub data Layout { rows: Rows, kept: List<Stripe>, skipped: List<Stripe>, is_broken: Bool }
 
 // The most paving that a lap or a stripe carries on over. Rounding can add a few millimeters.
 fn longest_gap(width: Width) -> F64 { F64(6 * width + 5) }
@@ -67,9 +68,10 @@ fn stop_at(distance: F64, lap: Int, sides: [Segment], starts: [F64]) -> Stop {
   Stop { lap, corner, point: sides[corner].point_at(distance - starts[corner]) }
 }
 
-pub fn of_stripes(laid: [Stripe], rows: Rows, site: Site) -> Layout {
-  var layout = Layout { kept: [], skipped: [] }
-  for stripe in laid {
+pub fn lay_out(site: Site, direction: Degrees) -> Layout {
+  rows = Rows(site.laps, direction, site.width)
+  var kept = List<Stripe>(), skipped = List<Stripe>()
+  for stripe in stripes.lay(site.laps, rows) {
     (low, high) = stripe.ends()
     path = Segment { from: low.point, to: high.point }
     whole = Span { start: 0, end: path.length() }
@@ -79,15 +81,16 @@ pub fn of_stripes(laid: [Stripe], rows: Rows, site: Site) -> Layout {
     grass = grass_along(path, [-rim, 0, rim], site.ground, site.paved, site.width)
     breaks = spans.gaps(grass, whole).filter_map(gap => break_for(gap, low, high, site))
     if breaks.is_empty() {
-      layout.kept.push(Stripe { ..stripe, is_paved: grass.is_empty() })
+      kept.push(Stripe { ..stripe, is_paved: grass.is_empty() })
       continue
     }
 
-    layout.kept += spans.gaps(breaks, whole).map(run => stripe.part(run, rows))
-    layout.skipped += breaks.map(gap => stripe.part(gap, rows))
+    kept += spans.gaps(breaks, whole).map(run => stripe.part(run, rows))
+    skipped += breaks.map(gap => stripe.part(gap, rows))
   }
 
-  layout
+  is_broken = not skipped.is_empty() or site.rounds.any(round => round is not :whole)
+  Layout { rows, kept, skipped, is_broken }
 }
 
 // Returns the part of a gap in the grass that a stripe skips, or none if it carries on. Both are

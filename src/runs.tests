@@ -34,11 +34,7 @@ test "a tree gets a lap only if that cuts some grass" {
 }
 
 // The stripes run east and west, in 19 rows that are 473.9 mm apart. Row 9 is at y = 5.
-fn layout_of(shapes: Str) -> Layout {
-  site = site_of(shapes)
-  rows = Rows(site.laps, 0, 500)
-  of_stripes(stripes.lay(site.laps, rows), rows, site)
-}
+fn layout_of(shapes: Str) -> Layout { lay_out(site_of(shapes), 0) }
 
 fn xs_in(row: Int, parts: [Stripe]) -> List<(Int, Int)> {
   parts.filter(part => part.row == row).map(part => (part.from.point.x, part.to.point.x))
@@ -81,10 +77,7 @@ test "a stripe is kept for a single patch, but not for a crack between slabs" {
 
 test "a short stripe that's all paving stays as a way across, and has no shade" {
   neck = "bed -1,3 9,3 9,7 -1,7\nbed 11,3 21,3 21,7 11,7\npaving 8,4.5 12,4.5 12,5.5 8,5.5"
-  yard = lawn_of("lawn 0,0 20,0 20,10 0,10\ngate 0,1\n{neck}")
-  site = Site(yard, 500)
-  rows = Rows(site.laps, 0, 500)
-  layout = of_stripes(stripes.lay(site.laps, rows), rows, site)
+  layout = lay_out(samples.site_of("lawn 0,0 20,0 20,10 0,10\ngate 0,1\n{neck}"), 0)
   expect layout.skipped == []
   expect layout.kept.filter(stripe => stripe.track() is :crossing).map(stripe => stripe.row) == [9]
 }

@@ -1,13 +1,12 @@
 // Builds the route for one stripe direction: in at the gate, back and forth over each piece, once
 // around each lap or what paving leaves of it, and out again.
-import ./crossings
 import ./geometry { Point }
 import ./ordering { Distances, Measures, Visit }
 import ./route { Route }
 import ./runs
 import ./shortcuts
 import ./site { Site }
-import ./stripes { Degrees, Piece, Rows, Stripe }
+import ./stripes { Degrees, Piece, Stripe }
 import ./tracks { Link, Tracks }
 
 // `pieces` has a point in the middle of each piece, in the order that they're mowed.
@@ -26,15 +25,10 @@ data Stint { start: Int, end: Int, links: List<Link>, after: List<Int> = [] }
 pub fn drive(site: Site, direction: Degrees) -> Tour {
   claim result.route.start == site.gate and result.route.end == site.gate
 
-  rows = Rows(site.laps, direction, site.width)
-  layout = runs.of_stripes(stripes.lay(site.laps, rows), rows, site)
+  layout = runs.lay_out(site, direction)
+  network = Tracks(site, layout)
   pieces = stripes.divide(layout.kept, site)
-
-  // Until paving breaks a lap or a stripe, the route is just what it would be on grass.
-  is_broken = not layout.skipped.is_empty() or site.rounds.any(round => round is not :whole)
-  over_paving = if is_broken { crossings.find(layout, rows, site) } else { [] }
-  network = Tracks(site, layout.kept, over_paving)
-  lap_parts = if is_broken { lap_parts_to_order(site, pieces, network) } else { [] }
+  lap_parts = if layout.is_broken { lap_parts_to_order(site, pieces, network) } else { [] }
   jobs = pieces.map(piece => Job.mow(piece)) + lap_parts.map(part => Job.lap(part))
   stints = ordering.all_visits(jobs.size).map(visit => stint(visit, jobs, network))
   visits = order(stints, network)

@@ -464,9 +464,7 @@ test "however crowded a yard is, each way over it is safe, and within a tenth of
 
   // So is a journey from the gate to any stop, from its first crossing to its last, if it
   // never follows the laps and stripes for 12 widths in between.
-  rows = Rows(site.laps, direction, 500)
-  layout = runs.of_stripes(stripes.lay(site.laps, rows), rows, site)
-  network = Tracks(site, layout.kept, crossings.find(layout, rows, site))
+  network = Tracks(site, runs.lay_out(site, direction))
   var rng = random.new(seed)
   for _ in 0..4 {
     links = shortcuts.journey(network.entry, rng.below(network.stops.size), network, site)
@@ -520,7 +518,7 @@ fn spots_on(path: Segment, apart: Int) -> List<Point> {
 
 fn expect_paving_spared(yard: Lawn, direction: Degrees, width: Width) {
   (site, size) = (Site(yard, width), F64(width))
-  rows = Rows(site.laps, direction, width)
+  rows = stripes.Rows(site.laps, direction, width)
   sides = yard.paving.flat_map(shape => geometry.edges(shape))
   for leg in drive(site, direction).route.legs {
     spots = spots_on(leg.path, width / 2)

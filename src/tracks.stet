@@ -8,8 +8,9 @@ import graph { Network, Search, Step }
 import ./crossings { Crossing }
 import ./geometry { Point, millimeters_per_centimeter }
 import ./route { Track }
+import ./runs { Layout }
 import ./site { Site }
-import ./stripes { Stop, Stripe }
+import ./stripes { Stop }
 
 // What a link follows, and which way.
 pub type Course = lap_forward | lap_backward | stripe_forward | stripe_backward | open_paving
@@ -53,8 +54,9 @@ pub fn start_of(stripe: Int) -> Int { 2 * stripe }
 
 pub fn end_of(stripe: Int) -> Int { 2 * stripe + 1 }
 
-pub fn Tracks.new(site: Site, all_stripes: [Stripe], all_crossings: [Crossing]) -> Tracks {
-  var stops = all_stripes.flat_map(stripe => [stripe.from, stripe.to]) + [site.entry()]
+pub fn Tracks.new(site: Site, layout: Layout) -> Tracks {
+  all_crossings = crossings.find(layout, site)
+  var stops = layout.kept.flat_map(stripe => [stripe.from, stripe.to]) + [site.entry()]
   entry = stops.size - 1
   var numbers = Map<Stop, Int>()
   for number, stop in stops { numbers[stop] = number }
@@ -65,7 +67,7 @@ pub fn Tracks.new(site: Site, all_stripes: [Stripe], all_crossings: [Crossing]) 
   // The order of the links that leave a stop decides between ways that are equally short.
   var links = forward_links(site, stops)
   links.append(links.map(link => link.reversed(:lap_backward)))
-  for i, stripe in all_stripes {
+  for i, stripe in layout.kept {
     along = Link {
       from: start_of(i),
       to: end_of(i),

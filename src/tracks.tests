@@ -1,11 +1,9 @@
 import ./edging { Lap }
-import ./samples { at, lawn_of }
+import ./samples { at, site_of }
 
 fn garden() -> (List<Lap>, Tracks) {
-  yard = lawn_of("lawn 0,0 6,0 6,4 0,4\nbed 2,1.5 4,1.5 3,2.5\ngate 0,1")
-  site = Site(yard, 500)
-  laid = stripes.lay(site.laps, stripes.Rows(site.laps, each(0, 40), 500))
-  (site.laps, Tracks(site, laid, []))
+  site = site_of("lawn 0,0 6,0 6,4 0,4\nbed 2,1.5 4,1.5 3,2.5\ngate 0,1")
+  (site.laps, Tracks(site, runs.lay_out(site, each(0, 40))))
 }
 
 test "without paving, each stop is left both ways along its lap, and once along its stripe" {
