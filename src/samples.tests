@@ -3,7 +3,7 @@ import math { tau }
 import random
 import vectors { Vec2, vec2 }
 import ./drawing
-import ./geometry { Point }
+import ./geometry { Point, Segment }
 import ./lawn { Lawn, Width }
 import ./route { Route }
 import ./site { Site }
@@ -23,6 +23,10 @@ pub fn route_through(places: [(Int, Int)]) -> Route {
   var route = Route(at(places[0].0, places[0].1))
   for (x, y) in places { route.drive_to(at(x, y), :edging) }
   route
+}
+
+pub fn is_near(walls: [Segment], spot: Point, distance: F64) -> Bool {
+  walls.any(wall => wall.distance(spot) < distance)
 }
 
 // A model of being inside an outline: seen from there, its corners go all the way around. The
