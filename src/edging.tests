@@ -7,7 +7,7 @@ fn lap_count(shapes: Str) -> Int { site_of("{plot}{shapes}").laps.size }
 test "a lap runs just over half a width from the nearest edge, and starts by the gate" {
   text = "{plot}bed curve 2,2 4,2 3,4\ntree 6,3 0.1\nbed 7,5 9,5 9,7 7,7"
   yard = lawn_of(text)
-  walls = (yard.obstacles() + [yard.outline]).flat_map(outline => geometry.edges(outline))
+  walls = samples.walls_of(yard)
   laps = site_of(text).laps
   expect laps.size == 3
   expect laps[0][0].distance(yard.gate) < 270

@@ -1,9 +1,7 @@
 import ./geometry
 import ./plan { NoGrassInReach }
-import ./samples { lawn_of }
+import ./samples { lawn_of, prices }
 import ./site { GateBlocked, Site }
-
-const prices = Prices { turn: 4, twice: 2 }
 
 // The gates come first, so that each one's line is its place in the list.
 fn pick_among(places: [Text], shapes: Str, priced: Prices = prices) -> Pick {

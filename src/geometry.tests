@@ -1,10 +1,10 @@
+import ./samples { at }
+
 type Small = Int where -12 <= it <= 12
 type Diameter = Int where 1 <= it <= 12
 data Spot { x: Small, y: Small }
 
 fn Spot.point(self) -> Point { Point { x: @x, y: @y } }
-
-fn at(x: Int, y: Int) -> Point { Point { x, y } }
 
 // Returns 201 evenly spaced positions, which are under 0.2 apart on the longest segment here.
 fn positions(from: Spot, to: Spot) -> List<Vec2<F64>> {

@@ -33,8 +33,6 @@ pub fn expect_mistake(text: Str, message: Str) {
   expect run_on(text) == refusal(1, "a.lawn: {message}")
 }
 
-pub const long_plot = "lawn 0,0 20,0 20,10 0,10\ngate 0,5\n"
-
 pub const no_room = "the mower can't get in at the gate: there's no room for it within one width"
   + ", so move the gate away from any sharp corner, bed or tree"
 

@@ -1,6 +1,7 @@
 // Where the command lets a gate be, and which of several it picks.
 import server/scenarios
-import ./main { expect_mistake, expect_report, long_plot, no_room, refusal, run_on }
+import ./main { expect_mistake, expect_report, no_room, refusal, run_on }
+import ./samples { long_plot }
 
 test "a gate that's exactly 1 m from the edge moves onto it" with scenarios {
   expect_report(

@@ -1,6 +1,7 @@
 // What the command reports for a garden with paving.
 import server/scenarios
-import ./main { expect_report, long_plot, no_room, refusal, run_on }
+import ./main { expect_report, no_room, refusal, run_on }
+import ./samples { long_plot }
 
 test "a narrow path is crossed by every stripe, and each meter on it costs 1" with scenarios {
   expect_report(

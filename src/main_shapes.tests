@@ -1,6 +1,7 @@
 // Which shapes the command accepts, and what it says about the others.
 import server/scenarios
-import ./main { expect_mistake, expect_report, long_plot }
+import ./main { expect_mistake, expect_report }
+import ./samples { long_plot }
 
 test "corners may repeat or lie along a side, and separate shapes may touch" with scenarios {
   expect_report(

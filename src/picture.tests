@@ -2,11 +2,10 @@ import ./drawing
 import ./gates
 import ./geometry { Point }
 import ./plan { Prices }
+import ./samples { prices }
 import ./stripes { Degrees }
 
 const plot = "lawn 0,0 4,0 4,9 0,9\nbed 1.5,3 2.5,3 2,5\ntree 2,7 0.2\ngate 0,1"
-
-const prices = Prices { turn: 4, twice: 2 }
 
 fn pictured(text: Str, directions: [Degrees], priced: Prices = prices) -> (Plan, Text) {
   drawn = drawing.parse(text)

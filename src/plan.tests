@@ -1,8 +1,6 @@
 import random
 import ./geometry { Point, Segment }
-import ./samples { at, lawn_of }
-
-const prices = Prices { turn: 4, twice: 2 }
+import ./samples { at, lawn_of, prices }
 
 fn plan_of(text: Str, priced: Prices = prices) -> Plan {
   yard = lawn_of(text)

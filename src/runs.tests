@@ -1,10 +1,6 @@
-import ./samples { lawn_of }
+import ./samples { long_plot_with, site_of }
 
-const plot = "lawn 0,0 20,0 20,10 0,10\ngate 0,5\n"
-
-fn site_of(shapes: Str) -> Site { Site(lawn_of("{plot}{shapes}"), 500) }
-
-fn rounds_of(shapes: Str) -> List<Round> { site_of(shapes).rounds }
+fn rounds_of(shapes: Str) -> List<Round> { long_plot_with(shapes).rounds }
 
 // Where the outer lap's arcs start and end, to the nearest 5 cm.
 fn arc_ends(shapes: Str) -> List<List<(Int, Int)>> {
@@ -34,7 +30,7 @@ test "a tree gets a lap only if that cuts some grass" {
 }
 
 // The stripes run east and west, in 19 rows that are 473.9 mm apart. Row 9 is at y = 5.
-fn layout_of(shapes: Str) -> Layout { lay_out(site_of(shapes), 0) }
+fn layout_of(shapes: Str) -> Layout { lay_out(long_plot_with(shapes), 0) }
 
 fn xs_in(row: Int, parts: [Stripe]) -> List<(Int, Int)> {
   parts.filter(part => part.row == row).map(part => (part.from.point.x, part.to.point.x))
@@ -58,7 +54,7 @@ test "a stripe doesn't cross paving to a lap that isn't driven" {
 test "nor to one that is, if that takes it over three widths from grass" {
   // The lap cuts a verge by the east fence, which has a gap of 2.9 m.
   yard = "paving 17,0.1 19.9,0.1 19.9,9.9 17,9.9\npaving 19,3.55 21,3.55 21,6.45 19,6.45"
-  expect site_of(yard).rounds == [:whole]
+  expect long_plot_with(yard).rounds == [:whole]
   expect xs_in(9, layout_of(yard).kept) == [(17_250, 261)]
 }
 
@@ -77,7 +73,7 @@ test "a stripe is kept for a single patch, but not for a crack between slabs" {
 
 test "a short stripe that's all paving stays as a way across, and has no shade" {
   neck = "bed -1,3 9,3 9,7 -1,7\nbed 11,3 21,3 21,7 11,7\npaving 8,4.5 12,4.5 12,5.5 8,5.5"
-  layout = lay_out(samples.site_of("lawn 0,0 20,0 20,10 0,10\ngate 0,1\n{neck}"), 0)
+  layout = lay_out(site_of("lawn 0,0 20,0 20,10 0,10\ngate 0,1\n{neck}"), 0)
   expect layout.skipped == []
   expect layout.kept.filter(stripe => stripe.track() is :crossing).map(stripe => stripe.row) == [9]
 }

@@ -5,8 +5,14 @@ import vectors { Vec2, vec2 }
 import ./drawing
 import ./geometry { Point, Segment }
 import ./lawn { Lawn, Width }
+import ./plan { Prices }
 import ./route { Route }
 import ./site { Site }
+
+// The command's own, unless it's given others.
+pub const prices = Prices { turn: 4, twice: 2, paving: 1 }
+
+pub const long_plot = "lawn 0,0 20,0 20,10 0,10\ngate 0,5\n"
 
 pub fn at(x: Int, y: Int) -> Point { Point { x, y } }
 
@@ -18,6 +24,13 @@ pub fn lawn_of(text: Str) -> Lawn {
 }
 
 pub fn site_of(text: Str, width: Width = 500) -> Site { Site(lawn_of(text), width) }
+
+pub fn long_plot_with(shapes: Str) -> Site { site_of("{long_plot}{shapes}") }
+
+// The sides of the lawn, its beds and its trees, for models.
+pub fn walls_of(yard: Lawn) -> List<Segment> {
+  (yard.obstacles() + [yard.outline]).flat_map(outline => geometry.edges(outline))
+}
 
 pub fn route_through(places: [(Int, Int)]) -> Route {
   var route = Route(at(places[0].0, places[0].1))

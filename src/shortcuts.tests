@@ -1,22 +1,17 @@
+import ./crossings { paved_but_a_corner }
 import ./lawn { Width }
-import ./samples { at, lawn_of, route_through }
-
-fn site_of(shapes: Str) -> Site {
-  Site(lawn_of("lawn 0,0 20,0 20,10 0,10\ngate 0,5\n{shapes}"), 500)
-}
-
-// The grass is the southwest corner, up to 10,5.
-const corner = "paving 10,-1 21,-1 21,11 -1,11 -1,5 10,5"
+import ./samples { at, long_plot_with, route_through, site_of }
 
 test "a way that bends far beyond a corner of the grass is drawn in to it" {
   way = [at(2000, 5250), at(19_000, 5250), at(10_250, 1000)]
-  [from, bend, to] = straightened(way, site_of(corner)) else panic("it needs one bend")
+  [from, bend, to] =
+    straightened(way, long_plot_with(paved_but_a_corner)) else panic("it needs one bend")
   expect from == way[0] and to == way[2] and bend.distance(at(10_250, 5250)) < 1100
 }
 
 // In millimeters. It's none if the way is left as it is.
 fn shorter_length(way: [(Int, Int)], text: Str, width: Width = 500) -> F64? {
-  found = try shorter_than(way.map(((x, y)) => at(x, y)), Site(lawn_of(text), width))
+  found = try shorter_than(way.map(((x, y)) => at(x, y)), site_of(text, width))
   places = found.map(point => (point.x, point.y))
   expect places.first() == way.first() and places.last() == way.last()
   route_through(places).length()

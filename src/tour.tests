@@ -26,7 +26,7 @@ pub fn legs_along(site: Site, links: [Link]) -> List<Leg> { follow(site, links).
 // them.
 fn within_reach(yard: Lawn, ground: Patches, starts: [Point], width: Width) -> Patches {
   grid = ground.grid
-  walls = (yard.obstacles() + [yard.outline]).flat_map(outline => geometry.edges(outline))
+  walls = samples.walls_of(yard)
   var is_seen = List.filled(grid.patch_count(), false)
   var surfaces = List.filled(grid.patch_count(), Surface.off_limits)
   var waiting = List<Int>()

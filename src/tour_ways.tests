@@ -124,7 +124,7 @@ test "it goes through one whose trees stand in squares of grass too" {
 // It allows for the ground between the patches' centers, so a way that it finds is a real one.
 fn roomy_paving(yard: Lawn, ground: Patches, width: Width) -> List<Bool> {
   var is_roomy = ground.surfaces.map(surface => surface is :paving)
-  walls = (yard.obstacles() + [yard.outline]).flat_map(outline => geometry.edges(outline))
+  walls = samples.walls_of(yard)
   var limits = walls.map(wall => (wall, 0.62))
   for patch, surface in ground.surfaces {
     beside = [1, -1, ground.grid.columns, -ground.grid.columns]
