@@ -28,7 +28,9 @@ type Coordinate = Int where -3 <= it <= 23
 type Places = List<(Coordinate, Coordinate)> where 2 <= it.size <= 6
 
 // The model follows each patch through the whole route, and counts the deck's arrivals over it.
-test "matches a model that watches one patch at a time" (places: Places) {
+test "the counts of cut and uncut grass match a model that watches one patch at a time" (
+  places: Places,
+) {
   route = route_through(places.map(((x, y)) => (x * 101, y * 97)))
   ground = square()
   var expected = Coverage { cut: 0, to_trim: 0, crossed_twice: 0 }

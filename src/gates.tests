@@ -163,6 +163,6 @@ test "of two gates on one stretch, the cheaper is picked though the other's rout
   expect_best_gate(drawn, 530, directions)
 }
 
-test "that can happen on an awkward lawn too" {
+test "on an awkward lawn, the cheaper gate is picked though another's route cuts more" {
   expect_best_gate(awkward_gates(222_916_941_048_938_353, [0, 0, 26], true, false), 700, [30])
 }

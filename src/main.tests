@@ -36,7 +36,7 @@ pub fn expect_mistake(text: Str, message: Str) {
 pub const no_room = "the mower can't get in at the gate: there's no room for it within one width"
   + ", so move the gate away from any sharp corner, bed or tree"
 
-test "it prints how the directions compare" with scenarios {
+test "the command prints how the directions compare" with scenarios {
   with_tool(() => {
     expect run_command("plot -o plan.svg -w 0.5 --directions 4") == CommandResult {
       stdout: """
@@ -84,7 +84,7 @@ test "a lawn that can't be mowed exits with 1, and a wrong command with 2" with 
   })
 }
 
-test "it saves the picture, but never over the drawing" with scenarios {
+test "the command saves the picture, but never over the drawing" with scenarios {
   with_tool(() => {
     expect run_command("plot -o plan.svg -w 0.5").exit_code == 0
     expect read_file("plan.svg") is some(page) and page.contains("<title>Mow at 0°</title>")

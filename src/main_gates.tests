@@ -62,7 +62,7 @@ fn toward(degrees: F64, meters: F64) -> Text {
   "{(meters * angle.cos()).to_fixed(3)},{(meters * angle.sin()).to_fixed(3)}"
 }
 
-test "if every gate is blocked, it says so" with scenarios {
+test "a drawing whose gates are all blocked is refused" with scenarios {
   expect run_on("{long_plot}gate 20,5\nbed 18,3 21,3 21,7 18,7\nbed -1,3 2,3 2,7 -1,7\n")
     == refusal(1, no_room)
 }
@@ -91,7 +91,7 @@ test "a blocked gate is passed over" with scenarios {
   )
 }
 
-test "of two gates, it names the cheaper, and prints that one's table" with scenarios {
+test "of two gates, the report names the cheaper, and has that one's table" with scenarios {
   expect_report(
     """
       lawn 0,0 20,0 20,10 0,10

@@ -102,7 +102,8 @@ test "stepping stones can decide the direction" with scenarios {
   )
 }
 
-test "if paving leaves no grass to cut, it says so, unless the gate is blocked" with scenarios {
+test "paving that leaves no grass to cut is refused as such, unless the gate is blocked"
+    with scenarios {
   paving = each(
     "paving -1,-1 21,-1 21,11 -1,11",
     "bed 9,-1 10,-1 10,11 9,11\npaving -1,-1 9.5,-1 9.5,11 -1,11",

@@ -29,7 +29,7 @@ test "jobs that join end to end need no travel between them" {
   expect distances.around(short_tour(distances)) == 0
 }
 
-test "it beats always going to the nearest job" {
+test "a tour can be shorter than always going to the nearest job" {
   distances = along_a_line([(1, 1), (-2, -2), (4, 4), (-9, -9)])
   expect distances.around(nearest_first(distances)) == 32
   expect distances.around(short_tour(distances)) == 26

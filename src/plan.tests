@@ -77,7 +77,7 @@ test "the longest straight of the pictured edge is tried, on a curve too" (seed:
   expect_longest_side_tried(lawn_of("lawn curve {slope} 24,22 0,22\ngate 0,0").outline)
 }
 
-test "a tie goes to the smallest angle" {
+test "a tie between directions goes to the smallest angle" {
   expect plan_of("lawn 0,0 3,0 3,12 0,12\ngate 0,1", Prices { turn: 0, twice: 0 }).chosen == 0
 }
 

@@ -14,7 +14,7 @@ test "a lap carries on over six widths of paving, even where it starts" {
   expect rounds_of(each("", "path 3 10,-1 10,11", "path 3 -1,5 21,5")) == [:whole]
 }
 
-test "over more than that, it ends half a width past the grass" {
+test "at over six widths of paving, a lap ends half a width past the grass" {
   expect arc_ends("path 3.1 10,-1 10,11") == [[(1130, 25), (1130, 975)], [(870, 975), (870, 25)]]
   expect arc_ends("path 3.1 -1,5 5,5") == [[(25, 370), (25, 630)]]
 }
@@ -40,7 +40,7 @@ test "a stripe carries on over six widths of paving, or to a lap that does" {
   expect layout_of(each("path 3 10,-1 10,11", "paving -1,4 2.5,4 2.5,6 -1,6")) == layout_of("")
 }
 
-test "over more than that, it ends half a width past the grass, and resumes the same way" {
+test "at over six widths of paving, a stripe ends and resumes half a width from the grass" {
   layout = layout_of("path 3.1 10,-1 10,11")
   expect xs_in(8, layout.kept) == [(261, 8700), (11_300, 19_739)]
   expect xs_in(9, layout.kept) == [(8700, 261), (19_739, 11_300)]
@@ -51,7 +51,7 @@ test "a stripe doesn't cross paving to a lap that isn't driven" {
   expect xs_in(8, layout_of("paving 19,-1 21,-1 21,11 19,11").kept) == [(261, 19_250)]
 }
 
-test "nor to one that is, if that takes it over three widths from grass" {
+test "a stripe doesn't cross paving to a driven lap if it would be over three widths from grass" {
   // The lap cuts a verge by the east fence, which has a gap of 2.9 m.
   yard = "paving 17,0.1 19.9,0.1 19.9,9.9 17,9.9\npaving 19,3.55 21,3.55 21,6.45 19,6.45"
   expect long_plot_with(yard).rounds == [:whole]

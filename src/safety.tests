@@ -48,7 +48,12 @@ test "the gateway can't cut across a narrow inlet" {
 
 type Near = Int where -400 <= it <= 400
 
-test "skipping distant legs changes no answer" (x: Near, y: Near, to_x: Near, to_y: Near) {
+test "skipping distant legs never changes whether a route is safe" (
+  x: Near,
+  y: Near,
+  to_x: Near,
+  to_y: Near,
+) {
   outline = lawn.circle(at(0, 0), 150)
   path = Segment { from: at(x, y), to: at(to_x, to_y) }
   expect keeps_off([Leg { path, track: :edging }], outline, 200)

@@ -105,7 +105,7 @@ test "on awkward lawns, the route is safe and cuts all that it can reach" (
 }
 
 // The lawn is scaled to look to this mower as it would to one of the usual width.
-test "the same holds for every width, anywhere within 100 km" (
+test "at every width, anywhere within 100 km, the route is safe and cuts all it can reach" (
   seed: u64,
   tenths: Tenths,
   width: Width,

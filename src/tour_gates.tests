@@ -35,7 +35,7 @@ pub fn has_room_at_gate(yard: Lawn, width: Width) -> Bool {
   false
 }
 
-test "all of those lawns can be drawn, and most can be entered" {
+test "all the awkward lawns can be drawn, and most can be entered" {
   var roomy = 0, planned = 0
   for seed in 0..50 {
     yard = lawn_of(samples.awkward_drawing(u64(seed)))

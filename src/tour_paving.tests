@@ -71,7 +71,7 @@ test "a yard is crossed just twice, coming and going, and not along its fence" (
   expect_yard_crossed_twice(Degrees.units(tenths))
 }
 
-test "that holds with stripes along the yard's edge, or nearly so" {
+test "a yard is crossed just twice when the stripes run along its edge, or nearly so" {
   expect_yard_crossed_twice(each(0, 0.1, 85, 88, 89.9, 90, 90.1, 92, 95))
 }
 
@@ -126,7 +126,7 @@ fn expect_paving_spared(yard: Lawn, direction: Degrees, width: Width) {
   }
 }
 
-test "with paving, it still cuts all it can reach, and leaves the grass only to cross over" (
+test "with paving, the route cuts all it can reach, and leaves the grass only to cross over" (
   seed: u64,
   tenths: Tenths,
   width: Width,

@@ -104,7 +104,7 @@ test "the mower goes through a car park with 153 trees, and not around it" {
   expect lengths[lengths.size - 1] <= 1.1 * 70_300 + 500
 }
 
-test "it goes through one whose trees stand in squares of grass too" {
+test "the mower goes through a car park whose trees stand in squares of grass" {
   set_time_limit(120s)
   var text = "lawn 0,0 39,0 39,87 0,87\ngate 0,1\npaving 32,0 35,0 35,87 32,87\n"
   for x in 0..32 by 4 { text += "paving {x},0 {x + 3},0 {x + 3},87 {x},87\n" }
