@@ -116,7 +116,7 @@ fn gate_on(outline: Outline, written: Point) -> Point? {
 
   if not geometry.edges(outline).any(side => side.comes_within(written, gate_reach)) { return none }
 
-  (_, gate) = geometry.closest_on(outline, written)
+  gate = geometry.closest_on(outline, written)
   if not written.covers(gate, 2 * (gate_reach + 1)) {
     panic("the nearest part of the edge is in reach, and rounding moves it under a millimeter")
   }

@@ -25,7 +25,7 @@ test "the cheapest gate is picked wherever it's written, and gets the plan that 
 }
 
 test "a tie goes to the first gate that's of use" {
-  free = Prices { turn: 0, twice: 0 }
+  free = Prices { ..prices, turn: 0, twice: 0 }
   expect pick_among(["0,2", "0,2"], plot).gate.line_number == 1
   expect pick_among(["10,3", "5,0", "0,0.8", "4,6"], "{plot}tree 10,3 1", free).gate.line_number
     == 2

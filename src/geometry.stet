@@ -283,11 +283,11 @@ pub fn encloses(outline: [Point], point: Point) -> Bool {
   winding != 0
 }
 
-// Returns the position of the edge that's closest to `point`, and the closest point on it.
-pub fn closest_on(outline: [Point], point: Point) -> (Int, Point) {
+// Returns the point of the outline that's closest to `point`.
+pub fn closest_on(outline: [Point], point: Point) -> Point {
   sides = edges(outline)
-  at = sides.find_min_by(side => side.distance(point)) else panic("an outline has edges")
-  (at, Point.nearest_to(sides[at].closest_to(point.vector())))
+  nearest = sides.min_by(side => side.distance(point)) else panic("an outline has edges")
+  Point.nearest_to(nearest.closest_to(point.vector()))
 }
 
 pub spec fn Bounds.holds(self, point: Point) -> Bool {

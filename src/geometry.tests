@@ -43,6 +43,6 @@ test "an L encloses its arms and not its notch" {
   outline = [at(0, 0), at(10, 0), at(10, 4), at(4, 4), at(4, 10), at(0, 10)]
   for point in [at(2, 2), at(9, 1), at(2, 4), at(1, 9)] { expect encloses(outline, point) }
   for point in [at(6, 6), at(-1, 4), at(11, 4), at(2, 11)] { expect not encloses(outline, point) }
-  expect closest_on(outline, at(7, 5)) == (2, at(7, 4))
+  expect closest_on(outline, at(7, 5)) == at(7, 4)
   expect Bounds.around(outline) == Bounds { low: at(0, 0), high: at(10, 10) }
 }

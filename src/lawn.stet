@@ -13,7 +13,7 @@ pub data Lawn {
   outline: Outline,
   beds: List<Outline>,
   trees: List<Tree>,
-  paving: List<Outline> = [],
+  paving: List<Outline>,
   gate: Point,
 }
 

@@ -15,7 +15,7 @@ import ./tour { Tour }
 pub type Tenths = Decimal(1)
 
 // What a turn costs, a square meter that's crossed twice, and a meter on paving.
-pub data Prices { turn: u16, twice: u16, paving: u16 = 1 }
+pub data Prices { turn: u16, twice: u16, paving: u16 }
 
 pub data Trial {
   direction: Degrees,

@@ -78,7 +78,8 @@ test "the longest straight of the pictured edge is tried, on a curve too" (seed:
 }
 
 test "a tie between directions goes to the smallest angle" {
-  expect plan_of("lawn 0,0 3,0 3,12 0,12\ngate 0,1", Prices { turn: 0, twice: 0 }).chosen == 0
+  expect plan_of("lawn 0,0 3,0 3,12 0,12\ngate 0,1", Prices { ..prices, turn: 0, twice: 0 }).chosen
+    == 0
 }
 
 test "a tie between mirror images goes to the smaller angle, in whatever order they're given" {
@@ -123,7 +124,13 @@ test "the uncut fringe counts as left for trimming only where it has a patch's c
 test "the stated figures are those of each route" (seed: u64, turn: u16, twice: u16) {
   set_time_limit(120s)
   yard = lawn_of(samples.awkward_drawing(seed))
-  found = make(yard, 800, [0, 50, 100], Prices { turn, twice }) catch site.GateBlocked(_) { return }
+  found = make(yard, 800, [0, 50, 100], Prices {
+    ..prices,
+    turn,
+    twice,
+  }) catch site.GateBlocked(_) {
+    return
+  }
 
   for trial in found.trials {
     expect trial.turns == trial.tour.route.turns(800)

@@ -100,7 +100,7 @@ pub fn awkward_paving(seed: u64, scale: F64 = 1, middle: Vec2<F64> = vec2(0.0, 0
 fn gate_near(shape: Str, place: Vec2<F64>) -> Text {
   corner = shape.words().last() else panic("a blob has corners")
   outline = drawing.parse("lawn {shape}\ngate {corner}").outline
-  edge = geometry.closest_on(outline, Point.nearest_to(place * 1000)).1.vector() / 1000
+  edge = geometry.closest_on(outline, Point.nearest_to(place * 1000)).vector() / 1000
   in_meters(edge + (place - edge).normalize_or_zero() * min((place - edge).length(), 0.99))
 }
 
