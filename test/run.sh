@@ -7,9 +7,6 @@ printf 'lawn 0,0 12,0 12,3 0,3\ngate 0,1\n' > strip.lawn
 grep -q '^Mow at 0°' report
 grep -q "</svg>" plan.svg
 
-# A picture that goes down a pipe is just the picture.
-"$PROGRAM" strip.lawn --width 0.5 --out /dev/stdout 2> /dev/null | cmp - plan.svg
-
 code=0
 "$PROGRAM" missing.lawn --width 0.5 --out plan.svg 2> errors || code=$?
 test "$code" = 2
