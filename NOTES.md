@@ -67,8 +67,6 @@ These are the ones that neither SPEC.md nor README.md gives.
   other scraps in their true shapes, but the report counts patches. So the stated area to trim can
   be well under the true one, or over it: on a 20 by 10 m lawn, a 0.5 m mower leaves a fringe of
   0.7 m², and 0.08 m² is stated, for the corners.
-- A gap of under about 1.2 widths may be treated as too narrow. Lawn that the mower can't get to is
-  left for trimming.
 - The gateway is a straight leg, shorter than one width, from the gate to the outer lap. If there's
   none, the gate is blocked. The gate has no width, so in the gateway the deck may overhang the
   edge, even in a passage that's 4 cm wide.
